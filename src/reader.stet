@@ -1,0 +1,308 @@
+// Reads the committee's file. Each line has a keyword, a name or a value, and perhaps some clauses:
+//
+//     guest Mama Nkechi; elder; in Okafor family, Women's Union; arrives 13:30
+import unicode
+import ./times { Seconds, Time }
+import ./wedding { ElderWeight, Guest, GuestId, Outfit, OutfitId, Photo, Settings, Wedding }
+
+const byte_order_mark = "\u{feff}"
+const after_midnight = "For 01:30 the next morning, write 25:30"
+
+// Every mistake in the file, in order, so that they can all be mended at once.
+pub data Mistakes { messages: List<Text> }
+
+// What's wrong with one line.
+data Mistake { message: Text }
+
+// A keyword in lower case, and the text after it.
+data Clause { keyword: Text, value: Text }
+data Line { number: Int, head: Clause, clauses: List<Clause> }
+
+// A circle is a family, an association or any other set of guests that has a name.
+type CircleId = Size
+type Party = guest(GuestId) | circle(CircleId)
+
+const everyone: CircleId = 0
+const elders: CircleId = 1
+
+// A photo as it was written, before the circles have all their members.
+data Request { title: Text, included: List<Party>, excluded: List<Party>, outfit: OutfitId? }
+
+// The keys of the Maps and Sets are from `unicode.name_key`.
+type Reader {
+  parties: Map<Text, Party> =
+    Map.of_pairs([("everyone", Party.circle(everyone)), ("elders", Party.circle(elders))]),
+  outfit_ids: Map<Text, OutfitId> = Map(),
+  titles: Set<Text> = Set(),
+  settings_given: Set<Text> = Set(),
+  settings: Settings = Settings { start: 0 },
+  guests: List<Guest> = [],
+  circles: List<List<GuestId>> = [[], []],
+  outfits: List<Outfit> = [],
+  requests: List<Request> = [],
+}
+
+// Fails with Mistakes. A name may be used above the line that declares it, so this takes two
+// passes.
+pub fn read(file: [u8]) -> Wedding {
+  var reader = Reader {}, lines = List<Line>(), mistakes = List<(Int, Text)>()
+  contents = file.strip_prefix(byte_order_mark) else file
+  for index, bytes in contents.split('\n').list() {
+    {
+      line = split_line(index + 1, bytes) else continue
+      reader.declare(line.head)
+      lines.push(line)
+    } catch mistake {
+      mistakes.push((index + 1, mistake.message))
+    }
+  }
+
+  for line in lines {
+    reader.describe(line) catch mistake { mistakes.push((line.number, mistake.message)) }
+  }
+
+  var messages = mistakes.sorted().map(((number, message)) => "line {number}: {message}")
+  if not reader.settings_given.has("start") {
+    messages.push("say when the photos begin, in a line such as: start 13:00")
+  } else if messages.is_empty() and reader.settings.end <= reader.settings.start {
+    messages.push("the end isn't after the start. {after_midnight}")
+  }
+
+  if not messages.is_empty() { fail Mistakes { messages } }
+  reader.finish()
+}
+
+// Returns none for a blank line or a comment.
+fn split_line(number: Int, bytes: [u8]) -> Line? {
+  text = bytes.utf8() else fail Mistake { message: "the line isn't UTF-8" }
+  if unicode.trim(text).starts_with("#") { return none }
+  if text.chars.any(c => c.is_unsafe_to_print() and not c.is_space()) {
+    fail Mistake { message: "the line has a control character or a direction mark" }
+  }
+
+  clauses = text.split(';').filter_map(part => split_clause(part))
+  Line { number, head: try clauses.first(), clauses: copy clauses[1..] }
+}
+
+fn split_clause(text: Str) -> Clause? {
+  words = unicode.words(text)
+  keyword = try words.first()
+  Clause { keyword: keyword.lower_ascii(), value: words[1..].join(" ") }
+}
+
+// Takes note of the name that a line introduces.
+fn Reader.declare(edit self, head: Clause) {
+  match head.keyword {
+    "guest" => {
+      @declare_party(head, :guest(@guests.size))
+      @guests.push(Guest { name: head.value })
+    }
+    "circle" => {
+      @declare_party(head, :circle(@circles.size))
+      @circles.push([])
+    }
+    "outfit" => {
+      key = declared_key(head)
+      if @outfit_ids.has(key) { fail repeated(head.value) }
+      @outfit_ids[key] = @outfits.size
+      @outfits.push(Outfit { name: head.value })
+    }
+    "photo" => if not @titles.add(declared_key(head)) { fail repeated(head.value) }
+    "start" | "end" | "pose" | "step" | "elder-weight" => {
+      if not @settings_given.add(head.keyword) { fail repeated(head.keyword) }
+    }
+    else =>
+      fail unexpected(head, "guest, circle, outfit, photo, start, end, pose, step or elder-weight")
+  }
+}
+
+fn Reader.declare_party(edit self, head: Clause, party: Party) {
+  key = declared_key(head)
+  if head.value.has(',') {
+    fail Mistake { message: "a {head.keyword}'s name can't have a comma" }
+  }
+
+  if key == "everyone" or key == "elders" {
+    fail Mistake { message: "\"{head.value}\" is a built-in circle" }
+  }
+
+  if @parties.has(key) { fail repeated(head.value) }
+  @parties[key] = party
+}
+
+fn declared_key(head: Clause) -> Text {
+  if head.value.is_empty() { fail Mistake { message: "the {head.keyword} needs a name" } }
+  unicode.name_key(head.value)
+}
+
+// Reads the rest of a line that `declare` accepted.
+fn Reader.describe(edit self, line: Line) {
+  var keywords = Set<Text>()
+  for clause in line.clauses {
+    is_list = clause.keyword is "in" | "with" | "without"
+    if not is_list and not keywords.add(clause.keyword) { fail repeated(clause.keyword) }
+  }
+
+  match line.head.keyword {
+    "guest" => @describe_guest(line)
+    "outfit" => @describe_outfit(line)
+    "photo" => @describe_photo(line)
+    _ if not line.clauses.is_empty() => fail unexpected(line.clauses[0], "the end of the line")
+    "circle" => {}
+    else => @describe_setting(line.head)
+  }
+}
+
+fn Reader.describe_setting(edit self, setting: Clause) {
+  match setting.keyword {
+    "start" => @settings.start = read_time(setting)
+    "end" => @settings.end = read_time(setting)
+    "pose" => @settings.pose = read_length(setting)
+    "step" => @settings.step = read_length(setting)
+    "elder-weight" => @settings.elder_weight = read_weight(setting)
+    else => panic("declare accepts no other keyword")
+  }
+}
+
+fn Reader.describe_guest(edit self, line: Line) {
+  :guest(id) = @party(line.head.value) else panic("declare added this guest")
+  @circles[everyone].push(id)
+  for clause in line.clauses {
+    match clause.keyword {
+      "elder" => {
+        if not clause.value.is_empty() { fail bad_value(clause, "nothing after it") }
+        @guests[id].is_elder = true
+        @circles[elders].push(id)
+      }
+      "in" => for name in read_names(clause) { @circles[@declared_circle(name)].push(id) }
+      "arrives" => @guests[id].arrives = read_time(clause)
+      "leaves" => @guests[id].leaves = read_time(clause)
+      else => fail unexpected(clause, "elder, in, arrives or leaves")
+    }
+  }
+
+  if @guests[id].leaves < @guests[id].arrives {
+    fail Mistake { message: "the guest leaves before arriving. {after_midnight}" }
+  }
+}
+
+fn Reader.describe_outfit(edit self, line: Line) {
+  id = @outfit_id(line.head.value)
+  edit outfit = @outfits[id]
+  for clause in line.clauses {
+    match clause.keyword {
+      "change" if id == 0 => fail Mistake { message: "the first outfit needs no change" }
+      "change" => outfit.change = read_length(clause)
+      "from" => outfit.from = read_time(clause)
+      "until" => outfit.until = read_time(clause)
+      else => fail unexpected(clause, "change, from or until")
+    }
+  }
+
+  if outfit.until < outfit.from {
+    fail Mistake { message: "until is earlier than from. {after_midnight}" }
+  }
+
+  if id > 0 and not line.clauses.any(clause => clause.keyword == "change") {
+    fail Mistake { message: "say how long the change takes, as in: ; change 15m" }
+  }
+}
+
+fn Reader.describe_photo(edit self, line: Line) {
+  var request = Request { title: line.head.value, included: [], excluded: [], outfit: none }
+  for clause in line.clauses {
+    match clause.keyword {
+      "with" => request.included += read_names(clause).map(name => @party(name))
+      "without" => request.excluded += read_names(clause).map(name => @party(name))
+      "outfit" => request.outfit = @outfit_id(clause.value)
+      else => fail unexpected(clause, "with, without or outfit")
+    }
+  }
+
+  if request.included.is_empty() {
+    fail Mistake { message: "say who is in the photo, as in: ; with Ada, Okafor family" }
+  }
+
+  @requests.push(request)
+}
+
+fn Reader.party(self, name: Str) -> Party {
+  @parties.get(unicode.name_key(name)) else fail unknown("guest or circle", name)
+}
+
+fn Reader.declared_circle(self, name: Str) -> CircleId {
+  some(:circle(id)) = @parties.get(unicode.name_key(name)) else fail unknown("circle", name)
+  if id == everyone or id == elders {
+    fail Mistake { message: "\"{name}\" is a built-in circle, which fills itself" }
+  }
+
+  id
+}
+
+fn Reader.outfit_id(self, name: Str) -> OutfitId {
+  @outfit_ids.get(unicode.name_key(name)) else fail unknown("outfit", name)
+}
+
+fn Reader.finish(self) -> Wedding {
+  Wedding {
+    settings: @settings,
+    guests: @guests,
+    outfits: if @outfits.is_empty() { [Outfit { name: "" }] } else { @outfits },
+    photos: @requests.map(request => {
+      Photo { title: request.title, people: @people(request), outfit: request.outfit }
+    }),
+  }
+}
+
+fn Reader.people(self, request: Request) -> List<GuestId> {
+  @members(request.included).difference(@members(request.excluded)).keys().sorted()
+}
+
+fn Reader.members(self, parties: [Party]) -> Set<GuestId> {
+  var members = Set<GuestId>()
+  for party in parties {
+    match party {
+      :guest(id) => members.add(id)
+      :circle(id) => members.extend(@circles[id])
+    }
+  }
+
+  members
+}
+
+fn read_names(clause: Clause) -> List<Str> {
+  names = clause.value.split(',').map(name => name.trim())
+  if names.any(name => name.is_empty()) { fail bad_value(clause, "names with commas between") }
+  names
+}
+
+fn read_time(clause: Clause) -> Time {
+  times.parse_time(clause.value)
+    else fail bad_value(clause, "a 24-hour time such as 09:30 or 14:00")
+}
+
+fn read_length(clause: Clause) -> Seconds {
+  times.parse_length(clause.value) else fail bad_value(clause, "a length such as 45s or 15m")
+}
+
+fn read_weight(clause: Clause) -> ElderWeight {
+  if clause.value.parse_digits(10) is some(n) and ElderWeight.of(n) is some(weight) {
+    return weight
+  }
+
+  fail bad_value(clause, "a number from 1 to 1000")
+}
+
+fn repeated(name: Str) -> Mistake { Mistake { message: "\"{name}\" is given twice" } }
+
+fn unknown(kind: Str, name: Str) -> Mistake {
+  Mistake { message: "there's no {kind} called \"{name}\"" }
+}
+
+fn unexpected(clause: Clause, expected: Str) -> Mistake {
+  Mistake { message: "expected {expected}, but found \"{clause.keyword}\"" }
+}
+
+fn bad_value(clause: Clause, expected: Str) -> Mistake {
+  Mistake { message: "{clause.keyword} needs {expected}, but found \"{clause.value}\"" }
+}

@@ -1,0 +1,111 @@
+const family = """
+  # Names may be used before they're declared.
+  photo All Okafors; with Okafors
+  photo Grown-ups; with everyone; without Children; outfit Lace
+  photo Seniors #1; with elders, Tunde, tunde
+  photo Barred; without Children; with Obi, Ada
+
+  start 13:00
+  circle Okafors
+  circle Children
+  outfit Aso-oke; until 15:00
+  outfit Lace; change 20m; from 15:30
+  guest Ada; in Okafors
+  guest Tunde
+  guest Mama Nkechi; elder; in Okafors; arrives 13:30; leaves 16:00
+  guest Obi; in Okafors, Children
+  """
+
+fn mistakes_in(text: Str) -> List<Text> {
+  _ = read(text) catch mistakes { return mistakes.messages }
+  []
+}
+
+test "a photo has those who are included, less those who are excluded" {
+  expect read(family).photos == [
+    Photo { title: "All Okafors", people: [0, 2, 3] },
+    Photo { title: "Grown-ups", people: [0, 1, 2], outfit: 1 },
+    Photo { title: "Seniors #1", people: [1, 2] },
+    Photo { title: "Barred", people: [0] },
+  ]
+}
+
+test "guests and outfits keep their times" {
+  wedding = read(family)
+  expect wedding.guests[1] == Guest { name: "Tunde" }
+  expect wedding.guests[2]
+    == Guest { name: "Mama Nkechi", is_elder: true, arrives: 48_600, leaves: 57_600 }
+  expect wedding.outfits == [
+    Outfit { name: "Aso-oke", until: 54_000 },
+    Outfit { name: "Lace", change: 1200, from: 55_800 },
+  ]
+}
+
+test "settings have defaults, apart from the start" {
+  expect read("start 13:00").settings
+    == Settings { start: 46_800, end: 86_400, pose: 60, step: 3, elder_weight: 10 }
+  expect read("start 01:00\nend 02:00\npose 2m\nstep 5s\nelder-weight 4").settings
+    == Settings { start: 3600, end: 7200, pose: 120, step: 5, elder_weight: 4 }
+  expect mistakes_in("") == ["say when the photos begin, in a line such as: start 13:00"]
+  expect mistakes_in("start 20:00\nend 01:00")
+    == ["the end isn't after the start. For 01:30 the next morning, write 25:30"]
+}
+
+test "case, spacing, line endings and the way that an accent was typed don't matter" {
+  wedding = read(
+    "\u{feff}Start 13:00\r\nGUEST  Chief\tỌlá ;\r\nphoto P; With chief\u{a0}o\u{323}la\u{301}\r\n"
+  )
+  expect wedding.guests[0].name == "Chief Ọlá" and wedding.photos[0].people == [0]
+}
+
+test "every mistake is reported, and one doesn't cause others" {
+  expect mistakes_in("start 13:00\nguest Ada; arrives 2pm\nphoto P; with Ada\nguest Ada") == [
+    "line 2: arrives needs a 24-hour time such as 09:30 or 14:00, but found \"2pm\"",
+    "line 4: \"Ada\" is given twice",
+  ]
+}
+
+// Returns what's wrong with a line that follows some good ones.
+fn mistake(line: Str) -> Text {
+  good = "start 13:00\ncircle Kin\nguest Ada\noutfit Lace\nphoto Bride; with Ada\n"
+  mistakes_in(good + line).join("\n").trim_prefix("line 6: ")
+}
+
+test mistake {
+  "guest Obi; in Kim"                      => `there's no circle called "Kim"`
+  "guest Obi; in Ada"                      => `there's no circle called "Ada"`
+  "photo P; with Adda"                     => `there's no guest or circle called "Adda"`
+  "photo P; with Kin; without Adda"        => `there's no guest or circle called "Adda"`
+  "photo P; with Kin; outfit Lacy"         => `there's no outfit called "Lacy"`
+  "photo P; with Kin,, Ada"                => `with needs names with commas between, but found "Kin,, Ada"`
+  "photo P; with Kin; withot Ada"          => `expected with, without or outfit, but found "withot"`
+  "photo P"                                => "say who is in the photo, as in: ; with Ada, Okafor family"
+  "photo bride; with Kin"                  => `"bride" is given twice`
+  "photo ; with Kin"                       => "the photo needs a name"
+  "circle ADA"                             => `"ADA" is given twice`
+  "circle Elders"                          => `"Elders" is a built-in circle`
+  "circle Friends; with Ada"               => `expected the end of the line, but found "with"`
+  "guest Obi, SAN"                         => "a guest's name can't have a comma"
+  "guest Obi; in elders"                   => `"elders" is a built-in circle, which fills itself`
+  "guest Obi; elder no"                    => `elder needs nothing after it, but found "no"`
+  "guest Obi; comes 14:00"                 => `expected elder, in, arrives or leaves, but found "comes"`
+  "guest Obi; leaves 14:00; leaves 15:00"  => `"leaves" is given twice`
+  "guest Obi; arrives 14:00; leaves 02:00" => "the guest leaves before arriving. {after_midnight}"
+  "guest Obi\u{1b}[2J"                     => "the line has a control character or a direction mark"
+  "outfit lace"                            => `"lace" is given twice`
+  "outfit Gown"                            => "say how long the change takes, as in: ; change 15m"
+  "outfit Gown; change 15"                 => `change needs a length such as 45s or 15m, but found "15"`
+  "outfit Gown; at 15:00"                  => `expected change, from or until, but found "at"`
+  "outfit Gown; from 15:00; until 14:00"   => "until is earlier than from. {after_midnight}"
+  "start 14:00"                            => `"start" is given twice`
+  "elder-weight 0"                         => `elder-weight needs a number from 1 to 1000, but found "0"`
+}
+
+test "other mistakes" {
+  expect mistake("gest Obi").starts_with("expected guest, circle, outfit, photo, start")
+  expect mistakes_in("start 13:00\noutfit Lace; change 5m")
+    == ["line 2: the first outfit needs no change"]
+  expect read(concat(["start 13:00\nguest ", [0xff]])) fails Mistakes {
+    messages: ["line 2: the line isn't UTF-8"],
+  }
+}

@@ -1,0 +1,39 @@
+// What the committee supplies, once every name in it has been looked up.
+import ./times { Seconds, Time }
+
+// These are positions in a Wedding's lists.
+pub type GuestId = Size
+pub type OutfitId = Size
+pub type PhotoId = Size
+
+pub type ElderWeight = Int where 1 <= it <= 1000
+
+pub data Settings {
+  start: Time,
+  end: Time = times.midnight,
+  pose: Seconds = 60,              // to arrange a group and take its photo
+  step: Seconds = 3,               // for each person who steps in or out
+  elder_weight: ElderWeight = 10,  // how many other guests' waiting an elder's counts as
+}
+
+pub data Guest {
+  name: Text,
+  is_elder: Bool = false,
+  arrives: Time = 0,
+  leaves: Time = times.last_time,
+}
+
+// `change` is how long the couple are away to put the outfit on.
+pub data Outfit { name: Text, change: Seconds = 0, from: Time = 0, until: Time = times.last_time }
+
+// A photo with no outfit can be taken in any of them. Its people are in the guest list's order.
+pub data Photo { title: Text, people: List<GuestId>, outfit: OutfitId? = none }
+
+// The outfits are in the order that they're worn, and the couple start in the first. If the
+// committee lists none, there's one with no name.
+pub data Wedding {
+  settings: Settings,
+  guests: List<Guest>,
+  outfits: List<Outfit>,
+  photos: List<Photo>,
+}
