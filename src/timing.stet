@@ -1,0 +1,62 @@
+// When a photo can be taken, given the one before it. The search and the call sheet both ask here.
+import ./times { Seconds, Time }
+import ./wedding { OutfitId, Photo, Wedding }
+
+// Nobody is kept on the stage if the next photo can't be called within this time.
+const longest_hold: Seconds = 5 * 60
+
+// A photo can't be called before `opens`, and has to be taken by `closes`, in one of the outfits
+// from `first_outfit` to `last_outfit`.
+pub data Needs {
+  opens: Time,
+  closes: Time,
+  headcount: Size,
+  first_outfit: OutfitId,
+  last_outfit: OutfitId,
+}
+
+pub fn needs_of(wedding: Wedding, photo: Photo) -> Needs {
+  var opens = wedding.settings.start, closes = wedding.settings.end
+  for id in photo.people {
+    opens = max(opens, wedding.guests[id].arrives)
+    closes = min(closes, wedding.guests[id].leaves)
+  }
+
+  Needs {
+    opens,
+    closes,
+    headcount: photo.people.size,
+    first_outfit: photo.outfit else 0,
+    last_outfit: photo.outfit else (wedding.outfits.size - 1),
+  }
+}
+
+// A photo's people are called in at `called`, and those who aren't in the next one step out at
+// `taken`. `staying` of them were already there from the photo before.
+pub data Slot { outfit: OutfitId, called: Time, taken: Time, headcount: Size, staying: Size }
+
+// The empty stage that the first photo follows.
+pub fn opening(wedding: Wedding) -> Slot {
+  start = wedding.settings.start
+  Slot { outfit: 0, called: start, taken: start, headcount: 0, staying: 0 }
+}
+
+// Returns the slot that a photo gets if it follows `before`, with which it has `shared` people in
+// common, or none if it doesn't fit. The couple only change if the photo needs them to.
+pub inline fn next_slot(wedding: Wedding, before: Slot, needs: Needs, shared: Size) -> Slot? {
+  step = wedding.settings.step
+  for id in max(before.outfit, needs.first_outfit)..=needs.last_outfit {
+    outfit = wedding.outfits[id]
+    is_change = id != before.outfit
+    ready = max(needs.opens, outfit.from)
+    staying = if is_change or ready > before.taken + longest_hold { 0 } else { shared }
+    cleared = before.taken + step * (before.headcount - staying)
+    called = max(ready, if is_change { cleared + outfit.change } else { cleared })
+    taken = called + step * (needs.headcount - staying) + wedding.settings.pose
+    if taken <= min(needs.closes, outfit.until) {
+      return Slot { outfit: id, called, taken, headcount: needs.headcount, staying }
+    }
+  }
+
+  none
+}
