@@ -1,0 +1,60 @@
+// Made-up weddings for the other tests.
+import random
+import ./times { Time }
+import ./wedding { Guest, Outfit, Photo, Settings, Wedding }
+
+const start = 13 * 3600
+
+// Some photos are empty, and the times are tight enough that some often don't fit.
+pub fn random_wedding(seed: Int, guest_count: Size, photo_count: Size) -> Wedding {
+  var rng = random.new(seed)
+  minutes = 10 + 4 * photo_count
+  settings = Settings {
+    start,
+    end: if rng.chance(0.3) { time_within(edit rng, 1, minutes) } else { times.midnight },
+    pose: 45 * rng.below(4),
+    step: 7 * rng.below(4),
+    elder_weight: 1 + rng.below(20),
+  }
+
+  guests = List.filled_by(guest_count, id => random_guest(edit rng, id, minutes))
+  outfits = List.filled_by(1 + rng.below(3), id => random_outfit(edit rng, id, minutes))
+  photos =
+    List.filled_by(photo_count, id => { random_photo(edit rng, id, guest_count, outfits.size) })
+  Wedding { settings, guests, outfits, photos }
+}
+
+fn time_within(edit rng: random.Rng, first_minute: Int, last_minute: Int) -> Time {
+  start + 60 * rng.between(first_minute, last_minute)
+}
+
+fn random_guest(edit rng: random.Rng, id: Int, minutes: Int) -> Guest {
+  var guest = Guest { name: "G{id}", is_elder: rng.chance(0.3) }
+  if rng.chance(0.25) { guest.arrives = time_within(edit rng, -5, minutes / 2) }
+  if rng.chance(0.25) {
+    guest.leaves = max(guest.arrives, time_within(edit rng, -2, minutes))
+  }
+
+  guest
+}
+
+fn random_outfit(edit rng: random.Rng, id: Int, minutes: Int) -> Outfit {
+  var outfit = Outfit { name: "O{id}", change: if id == 0 { 0 } else { 90 * rng.below(4) } }
+  if rng.chance(0.25) { outfit.from = time_within(edit rng, 0, minutes / 2) }
+  if rng.chance(0.25) {
+    outfit.until = max(outfit.from, time_within(edit rng, 0, minutes))
+  }
+
+  outfit
+}
+
+fn random_photo(edit rng: random.Rng, id: Int, guest_count: Size, outfit_count: Size) -> Photo {
+  var photo = Photo { title: "P{id}", people: [] }
+  share = 0.1 + 0.4 * rng.float()
+  for guest in 0..guest_count {
+    if rng.chance(share) { photo.people.push(guest) }
+  }
+
+  if rng.chance(0.6) { photo.outfit = rng.below(outfit_count) }
+  photo
+}

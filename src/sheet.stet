@@ -1,0 +1,86 @@
+// Turns a running order into the announcer's calls and the guests' release times. The rules hold
+// here for any order at all, so a poor order can waste time but can't call the wrong people.
+import ./times { Time }
+import ./timing { Slot }
+import ./wedding { GuestId, PhotoId, Wedding }
+
+// `step_in` is called at `slot.called`, and `step_out` once the photo is taken, at `slot.taken`.
+pub data Shot { photo: PhotoId, slot: Slot, step_in: List<GuestId>, step_out: List<GuestId> }
+
+// `releases` has an item for each guest, which is none if they're in no shot.
+pub data Sheet { shots: List<Shot>, unscheduled: List<PhotoId>, releases: List<Time?> }
+
+data Booking { photo: PhotoId, slot: Slot }
+
+// Follows `order`, passing over any photo that's empty, is already booked or doesn't fit there.
+pub fn build(wedding: Wedding, order: [PhotoId]) -> Sheet {
+  bookings = book(wedding, order)
+  shots = List.filled_by(bookings.size, at => shot_at(wedding, bookings, at))
+  Sheet { shots, unscheduled: left_out(wedding, shots), releases: release_times(wedding, shots) }
+}
+
+fn book(wedding: Wedding, order: [PhotoId]) -> List<Booking> {
+  var bookings = List<Booking>()
+  for photo in order {
+    if bookings.any(booking => booking.photo == photo) { continue }
+    slot = slot_after(wedding, bookings, photo) else continue
+    bookings.push(Booking { photo, slot })
+  }
+
+  bookings
+}
+
+fn slot_after(wedding: Wedding, bookings: [Booking], id: PhotoId) -> Slot? {
+  photo = wedding.photos[id]
+  if photo.people.is_empty() { return none }
+  needs = timing.needs_of(wedding, photo)
+  last = bookings.last() else return timing.next_slot(wedding, timing.opening(wedding), needs, 0)
+  newcomers = without(photo.people, wedding.photos[last.photo].people)
+  timing.next_slot(wedding, last.slot, needs, photo.people.size - newcomers.size)
+}
+
+fn shot_at(wedding: Wedding, bookings: [Booking], at: Size) -> Shot {
+  people = wedding.photos[bookings[at].photo].people
+  Shot {
+    photo: bookings[at].photo,
+    slot: bookings[at].slot,
+    step_in: if is_stage_held(bookings, at) {
+      without(people, wedding.photos[bookings[at - 1].photo].people)
+    } else {
+      people
+    },
+    step_out: if is_stage_held(bookings, at + 1) {
+      without(people, wedding.photos[bookings[at + 1].photo].people)
+    } else {
+      people
+    },
+  }
+}
+
+// Whether those who are in both this booking and the one before it stay on the stage between them.
+fn is_stage_held(bookings: [Booking], at: Int) -> Bool {
+  0 < at < bookings.size and bookings[at].slot.staying > 0
+}
+
+fn without(people: [GuestId], others: [GuestId]) -> List<GuestId> {
+  excluded = Set.of(others)
+  people.filter(guest => not excluded.has(guest))
+}
+
+fn left_out(wedding: Wedding, shots: [Shot]) -> List<PhotoId> {
+  var unscheduled = List<PhotoId>()
+  for photo in 0..wedding.photos.size {
+    if not shots.any(shot => shot.photo == photo) { unscheduled.push(photo) }
+  }
+
+  unscheduled
+}
+
+fn release_times(wedding: Wedding, shots: [Shot]) -> List<Time?> {
+  var releases: List<Time?> = List.filled(wedding.guests.size, none)
+  for shot in shots {
+    for guest in wedding.photos[shot.photo].people { releases[guest] = shot.slot.taken }
+  }
+
+  releases
+}
