@@ -1,14 +1,14 @@
 // Turns a running order into the announcer's calls and the guests' release times. The rules hold
 // here for any order at all, so a poor order can waste time but can't call the wrong people.
-import ./times { Time }
 import ./timing { Slot }
 import ./wedding { GuestId, PhotoId, Wedding }
 
 // `step_in` is called at `slot.called`, and `step_out` once the photo is taken, at `slot.taken`.
 pub data Shot { photo: PhotoId, slot: Slot, step_in: List<GuestId>, step_out: List<GuestId> }
 
-// `releases` has an item for each guest, which is none if they're in no shot.
-pub data Sheet { shots: List<Shot>, unscheduled: List<PhotoId>, releases: List<Time?> }
+// For each guest, `last_shots` has the position of the shot after which they're released, or none
+// if they're in no shot.
+pub data Sheet { shots: List<Shot>, unscheduled: List<PhotoId>, last_shots: List<Size?> }
 
 data Booking { photo: PhotoId, slot: Slot }
 
@@ -16,7 +16,7 @@ data Booking { photo: PhotoId, slot: Slot }
 pub fn build(wedding: Wedding, order: [PhotoId]) -> Sheet {
   bookings = book(wedding, order)
   shots = List.filled_by(bookings.size, at => shot_at(wedding, bookings, at))
-  Sheet { shots, unscheduled: left_out(wedding, shots), releases: release_times(wedding, shots) }
+  Sheet { shots, unscheduled: left_out(wedding, shots), last_shots: last_shots(wedding, shots) }
 }
 
 fn book(wedding: Wedding, order: [PhotoId]) -> List<Booking> {
@@ -76,11 +76,11 @@ fn left_out(wedding: Wedding, shots: [Shot]) -> List<PhotoId> {
   unscheduled
 }
 
-fn release_times(wedding: Wedding, shots: [Shot]) -> List<Time?> {
-  var releases: List<Time?> = List.filled(wedding.guests.size, none)
-  for shot in shots {
-    for guest in wedding.photos[shot.photo].people { releases[guest] = shot.slot.taken }
+fn last_shots(wedding: Wedding, shots: [Shot]) -> List<Size?> {
+  var last: List<Size?> = List.filled(wedding.guests.size, none)
+  for at, shot in shots {
+    for guest in wedding.photos[shot.photo].people { last[guest] = at }
   }
 
-  releases
+  last
 }

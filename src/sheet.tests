@@ -21,7 +21,7 @@ test "only those who have to move are called, but a change clears the stage" {
   expect sheet.shots.map(shot => "{shot.step_in} {shot.step_out}")
     == ["[0, 2] [2]", "[1] [0, 1]", "[0, 1] [0, 1]"]
   expect sheet.unscheduled == []
-  expect sheet.releases == [47_580, 47_580, 46_860, none]
+  expect sheet.last_shots == [2, 2, 0, none]
 }
 
 test "a photo that comes too late for its guest or its outfit is left out" {

@@ -1,0 +1,16 @@
+import ./reader
+
+test "a long call is broken between names, by their width on the page" {
+  var file = "start 13:00\nphoto All; with everyone\n"
+  for n in 0..6 { file.add("guest Olóyè Adébáyọ̀ Ọláòṣebìkan {n}\n") }
+  wedding = reader.read(file)
+  expect render(wedding, sheet.build(wedding, [0])).contains("""
+    CALL SHEET
+
+    1. All
+      13:00  Step in: Olóyè Adébáyọ̀ Ọláòṣebìkan 0, Olóyè Adébáyọ̀ Ọláòṣebìkan 1,
+               Olóyè Adébáyọ̀ Ọláòṣebìkan 2, Olóyè Adébáyọ̀ Ọláòṣebìkan 3, Olóyè Adébáyọ̀ Ọláòṣebìkan 4,
+               Olóyè Adébáyọ̀ Ọláòṣebìkan 5
+      13:01  Take the photo, with 6 people
+    """)
+}
