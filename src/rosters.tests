@@ -1,0 +1,23 @@
+import ./samples
+
+fn expect_plain_overlaps(wedding: Wedding) {
+  overlaps = Overlaps.of(Rosters.of(wedding), wedding.photos.size)
+  for a, first in wedding.photos {
+    for b, second in wedding.photos {
+      expect overlaps.shared(a, b) == Set.of(first.people).intersection(Set.of(second.people)).size
+    }
+  }
+}
+
+test "every pair's overlap is what sets would give" (seed: u32, guest_count: u8) {
+  expect_plain_overlaps(samples.random_wedding(seed, 4 * Int(guest_count), 5))
+}
+
+test "rows that are full, or just fill or overflow a vector" {
+  guest_count = each(0, 1, 255, 256, 257, 512, 513, 9000)
+  are_elders = each(false, true)
+  var wedding = samples.random_wedding(1, guest_count, 3)
+  for edit guest in wedding.guests { guest.is_elder = are_elders }
+  wedding.photos[1].people = List.filled_by(guest_count, id => Size(id))
+  expect_plain_overlaps(wedding)
+}
