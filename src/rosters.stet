@@ -62,3 +62,51 @@ inline fn count_shared(a: [u8], b: [u8]) -> Int {
   for i in 0..a.size { count += (a[i] & b[i]).count_ones() }
   count
 }
+
+// Finds who is released after each photo of `order`, by going through it backwards. `needed` starts
+// as the row of those who are in photos after these, and gains each photo's people in turn. An
+// elder weighs `elder_weight`, and anyone else 1.
+pub simd fn Rosters.weigh_releases(
+  self,
+  order: [PhotoId],
+  elder_weight: Int,
+  edit needed: [u8],
+  edit weights: [Int],
+) {
+  require needed.size == @row_bytes, weights.size == order.size
+
+  for at, photo in reverse order {
+    row = @row(photo)
+    elders = add_and_count_new(edit needed[..@elder_bytes], row[..@elder_bytes])
+    others = add_and_count_new(edit needed[@elder_bytes..], row[@elder_bytes..])
+    weights[at] = elder_weight * elders + others
+  }
+}
+
+inline fn add_and_count_new(edit set: [u8], row: [u8]) -> Int {
+  require set.size == row.size
+
+  var count = 0
+  for i in 0..row.size {
+    count += (row[i] & ~set[i]).count_ones()
+    set[i] |= row[i]
+  }
+
+  count
+}
+
+// Makes each row of `needed` but the last into the union of its photo and the row after it.
+pub simd fn Rosters.accumulate(self, order: [PhotoId], edit needed: [u8]) {
+  require needed.size == (order.size + 1) * @row_bytes
+
+  for at, photo in reverse order {
+    split = (at + 1) * @row_bytes
+    unite(edit needed[at * @row_bytes..split], needed[split..split + @row_bytes], @row(photo))
+  }
+}
+
+inline fn unite(edit union: [u8], a: [u8], b: [u8]) {
+  require a.size == union.size, b.size == union.size
+
+  for i in 0..union.size { union[i] = a[i] | b[i] }
+}
