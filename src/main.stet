@@ -5,6 +5,7 @@ import cli
 import io
 import ./reader
 import ./report
+import ./search
 import ./sheet
 
 const program = "photo-order"
@@ -27,7 +28,7 @@ fn main() -> u8 {
     return 1
   }
 
-  order = List.filled_by(wedding.photos.size, id => Size(id))
+  order = search.best_order(wedding)
   io.write_stdout(report.render(wedding, sheet.build(wedding, order))) catch e {
     return io.report(3, "photo-order: the output is incomplete: {e}")
   }

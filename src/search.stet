@@ -1,0 +1,42 @@
+// Looks for a good running order. It only proposes one, and the sheet module makes the calls.
+import parallel
+import ./drafts { Draft }
+import ./plan { Change, Plan, Problem, Score }
+import ./wedding { PhotoId, Wedding }
+
+pub fn best_order(wedding: Wedding) -> List<PhotoId> {
+  problem = Problem.of(wedding)
+  plans = parallel.map(Draft.all, draft => Plan.of(problem, draft.order(problem)))
+  var best = copy plans.min_by(plan => plan.score) else panic("there's a plan for each draft")
+  fill_gaps(edit best, problem)
+  best.order()
+}
+
+// Adds photos until none of those that are left out fits anywhere without pushing another out.
+fn fill_gaps(edit plan: Plan, problem: Problem) {
+  loop {
+    missing = plan.score.missing
+    for photo in plan.left_out.sorted() { add_if_it_fits(edit plan, problem, photo) }
+    if plan.score.missing == missing { return }
+  }
+}
+
+fn add_if_it_fits(edit plan: Plan, problem: Problem, photo: PhotoId) {
+  var best: (Score, Size)? = none
+  for at in 0..=plan.order().size {
+    score = score_with(edit plan, problem, photo, at) else continue
+    if best is not some((best_score, _)) or score < best_score { best = (score, at) }
+  }
+
+  (_, best_at) = best else return
+  _ = score_with(edit plan, problem, photo, best_at)
+  plan.accept(problem)
+}
+
+fn score_with(edit plan: Plan, problem: Problem, photo: PhotoId, at: Size) -> Score? {
+  if not plan.propose(problem, Change { from: at, to: at, photos: [photo], added: [photo] }) {
+    return none
+  }
+
+  plan.proposal_score(problem)
+}
