@@ -1,4 +1,4 @@
-// photo-order [FILE]
+// photo-order [--effort N] [FILE]
 //
 // Reads the committee's file, and prints the announcer's call sheet and each guest's release time.
 import cli
@@ -13,9 +13,10 @@ const program = "photo-order"
 // Orders a wedding's group photos, and prints the call sheet and each guest's release time.
 data Options {
   file: cli.File?,  // the guests, outfits and photos, which are otherwise read from standard input
+  effort: search.Effort = search.usual_effort,  // how long to search for a better order
 }
 
-Options is cli.Cli { file as "FILE" }
+Options is cli.Cli { file as "FILE", effort as "--effort N" }
 
 fn main() -> u8 {
   options = cli.read<Options>(program) catch e { return cli.report(e) }
@@ -28,7 +29,7 @@ fn main() -> u8 {
     return 1
   }
 
-  order = search.best_order(wedding)
+  order = search.best_order(wedding, options.effort)
   io.write_stdout(report.render(wedding, sheet.build(wedding, order))) catch e {
     return io.report(3, "photo-order: the output is incomplete: {e}")
   }

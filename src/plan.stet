@@ -43,6 +43,7 @@ pub data Score {
   missing: Int,       // how many wanted photos are left out
   missing_rank: Int,  // lower if those photos are further down the committee's list
   cost: Int,          // the guests' weighted waiting, in seconds, plus the cost of their steps
+  steps_in: Int = 0,
 }
 
 pub Score is Ordered
@@ -174,6 +175,7 @@ pub fn Plan.proposal_score(edit self, problem: Problem) -> Score {
     missing: @score.missing - @added.size + @dropped.size,
     missing_rank: @score.missing_rank + @added.sum() - @dropped.sum(),
     cost: waiting + 2 * steps_in * step_cost,
+    steps_in,
   }
 
   @proposed_score

@@ -5,12 +5,14 @@ import ./sheet
 
 fn expect_agrees_with_sheet(problem: Problem, plan: Plan) {
   wedding = problem.wedding
-  expect sheet.build(wedding, plan.order()).shots.map(shot => shot.slot) == plan.current.slots
+  shots = sheet.build(wedding, plan.order()).shots
+  expect shots.map(shot => shot.slot) == plan.current.slots
   expect (copy plan.order() + plan.left_out).sorted() == problem.wanted
 
+  steps_in = shots.sum(shot => shot.step_in.size)
   (_, _, cost) = model.score(wedding, plan.order())
   expect plan.score
-    == Score { missing: plan.left_out.size, missing_rank: -plan.left_out.sum(), cost }
+    == Score { missing: plan.left_out.size, missing_rank: -plan.left_out.sum(), cost, steps_in }
 }
 
 // Shuffles a stretch of the order, and may add a photo to it or remove one.

@@ -1,7 +1,8 @@
 // Made-up weddings for the other tests.
 import random
+import ./sheet
 import ./times { Time }
-import ./wedding { Guest, Outfit, Photo, Settings, Wedding }
+import ./wedding { Guest, GuestId, Outfit, Photo, Settings, Wedding }
 
 const start = 13 * 3600
 
@@ -22,6 +23,33 @@ pub fn random_wedding(seed: Int, guest_count: Size, photo_count: Size) -> Weddin
   photos =
     List.filled_by(photo_count, id => { random_photo(edit rng, id, guest_count, outfits.size) })
   Wedding { settings, guests, outfits, photos }
+}
+
+// All of the photos fit, since the times are cut down to what one hidden order needs.
+pub fn tight_wedding(seed: Int, guest_count: Size, photo_count: Size) -> Wedding {
+  var rng = random.new(seed)
+  var wedding = Wedding {
+    settings: Settings { start, step: 10 },
+    guests: List.filled_by(guest_count, id => Guest { name: "G{id}", is_elder: rng.chance(0.3) }),
+    outfits: [Outfit { name: "O0" }],
+    photos: List.filled_by(photo_count, id => {
+      people = Set.of(List.filled_by(1 + rng.below(8), _ => GuestId(rng.below(guest_count))))
+      Photo { title: "P{id}", people: people.keys().sorted() }
+    }),
+  }
+
+  var hidden_order = List.filled_by(photo_count, id => Size(id))
+  rng.shuffle(edit hidden_order)
+  shots = sheet.build(wedding, hidden_order).shots
+  for id, edit guest in wedding.guests {
+    first = shots.first_where(shot => shot.step_in.has(id)) else continue
+    last = shots.last_where(shot => shot.step_out.has(id)) else continue
+    if rng.chance(0.3) { guest.arrives = first.slot.called }
+    if rng.chance(0.3) { guest.leaves = last.slot.taken }
+  }
+
+  wedding.settings.end = shots[photo_count - 1].slot.taken
+  wedding
 }
 
 fn time_within(edit rng: random.Rng, first_minute: Int, last_minute: Int) -> Time {

@@ -1,15 +1,32 @@
 // Looks for a good running order. It only proposes one, and the sheet module makes the calls.
 import parallel
+import ./anneal
 import ./drafts { Draft }
 import ./plan { Change, Plan, Problem, Score }
 import ./wedding { PhotoId, Wedding }
 
-pub fn best_order(wedding: Wedding) -> List<PhotoId> {
+// The search's time is in proportion to this.
+pub type Effort = Int where 0 <= it <= 100_000
+pub const usual_effort: Effort = 10
+
+pub fn best_order(wedding: Wedding, effort: Effort = usual_effort) -> List<PhotoId> {
   problem = Problem.of(wedding)
-  plans = parallel.map(Draft.all, draft => Plan.of(problem, draft.order(problem)))
+  tries = effort * tries_per_effort(problem)
+  plans = parallel.map(Draft.all, draft => {
+    anneal.improve(problem, Plan.of(problem, draft.order(problem)), tries, seed: Int(draft))
+  })
+
   var best = copy plans.min_by(plan => plan.score) else panic("there's a plan for each draft")
   fill_gaps(edit best, problem)
   best.order()
+}
+
+// There are about as many changes to try as pairs of photos. But a try takes longer with more
+// photos and longer rows, so a very large wedding gets fewer, to keep the whole search to seconds.
+fn tries_per_effort(problem: Problem) -> Int {
+  photos = problem.wanted.size
+  work_per_try = max(photos, 1) * (1 + problem.rosters.row_bytes / 512)
+  min(10 * photos * (photos + 30), 50_000_000 / work_per_try)
 }
 
 // Adds photos until none of those that are left out fits anywhere without pushing another out.

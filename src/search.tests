@@ -35,14 +35,14 @@ test "a guest who leaves early goes first, and one who arrives late goes last" {
 
 test "the order is one that the sheet can follow, and no worse than the one requested" (seed: u32) {
   wedding = samples.random_wedding(seed, 10, 8)
-  order = best_order(wedding)
+  order = best_order(wedding, effort: 1)
   expect sheet.build(wedding, order).shots.map(shot => shot.photo) == order
   expect model.score(wedding, order) <= model.score(wedding, [0, 1, 2, 3, 4, 5, 6, 7])
 }
 
 test "a photo is only left out if there's no room for it anywhere in the order" (seed: u32) {
   wedding = samples.random_wedding(seed, 10, 8)
-  order = best_order(wedding)
+  order = best_order(wedding, effort: each(0, 1))
   for photo in sheet.build(wedding, order).unscheduled {
     for at in 0..=order.size {
       var longer = copy order
@@ -50,4 +50,85 @@ test "a photo is only left out if there's no room for it anywhere in the order" 
       expect sheet.build(wedding, longer).shots.size <= order.size
     }
   }
+}
+
+test "an elder goes before a few other guests, unless the weight says otherwise" {
+  file = """
+    guest A
+    guest B
+    guest C
+    guest Mama; elder
+    photo Friends; with A, B, C
+    photo Mama; with Mama
+    """
+  expect titles_in_order(file) == "Mama Friends"
+  expect titles_in_order("elder-weight 1\n{file}") == "Friends Mama"
+}
+
+test "photos that share people go together, even if stepping takes no time" {
+  expect titles_in_order("""
+    step 0s
+    guest A; elder
+    guest B
+    guest C
+    guest D
+    guest E
+    photo CD; with C, D
+    photo AB; with A, B
+    photo DE; with D, E
+    photo BC; with B, C
+    """)
+    == "AB BC CD DE"
+}
+
+test "if only one of two photos fits, it's the one listed first, even if its elders then wait" {
+  expect titles_in_order("""
+    end 13:02
+    guest Mama; elder
+    guest Papa; elder
+    guest Friend
+    photo Parents; with Mama, Papa
+    photo Friend; with Friend
+    """)
+    == "Parents"
+}
+
+test "one late guest's photo doesn't hold up the change and lose two others" {
+  expect titles_in_order("""
+    end 14:00
+    guest Ada
+    guest Late; arrives 13:55
+    outfit First
+    outfit Second; change 10m
+    photo Late; with Late; outfit First
+    photo A; with Ada; outfit Second
+    photo B; with Ada; outfit Second
+    """) is "A B" | "B A"
+}
+
+// Tries every order that begins with `order`.
+fn best_possible_score(wedding: Wedding, order: [PhotoId]) -> (Int, Int, Int) {
+  var best = model.score(wedding, order)
+  for photo in 0..wedding.photos.size {
+    var longer = copy order
+    longer.push(photo)
+    if sheet.build(wedding, longer).shots.size == longer.size {
+      best = min(best, best_possible_score(wedding, longer))
+    }
+  }
+
+  best
+}
+
+// The seeds are fixed in the next two tests, since no search of this kind can promise the best.
+test "small weddings get the best order that there is" {
+  set_time_limit(120s)
+  wedding = samples.random_wedding(each(0..40), 8, 5)
+  expect model.score(wedding, best_order(wedding)) == best_possible_score(wedding, [])
+}
+
+test "finds room for every photo when the guests' times barely allow it" {
+  set_time_limit(120s)
+  wedding = samples.tight_wedding(each(0..5), 60, 16)
+  expect best_order(wedding, effort: 2).size == 16
 }
