@@ -30,7 +30,8 @@ fn main() -> u8 {
   }
 
   order = search.best_order(wedding, options.effort)
-  io.write_stdout(report.render(wedding, sheet.build(wedding, order))) catch e {
+  text = report.render(wedding, sheet.build(wedding, order))
+  io.with_stdout(add => add(text)) catch e {
     return io.report(3, "photo-order: the output is incomplete: {e}")
   }
 

@@ -99,14 +99,15 @@ test "mistakes are all reported, and no sheet is printed" with scenarios {
   })
 }
 
-test "a missing file, a wrong option and lost output" with scenarios {
+test "a missing file, a wrong option and a closed pipe" with scenarios {
   with_tool(() => {
     expect run_command("x")
       == CommandResult { exit_code: 2, stderr: "photo-order: \"x\": no such file or folder\n" }
     expect run_command("--fast").exit_code == 2
+    expect run_command("--effort 100001 small").exit_code == 2
 
     process = start_command("small")
     process.close_output()
-    expect process.wait_for_exit(1m) == 3
+    expect process.wait_for_exit(1m) == 141
   })
 }
