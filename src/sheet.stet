@@ -1,5 +1,6 @@
 // Turns a running order into the announcer's calls and the guests' release times. The rules hold
 // here for any order at all, so a poor order can waste time but can't call the wrong people.
+import ./rules
 import ./timing { Slot }
 import ./wedding { GuestId, PhotoId, Wedding }
 
@@ -14,12 +15,29 @@ data Booking { photo: PhotoId, slot: Slot }
 
 // Follows `order`, passing over any photo that's empty, is already booked or doesn't fit there.
 pub fn build(wedding: Wedding, order: [PhotoId]) -> Sheet {
+  // Nobody is called before arriving or after leaving.
+  claim every shot in result.shots { rules.suits(wedding, shot.photo, shot.slot) }
+  claim every shot in result.shots {
+    (every guest in shot.step_in { rules.is_there(wedding, guest, shot.slot.called) })
+      and (every guest in shot.step_out { rules.is_there(wedding, guest, shot.slot.taken) })
+  }
+
+  // The outfits come in order.
+  claim every at in 1..result.shots.size {
+    rules.can_follow(wedding, result.shots[at - 1].slot, result.shots[at].slot)
+  }
+
   bookings = book(wedding, order)
   shots = List.filled_by(bookings.size, at => shot_at(wedding, bookings, at))
   Sheet { shots, unscheduled: left_out(wedding, shots), last_shots: last_shots(wedding, shots) }
 }
 
 fn book(wedding: Wedding, order: [PhotoId]) -> List<Booking> {
+  claim every booking in result { rules.suits(wedding, booking.photo, booking.slot) }
+  claim every at in 1..result.size {
+    rules.can_follow(wedding, result[at - 1].slot, result[at].slot)
+  }
+
   var bookings = List<Booking>()
   for photo in order {
     if bookings.any(booking => booking.photo == photo) { continue }
@@ -31,6 +49,11 @@ fn book(wedding: Wedding, order: [PhotoId]) -> List<Booking> {
 }
 
 fn slot_after(wedding: Wedding, bookings: [Booking], id: PhotoId) -> Slot? {
+  claim if result is some(slot) { rules.suits(wedding, id, slot) }
+  claim if result is some(slot) and bookings.last() is some(last) {
+    rules.can_follow(wedding, last.slot, slot)
+  }
+
   photo = wedding.photos[id]
   if photo.people.is_empty() { return none }
   needs = timing.needs_of(wedding, photo)

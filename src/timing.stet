@@ -16,6 +16,14 @@ pub data Needs {
 }
 
 pub fn needs_of(wedding: Wedding, photo: Photo) -> Needs {
+  claim wedding.settings.start <= result.opens and result.closes <= wedding.settings.end
+  claim if photo.outfit is some(id) { result.first_outfit == id and result.last_outfit == id }
+  claim every id in photo.people {
+    id < wedding.guests.size
+      and wedding.guests[id].arrives <= result.opens
+      and result.closes <= wedding.guests[id].leaves
+  }
+
   var opens = wedding.settings.start, closes = wedding.settings.end
   for id in photo.people {
     opens = max(opens, wedding.guests[id].arrives)
@@ -44,6 +52,8 @@ pub fn opening(wedding: Wedding) -> Slot {
 // Returns the slot that a photo gets if it follows `before`, with which it has `shared` people in
 // common, or none if it doesn't fit. The couple only change if the photo needs them to.
 pub inline fn next_slot(wedding: Wedding, before: Slot, needs: Needs, shared: Size) -> Slot? {
+  require shared <= before.headcount, shared <= needs.headcount
+
   step = wedding.settings.step
   for id in max(before.outfit, needs.first_outfit)..=needs.last_outfit {
     outfit = wedding.outfits[id]
