@@ -1,6 +1,7 @@
 // The terms in which the sheet's claims are stated. None of this is built into the program.
+import ./sheet { Shot }
 import ./timing { Slot }
-import ./wedding { Wedding }
+import ./wedding { GuestId, Wedding }
 
 pub spec fn is_there(wedding: Wedding, guest: Int, time: Int) -> Bool {
   0 <= guest < wedding.guests.size
@@ -26,4 +27,66 @@ pub spec fn can_follow(wedding: Wedding, before: Slot, after: Slot) -> Bool {
   if after.outfit == before.outfit { return before.taken <= after.called }
   before.outfit < after.outfit < wedding.outfits.size
     and before.taken + wedding.outfits[after.outfit].change <= after.called
+}
+
+// Whether a guest who has followed every call so far is on the stage for the shot at this position.
+pub spec fn is_on_stage(shots: [Shot], at: Int, guest: GuestId) -> Bool {
+  if not 0 <= at < shots.size { return false }
+  shots[at].step_in.has(guest)
+    or (at > 0 and is_on_stage(shots, at - 1, guest) and not shots[at - 1].step_out.has(guest))
+}
+
+pub spec fn is_requested(wedding: Wedding, shot: Shot, guest: GuestId) -> Bool {
+  shot.photo < wedding.photos.size and wedding.photos[shot.photo].people.has(guest)
+}
+
+pub spec fn has_its_people(wedding: Wedding, shots: [Shot], at: Int) -> Bool {
+  0 <= at < shots.size and every guest: GuestId {
+    is_on_stage(shots, at, guest) == is_requested(wedding, shots[at], guest)
+  }
+}
+
+pub spec fn calls_only_its_people(wedding: Wedding, shot: Shot) -> Bool {
+  (every guest in shot.step_in { is_requested(wedding, shot, guest) })
+    and (every guest in shot.step_out { is_requested(wedding, shot, guest) })
+}
+
+// Everyone in the shot at this position is released after it or after a later one.
+pub spec fn releases_none_before(
+  wedding: Wedding,
+  shots: [Shot],
+  last_shots: [Size?],
+  at: Int,
+) -> Bool {
+  0 <= at < shots.size
+    and shots[at].photo < wedding.photos.size
+    and every guest in wedding.photos[shots[at].photo].people {
+      guest < last_shots.size and last_shots[guest] is some(last) and at <= last < shots.size
+    }
+}
+
+pub spec fn releases_after_own_photo(wedding: Wedding, shots: [Shot], last_shots: [Size?]) -> Bool {
+  every guest: GuestId {
+    if guest < last_shots.size and last_shots[guest] is some(last) {
+      last < shots.size and is_requested(wedding, shots[last], guest)
+    }
+  }
+}
+
+// If the shot before this one had its people, then the calls between them give this one its own.
+pub spec fn calls_bridge(wedding: Wedding, shots: [Shot], at: Int) -> Bool {
+  0 <= at < shots.size and every guest: GuestId {
+    is_requested(wedding, shots[at], guest)
+      == (shots[at].step_in.has(guest)
+        or (at > 0
+          and is_requested(wedding, shots[at - 1], guest)
+          and not shots[at - 1].step_out.has(guest)))
+  }
+}
+
+pub proof fn calls_add_up(wedding: Wedding, shots: [Shot], at: Int) {
+  require 0 <= at < shots.size, every each in 0..shots.size { calls_bridge(wedding, shots, each) }
+  claim has_its_people(wedding, shots, at)
+
+  if at > 0 { calls_add_up(wedding, shots, at - 1) }
 }

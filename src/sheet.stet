@@ -15,6 +15,12 @@ data Booking { photo: PhotoId, slot: Slot }
 
 // Follows `order`, passing over any photo that's empty, is already booked or doesn't fit there.
 pub fn build(wedding: Wedding, order: [PhotoId]) -> Sheet {
+  // Every photo is taken once or listed once, and never both.
+  claim every photo in 0..wedding.photos.size {
+    result.shots.count(shot => shot.photo == photo) + result.unscheduled.count(id => id == photo)
+      == 1
+  }
+
   // Nobody is called before arriving or after leaving.
   claim every shot in result.shots { rules.suits(wedding, shot.photo, shot.slot) }
   claim every shot in result.shots {
@@ -27,12 +33,27 @@ pub fn build(wedding: Wedding, order: [PhotoId]) -> Sheet {
     rules.can_follow(wedding, result.shots[at - 1].slot, result.shots[at].slot)
   }
 
-  bookings = book(wedding, order)
-  shots = List.filled_by(bookings.size, at => shot_at(wedding, bookings, at))
+  // Following the calls from an empty stage gives each photo exactly its people.
+  claim every at in 0..result.shots.size { rules.has_its_people(wedding, result.shots, at) }
+
+  // Nobody is released while a photo still needs them.
+  claim result.last_shots.size == wedding.guests.size
+  claim every at in 0..result.shots.size {
+    rules.releases_none_before(wedding, result.shots, result.last_shots, at)
+  }
+
+  // Nor is anyone kept for a photo that they aren't in.
+  claim rules.releases_after_own_photo(wedding, result.shots, result.last_shots)
+
+  shots = add_calls(wedding, book(wedding, order))
   Sheet { shots, unscheduled: left_out(wedding, shots), last_shots: last_shots(wedding, shots) }
 }
 
 fn book(wedding: Wedding, order: [PhotoId]) -> List<Booking> {
+  claim every photo in 0..wedding.photos.size {
+    result.count(booking => booking.photo == photo) <= 1
+  }
+
   claim every booking in result { rules.suits(wedding, booking.photo, booking.slot) }
   claim every at in 1..result.size {
     rules.can_follow(wedding, result[at - 1].slot, result[at].slot)
@@ -62,6 +83,27 @@ fn slot_after(wedding: Wedding, bookings: [Booking], id: PhotoId) -> Slot? {
   timing.next_slot(wedding, last.slot, needs, photo.people.size - newcomers.size)
 }
 
+fn add_calls(wedding: Wedding, bookings: [Booking]) -> List<Shot> {
+  claim result.size == bookings.size
+  claim every at, shot in result {
+    shot.photo == bookings[at].photo and shot.slot == bookings[at].slot
+  }
+
+  claim every photo: Int {
+    result.count(shot => shot.photo == photo) == bookings.count(booking => booking.photo == photo)
+  }
+
+  claim every shot in result { rules.calls_only_its_people(wedding, shot) }
+  claim every at in 0..result.size { rules.has_its_people(wedding, result, at) }
+
+  shots = List.filled_by(bookings.size, at => shot_at(wedding, bookings, at))
+  prove every at in 0..shots.size { rules.has_its_people(wedding, shots, at) } by {
+    rules.calls_add_up(wedding, shots, at)
+  }
+
+  shots
+}
+
 fn shot_at(wedding: Wedding, bookings: [Booking], at: Size) -> Shot {
   people = wedding.photos[bookings[at].photo].people
   Shot {
@@ -86,13 +128,26 @@ fn is_stage_held(bookings: [Booking], at: Int) -> Bool {
 }
 
 fn without(people: [GuestId], others: [GuestId]) -> List<GuestId> {
+  claim every guest: GuestId {
+    result.has(guest) == (people.has(guest) and not others.has(guest))
+  }
+
   excluded = Set.of(others)
   people.filter(guest => not excluded.has(guest))
 }
 
 fn left_out(wedding: Wedding, shots: [Shot]) -> List<PhotoId> {
+  claim every photo in 0..wedding.photos.size {
+    result.count(id => id == photo) == if shots.any(shot => shot.photo == photo) { 0 } else { 1 }
+  }
+
   var unscheduled = List<PhotoId>()
   for photo in 0..wedding.photos.size {
+    invariant every each in 0..wedding.photos.size {
+      unscheduled.count(id => id == each)
+        == if each < photo and not shots.any(shot => shot.photo == each) { 1 } else { 0 }
+    }
+
     if not shots.any(shot => shot.photo == photo) { unscheduled.push(photo) }
   }
 
@@ -100,6 +155,10 @@ fn left_out(wedding: Wedding, shots: [Shot]) -> List<PhotoId> {
 }
 
 fn last_shots(wedding: Wedding, shots: [Shot]) -> List<Size?> {
+  claim result.size == wedding.guests.size
+  claim every at in 0..shots.size { rules.releases_none_before(wedding, shots, result, at) }
+  claim rules.releases_after_own_photo(wedding, shots, result)
+
   var last: List<Size?> = List.filled(wedding.guests.size, none)
   for at, shot in shots {
     for guest in wedding.photos[shot.photo].people { last[guest] = at }
