@@ -72,21 +72,3 @@ pub spec fn releases_after_own_photo(wedding: Wedding, shots: [Shot], last_shots
     }
   }
 }
-
-// If the shot before this one had its people, then the calls between them give this one its own.
-pub spec fn calls_bridge(wedding: Wedding, shots: [Shot], at: Int) -> Bool {
-  0 <= at < shots.size and every guest: GuestId {
-    is_requested(wedding, shots[at], guest)
-      == (shots[at].step_in.has(guest)
-        or (at > 0
-          and is_requested(wedding, shots[at - 1], guest)
-          and not shots[at - 1].step_out.has(guest)))
-  }
-}
-
-pub proof fn calls_add_up(wedding: Wedding, shots: [Shot], at: Int) {
-  require 0 <= at < shots.size, every each in 0..shots.size { calls_bridge(wedding, shots, each) }
-  claim has_its_people(wedding, shots, at)
-
-  if at > 0 { calls_add_up(wedding, shots, at - 1) }
-}

@@ -96,12 +96,7 @@ fn add_calls(wedding: Wedding, bookings: [Booking]) -> List<Shot> {
   claim every shot in result { rules.calls_only_its_people(wedding, shot) }
   claim every at in 0..result.size { rules.has_its_people(wedding, result, at) }
 
-  shots = List.filled_by(bookings.size, at => shot_at(wedding, bookings, at))
-  prove every at in 0..shots.size { rules.has_its_people(wedding, shots, at) } by {
-    rules.calls_add_up(wedding, shots, at)
-  }
-
-  shots
+  List.filled_by(bookings.size, at => shot_at(wedding, bookings, at))
 }
 
 fn shot_at(wedding: Wedding, bookings: [Booking], at: Size) -> Shot {
