@@ -18,3 +18,20 @@
    asked for.
 5. Nobody is released while a photo still needs them.
 6. A mistyped name is reported, and never quietly changes who is in a photo.
+
+## Other rules
+- People step out as soon as a photo is taken, unless they're in the next one. Everyone steps out for
+  an outfit change, or if the next photo has to wait more than five minutes for a guest or an outfit.
+- A photo may be taken at the very moment that one of its guests leaves.
+- A guest with no `arrives` or `leaves` is there throughout, and waits from the start or from
+  arriving, whichever is later.
+- A step in or out counts as much as ten minutes' waiting by a guest who isn't an elder.
+- The couple start in the first outfit. They only change when a photo needs it, and may skip an outfit.
+- `from` only says when an outfit can first be photographed. To end the one before it, give that an
+  `until`. No photo at all is taken before the first outfit's `from`, unless it's in a later outfit.
+- Calls show the minute that they fall in, and release times are rounded up to the next minute.
+- A photo that has nobody left in it is unscheduled, and isn't a mistake in the file.
+- A photo is only left out if it fits nowhere in the final order without pushing another out.
+- Names match whatever their case or spacing, but accents count. Guests and circles can't share a
+  name or have a comma in one, and two photos can't share a title.
+- Names in calls and release times are in the guest list's order.
