@@ -40,9 +40,7 @@ test "the order is one that the sheet can follow, and no worse than the one requ
   expect model.score(wedding, order) <= model.score(wedding, [0, 1, 2, 3, 4, 5, 6, 7])
 }
 
-test "a photo is only left out if there's no room for it anywhere in the order" (seed: u32) {
-  wedding = samples.random_wedding(seed, 10, 8)
-  order = best_order(wedding, effort: each(0, 1))
+fn expect_no_room_left(wedding: Wedding, order: [PhotoId]) {
   for photo in sheet.build(wedding, order).unscheduled {
     for at in 0..=order.size {
       var longer = copy order
@@ -50,6 +48,19 @@ test "a photo is only left out if there's no room for it anywhere in the order" 
       expect sheet.build(wedding, longer).shots.size <= order.size
     }
   }
+}
+
+test "a photo is only left out if there's no room for it anywhere in the order" (seed: u32) {
+  wedding = samples.random_wedding(seed, 10, 8)
+  expect_no_room_left(wedding, best_order(wedding, effort: each(0, 1)))
+}
+
+// The search seldom leaves a gap in a small wedding, so this starts with nothing but gaps.
+test "filling the gaps of an empty order leaves no room" (seed: u32) {
+  problem = Problem.of(samples.random_wedding(seed, 10, 8))
+  var empty = Plan.of(problem, [])
+  fill_gaps(edit empty, problem)
+  expect_no_room_left(problem.wedding, empty.order())
 }
 
 test "an elder goes before a few other guests, unless the weight says otherwise" {

@@ -22,6 +22,11 @@ printf 'start 13:00\nguest Ada\nphoto Bride; with Ada\n' > in
 expect_exit 0 "$PROGRAM" in
 expect_text out '13:00  Step in: Ada'
 
+if [ -w /dev/full ]; then
+  expect_exit 3 sh -c '"$PROGRAM" in > /dev/full'
+  expect_text err 'the output is incomplete'
+fi
+
 expect_exit 0 "$PROGRAM" "$(dirname "$0")/../examples/wedding.txt"
 expect_text out 'Photos scheduled: 8 of 9'
 expect_text out 'Step out, free to go: Mama Nnukwu'
