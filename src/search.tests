@@ -1,4 +1,5 @@
 import ./model
+import ./plain_search
 import ./reader
 import ./samples
 import ./sheet
@@ -142,4 +143,16 @@ test "finds room for every photo when the guests' times barely allow it" {
   set_time_limit(120s)
   wedding = samples.tight_wedding(each(0..5), 60, 16)
   expect best_order(wedding, effort: 2).size == 16
+}
+
+fn expect_plain_order(wedding: Wedding, effort: Effort) {
+  expect best_order(wedding, effort) == plain_search.best_order(wedding, effort)
+}
+
+test "gives the plain search's order" (seed: u32, guest_count: u8, photo_count: u8) {
+  expect_plain_order(samples.random_wedding(seed, guest_count % 16, photo_count % 12), 1)
+}
+
+test "gives the plain search's order when the times are tight" (seed: u32) {
+  expect_plain_order(samples.tight_wedding(seed, 30, 10), 1)
 }
