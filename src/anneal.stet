@@ -2,7 +2,8 @@
 // and less often as it cools. It uses fixed seeds and no clock, so the same file always gives the
 // same sheet.
 import ./draws { Draws, Range }
-import ./plan { Change, Plan, Problem, Score }
+import ./plan { Insertion, Move, Outcome, Plan, Score }
+import ./problem { Problem }
 import ./wedding { PhotoId }
 
 // `fitting` makes room for as many photos as it can, and only runs while some are left out. Then
@@ -12,7 +13,9 @@ type Phase = fitting | polishing
 // A number that falls by the same factor at each try of a phase. These were chosen by trial.
 data Cooling { first: F64, last: F64 }
 
-fn Cooling.at(self, progress: F64) -> F64 { @first * (@last / @first).pow(progress) }
+fn Cooling.at(self, done: Int, tries: Int) -> F64 {
+  @first * (@last / @first).pow(F64(done) / F64(tries))
+}
 
 // While fitting: the chance of giving up a photo in the hope of gaining more, the chance of
 // exchanging two whatever that costs, and the temperature, in steps.
@@ -24,158 +27,170 @@ const fitting_range = Range.around(fitting_temperature, fitting_temperature)
 // While polishing: the temperature, as a share of the average photo's cost.
 const polishing_temperature = Cooling { first: 0.3, last: 0.002 }
 
-// The longest run of photos that's moved as one.
-const longest_run = 12
-const single_odds = draws.odds(0.4)
-const even_odds = draws.odds(0.5)
-
 // How often a try adds a photo, if any are left out.
 const fitting_adding_odds = draws.odds(0.5)
 const polishing_adding_odds = draws.odds(0.1)
 
-// The rough temperature is worked out once for this many tries.
+// The longest run of photos that's moved as one, and how often a single photo is chosen outright.
+const longest_run = 12
+const single_odds = draws.odds(0.4)
+const even_odds = draws.odds(0.5)
+
+// What cools is only worked out once in this many tries, unless a choice is close.
 const tries_per_round = 512
 
-type Annealer {
-  plan: Plan,
-  draws: Draws,
-  best_order: List<PhotoId>,
-  best_score: Score,
-  photos: List<PhotoId> = [],  // reused for each change
+// The best order that a search saw.
+pub data Found { order: List<PhotoId>, score: Score }
+
+type Annealer { plan: Plan, draws: Draws, best: Found }
+
+// The result is never worse than the order that it was given.
+pub fn improve(problem: Problem, take order: List<PhotoId>, tries: Int, seed: Int) -> Found {
+  var fitter = Annealer(problem, order, seed, :fitting)
+  fitter.fit(problem, tries)
+  var polisher = Annealer(problem, (take fitter).best.order, seed, :polishing)
+  polisher.polish(problem, tries)
+  polisher.best
 }
 
-// Returns the best plan that it saw, which is never worse than the one it was given.
-pub fn improve(problem: Problem, take plan: Plan, tries: Int, seed: Int) -> Plan {
-  var best = plan
-  for phase in Phase.all {
-    var annealer = Annealer {
-      best_order: best.order(),
-      best_score: best.score,
-      plan: best,
-      draws: Draws(seed, Int(phase)),
-    }
-
-    annealer.run(problem, phase, tries)
-    best = Plan.of(problem, annealer.best_order)
-  }
-
-  best
+fn Annealer.new(problem: Problem, order: [PhotoId], seed: Int, phase: Phase) -> Annealer {
+  plan = Plan.of(problem, order)
+  best = Found { order: plan.order(), score: plan.score }
+  Annealer { plan, draws: Draws(seed, Int(phase)), best }
 }
 
-fn Annealer.run(edit self, problem: Problem, phase: Phase, tries: Int) {
-  photo_cost = F64(@plan.score.cost) / F64(max(@plan.order().size, 1))
-  var temperature = Range { low: 0.0, high: 0.0 }
-  for done in 0..tries {
-    if done % tries_per_round == 0 {
-      temperature = Range.around(
-        photo_cost * polishing_temperature.at(F64(done + tries_per_round) / F64(tries)),
-        photo_cost * polishing_temperature.at(F64(done) / F64(tries)),
-      )
-    }
+simd fn Annealer.fit(edit self, problem: Problem, tries: Int) {
+  for round in 0..tries by tries_per_round {
+    most_loss = Range.around(0.0, loss_chance.at(round, tries)).high
+    for done in round..min(round + tries_per_round, tries) {
+      if @plan.left_out.is_empty() { return }
+      @draws.top_up()
+      if @draws.next() < fitting_adding_odds {
+        insertion = @choose_insertion()
+        outcome = @plan.judge_insertion(problem, insertion) else continue
+        if outcome.changes_nothing() {
+          @plan.send_to_back(insertion.choice)
+          continue
+        }
 
-    @draws.top_up()
-    if phase is :fitting and @plan.left_out.is_empty() { return }
-    if not @propose(problem, phase) { continue }
-    score = @plan.proposal_score(problem)
-    progress = F64(done) / F64(tries)
-    is_accepted = match phase {
-      :fitting => @helps_fitting(score, progress)
-      :polishing =>
-        @helps_polishing(score, temperature, () => photo_cost * polishing_temperature.at(progress))
-    }
+        if outcome.missing > 0 {
+          draw = draws.fraction(@draws.next())
+          if draw > most_loss or draw >= loss_chance.at(done, tries) { continue }
+        } else if outcome.missing == 0 and @draws.next() >= exchange_odds {
+          if not @tolerates_steps(outcome.steps_in) { continue }
+        }
 
-    if not is_accepted { continue }
-    @plan.accept(problem)
-    if score < @best_score { (@best_order, @best_score) = (@plan.order(), score) }
+        @plan.insert(problem, insertion)
+      } else {
+        if @plan.size() < 2 { continue }
+        move = @choose_move()
+        increase = @plan.judge(problem, move) else continue
+        if not @tolerates_steps(increase.steps_in) { continue }
+        @plan.make(problem, move, increase)
+      }
+
+      // The cost that's known may be too low, so it can only show that this isn't the best plan.
+      if @plan.score < @best.score {
+        @plan.settle(problem)
+        @keep_if_best()
+      }
+    }
   }
 }
 
 // Fewer steps leave more time for other photos, whoever has to wait.
-fn Annealer.helps_fitting(edit self, score: Score, progress: F64) -> Bool {
-  now = @plan.score
-  if score.missing < now.missing { return true }
-  if score.missing > now.missing {
-    return draws.fraction(@draws.next()) < loss_chance.at(progress)
-  }
+inline fn Annealer.tolerates_steps(edit self, increase: Int) -> Bool {
+  @draws.tolerates(increase, fitting_range, () => fitting_temperature)
+}
 
-  if score.missing_rank != now.missing_rank and @draws.next() < exchange_odds { return true }
-  @draws.tolerates(score.steps_in - now.steps_in, fitting_range, () => fitting_temperature)
+simd fn Annealer.polish(edit self, problem: Problem, tries: Int) {
+  photo_cost = F64(@plan.score.cost) / F64(max(@plan.size(), 1))
+  for round in 0..tries by tries_per_round {
+    round_end = min(round + tries_per_round, tries)
+    temperature = Range.around(
+      photo_cost * polishing_temperature.at(round_end, tries),
+      photo_cost * polishing_temperature.at(round, tries),
+    )
+
+    for done in round..round_end {
+      @draws.top_up()
+      if not @plan.left_out.is_empty() and @draws.next() < polishing_adding_odds {
+        @insert_if_better(problem)
+        continue
+      }
+
+      if @plan.size() < 2 { continue }
+      move = @choose_move()
+      increase = @plan.judge(problem, move) else continue
+      if F64(increase.cost) > @draws.tolerance(temperature).high {
+        @draws.skip(1)
+        continue
+      }
+
+      is_made = @plan.make_if(problem, move, increase, cost => {
+        @draws.tolerates(
+          cost,
+          temperature,
+          () => photo_cost * polishing_temperature.at(done, tries),
+        )
+      })
+
+      if is_made { @keep_if_best() }
+    }
+  }
 }
 
 // No saving in waiting is worth a photo, or a photo that the committee listed earlier.
-fn Annealer.helps_polishing(
-  edit self,
-  score: Score,
-  temperature: Range,
-  exact: fn() -> F64,
-) -> Bool {
-  now = @plan.score
-  if (score.missing, score.missing_rank) != (now.missing, now.missing_rank) { return score < now }
-  @draws.tolerates(score.cost - now.cost, temperature, exact)
-}
-
-fn Annealer.propose(edit self, problem: Problem, phase: Phase) -> Bool {
-  adding_odds = if phase is :fitting { fitting_adding_odds } else { polishing_adding_odds }
-  if not @plan.left_out.is_empty() and @draws.next() < adding_odds { return @add_one(problem) }
-  if @plan.order().size < 2 { return false }
-  match @draws.below(8) {
-    0 => @swap_two(problem)
-    1 => @reverse_run(problem)
-    else => @move_run(problem)
+inline fn Annealer.insert_if_better(edit self, problem: Problem) {
+  insertion = @choose_insertion()
+  outcome = @plan.judge_insertion(problem, insertion) else return
+  if outcome.changes_nothing() {
+    @plan.send_to_back(insertion.choice)
+  } else if (outcome.missing, outcome.missing_rank) < (0, 0) {
+    @plan.insert(problem, insertion)
+    @plan.settle(problem)
+    @keep_if_best()
   }
 }
 
-// Puts in a photo that was left out, either between two others or in place of one.
-fn Annealer.add_one(edit self, problem: Problem) -> Bool {
-  photo = @plan.left_out[@draws.below(@plan.left_out.size)]
-  at = @draws.below(@plan.order().size + 1)
-  removed = if @draws.next() < even_odds { @plan.order().get(at) } else { none }
-  to = if removed is none { at } else { at + 1 }
-  @plan.propose(problem, Change {
-    from: at,
-    to,
-    photos: [photo],
-    added: [photo],
-    removed,
-    may_drop: 1,
-  })
+inline fn Annealer.keep_if_best(edit self) {
+  if @plan.score < @best.score { @best = Found { order: @plan.order(), score: @plan.score } }
 }
 
-fn Annealer.swap_two(edit self, problem: Problem) -> Bool {
-  (from, to) = @take_stretch()
-  @photos.swap(0, to - from - 1)
-  @plan.propose(problem, Change { from, to, photos: @photos })
+// Chooses a photo that was left out, to go either between two others or in place of one.
+inline fn Annealer.choose_insertion(edit self) -> Insertion {
+  choice = @draws.below(@plan.left_out.size)
+  at = 1 + @draws.below(@plan.size() + 1)
+  Insertion { choice, at, replaces: (@draws.next() < even_odds) & (at <= @plan.size()) }
 }
 
-fn Annealer.reverse_run(edit self, problem: Problem) -> Bool {
-  (from, to) = @take_stretch()
-  @photos.reverse()
-  @plan.propose(problem, Change { from, to, photos: @photos })
-}
-
-// Moves a run of photos from one end of a stretch to the other, perhaps turning it round.
-fn Annealer.move_run(edit self, problem: Problem) -> Bool {
-  (from, to) = @take_stretch()
-  size = to - from
-  run = if @draws.next() < single_odds { 1 } else { 1 + @draws.below(min(size - 1, longest_run)) }
-  is_first = @draws.next() < even_odds
-  split = if is_first { run } else { size - run }
-  is_turned = @draws.next() < even_odds
-
-  // Reversing both parts and then the whole exchanges them. A part that's skipped ends up reversed.
-  if not (is_turned and is_first) { @photos[..split].reverse() }
-  if not (is_turned and not is_first) { @photos[split..].reverse() }
-  @photos.reverse()
-  @plan.propose(problem, Change { from, to, photos: @photos })
-}
-
-// Copies two or more consecutive photos into `photos`, and returns where they were. Short stretches
-// are likelier, since a long change seldom helps an order that's already good.
-fn Annealer.take_stretch(edit self) -> (Size, Size) {
-  count = @plan.order().size
+// Chooses two or more consecutive photos. Short stretches are likelier, since a long change seldom
+// helps an order that's already good. One time in eight it swaps the two ends, and one in eight it
+// reverses them all. Otherwise it moves a run from one end to the other, perhaps turning it round.
+//
+// The kinds come in no pattern, so this works out each, and selects one without a branch.
+inline fn Annealer.choose_move(edit self) -> Move {
+  count = @plan.size()
+  kind = @draws.next() >> 61
   size = 2 + @draws.below(1 + @draws.below(count - 1))
-  from = @draws.below(count - size + 1)
-  @photos.clear()
-  @photos.extend(@plan.order()[from..from + size])
-  (from, from + size)
+  from = 1 + @draws.below(count - size + 1)
+  to = from + size
+
+  (is_swap, is_run) = (kind == 0, kind >= 2)
+  has_length = is_run & (@draws.peek() >= single_odds)
+  run = 1 + @draws.peek_below(1, if has_length { min(size - 1, longest_run) } else { 1 })
+  used = Int(has_length)
+  is_first = (not is_run) | (@draws.peek(1 + used) < even_odds)
+  is_turned = (@draws.peek(2 + used) < even_odds) | (run == 1)
+  @draws.skip(used + 3 * Int(is_run))
+
+  middle = if is_first { from + run } else { to - run }
+  Move {
+    from,
+    middle,
+    back: if is_swap { to - 1 } else { middle },
+    to,
+    turns_front: is_first & is_turned,
+    turns_back: (not is_run) | ((not is_first) & is_turned),
+  }
 }

@@ -1,5 +1,5 @@
 // Quick first orders for the search to start from. Each copes with a different kind of wedding.
-import ./plan { Position, Problem }
+import ./problem { Problem }
 import ./wedding { PhotoId }
 
 pub type Draft =
@@ -30,16 +30,16 @@ fn by_deadline(problem: Problem) -> List<PhotoId> {
 fn quickest_first(problem: Problem, finishes_each_outfit: Bool) -> List<PhotoId> {
   var order = List<PhotoId>(), remaining = problem.wanted, before = problem.opening()
   loop {
-    var choices = remaining.filter_map(photo => (photo, try problem.slot_after(before, photo)))
+    var choices = remaining.filter_map(photo => (photo, try problem.stage_after(before, photo)))
     remaining = choices.map(((photo, _)) => photo)
     if finishes_each_outfit {
       unfinished = remaining.map(photo => problem.needs[photo].last_outfit).min() else return order
-      choices.retain(((_, slot)) => slot.outfit <= unfinished)
+      choices.retain(((_, stage)) => stage.outfit <= unfinished)
     }
 
-    (next, next_slot) = choices.min_by(((_, slot)) => slot.taken) else return order
+    (next, next_stage) = choices.min_by(((_, stage)) => stage.taken) else return order
     order.push(next)
     remaining.retain(photo => photo != next)
-    before = Position { photo: next, slot: next_slot }
+    before = next_stage
   }
 }

@@ -42,11 +42,19 @@ pub inline fn Draws.next(edit self) -> u64 {
   number
 }
 
+pub inline fn Draws.peek_below(edit self, ahead: Ahead, n: Size) -> Size {
+  require n >= 1
+
+  if @peek(ahead) *% u64(n) < u64(n) { @discard_biased(ahead, n) }
+  Size(@peek(ahead).mul_high(u64(n)))
+}
+
 pub inline fn Draws.below(edit self, n: Size) -> Size {
   require n >= 1
 
-  if @peek() *% u64(n) < u64(n) { @discard_biased(0, n) }
-  Size(@next().mul_high(u64(n)))
+  number = @peek_below(0, n)
+  @skip(1)
+  number
 }
 
 // About one number in 2^64 / n would make some choices likelier than others, so `Rng.below` passes

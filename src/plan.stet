@@ -1,42 +1,23 @@
-// A running order and its score, kept in a form that makes a change to part of it quick to score.
-import ./rosters { Overlaps, Rosters }
-import ./timing { Needs, Slot }
-import ./wedding { PhotoId, Wedding }
+// A running order and its score, kept in a form that makes a change to it quick to judge.
+//
+// A change leaves most photos following the same one as before, so whole spans of them just move
+// earlier or later by the same time. Each photo records how far it can move, and vector
+// instructions find the first that can't. Only that one, and those with a new photo before them,
+// are timed again.
+//
+// The guests' waiting is counted against the photo that they're released after. Working that out
+// again is slow, but leaving it as it was gives a cost that's never too high, since a guest can't
+// go before any photo of theirs. That's enough to turn down most changes.
+import masks
+import ./problem { Job, Problem, Stage, rigid }
+import ./rosters { Block, empty_block }
+import ./wedding { PhotoId }
 
 // A step in or out is as bad as keeping one guest who isn't an elder for this many seconds.
 const step_cost = 10 * 60
 
-// All that the search works out once, before it starts. `wanted` has the photos that might fit.
-pub data Problem {
-  wedding: Wedding,
-  needs: List<Needs>,
-  wanted: List<PhotoId>,
-  rosters: Rosters,
-  overlaps: Overlaps,
-}
-
-pub fn Problem.of(wedding: Wedding) -> Problem {
-  needs = wedding.photos.map(photo => timing.needs_of(wedding, photo))
-  var wanted = List<PhotoId>()
-  for photo, its in needs {
-    if its.headcount > 0 and its.opens + wedding.settings.pose <= its.closes { wanted.push(photo) }
-  }
-
-  rosters = Rosters.of(wedding)
-  Problem { wedding, needs, wanted, rosters, overlaps: Overlaps.of(rosters, needs.size) }
-}
-
-// Where a running order has got to. There's no photo before the first.
-pub data Position { photo: PhotoId?, slot: Slot }
-
-pub fn Problem.opening(self) -> Position {
-  Position { photo: none, slot: timing.opening(@wedding) }
-}
-
-pub inline fn Problem.slot_after(self, before: Position, photo: PhotoId) -> Slot? {
-  shared = if before.photo is some(previous) { @overlaps.shared(previous, photo) } else { 0 }
-  timing.next_slot(@wedding, before.slot, @needs[photo], shared)
-}
+// Everyone who steps in steps out again.
+const step_in_cost = 2 * step_cost
 
 // Lower is better, and each field only settles a tie in those before it.
 pub data Score {
@@ -48,152 +29,443 @@ pub data Score {
 
 pub Score is Ordered
 
-// `released` has the total weight of the guests whose last photo each one is.
-type Lineup { order: List<PhotoId> = [], slots: List<Slot> = [], released: List<Int> = [] }
+// A photo, and the weight of the guests whose waiting is counted against it.
+data Booking { job: Job = Job {}, weight: Int = 0 }
 
-// A change is made in three steps, so that it can be given up as early as possible: `propose`,
-// `proposal_score` and `accept`.
+data Entry {
+  booking: Booking = Booking {},
+  outfit: u32 = 0,
+  until: i32 = 0,
+  steps_in: u32 = 0,
+  fixed_before: u32 = 0,  // how many earlier photos allow only one outfit
+  waiting: Int = 0,       // the total weight of this booking and the later ones
+  padding: Int = 0,
+}
+
+// How many positions are looked at together, and how many are moved together.
+const scan_lanes = 64
+const shift_lanes = 16
+
+// The most room that's recorded. A photo that moves further is timed again.
+const most_room = 32_767
+
+// The opening is at position 0, the photos follow it, and an empty entry is at `end`.
 pub type Plan {
-  current: Lineup = Lineup {},
-  pub readonly left_out: List<PhotoId>,
-  pub readonly score: Score,
+  pub readonly left_out: List<PhotoId> = [],
 
-  // Row k has the people who are in any photo from position k on. The last row is empty.
-  needed: List<u8>,
+  // After `make` or `insert`, the cost may be too low, until `settle` is called.
+  pub readonly score: Score = Score { missing: 0, missing_rank: 0, cost: 0 },
+  end: Size = 1,
+  entries: List<Entry>,
+  taken: List<i32>,
 
-  // The proposal differs from the current order from position `from` up to `to`, apart from its
-  // times.
-  proposal: Lineup = Lineup {},
-  from: Size = 0,
-  to: Size = 0,
-  added: List<PhotoId> = [],
-  dropped: List<PhotoId> = [],
-  proposed_score: Score,
-  scratch_row: List<u8>,
+  // At least how many seconds later, and earlier, each photo can move along with the one before it.
+  room_later: List<i16>,
+  room_earlier: List<i16>,
+
+  // The outfits of the photos that allow only one, in order, between a lowest and a highest.
+  fixed_outfits: List<u32> = [],
+
+  // Row k has the people who are in any photo from position k on, if the cost is settled.
+  needed: List<Block>,
+  scratch: List<Booking>,
 }
 
 // Follows `order`, passing over any photo that doesn't fit there. It lists wanted photos, once
 // each.
 pub fn Plan.of(problem: Problem, order: [PhotoId]) -> Plan {
-  empty_row = List.filled(problem.rosters.row_bytes, u8(0))
-  score = Score { missing: problem.wanted.size, missing_rank: -problem.wanted.sum(), cost: 0 }
+  positions = problem.wanted.size + 2
   var plan = Plan {
-    left_out: problem.wanted,
-    score,
-    needed: empty_row,
-    proposed_score: score,
-    scratch_row: empty_row,
+    entries: List.filled(positions, Entry {}),
+    taken: List.filled(positions + shift_lanes, i32(0)),
+    room_later: List.filled(positions + scan_lanes, i16(0)),
+    room_earlier: List.filled(positions + scan_lanes, i16(0)),
+    needed: List.filled(positions * problem.rosters.row_blocks(), empty_block),
+    scratch: List.filled(positions, Booking {}),
   }
 
-  change = Change { from: 0, to: 0, photos: order, added: order, may_drop: order.size }
-  if not plan.propose(problem, change) { panic("every photo may be dropped") }
-  _ = plan.proposal_score(problem)
-  plan.accept(problem)
+  var is_listed = List.filled(problem.jobs.size, false)
+  for at, photo in order {
+    is_listed[photo] = true
+    plan.scratch[at] = Booking { job: problem.jobs[photo] }
+  }
+
+  plan.left_out = problem.wanted.filter(photo => not is_listed[photo])
+  plan.entries[0].booking.job.photo = problem.opening().photo
+  plan.record(0, problem.opening())
+  plan.rebook(problem, 1, order.size)
+  plan.settle(problem)
   plan
 }
 
-pub fn Plan.order(self) -> [PhotoId] { @current.order }
+pub inline fn Plan.size(self) -> Size { @end - 1 }
 
-// Puts `photos` in place of those from position `from` up to `to`. They're the same photos in
-// another order, apart from `added`, which were left out, and `removed`. Up to `may_drop` more are
-// dropped if they no longer fit.
-pub data Change {
-  from: Size,
-  to: Size,
-  photos: [PhotoId],
-  added: [PhotoId] = [],
-  removed: PhotoId? = none,
-  may_drop: Size = 0,
+pub fn Plan.order(self) -> List<PhotoId> {
+  @entries[1..@end].map(entry => PhotoId(entry.booking.job.photo))
 }
 
-// Returns false if too many photos wouldn't fit.
-pub fn Plan.propose(edit self, problem: Problem, change: Change) -> Bool {
-  (@from, @to) = (change.from, change.to)
-  @added.clear()
-  @added.extend(change.added)
-  @dropped.clear()
-  @proposal.order.clear()
-  @proposal.order.extend(@current.order[..change.from])
-  @proposal.order.extend(change.photos)
-  @proposal.order.extend(@current.order[change.to..])
-  @proposal.slots.clear()
-  @proposal.slots.extend(@current.slots[..change.from])
-
-  var before = if change.from == 0 {
-    problem.opening()
-  } else {
-    Position { photo: @current.order[change.from - 1], slot: @current.slots[change.from - 1] }
+inline fn Plan.stage_at(self, at: Size) -> Stage {
+  entry = @entries[at]
+  Stage {
+    photo: entry.booking.job.photo,
+    headcount: entry.booking.job.headcount,
+    outfit: entry.outfit,
+    until: entry.until,
+    taken: @taken[at],
   }
+}
 
-  for at in change.from..@proposal.order.size {
-    photo = @proposal.order[at]
-    if problem.slot_after(before, photo) is some(slot) {
-      @proposal.order[@proposal.slots.size] = photo
-      @proposal.slots.push(slot)
-      before = Position { photo, slot }
+// Notes how the photo at this position is taken.
+inline fn Plan.record(edit self, at: Size, stage: Stage) {
+  edit entry = @entries[at]
+  (entry.outfit, entry.until, entry.steps_in) = (stage.outfit, stage.until, stage.steps_in)
+  room: Int = Int(min(entry.booking.job.closes, stage.until)) - Int(stage.taken)
+  @taken[at] = stage.taken
+  @room_later[at] = if stage.leeway == rigid { 0 } else { i16(min(room, most_room)) }
+  @room_earlier[at] = i16(stage.leeway.clamp(0, most_room))
+}
+
+// Replaces the photos from position `from` on with the first `count` in `scratch`, and leaves out
+// any that don't fit.
+fn Plan.rebook(edit self, problem: Problem, from: Size, count: Size) {
+  var stage = @stage_at(from - 1)
+  @end = from
+  for k in 0..count {
+    booking = @scratch[k]
+    if problem.advance(edit stage, booking.job) {
+      @entries[@end].booking = booking
+      @record(@end, stage)
+      @end += 1
     } else {
-      if @dropped.size == change.may_drop { return false }
-      @dropped.push(photo)
+      @left_out.push(booking.job.photo)
     }
   }
 
-  @proposal.order.truncate(@proposal.slots.size)
-  if change.removed is some(photo) { @dropped.push(photo) }
+  @entries[@end] = Entry {}
+  @add_up(problem)
+}
+
+fn Plan.add_up(edit self, problem: Problem) {
+  var waiting = 0, cost = 0, steps_in = 0
+  for at in reverse 1..@end {
+    edit entry = @entries[at]
+    waiting += entry.booking.weight
+    entry.waiting = waiting
+    cost += entry.booking.weight * (@taken[at] - problem.wedding.settings.start)
+    steps_in += entry.steps_in
+  }
+
+  @fixed_outfits.clear()
+  @fixed_outfits.push(0)
+  for at in 1..@end {
+    job = @entries[at].booking.job
+    if job.first_outfit == job.last_outfit { @fixed_outfits.push(job.first_outfit) }
+    @entries[at + 1].fixed_before = u32(@fixed_outfits.size - 1)
+  }
+
+  @fixed_outfits.push(u32.max_value())
+  @score = Score {
+    missing: @left_out.size,
+    missing_rank: -@left_out.sum(),
+    cost: cost + steps_in * step_in_cost,
+    steps_in,
+  }
+}
+
+// Makes the cost exact.
+pub simd fn Plan.settle(edit self, problem: Problem) {
+  @needed.chunk(@end, problem.rosters.row_blocks()).fill(empty_block)
+  @score.cost += @reweigh(problem, 1, @end)
+}
+
+// Finds who is released after each of these photos, and returns what that adds to the cost.
+// Reordering some photos doesn't change who is released before or after them.
+inline fn Plan.reweigh(edit self, problem: Problem, from: Size, to: Size) -> Int {
+  blocks = problem.rosters.row_blocks()
+  start = problem.wedding.settings.start
+  var later = @entries[to].waiting, increase = 0
+  for at in reverse from..to {
+    edit entry = @entries[at]
+    split = (at + 1) * blocks
+    waiting = problem.rosters.unite(
+      entry.booking.job.photo,
+      @needed[split..split + blocks],
+      edit @needed[split - blocks..split],
+    )
+
+    increase += (waiting - later - entry.booking.weight) * (@taken[at] - start)
+    (entry.booking.weight, entry.waiting) = (waiting - later, waiting)
+    later = waiting
+  }
+
+  increase
+}
+
+// Exchanges the front of a stretch of photos with its back, around a middle that may be empty, and
+// perhaps turns either round. The first photo is at position 1.
+pub data Move {
+  from: Size,
+  middle: Size,
+  back: Size,
+  to: Size,
+  turns_front: Bool,
+  turns_back: Bool,
+}
+
+inline fn Move.undone(self) -> Move {
+  Move {
+    from: @from,
+    middle: @from + (@to - @back),
+    back: @to - (@middle - @from),
+    to: @to,
+    turns_front: @turns_back,
+    turns_back: @turns_front,
+  }
+}
+
+// What a change adds to the score. The cost may rise by more than this, but not by less.
+pub data Increase { cost: Int = 0, steps_in: Int = 0 }
+
+// Goes through the photos in the order that a change would give them.
+data Walk { stage: Stage, waiting: Int = 0, steps_in: Int = 0 }
+
+// Whether a move would put a photo after one that needs a later outfit, as nearly half would.
+inline fn Plan.mixes_outfits(self, move: Move) -> Bool {
+  (from, to) = (Int(@entries[move.from].fixed_before), Int(@entries[move.to].fixed_before))
+  (middle, back) = (@entries[move.middle].fixed_before, @entries[move.back].fixed_before)
+  keeps_their_order = ((middle == to) & (not move.turns_front))
+    | ((back == from) & (not move.turns_back))
+    | ((middle == from) & (back == to))
+  (@fixed_outfits[from + 1] < @fixed_outfits[to]) & (not keeps_their_order)
+}
+
+// Returns none if a photo wouldn't fit after the move.
+pub inline fn Plan.judge(self, problem: Problem, move: Move) -> Increase? {
+  if @mixes_outfits(move) { return none }
+  var walk = Walk { stage: @stage_at(move.from - 1) }
+  if not @follow_part(problem, edit walk, move.back, move.to, move.turns_back) { return none }
+  if move.middle < move.back and @follow(problem, edit walk, move.middle, move.back) < move.back {
+    return none
+  }
+
+  if not @follow_part(problem, edit walk, move.from, move.middle, move.turns_front) { return none }
+  if @follow(problem, edit walk, move.to, @end) < @end { return none }
+  Increase { cost: walk.waiting + walk.steps_in * step_in_cost, steps_in: walk.steps_in }
+}
+
+inline fn Plan.follow_part(
+  self,
+  problem: Problem,
+  edit walk: Walk,
+  from: Size,
+  to: Size,
+  is_turned: Bool,
+) -> Bool {
+  if not is_turned { return @follow(problem, edit walk, from, to) == to }
+  for at in reverse from..to {
+    entry = @entries[at]
+    if not problem.advance(edit walk.stage, entry.booking.job) { return false }
+    walk.waiting += entry.booking.weight * (Int(walk.stage.taken) - Int(@taken[at]))
+    walk.steps_in += Int(walk.stage.steps_in) - Int(entry.steps_in)
+  }
+
   true
 }
 
-fn Plan.keeps_same_photos(self) -> Bool { @added.is_empty() and @dropped.is_empty() }
+// Walks on through these photos. Returns the position of the first that doesn't fit, or else `to`.
+inline fn Plan.follow(self, problem: Problem, edit walk: Walk, from: Size, to: Size) -> Size {
+  var at = from
+  while at < to {
+    entry = @entries[at]
+    if not problem.advance(edit walk.stage, entry.booking.job) { return at }
+    shift = Int(walk.stage.taken) - Int(@taken[at])
+    walk.steps_in += Int(walk.stage.steps_in) - Int(entry.steps_in)
+    at += 1
+    if walk.stage.outfit == entry.outfit {
+      at = @first_without_room(at, to, shift)
+      walk.stage = @stage_at(at - 1)
+      walk.stage.taken = i32(walk.stage.taken + shift)
+    }
 
-pub fn Plan.proposal_score(edit self, problem: Problem) -> Score {
-  // Reordering some photos doesn't change who is released before or after them.
-  @proposal.released.clear()
-  if @keeps_same_photos() {
-    @proposal.released.extend(@current.released)
-    @scratch_row.copy_from(@needed[@to * @scratch_row.size..][..@scratch_row.size])
-  } else {
-    (@from, @to) = (0, @proposal.order.size)
-    @proposal.released.grow_to(@to, 0)
-    @scratch_row.fill(0)
+    walk.waiting += shift * (entry.waiting - @entries[at].waiting)
   }
 
-  settings = problem.wedding.settings
-  problem.rosters.weigh_releases(
-    @proposal.order[@from..@to],
-    settings.elder_weight,
-    edit @scratch_row,
-    edit @proposal.released[@from..@to],
-  )
-
-  var waiting = 0, steps_in = 0
-  for at, slot in @proposal.slots {
-    waiting += @proposal.released[at] * (slot.taken - settings.start)
-    steps_in += slot.headcount - slot.staying
-  }
-
-  // Everyone who steps in steps out again.
-  @proposed_score = Score {
-    missing: @score.missing - @added.size + @dropped.size,
-    missing_rank: @score.missing_rank + @added.sum() - @dropped.sum(),
-    cost: waiting + 2 * steps_in * step_cost,
-    steps_in,
-  }
-
-  @proposed_score
+  to
 }
 
-pub fn Plan.accept(edit self, problem: Problem) {
-  swap(edit @current, edit @proposal)
-  @score = @proposed_score
-  row_bytes = problem.rosters.row_bytes
-  if not @keeps_same_photos() {
-    @left_out.retain(photo => not @added.has(photo))
-    @left_out.extend(@dropped)
-    @needed.clear()
-    @needed.grow_to((@to + 1) * row_bytes, 0)
+// Returns the first of these positions whose photo may not simply move by `shift`, or else `to`.
+inline fn Plan.first_without_room(self, from: Size, to: Size, shift: Int) -> Size {
+  if shift == 0 { return to }
+  rooms = if shift > 0 { @room_later[..] } else { @room_earlier[..] }
+  too_little = i16(min(shift.abs() - 1, most_room))
+  var at = from
+  loop {
+    lanes = rooms[at..at + scan_lanes]
+    clear = masks.bitmask_x64(k => lanes[k] <= too_little).trailing_zeros()
+    at += clear
+    if at >= to { return to }
+    if clear < scan_lanes { return at }
+  }
+}
+
+// Makes a move that `judge` allowed, and leaves the cost unsettled.
+pub inline fn Plan.make(edit self, problem: Problem, move: Move, increase: Increase) {
+  @rearrange(problem, move)
+  @finish(problem, move, increase)
+}
+
+// Makes a move that `judge` allowed, if the exact increase in cost is tolerated. The cost has to be
+// settled, and stays so.
+pub inline fn Plan.make_if(
+  edit self,
+  problem: Problem,
+  move: Move,
+  increase: Increase,
+  is_tolerated: fn(Int) -> Bool,
+) -> Bool {
+  @rearrange(problem, move)
+  cost = increase.cost + @reweigh(problem, move.from, move.to)
+  if not is_tolerated(cost) {
+    @rearrange(problem, move.undone())
+    _ = @reweigh(problem, move.from, move.to)
+    return false
   }
 
-  problem.rosters.accumulate(
-    @current.order[@from..@to],
-    edit @needed[@from * row_bytes..(@to + 1) * row_bytes],
-  )
+  @finish(problem, move, Increase { ..increase, cost })
+  true
+}
+
+// Reorders and times the move's stretch, but not the photos after it.
+inline fn Plan.rearrange(edit self, problem: Problem, move: Move) {
+  size = move.to - move.from
+  (back_size, front_size) = (move.to - move.back, move.middle - move.from)
+  for k in 0..size {
+    in_back = if move.turns_back { move.to - 1 - k } else { move.back + k }
+    in_middle = move.middle + k - back_size
+    in_front = if move.turns_front { move.from + (size - 1 - k) } else { move.middle - (size - k) }
+    later = if k < size - front_size { in_middle } else { in_front }
+    @scratch[k] = @entries[if k < back_size { in_back } else { later }].booking
+  }
+
+  var stage = @stage_at(move.from - 1)
+  var waiting = @entries[move.from].waiting, fixed_before = @entries[move.from].fixed_before
+  for k in 0..size {
+    booking = @scratch[k]
+    if not problem.advance(edit stage, booking.job) { panic("the move was judged to fit") }
+    edit entry = @entries[move.from + k]
+    (entry.booking, entry.waiting, entry.fixed_before) = (booking, waiting, fixed_before)
+    @record(move.from + k, stage)
+    waiting -= booking.weight
+    fixed_before += u32(Int(booking.job.first_outfit == booking.job.last_outfit))
+  }
+}
+
+// Times the photos after the move's stretch.
+inline fn Plan.finish(edit self, problem: Problem, move: Move, increase: Increase) {
+  @score.cost += increase.cost
+  @score.steps_in += increase.steps_in
+  var at = move.to
+  while at < @end {
+    var stage = @stage_at(at - 1)
+    if not problem.advance(edit stage, @entries[at].booking.job) { panic("it was judged to fit") }
+    shift = Int(stage.taken) - Int(@taken[at])
+    keeps_outfit = stage.outfit == @entries[at].outfit
+    @record(at, stage)
+    at += 1
+    if keeps_outfit {
+      if shift == 0 { return }
+      to = @first_without_room(at, @end, shift)
+      if at < to { @shift(at, to, i16(shift)) }
+      at = to
+    }
+  }
+}
+
+inline fn Plan.shift(edit self, from: Size, to: Size, seconds: i16) {
+  for at in from..to by shift_lanes {
+    count = i16(min(to - at, shift_lanes))
+    var shifts = [i16(0); shift_lanes]
+    for k in 0..shift_lanes {
+      shifts[k] = if i16(k) < count { seconds } else { 0 }
+    }
+
+    edit taken = @taken[at..at + shift_lanes]
+    for k in 0..shift_lanes { taken[k] += i32(shifts[k]) }
+
+    // Recording less room than there is does no harm.
+    edit later = @room_later[at..at + shift_lanes]
+    for k in 0..shift_lanes { later[k] = later[k].saturating_sub(shifts[k]) }
+    edit earlier = @room_earlier[at..at + shift_lanes]
+    for k in 0..shift_lanes { earlier[k] = earlier[k].saturating_add(shifts[k]) }
+  }
+}
+
+// Puts in the photo `left_out[choice]` at position `at`, either before the photo there or in its
+// place.
+pub data Insertion { choice: Size, at: Size, replaces: Bool }
+
+// What an insertion does to the score, apart from the cost.
+pub data Outcome { missing: Int, missing_rank: Int, steps_in: Int }
+
+// One photo may be dropped if it doesn't fit, and that may be the new one. Returns none if more
+// wouldn't fit.
+pub inline fn Plan.judge_insertion(self, problem: Problem, insertion: Insertion) -> Outcome? {
+  photo = @left_out[insertion.choice]
+  var walk = Walk { stage: @stage_at(insertion.at - 1) }
+  var may_drop = problem.advance(edit walk.stage, problem.jobs[photo])
+  var outcome = Outcome { missing: 0, missing_rank: 0, steps_in: 0 }
+  if may_drop {
+    outcome = Outcome { missing: -1, missing_rank: photo, steps_in: walk.stage.steps_in }
+  } else if not insertion.replaces {
+    return outcome
+  }
+
+  var at = insertion.at
+  if insertion.replaces {
+    outcome.drop(@entries[at])
+    at += 1
+  }
+
+  loop {
+    at = @follow(problem, edit walk, at, @end)
+    if at == @end {
+      return Outcome { ..outcome, steps_in: outcome.steps_in + walk.steps_in }
+    }
+
+    if not may_drop { return none }
+    may_drop = false
+    outcome.drop(@entries[at])
+    at += 1
+  }
+}
+
+inline fn Outcome.drop(edit self, entry: Entry) {
+  @missing += 1
+  @missing_rank -= entry.booking.job.photo
+  @steps_in -= entry.steps_in
+}
+
+// Whether the new photo is the one that's dropped, and no other is taken out for it.
+pub inline fn Outcome.changes_nothing(self) -> Bool { (@missing == 0) & (@missing_rank == 0) }
+
+// Does all that an insertion does when it changes nothing.
+pub inline fn Plan.send_to_back(edit self, choice: Size) {
+  photo = @left_out[choice]
+  for k in choice..@left_out.size - 1 { @left_out[k] = @left_out[k + 1] }
+  @left_out[@left_out.size - 1] = photo
+}
+
+// Makes an insertion, drops any photos that no longer fit, and leaves the cost unsettled.
+pub fn Plan.insert(edit self, problem: Problem, insertion: Insertion) {
+  photo = @left_out.remove(insertion.choice)
+  replaced = @entries[insertion.at].booking.job.photo
+  rest = insertion.at + Int(insertion.replaces)
+  @scratch[0] = Booking { job: problem.jobs[photo] }
+  for at in rest..@end { @scratch[1 + at - rest] = @entries[at].booking }
+  @rebook(problem, insertion.at, 1 + @end - rest)
+  if insertion.replaces {
+    @left_out.push(replaced)
+    @score.missing += 1
+    @score.missing_rank -= replaced
+  }
 }

@@ -1,7 +1,7 @@
 import ./samples
 
 fn expect_plain_overlaps(wedding: Wedding) {
-  overlaps = Overlaps.of(Rosters.of(wedding), wedding.photos.size)
+  overlaps = Overlaps.of(wedding)
   for a, first in wedding.photos {
     for b, second in wedding.photos {
       expect overlaps.shared(a, b) == Set.of(first.people).intersection(Set.of(second.people)).size
@@ -14,7 +14,7 @@ test "every pair's overlap is what sets would give" (seed: u32, guest_count: u8)
 }
 
 test "rows that are full, or just fill or overflow a vector" {
-  guest_count = each(0, 1, 255, 256, 257, 512, 513, 9000)
+  guest_count = each(0, 1, 254, 255, 256, 257, 512, 513, 9000)
   are_elders = each(false, true)
   var wedding = samples.random_wedding(1, guest_count, 3)
   for edit guest in wedding.guests { guest.is_elder = are_elders }

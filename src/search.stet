@@ -2,7 +2,8 @@
 import parallel
 import ./anneal
 import ./drafts { Draft }
-import ./plan { Change, Plan, Problem, Score }
+import ./plan { Insertion, Plan }
+import ./problem { Problem }
 import ./wedding { PhotoId, Wedding }
 
 // The search's time is in proportion to this.
@@ -12,20 +13,23 @@ pub const usual_effort: Effort = 10
 pub fn best_order(wedding: Wedding, effort: Effort = usual_effort) -> List<PhotoId> {
   problem = Problem.of(wedding)
   tries = effort * tries_per_effort(problem)
-  plans = parallel.map(Draft.all, draft => {
-    anneal.improve(problem, Plan.of(problem, draft.order(problem)), tries, seed: Int(draft))
+  results = parallel.map(Draft.all, draft => {
+    anneal.improve(problem, draft.order(problem), tries, seed: Int(draft))
   })
 
-  var best = copy plans.min_by(plan => plan.score) else panic("there's a plan for each draft")
+  found = results.min_by(result => result.score) else panic("there's a result for each draft")
+  var best = Plan.of(problem, found.order)
   fill_gaps(edit best, problem)
   best.order()
 }
 
 // There are about as many changes to try as pairs of photos. But a try takes longer with more
-// photos and longer rows, so a very large wedding gets fewer, to keep the whole search to seconds.
+// photos and more guests, so a very large wedding gets fewer, to keep the whole search to seconds.
 fn tries_per_effort(problem: Problem) -> Int {
   photos = problem.wanted.size
-  work_per_try = max(photos, 1) * (1 + problem.rosters.row_bytes / 512)
+  elders = problem.wedding.guests.count(guest => guest.is_elder)
+  guest_blocks = elders.ceil_div(256) + (problem.wedding.guests.size - elders).ceil_div(256)
+  work_per_try = max(photos, 1) * (1 + guest_blocks / 16)
   min(10 * photos * (photos + 30), 50_000_000 / work_per_try)
 }
 
@@ -39,21 +43,17 @@ fn fill_gaps(edit plan: Plan, problem: Problem) {
 }
 
 fn add_if_it_fits(edit plan: Plan, problem: Problem, photo: PhotoId) {
-  var best: (Score, Size)? = none
-  for at in 0..=plan.order().size {
-    score = score_with(edit plan, problem, photo, at) else continue
-    if best is not some((best_score, _)) or score < best_score { best = (score, at) }
+  choice = plan.left_out.find(photo) else panic("the photo is left out")
+  var best: Plan? = none
+  for at in 1..=plan.size() + 1 {
+    insertion = Insertion { choice, at, replaces: false }
+    outcome = plan.judge_insertion(problem, insertion) else continue
+    if outcome.missing == 0 { continue }
+    var longer = copy plan
+    longer.insert(problem, insertion)
+    longer.settle(problem)
+    if best is not some(leader) or longer.score < leader.score { best = longer }
   }
 
-  (_, best_at) = best else return
-  _ = score_with(edit plan, problem, photo, best_at)
-  plan.accept(problem)
-}
-
-fn score_with(edit plan: Plan, problem: Problem, photo: PhotoId, at: Size) -> Score? {
-  if not plan.propose(problem, Change { from: at, to: at, photos: [photo], added: [photo] }) {
-    return none
-  }
-
-  plan.proposal_score(problem)
+  plan = take best else return
 }

@@ -58,7 +58,8 @@ test "a photo is only left out if there's no room for it anywhere in the order" 
 
 // The search seldom leaves a gap in a small wedding, so this starts with nothing but gaps.
 test "filling the gaps of an empty order leaves no room" (seed: u32) {
-  problem = Problem.of(samples.random_wedding(seed, 10, 8))
+  wedding = samples.random_wedding(seed, 10, 8)
+  problem = Problem.of(wedding)
   var empty = Plan.of(problem, [])
   fill_gaps(edit empty, problem)
   expect_no_room_left(problem.wedding, empty.order())

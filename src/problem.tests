@@ -1,0 +1,18 @@
+import ./samples
+
+test "the quick way to time a photo agrees with the plain one" (seed: u32, picks: List<u8>) {
+  wedding = samples.random_wedding(seed, 8, 10)
+  problem = Problem.of(wedding)
+  var stage = problem.opening(), slot = timing.opening(wedding), people = Set<Size>()
+  for pick in picks {
+    photo = pick % 10
+    next_people = Set.of(wedding.photos[photo].people)
+    shared = people.intersection(next_people).size
+    next = timing.next_slot(wedding, slot, problem.needs[photo], shared)
+    expect problem.advance(edit stage, problem.jobs[photo]) == (next is not none)
+    slot = next else continue
+    people = next_people
+    expect stage.taken == slot.taken and stage.outfit == slot.outfit
+    expect stage.steps_in == slot.headcount - slot.staying
+  }
+}
