@@ -1,6 +1,7 @@
 // Improves a plan by simulated annealing: it tries small random changes, and takes worse ones less
 // and less often as it cools. It uses fixed seeds and no clock, so the same file always gives the
 // same sheet.
+import cpu/simd512
 import ./draws { Draws, Range }
 import ./plan { Insertion, Move, Outcome, Plan, Score }
 import ./problem { Problem }
@@ -60,6 +61,7 @@ fn Annealer.new(problem: Problem, order: [PhotoId], seed: Int, phase: Phase) -> 
 }
 
 simd fn Annealer.fit(edit self, problem: Problem, tries: Int) {
+  simd512.enable()
   for round in 0..tries by tries_per_round {
     most_loss = Range.around(0.0, loss_chance.at(round, tries)).high
     for done in round..min(round + tries_per_round, tries) {
@@ -104,6 +106,7 @@ inline fn Annealer.tolerates_steps(edit self, increase: Int) -> Bool {
 }
 
 simd fn Annealer.polish(edit self, problem: Problem, tries: Int) {
+  simd512.enable()
   photo_cost = F64(@plan.score.cost) / F64(max(@plan.size(), 1))
   for round in 0..tries by tries_per_round {
     round_end = min(round + tries_per_round, tries)
@@ -122,12 +125,13 @@ simd fn Annealer.polish(edit self, problem: Problem, tries: Int) {
       if @plan.size() < 2 { continue }
       move = @choose_move()
       increase = @plan.judge(problem, move) else continue
-      if F64(increase.cost) > @draws.tolerance(temperature).high {
+      limit = @draws.tolerance(temperature).high
+      if F64(increase.cost) > limit {
         @draws.skip(1)
         continue
       }
 
-      is_made = @plan.make_if(problem, move, increase, cost => {
+      is_made = @plan.make_if(problem, move, increase, limit, cost => {
         @draws.tolerates(
           cost,
           temperature,

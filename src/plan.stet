@@ -8,8 +8,9 @@
 // The guests' waiting is counted against the photo that they're released after. Working that out
 // again is slow, but leaving it as it was gives a cost that's never too high, since a guest can't
 // go before any photo of theirs. That's enough to turn down most changes.
+import hint
 import masks
-import ./problem { Job, Problem, Stage, rigid }
+import ./problem { Job, Problem, Stage }
 import ./rosters { Block, empty_block }
 import ./wedding { PhotoId }
 
@@ -39,8 +40,10 @@ data Entry {
   steps_in: u32 = 0,
   fixed_before: u32 = 0,  // how many earlier photos allow only one outfit
   waiting: Int = 0,       // the total weight of this booking and the later ones
-  padding: Int = 0,
 }
+
+// An entry as it would be after a move.
+data Draft { entry: Entry = Entry {}, taken: i32 = 0, room_later: i16 = 0, room_earlier: i16 = 0 }
 
 // How many positions are looked at together, and how many are moved together.
 const scan_lanes = 64
@@ -68,7 +71,7 @@ pub type Plan {
 
   // Row k has the people who are in any photo from position k on, if the cost is settled.
   needed: List<Block>,
-  scratch: List<Booking>,
+  drafts: List<Draft>,
 }
 
 // Follows `order`, passing over any photo that doesn't fit there. It lists wanted photos, once
@@ -80,14 +83,14 @@ pub fn Plan.of(problem: Problem, order: [PhotoId]) -> Plan {
     taken: List.filled(positions + shift_lanes, i32(0)),
     room_later: List.filled(positions + scan_lanes, i16(0)),
     room_earlier: List.filled(positions + scan_lanes, i16(0)),
-    needed: List.filled(positions * problem.rosters.row_blocks(), empty_block),
-    scratch: List.filled(positions, Booking {}),
+    needed: List.filled(positions * problem.rosters.row_blocks, empty_block),
+    drafts: List.filled(positions, Draft {}),
   }
 
   var is_listed = List.filled(problem.jobs.size, false)
   for at, photo in order {
     is_listed[photo] = true
-    plan.scratch[at] = Booking { job: problem.jobs[photo] }
+    plan.drafts[at].entry.booking = Booking { job: problem.jobs[photo] }
   }
 
   plan.left_out = problem.wanted.filter(photo => not is_listed[photo])
@@ -118,20 +121,21 @@ inline fn Plan.stage_at(self, at: Size) -> Stage {
 // Notes how the photo at this position is taken.
 inline fn Plan.record(edit self, at: Size, stage: Stage) {
   edit entry = @entries[at]
-  (entry.outfit, entry.until, entry.steps_in) = (stage.outfit, stage.until, stage.steps_in)
-  room: Int = Int(min(entry.booking.job.closes, stage.until)) - Int(stage.taken)
+  (entry.outfit, entry.until, entry.steps_in) = (stage.outfit, stage.until, u32(stage.steps_in))
   @taken[at] = stage.taken
-  @room_later[at] = if stage.leeway == rigid { 0 } else { i16(min(room, most_room)) }
-  @room_earlier[at] = i16(stage.leeway.clamp(0, most_room))
+  @room_later[at] = recorded(stage.room_later)
+  @room_earlier[at] = recorded(stage.room_earlier)
 }
 
-// Replaces the photos from position `from` on with the first `count` in `scratch`, and leaves out
+inline fn recorded(room: Int) -> i16 { i16(min(room, most_room)) }
+
+// Replaces the photos from position `from` on with the first `count` in `drafts`, and leaves out
 // any that don't fit.
 fn Plan.rebook(edit self, problem: Problem, from: Size, count: Size) {
   var stage = @stage_at(from - 1)
   @end = from
   for k in 0..count {
-    booking = @scratch[k]
+    booking = @drafts[k].entry.booking
     if problem.advance(edit stage, booking.job) {
       @entries[@end].booking = booking
       @record(@end, stage)
@@ -174,31 +178,16 @@ fn Plan.add_up(edit self, problem: Problem) {
 
 // Makes the cost exact.
 pub simd fn Plan.settle(edit self, problem: Problem) {
-  @needed.chunk(@end, problem.rosters.row_blocks()).fill(empty_block)
-  @score.cost += @reweigh(problem, 1, @end)
-}
-
-// Finds who is released after each of these photos, and returns what that adds to the cost.
-// Reordering some photos doesn't change who is released before or after them.
-inline fn Plan.reweigh(edit self, problem: Problem, from: Size, to: Size) -> Int {
-  blocks = problem.rosters.row_blocks()
-  start = problem.wedding.settings.start
-  var later = @entries[to].waiting, increase = 0
-  for at in reverse from..to {
-    edit entry = @entries[at]
-    split = (at + 1) * blocks
-    waiting = problem.rosters.unite(
-      entry.booking.job.photo,
-      @needed[split..split + blocks],
-      edit @needed[split - blocks..split],
-    )
-
-    increase += (waiting - later - entry.booking.weight) * (@taken[at] - start)
-    (entry.booking.weight, entry.waiting) = (waiting - later, waiting)
-    later = waiting
+  @needed.chunk(@end, problem.rosters.row_blocks).fill(empty_block)
+  var later = 0
+  for at in reverse 1..@end {
+    edit booking = @entries[at].booking
+    shared = problem.rosters.unite(booking.job.photo, edit @needed, at)
+    booking.weight = problem.rosters.own_weights[booking.job.photo] + shared - later
+    later = shared
   }
 
-  increase
+  @add_up(problem)
 }
 
 // Exchanges the front of a stretch of photos with its back, around a middle that may be empty, and
@@ -210,17 +199,6 @@ pub data Move {
   to: Size,
   turns_front: Bool,
   turns_back: Bool,
-}
-
-inline fn Move.undone(self) -> Move {
-  Move {
-    from: @from,
-    middle: @from + (@to - @back),
-    back: @to - (@middle - @from),
-    to: @to,
-    turns_front: @turns_back,
-    turns_back: @turns_front,
-  }
 }
 
 // What a change adds to the score. The cost may rise by more than this, but not by less.
@@ -310,58 +288,124 @@ inline fn Plan.first_without_room(self, from: Size, to: Size, shift: Int) -> Siz
 
 // Makes a move that `judge` allowed, and leaves the cost unsettled.
 pub inline fn Plan.make(edit self, problem: Problem, move: Move, increase: Increase) {
-  @rearrange(problem, move)
-  @finish(problem, move, increase)
+  @draft(problem, move)
+  @commit(problem, move, increase)
 }
 
 // Makes a move that `judge` allowed, if the exact increase in cost is tolerated. The cost has to be
-// settled, and stays so.
+// settled, and stays so. `is_tolerated` has to refuse any increase above `limit`, and may be given
+// one of those in place of the exact one.
 pub inline fn Plan.make_if(
   edit self,
   problem: Problem,
   move: Move,
   increase: Increase,
+  limit: F64,
   is_tolerated: fn(Int) -> Bool,
 ) -> Bool {
-  @rearrange(problem, move)
-  cost = increase.cost + @reweigh(problem, move.from, move.to)
+  @draft(problem, move)
+  (cost, reached) = @weigh_draft(problem, move.from, move.to, increase.cost, limit)
   if not is_tolerated(cost) {
-    @rearrange(problem, move.undone())
-    _ = @reweigh(problem, move.from, move.to)
+    @restore_needed(problem, reached, move.to)
     return false
   }
 
-  @finish(problem, move, Increase { ..increase, cost })
+  @commit(problem, move, Increase { ..increase, cost })
   true
 }
 
-// Reorders and times the move's stretch, but not the photos after it.
-inline fn Plan.rearrange(edit self, problem: Problem, move: Move) {
-  size = move.to - move.from
-  (back_size, front_size) = (move.to - move.back, move.middle - move.from)
-  for k in 0..size {
-    in_back = if move.turns_back { move.to - 1 - k } else { move.back + k }
-    in_middle = move.middle + k - back_size
-    in_front = if move.turns_front { move.from + (size - 1 - k) } else { move.middle - (size - k) }
-    later = if k < size - front_size { in_middle } else { in_front }
-    @scratch[k] = @entries[if k < back_size { in_back } else { later }].booking
-  }
+// Reorders and times the move's stretch, in `drafts`.
+fn Plan.draft(edit self, problem: Problem, move: Move) {
+  hint.no_inline()
 
+  entries = @entries[move.from..move.to]
+  size = entries.size
   var stage = @stage_at(move.from - 1)
-  var waiting = @entries[move.from].waiting, fixed_before = @entries[move.from].fixed_before
-  for k in 0..size {
-    booking = @scratch[k]
-    if not problem.advance(edit stage, booking.job) { panic("the move was judged to fit") }
-    edit entry = @entries[move.from + k]
-    (entry.booking, entry.waiting, entry.fixed_before) = (booking, waiting, fixed_before)
-    @record(move.from + k, stage)
-    waiting -= booking.weight
-    fixed_before += u32(Int(booking.job.first_outfit == booking.job.last_outfit))
+  edit drafts = @drafts[..size]
+  var waiting = entries[0].waiting, fixed_before = Int(entries[0].fixed_before)
+  var k = 0
+  (middle, back) = (move.middle - move.from, move.back - move.from)
+  var source = if move.turns_back { size - 1 } else { back }, stride = 1 - 2 * Int(move.turns_back)
+  var part_end = size - back
+  loop {
+    while k < part_end {
+      booking = entries[source].booking
+      if not problem.advance(edit stage, booking.job) { panic("the move was judged to fit") }
+      drafts[k] = Draft {
+        entry: Entry {
+          booking,
+          outfit: stage.outfit,
+          until: stage.until,
+          steps_in: u32(stage.steps_in),
+          fixed_before: u32(fixed_before),
+          waiting,
+        },
+        taken: stage.taken,
+        room_later: recorded(stage.room_later),
+        room_earlier: recorded(stage.room_earlier),
+      }
+
+      waiting -= booking.weight
+      fixed_before += Int(booking.job.first_outfit == booking.job.last_outfit)
+      source += stride
+      k += 1
+    }
+
+    if k == size { return }
+    is_middle = k < size - middle
+    is_turned = move.turns_front & (not is_middle)
+    source = if is_middle { middle } else if is_turned { middle - 1 } else { 0 }
+    stride = 1 - 2 * Int(is_turned)
+    part_end = if is_middle { size - middle } else { size }
   }
 }
 
-// Times the photos after the move's stretch.
-inline fn Plan.finish(edit self, problem: Problem, move: Move, increase: Increase) {
+// Finds who is released after each drafted photo, from the last one back. Returns the increase in
+// cost, which only grows as it goes, and the first position whose row it changed. It stops once
+// that's above `limit`. Reordering some photos doesn't change who is released before or after them.
+simd fn Plan.weigh_draft(
+  edit self,
+  problem: Problem,
+  from: Size,
+  to: Size,
+  least: Int,
+  limit: F64,
+) -> (Int, Size) {
+  edit drafts = @drafts[..to - from]
+  var cost = least, later = @entries[to].waiting, own = later - problem.rosters.weigh(@needed, to)
+  for k in reverse 1..drafts.size {
+    taken_before = drafts[k - 1].taken
+    edit draft = drafts[k]
+    photo = draft.entry.booking.job.photo
+    own += problem.rosters.own_weights[photo]
+    waiting = own + problem.rosters.unite(photo, edit @needed, from + k)
+    cost += (waiting - draft.entry.waiting) * (Int(draft.taken) - Int(taken_before))
+    if F64(cost) > limit { return (cost, from + k) }
+    (draft.entry.booking.weight, draft.entry.waiting) = (waiting - later, waiting)
+    later = waiting
+  }
+
+  drafts[0].entry.booking.weight = drafts[0].entry.waiting - later
+  (cost, from + 1)
+}
+
+simd fn Plan.restore_needed(edit self, problem: Problem, from: Size, to: Size) {
+  for at in reverse from..to {
+    _ = problem.rosters.unite(@entries[at].booking.job.photo, edit @needed, at)
+  }
+}
+
+// Puts the draft in place, and times the photos after it.
+simd fn Plan.commit(edit self, problem: Problem, move: Move, increase: Increase) {
+  edit entries = @entries[move.from..move.to]
+  edit taken = @taken[move.from..move.to]
+  edit room_later = @room_later[move.from..move.to]
+  edit room_earlier = @room_earlier[move.from..move.to]
+  for k, draft in @drafts[..entries.size] {
+    (entries[k], taken[k]) = (draft.entry, draft.taken)
+    (room_later[k], room_earlier[k]) = (draft.room_later, draft.room_earlier)
+  }
+
   @score.cost += increase.cost
   @score.steps_in += increase.steps_in
   var at = move.to
@@ -460,8 +504,8 @@ pub fn Plan.insert(edit self, problem: Problem, insertion: Insertion) {
   photo = @left_out.remove(insertion.choice)
   replaced = @entries[insertion.at].booking.job.photo
   rest = insertion.at + Int(insertion.replaces)
-  @scratch[0] = Booking { job: problem.jobs[photo] }
-  for at in rest..@end { @scratch[1 + at - rest] = @entries[at].booking }
+  @drafts[0].entry.booking = Booking { job: problem.jobs[photo] }
+  for at in rest..@end { @drafts[1 + at - rest].entry.booking = @entries[at].booking }
   @rebook(problem, insertion.at, 1 + @end - rest)
   if insertion.replaces {
     @left_out.push(replaced)

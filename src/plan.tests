@@ -61,7 +61,14 @@ fn try_a_move(edit plan: Plan, problem: Problem, edit rng: random.Rng) {
   is_wanted = rng.chance(0.7)
   exact = model.score(problem.wedding, after).2 - plan.score.cost
   expect increase.cost <= exact
-  expect plan.make_if(problem, move, increase, cost => cost == exact and is_wanted) == is_wanted
+  limit = if is_wanted { exact + rng.below(2) } else { rng.between(increase.cost - 1, exact + 9) }
+  expect plan.make_if(
+    problem,
+    move,
+    increase,
+    F64(limit),
+    cost => cost == exact and is_wanted and cost <= limit,
+  ) == is_wanted
   expect plan.order() == if is_wanted { after } else { before }
   expect plan.score.cost == model.score(problem.wedding, plan.order()).2
 }

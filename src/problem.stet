@@ -1,13 +1,15 @@
 // All that the search works out once, before it starts, and its quick way to time a photo.
-import ./rosters { Overlaps, Rosters }
+import hint
+import ./rosters { Overlaps, Rosters, many }
+import ./times { Seconds, Time }
 import ./timing { Needs, Slot }
 import ./wedding { PhotoId, Wedding }
 
 // `wanted` has the photos that might fit.
 pub data Problem {
   wedding: read Wedding,
-  pose: i32,
-  step: i32,
+  pose: Seconds,
+  step: Seconds,
   needs: List<Needs>,
   jobs: List<Job>,
   wanted: List<PhotoId>,
@@ -42,8 +44,8 @@ pub fn Problem.of(wedding: Wedding) -> Problem {
 
   Problem {
     wedding,
-    pose: i32(wedding.settings.pose),
-    step: i32(wedding.settings.step),
+    pose: wedding.settings.pose,
+    step: wedding.settings.step,
     needs,
     jobs,
     wanted,
@@ -59,67 +61,82 @@ pub data Stage {
   outfit: u32,
   until: i32,  // the outfit's
   taken: i32,
-  steps_in: u32 = 0,
+  steps_in: Int = 0,
 
-  // If the photo before it moved earlier by up to this many seconds, or moved later, this one would
-  // move with it and nothing else about it would change. It's `rigid` if that may not be so.
-  leeway: i32 = rigid,
+  // If the photo before it moved later or earlier by up to this many seconds, this one would move
+  // with it, and nothing else about it would change.
+  room_later: Int = 0,
+  room_earlier: Int = 0,
 }
-
-pub const rigid: i32 = -1
 
 // Nobody is on the stage before the first photo. Its `until` sends that photo the long way round in
 // `advance`, since the outfit may not be ready.
 pub fn Problem.opening(self) -> Stage {
-  Stage {
-    photo: u32(@jobs.size),
-    headcount: 0,
-    outfit: 0,
-    until: -1,
-    taken: i32(@wedding.settings.start),
-  }
+  start = i32(@wedding.settings.start)
+  Stage { photo: u32(@jobs.size), headcount: 0, outfit: 0, until: -1, taken: start }
 }
 
 // Moves the stage on to a photo, as `timing.next_slot` would, or returns false if it doesn't fit.
 pub inline fn Problem.advance(self, edit stage: Stage, job: Job) -> Bool {
-  shared: Int = @overlaps.shared(stage.photo, job.photo)
-  steps: Int = Int(stage.headcount) + Int(job.headcount) - 2 * shared
-  soonest: Int = Int(stage.taken) + Int(@pose) + Int(@step) * steps
-  if (soonest > job.closes) | (stage.outfit > job.last_outfit) { return false }
+  shared = Int(@overlaps.shared_up_to_many(stage.photo, job.photo))
+  steps_in = Int(job.headcount) - shared
+  soonest = Int(stage.taken) + @pose + @step * (Int(stage.headcount) - shared + steps_in)
+  if stage.outfit > job.last_outfit { return false }
+  if shared < many {
+    if soonest > job.closes { return false }
 
-  // Most photos follow straight on, in the same outfit.
-  if (job.opens <= stage.taken) & (job.first_outfit <= stage.outfit) & (soonest <= stage.until) {
-    stage.leeway = stage.taken - job.opens
-    stage.taken = i32(soonest)
-    stage.steps_in = u32(job.headcount - shared)
-  } else {
-    before = Slot {
-      outfit: stage.outfit,
-      called: stage.taken,
-      taken: stage.taken,
-      headcount: stage.headcount,
-      staying: 0,
+    // Most photos follow straight on, in the same outfit.
+    if job.opens <= stage.taken and job.first_outfit <= stage.outfit and soonest <= stage.until {
+      stage = Stage {
+        photo: job.photo,
+        headcount: job.headcount,
+        outfit: stage.outfit,
+        until: stage.until,
+        taken: i32(soonest),
+        steps_in,
+        room_later: Int(min(job.closes, stage.until)) - soonest,
+        room_earlier: Int(stage.taken) - Int(job.opens),
+      }
+
+      return true
     }
-
-    slot = timing.next_slot(@wedding, before, @needs[job.photo], shared) else return false
-    outfit = @wedding.outfits[slot.outfit]
-    is_asked_change = (job.first_outfit > stage.outfit) & (slot.outfit == job.first_outfit)
-    waited_for = max(outfit.from, job.opens)
-    stage.leeway = if is_asked_change & (slot.called > waited_for) {
-      i32(slot.called - waited_for)
-    } else {
-      rigid
-    }
-
-    stage.outfit = u32(slot.outfit)
-    stage.until = i32(outfit.until)
-    stage.taken = i32(slot.taken)
-    stage.steps_in = u32(slot.headcount - slot.staying)
   }
 
-  stage.photo = job.photo
-  stage.headcount = job.headcount
+  hint.cold_path()
+  stage =
+    @long_way(stage.photo, stage.headcount, stage.outfit, stage.taken, job.photo) else return false
   true
+}
+
+fn Problem.long_way(
+  self,
+  previous: u32,
+  headcount: u32,
+  worn: u32,
+  taken: i32,
+  photo: u32,
+) -> Stage? {
+  hint.no_inline()
+
+  before = Slot { outfit: worn, called: taken, taken, headcount, staying: 0 }
+  needs = @needs[photo]
+  slot = try timing.next_slot(@wedding, before, needs, @overlaps.shared(previous, photo))
+  outfit = @wedding.outfits[slot.outfit]
+
+  // It can only move along if it waits for nobody, and has no other outfit that it might fit.
+  ready = max(outfit.from, needs.opens)
+  slack = if slot.outfit == worn { before.taken - ready } else { slot.called - ready }
+  is_movable = slack > 0 and slot.outfit == max(worn, needs.first_outfit)
+  Stage {
+    photo,
+    headcount: u32(slot.headcount),
+    outfit: u32(slot.outfit),
+    until: i32(outfit.until),
+    taken: i32(slot.taken),
+    steps_in: slot.headcount - slot.staying,
+    room_later: if is_movable { min(needs.closes, outfit.until) - slot.taken } else { 0 },
+    room_earlier: if is_movable { slack } else { 0 },
+  }
 }
 
 pub fn Problem.stage_after(self, stage: Stage, photo: PhotoId) -> Stage? {

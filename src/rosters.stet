@@ -1,5 +1,4 @@
 // Each photo's people as a row of bits, so that vector instructions can compare hundreds at once.
-import hint
 import parallel
 import ./wedding { GuestId, PhotoId, Wedding }
 
@@ -9,12 +8,12 @@ const vector_bytes = 32
 
 // The most that the table holds. For a pair that share this many or more, the rows are compared
 // again when it's asked.
-const many = 255
+pub const many = 255
 
 // How many people each pair of photos have in common. The rest of the first photo's people would
 // step out between them, and the rest of the second's would step in. It's a byte for each pair, so
 // that a large wedding's table stays in the processor's nearest cache.
-pub type Overlaps { row_bytes: Size, bits: List<u8>, photo_count: Size, counts: List<u8> }
+pub type Overlaps { row_bytes: Size, bits: List<u8>, photo_count: i32, counts: List<u8> }
 
 pub fn Overlaps.of(wedding: Wedding) -> Overlaps {
   row_bytes = wedding.guests.size.ceil_div(8).round_up(vector_bytes)
@@ -34,13 +33,19 @@ pub fn Overlaps.of(wedding: Wedding) -> Overlaps {
     for b in 0..a { counts[b * photo_count + a] = counts[a * photo_count + b] }
   }
 
-  Overlaps { row_bytes, bits, photo_count, counts }
+  Overlaps { row_bytes, bits, photo_count: i32(photo_count), counts }
 }
 
-pub inline fn Overlaps.shared(self, a: PhotoId, b: PhotoId) -> Size {
-  count = @counts[a * @photo_count + b]
-  if count < many { return count }
-  hint.cold_path()
+pub inline fn Overlaps.shared(self, a: u32, b: u32) -> Size {
+  count = @shared_up_to_many(a, b)
+  if count < many { count } else { @compare(a, b) }
+}
+
+pub inline fn Overlaps.shared_up_to_many(self, a: u32, b: u32) -> u8 {
+  @counts[Int(a) * Int(@photo_count) + Int(b)]
+}
+
+simd fn Overlaps.compare(self, a: u32, b: u32) -> Size {
   count_shared(@bits.chunk(a, @row_bytes), @bits.chunk(b, @row_bytes))
 }
 
@@ -59,62 +64,131 @@ inline fn count_shared(a: [u8], b: [u8]) -> Int {
   count
 }
 
-// One vector of a row.
-pub type Block = [u64; 8]
-pub const empty_block: Block = [0; 8]
+// Three of the widest vectors, which is a whole row for a wedding of some 2,000 guests.
+const block_words = 24
+pub type Block = [u64; block_words]
+pub const empty_block: Block = [0; block_words]
 
-// Rows for weighing the guests who are still needed. All of the guests in a word weigh the same.
-pub type Rosters { bits: List<Block>, weights: List<[Weight; 8]> }
-type Weight = u64 where it <= 1000
+// A heavier group takes several bits. This keeps a block's total well within a word.
+const heaviest_bit = (1 << 31) - 1
+type BitWeight = u64 where it <= heaviest_bit
 
-pub fn Rosters.of(wedding: Wedding) -> Rosters {
-  elder_words = wedding.guests.count(guest => guest.is_elder).ceil_div(64)
-  var bit_of = List<GuestId>(), next_elder = 0, next_other = 64 * elder_words
-  for guest in wedding.guests {
-    edit next = if guest.is_elder { next_elder } else { next_other }
-    bit_of.push(next)
-    next += 1
-  }
+// Rows for weighing the guests who are still needed. Guests who are in just the same photos are
+// always released together, so they share their bits, and those in only one photo need none. All of
+// the bits in a word weigh the same. An elder weighs `elder_weight`, and anyone else 1.
+pub type Rosters {
+  pub readonly row_blocks: Size,
+  bits: List<Block>,
+  weights: List<[BitWeight; block_words]>,
 
-  var weights = List.filled(next_other.ceil_div(512), [Weight(0); 8])
-  for word in 0..8 * weights.size {
-    weights[word / 8][word % 8] = if word < elder_words {
-      u64(wedding.settings.elder_weight)
-    } else {
-      1
-    }
-  }
-
-  var bits = List.filled(wedding.photos.size * weights.size, empty_block)
-  for id, photo in wedding.photos {
-    for guest in photo.people {
-      bit = bit_of[guest]
-      bits[id * weights.size + bit / 512][bit / 64 % 8] |= u64(1) << (bit % 64)
-    }
-  }
-
-  Rosters { bits, weights }
+  // The weight of those who are only in each photo.
+  pub readonly own_weights: List<Int>,
 }
 
-pub inline fn Rosters.row_blocks(self) -> Size { @weights.size }
+// Some guests who are in the same photos, one of them, and the weight that has no bit yet.
+data Group { guest: GuestId, weight: Int }
 
-// Makes `union` of a photo's people and those in `others`, and returns their total weight.
-pub inline fn Rosters.unite(self, photo: PhotoId, others: [Block], edit union: [Block]) -> Int {
-  require others.size == @weights.size, union.size == @weights.size
-  require @weights.size < 1 << 40
+fn is_heavier(a: Group, b: Group) -> Bool { a.weight > b.weight }
 
-  row = @bits.chunk(photo, @weights.size)
-  var sums = empty_block
-  for i, weights in @weights {
-    invariant every k in 0..8 { sums[k] <= 64_000 * i }
-
-    var block = row[i]
-    for k in 0..8 { block[k] |= others[i][k] }
-    union[i] = block
-    for k in 0..8 { sums[k] += u64(block[k].count_ones()) * weights[k] }
+pub fn Rosters.of(wedding: Wedding) -> Rosters {
+  var photo_counts = List.filled(wedding.guests.size, u32(0))
+  for photo in wedding.photos {
+    for guest in photo.people { photo_counts[guest] += 1 }
   }
 
-  var total: u64 = 0
-  for k in 0..8 { total += sums[k] }
-  Int(total)
+  own_weights = wedding.photos.map(photo => {
+    photo.people.sum(guest => if photo_counts[guest] == 1 { weight_of(wedding, guest) } else { 0 })
+  })
+
+  // Each word goes to the heaviest groups, at the weight that accounts for the most.
+  var unplaced = Heap<Group>(), word_weights = List<BitWeight>()
+  var bits_of = List.filled(wedding.guests.size, List<Size>())
+  for group in groups_of(wedding) {
+    if photo_counts[group.guest] > 1 { unplaced.push(group, is_heavier) }
+  }
+
+  while not unplaced.is_empty() {
+    var heaviest = List<Group>(), weight = 0, count = 0
+    while heaviest.size < 64 and unplaced.pop(is_heavier) is some(group) {
+      heaviest.push(group)
+      share = min(group.weight, heaviest_bit)
+      if share * heaviest.size >= weight * count { (weight, count) = (share, heaviest.size) }
+    }
+
+    for bit, edit group in heaviest {
+      if bit < count {
+        bits_of[group.guest].push(64 * word_weights.size + bit)
+        group.weight -= weight
+      }
+
+      if group.weight > 0 { unplaced.push(group, is_heavier) }
+    }
+
+    word_weights.push(BitWeight(weight))
+  }
+
+  row_blocks = word_weights.size.ceil_div(block_words)
+  var weights = List.filled(row_blocks, [BitWeight(0); block_words])
+  for word, weight in word_weights { weights[word / block_words][word % block_words] = weight }
+
+  var bits = List.filled(wedding.photos.size * row_blocks, empty_block)
+  for id, photo in wedding.photos {
+    for guest in photo.people {
+      for bit in bits_of[guest] {
+        word = bit / 64
+        bits[id * row_blocks + word / block_words][word % block_words] |= u64(1) << (bit % 64)
+      }
+    }
+  }
+
+  Rosters { row_blocks, bits, weights, own_weights }
+}
+
+fn weight_of(wedding: Wedding, guest: GuestId) -> Int {
+  if wedding.guests[guest].is_elder { wedding.settings.elder_weight } else { 1 }
+}
+
+// Everyone starts with the same label, and each photo gives new ones to its people.
+fn groups_of(wedding: Wedding) -> List<Group> {
+  var labels = List.filled(wedding.guests.size, 0), label_count = 1, new_labels = Map<Int, Int>()
+  for photo in wedding.photos {
+    new_labels.clear()
+    for guest in photo.people {
+      labels[guest] = new_labels.get_or_insert(labels[guest], label_count)
+      label_count += 1
+    }
+  }
+
+  var groups = Map<Int, Group>()
+  for guest, label in labels {
+    groups.get_or_insert(label, Group { guest, weight: 0 }).weight += weight_of(wedding, guest)
+  }
+
+  groups.values()
+}
+
+// Makes row `at` of `rows` into the union of a photo and the row after it, and returns its weight.
+pub inline fn Rosters.unite(self, photo: PhotoId, edit rows: [Block], at: Size) -> Int {
+  var total = 0
+  for i, weights in @weights {
+    var union = rows[(at + 1) * @row_blocks + i]
+    row = @bits[photo * @row_blocks + i]
+    for k in 0..block_words { union[k] |= row[k] }
+    rows[at * @row_blocks + i] = union
+    total += weigh_block(union, weights)
+  }
+
+  total
+}
+
+pub inline fn Rosters.weigh(self, rows: [Block], at: Size) -> Int {
+  var total = 0
+  for i, weights in @weights { total += weigh_block(rows[at * @row_blocks + i], weights) }
+  total
+}
+
+inline fn weigh_block(block: Block, weights: [BitWeight; block_words]) -> Int {
+  var sum: u64 = 0
+  for k in 0..block_words { sum += u64(u32(block[k].count_ones())) * weights[k] }
+  Int(sum)
 }

@@ -4,7 +4,8 @@ fn expect_plain_overlaps(wedding: Wedding) {
   overlaps = Overlaps.of(wedding)
   for a, first in wedding.photos {
     for b, second in wedding.photos {
-      expect overlaps.shared(a, b) == Set.of(first.people).intersection(Set.of(second.people)).size
+      expect overlaps.shared(u32(a), u32(b))
+        == Set.of(first.people).intersection(Set.of(second.people)).size
     }
   }
 }
@@ -20,4 +21,20 @@ test "rows that are full, or just fill or overflow a vector" {
   for edit guest in wedding.guests { guest.is_elder = are_elders }
   wedding.photos[1].people = List.filled_by(guest_count, id => Size(id))
   expect_plain_overlaps(wedding)
+}
+
+// The weddings with many photos have more groups of guests than one block holds.
+test "a union weighs what its guests do" (seed: u32) {
+  (guest_count, photo_count) = each((0, 2), (40, 3), (900, 4), (2500, 16))
+  wedding = samples.random_wedding(seed, guest_count, photo_count)
+  rosters = Rosters.of(wedding)
+  var rows = List.filled((photo_count + 1) * rosters.row_blocks, empty_block)
+  var people = Set<GuestId>(), own = 0
+  for id, photo in reverse wedding.photos {
+    people.extend(photo.people)
+    own += rosters.own_weights[id]
+    elders = people.count(guest => wedding.guests[guest].is_elder)
+    expect own + rosters.unite(id, edit rows, id)
+      == wedding.settings.elder_weight * elders + (people.size - elders)
+  }
 }
