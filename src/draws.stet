@@ -1,83 +1,115 @@
-// The search's random choices. They're exactly those that `random.Rng` would make, but the numbers
-// are drawn in batches, so that a try can look at its own before it knows how many it will use.
+// The search's random choices. They're exactly those that `random.Rng` would make, but the top 16
+// bits of a number nearly always settle one, so only those are kept, and the rest is seldom made.
 import arrays
 import hint
-import random
+import ./xoshiro { Lanes, batch, stride }
 
-const batch = 512
-
-// No try uses more numbers than this.
-const reach = 16
-pub type Ahead = Int where 0 <= it < reach
+// How many tops can be looked at together. Those beyond the batch are zeros.
+pub const longest_look = 512
 
 pub type Draws {
-  rng: random.Rng,
-  numbers: [u64; batch + reach] = [0; batch + reach],
-  at: Int where 0 <= it <= batch + reach = batch + reach,
+  tops: [u16; batch + longest_look] = [0; batch + longest_look],
+  pub readonly at: Int where 0 <= it <= batch = 0,
+  lanes: Lanes,
+  next_lanes: Lanes,
 }
 
-pub fn Draws.new(seed: Int, stream: Int) -> Draws { Draws { rng: random.stream(seed, stream) } }
+pub fn Draws.new(seed: Int, stream: Int) -> Draws {
+  lanes = Lanes(seed, stream)
+  var draws = Draws { lanes, next_lanes: lanes }
+  draws.next_lanes = lanes.fill(edit draws.tops)
+  draws
+}
 
-// Call this before each try.
-pub inline fn Draws.top_up(edit self) {
-  if @at > batch { @refill() }
+// Call this before each try. It returns true if it moved on to another batch.
+pub inline fn Draws.top_up(edit self) -> Bool {
+  if @at < stride { return false }
+  @refill()
+  true
 }
 
 fn Draws.refill(edit self) {
+  require @at >= stride
+
   hint.no_inline()
-  unused = batch + reach - @at
-  @numbers.copy_items(@at, 0, unused)
-  var rng = @rng
-  for edit number in @numbers[unused..] { number = rng.next() }
-  (@rng, @at) = (rng, 0)
+
+  @lanes = @next_lanes
+  @next_lanes = @lanes.fill(edit @tops)
+  @at -= stride
 }
 
-pub inline fn Draws.peek(self, ahead: Ahead = 0) -> u64 { @numbers[@at + ahead] }
+pub inline fn Draws.look_ahead(self) -> [u16] { @tops[@at..@at + longest_look] }
 
-pub inline fn Draws.skip(edit self, count: Ahead) { @at += count }
+pub inline fn Draws.skip(edit self, count: u8) { @at += count }
 
-pub inline fn Draws.next(edit self) -> u64 {
-  number = @peek()
-  @skip(1)
-  number
+inline fn Draws.next_top(edit self) -> u16 {
+  top = @tops[@at]
+  @at += 1
+  top
 }
 
-pub inline fn Draws.peek_below(edit self, ahead: Ahead, n: Size) -> Size {
-  require n >= 1
+// The whole of the number that was last drawn.
+fn Draws.last(self) -> u64 {
+  hint.no_inline()
 
-  if @peek(ahead) *% u64(n) < u64(n) { @discard_biased(ahead, n) }
-  Size(@peek(ahead).mul_high(u64(n)))
+  @lanes.number(@at - 1)
 }
 
 pub inline fn Draws.below(edit self, n: Size) -> Size {
   require n >= 1
 
-  number = @peek_below(0, n)
-  @skip(1)
-  number
+  top = @next_top()
+  if u16.of(n) is some(limit) and not is_close(top, limit) { return scaled(top, limit) }
+  hint.cold_path()
+  @exactly_below(n)
 }
+
+// The choice below `n` that a number with this top makes, unless it's close.
+pub inline fn scaled(top: u16, n: u16) -> u16 { u16((u32(top) * u32(n)) >> 16) }
+
+// Whether the number's other bits could carry into the choice, or make it a biased one.
+pub inline fn is_close(top: u16, n: u16) -> Bool { top *% n +% n <= n }
 
 // About one number in 2^64 / n would make some choices likelier than others, so `Rng.below` passes
 // over it.
-fn Draws.discard_biased(edit self, ahead: Ahead, n: Size) {
+fn Draws.exactly_below(edit self, n: Size) -> Size {
   require n >= 1
 
   hint.no_inline()
 
-  while @peek(ahead) *% u64(n) < (0 -% u64(n)) % u64(n) {
-    @numbers[@at + ahead..].rotate_left(1)
-    @numbers[batch + reach - 1] = @rng.next()
+  loop {
+    number = @last()
+    if number *% u64(n) >= (0 -% u64(n)) % u64(n) { return Size(number.mul_high(u64(n))) }
+    @at += 1
   }
 }
 
 // The number from 0 up to 1 that `Rng.float` makes of a draw.
-pub inline fn fraction(number: u64) -> F64 { F64(Int(number >> 11)) / F64(1 << 53) }
+fn fraction(number: u64) -> F64 { F64(Int(number >> 11)) / F64(1 << 53) }
 
-// A chance comes off if the draw is below this.
-pub fn odds(chance: F64) -> u64 {
+// A chance comes off for any top below this one, and for none above it.
+fn deciding_top(chance: F64) -> u16 {
   require 0.0 <= chance < 1.0
 
-  u64((chance * F64(1 << 53)).ceil().to_int() else panic("the chance is in range")) << 11
+  u16((chance * 65_536.0).floor().to_int() else panic("the chance is in range"))
+}
+
+pub data Odds { chance: F64, deciding_top: u16 }
+
+pub fn Odds.new(chance: F64) -> Odds { Odds { chance, deciding_top: deciding_top(chance) } }
+
+pub inline fn Draws.chance(edit self, odds: Odds) -> Bool {
+  top = @next_top()
+  if top != odds.deciding_top { return top < odds.deciding_top }
+  hint.cold_path()
+  fraction(@last()) < odds.chance
+}
+
+// The same, for a chance that's slow to work out, and is known to be within a range.
+pub inline fn Draws.chance_within(edit self, range: Range, exact_chance: fn() -> F64) -> Bool {
+  top = F64(@next_top())
+  if top >= 65_536.0 * range.high { return false }
+  top + 1.0 <= 65_536.0 * range.low or fraction(@last()) < exact_chance()
 }
 
 // A change that raises the cost is tolerated with a chance of exp(-increase / temperature). That's
@@ -102,7 +134,7 @@ const tolerances: [Range; 256] = arrays.filled_by(top => {
 
 // The next draw tolerates an increase of up to `low`, and none above `high`.
 pub inline fn Draws.tolerance(self, temperature: Range) -> Range {
-  range = tolerances[Int(@peek() >> 56)]
+  range = tolerances[Int(@tops[@at] >> 8)]
   Range { low: range.low * temperature.low, high: range.high * temperature.high }
 }
 
@@ -113,9 +145,9 @@ pub inline fn Draws.tolerates(
   temperature: Range,
   exact_temperature: fn() -> F64,
 ) -> Bool {
-  (number, tolerance) = (@peek(), @tolerance(temperature))
-  @skip(Int(increase > 0))
+  tolerance = @tolerance(temperature)
+  @at += Int(increase > 0)
   if F64(increase) <= tolerance.low { return true }
   if F64(increase) > tolerance.high { return false }
-  fraction(number) < (-F64(increase) / exact_temperature()).exp()
+  fraction(@last()) < (-F64(increase) / exact_temperature()).exp()
 }
