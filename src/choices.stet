@@ -84,7 +84,7 @@ pub inline fn Chooser.move(edit self, count: Size) -> Move {
 // helps an order that's already good. One time in eight it swaps the two ends, and one in eight it
 // reverses them all. Otherwise it moves a run from one end to the other, perhaps turning it round.
 //
-// A lone photo is always said to be turned, since that's the quicker kind to judge.
+// A lone photo is never said to be turned.
 fn draw_move(edit draws: Draws, count: Size) -> Move {
   require count >= 2
 
@@ -96,12 +96,12 @@ fn draw_move(edit draws: Draws, count: Size) -> Move {
   to = from + size
   if kind < 2 {
     back = if kind == 0 { to - 1 } else { from + 1 }
-    return Move { from, middle: from + 1, back, to, turns_front: true, turns_back: true }
+    return Move { from, middle: from + 1, back, to, turns_front: false, turns_back: to - back > 1 }
   }
 
   run = if draws.chance(single) { 1 } else { 1 + draws.below(min(size - 1, longest_run)) }
   is_first = draws.chance(even)
-  is_turned = draws.chance(even) or run == 1
+  is_turned = draws.chance(even) and run > 1
   middle = if is_first { from + run } else { to - run }
   Move {
     from,
@@ -144,7 +144,7 @@ simd fn Chooser.prepare(edit self, count: Size) {
     runs = min(extra + 1, longest_run)
     run = if has_length { 1 + scaled(fifth, runs) } else { 1 }
     is_first = (not is_run) | ((if has_length { sixth } else { fifth }) < even.deciding_top)
-    is_turned = (run == 1) | (seventh < even.deciding_top)
+    is_turned = (run > 1) & (seventh < even.deciding_top)
     middle = if is_first { from + run } else { to - run }
 
     is_unsettled = is_close(first, gaps)
@@ -154,7 +154,12 @@ simd fn Chooser.prepare(edit self, count: Size) {
       | is_close(fifth, runs)
     used: u16 = if has_length { 8 } else if is_run { 7 } else { 4 }
     front: u16 = if is_first & is_turned { turns_front } else { 0 }
-    back: u16 = if (not is_run) | ((not is_first) & is_turned) { turns_back } else { 0 }
+    back: u16 = if ((kind == 1) & (extra > 0)) | ((not is_first) & is_turned) {
+      turns_back
+    } else {
+      0
+    }
+
     @from[k] = from
     @middle[k] = middle
     @back[k] = if kind == 0 { to - 1 } else { middle }

@@ -10,7 +10,7 @@
 // go before any photo of theirs. That's enough to turn down most changes.
 import hint
 import masks
-import ./problem { Job, Problem, Stage }
+import ./problem { Job, Problem, Room, Stage, Timing, most_room }
 import ./rosters { Block, empty_block }
 import ./wedding { PhotoId }
 
@@ -30,27 +30,23 @@ pub data Score {
 
 pub Score is Ordered
 
-// A photo, and the weight of the guests whose waiting is counted against it.
-data Booking { job: Job = Job {}, weight: Int = 0 }
-
+// A photo in the running order.
 data Entry {
-  booking: Booking = Booking {},
-  outfit: u32 = 0,
-  until: i32 = 0,
-  steps_in: u32 = 0,
+  job: Job = Job {},
+  timing: Timing = Timing {},
+  room: Room = Room {},   // only kept up in a draft
   fixed_before: u32 = 0,  // how many earlier photos allow only one outfit
-  waiting: Int = 0,       // the total weight of this booking and the later ones
+  weight: Int = 0,        // of the guests whose waiting is counted against it
+  waiting: Int = 0,       // the total weight of this photo and the later ones
 }
 
-// An entry as it would be after a move.
-data Draft { entry: Entry = Entry {}, taken: i32 = 0, room_later: i16 = 0, room_earlier: i16 = 0 }
+inline fn Entry.stage(self) -> Stage { Stage.of(@job, @timing) }
+
+inline fn Entry.steps_in(self) -> Int { Int(@job.headcount) - Int(@timing.staying) }
 
 // How many positions are looked at together, and how many are moved together.
 const scan_lanes = 64
-const shift_lanes = 16
-
-// The most room that's recorded. A photo that moves further is timed again.
-const most_room = 32_767
+const shift_lanes = 32
 
 // The opening is at position 0, the photos follow it, and an empty entry is at `end`.
 pub type Plan {
@@ -60,7 +56,6 @@ pub type Plan {
   pub readonly score: Score = Score { missing: 0, missing_rank: 0, cost: 0 },
   end: Size = 1,
   entries: List<Entry>,
-  taken: List<i32>,
 
   // At least how many seconds later, and earlier, each photo can move along with the one before it.
   room_later: List<i16>,
@@ -71,7 +66,7 @@ pub type Plan {
 
   // Row k has the people who are in any photo from position k on, if the cost is settled.
   needed: List<Block>,
-  drafts: List<Draft>,
+  drafts: List<Entry>,
 }
 
 // Follows `order`, passing over any photo that doesn't fit there. It lists wanted photos, once
@@ -80,22 +75,21 @@ pub fn Plan.of(problem: Problem, order: [PhotoId]) -> Plan {
   positions = problem.wanted.size + 2
   var plan = Plan {
     entries: List.filled(positions, Entry {}),
-    taken: List.filled(positions + shift_lanes, i32(0)),
     room_later: List.filled(positions + scan_lanes, i16(0)),
     room_earlier: List.filled(positions + scan_lanes, i16(0)),
     needed: List.filled(positions * problem.rosters.row_blocks, empty_block),
-    drafts: List.filled(positions, Draft {}),
+    drafts: List.filled(positions, Entry {}),
   }
 
   var is_listed = List.filled(problem.jobs.size, false)
   for at, photo in order {
     is_listed[photo] = true
-    plan.drafts[at].entry.booking = Booking { job: problem.jobs[photo] }
+    plan.drafts[at].job = problem.jobs[photo]
   }
 
   plan.left_out = problem.wanted.filter(photo => not is_listed[photo])
-  plan.entries[0].booking.job.photo = problem.opening().photo
-  plan.record(0, problem.opening())
+  plan.entries[0].job.photo = problem.opening().photo
+  plan.entries[0].timing.taken = problem.opening().taken
   plan.rebook(problem, 1, order.size)
   plan.settle(problem)
   plan
@@ -104,45 +98,27 @@ pub fn Plan.of(problem: Problem, order: [PhotoId]) -> Plan {
 pub inline fn Plan.size(self) -> Size { @end - 1 }
 
 pub fn Plan.order(self) -> List<PhotoId> {
-  @entries[1..@end].map(entry => PhotoId(entry.booking.job.photo))
+  @entries[1..@end].map(entry => PhotoId(entry.job.photo))
 }
 
-inline fn Plan.stage_at(self, at: Size) -> Stage {
-  entry = @entries[at]
-  Stage {
-    photo: entry.booking.job.photo,
-    headcount: entry.booking.job.headcount,
-    outfit: entry.outfit,
-    until: entry.until,
-    taken: @taken[at],
-  }
+inline fn Plan.record(edit self, at: Size, timing: Timing, room: Room) {
+  @entries[at].timing = timing
+  (@room_later[at], @room_earlier[at]) = (room.later, room.earlier)
 }
-
-// Notes how the photo at this position is taken.
-inline fn Plan.record(edit self, at: Size, stage: Stage) {
-  edit entry = @entries[at]
-  (entry.outfit, entry.until, entry.steps_in) = (stage.outfit, stage.until, u32(stage.steps_in))
-  @taken[at] = stage.taken
-  @room_later[at] = recorded(stage.room_later)
-  @room_earlier[at] = recorded(stage.room_earlier)
-}
-
-inline fn recorded(room: Int) -> i16 { i16(min(room, most_room)) }
 
 // Replaces the photos from position `from` on with the first `count` in `drafts`, and leaves out
 // any that don't fit.
 fn Plan.rebook(edit self, problem: Problem, from: Size, count: Size) {
-  var stage = @stage_at(from - 1)
   @end = from
   for k in 0..count {
-    booking = @drafts[k].entry.booking
-    if problem.advance(edit stage, booking.job) {
-      @entries[@end].booking = booking
-      @record(@end, stage)
+    (stage, draft) = (@entries[@end - 1].stage(), @drafts[k])
+    fits = problem.time(stage, draft.job, (timing, room) => {
+      @entries[@end] = draft
+      @record(@end, timing, room)
       @end += 1
-    } else {
-      @left_out.push(booking.job.photo)
-    }
+    })
+
+    if not fits { @left_out.push(draft.job.photo) }
   }
 
   @entries[@end] = Entry {}
@@ -153,17 +129,18 @@ fn Plan.add_up(edit self, problem: Problem) {
   var waiting = 0, cost = 0, steps_in = 0
   for at in reverse 1..@end {
     edit entry = @entries[at]
-    waiting += entry.booking.weight
+    waiting += entry.weight
     entry.waiting = waiting
-    cost += entry.booking.weight * (@taken[at] - problem.wedding.settings.start)
-    steps_in += entry.steps_in
+    cost += entry.weight * (entry.timing.taken - problem.wedding.settings.start)
+    steps_in += entry.steps_in()
   }
 
+  @entries[1].fixed_before = 0
   @fixed_outfits.clear()
   @fixed_outfits.push(0)
   for at in 1..@end {
-    job = @entries[at].booking.job
-    if job.first_outfit == job.last_outfit { @fixed_outfits.push(job.first_outfit) }
+    job = @entries[at].job
+    if job.is_fixed() { @fixed_outfits.push(job.first_outfit) }
     @entries[at + 1].fixed_before = u32(@fixed_outfits.size - 1)
   }
 
@@ -181,9 +158,9 @@ pub simd fn Plan.settle(edit self, problem: Problem) {
   @needed.chunk(@end, problem.rosters.row_blocks).fill(empty_block)
   var later = 0
   for at in reverse 1..@end {
-    edit booking = @entries[at].booking
-    shared = problem.rosters.unite(booking.job.photo, edit @needed, at)
-    booking.weight = problem.rosters.own_weights[booking.job.photo] + shared - later
+    edit entry = @entries[at]
+    shared = problem.rosters.unite(entry.job.photo, edit @needed, at)
+    entry.weight = problem.rosters.own_weights[entry.job.photo] + shared - later
     later = shared
   }
 
@@ -204,8 +181,24 @@ pub data Move {
 // What a change adds to the score. The cost may rise by more than this, but not by less.
 pub data Increase { cost: Int = 0, steps_in: Int = 0 }
 
-// Goes through the photos in the order that a change would give them.
-data Walk { stage: Stage, waiting: Int = 0, steps_in: Int = 0 }
+// Goes through the photos in the order that a change would give them, and adds up the differences.
+data Walk { stage: Stage, waiting: Int = 0, staying: Int = 0 }
+
+// Returns false if the photo doesn't fit.
+inline fn Walk.step(edit self, problem: Problem, entry: Entry) -> Bool {
+  stage = @stage
+  problem.time(stage, entry.job, (timing, _) => @pass(entry, timing))
+}
+
+inline fn Walk.step_again(edit self, problem: Problem, entry: Entry) -> Bool {
+  stage = @stage
+  problem.time_again(stage, entry.job, entry.timing, (timing, _) => @pass(entry, timing))
+}
+
+inline fn Walk.pass(edit self, entry: Entry, timing: Timing) {
+  @stage = Stage.of(entry.job, timing)
+  @staying += Int(timing.staying) - Int(entry.timing.staying)
+}
 
 // Whether a move would put a photo after one that needs a later outfit, as nearly half would.
 inline fn Plan.mixes_outfits(self, move: Move) -> Bool {
@@ -220,7 +213,7 @@ inline fn Plan.mixes_outfits(self, move: Move) -> Bool {
 // Returns none if a photo wouldn't fit after the move.
 pub inline fn Plan.judge(self, problem: Problem, move: Move) -> Increase? {
   if @mixes_outfits(move) { return none }
-  var walk = Walk { stage: @stage_at(move.from - 1) }
+  var walk = Walk { stage: @entries[move.from - 1].stage() }
   if not @follow_part(problem, edit walk, move.back, move.to, move.turns_back) { return none }
   if move.middle < move.back and @follow(problem, edit walk, move.middle, move.back) < move.back {
     return none
@@ -228,7 +221,7 @@ pub inline fn Plan.judge(self, problem: Problem, move: Move) -> Increase? {
 
   if not @follow_part(problem, edit walk, move.from, move.middle, move.turns_front) { return none }
   if @follow(problem, edit walk, move.to, @end) < @end { return none }
-  Increase { cost: walk.waiting + walk.steps_in * step_in_cost, steps_in: walk.steps_in }
+  Increase { cost: walk.waiting - walk.staying * step_in_cost, steps_in: -walk.staying }
 }
 
 inline fn Plan.follow_part(
@@ -240,11 +233,12 @@ inline fn Plan.follow_part(
   is_turned: Bool,
 ) -> Bool {
   if not is_turned { return @follow(problem, edit walk, from, to) == to }
-  for at in reverse from..to {
-    entry = @entries[at]
-    if not problem.advance(edit walk.stage, entry.booking.job) { return false }
-    walk.waiting += entry.booking.weight * (Int(walk.stage.taken) - Int(@taken[at]))
-    walk.steps_in += Int(walk.stage.steps_in) - Int(entry.steps_in)
+  last = @entries[to - 1]
+  if not walk.step(problem, last) { return false }
+  walk.waiting += last.weight * (Int(walk.stage.taken) - Int(last.timing.taken))
+  for entry in reverse @entries[from..to - 1] {
+    if not walk.step_again(problem, entry) { return false }
+    walk.waiting += entry.weight * (Int(walk.stage.taken) - Int(entry.timing.taken))
   }
 
   true
@@ -255,13 +249,12 @@ inline fn Plan.follow(self, problem: Problem, edit walk: Walk, from: Size, to: S
   var at = from
   while at < to {
     entry = @entries[at]
-    if not problem.advance(edit walk.stage, entry.booking.job) { return at }
-    shift = Int(walk.stage.taken) - Int(@taken[at])
-    walk.steps_in += Int(walk.stage.steps_in) - Int(entry.steps_in)
+    if not walk.step(problem, entry) { return at }
+    shift = Int(walk.stage.taken) - Int(entry.timing.taken)
     at += 1
-    if walk.stage.outfit == entry.outfit {
+    if walk.stage.outfit == entry.timing.outfit {
       at = @first_without_room(at, to, shift)
-      walk.stage = @stage_at(at - 1)
+      walk.stage = @entries[at - 1].stage()
       walk.stage.taken = i32(walk.stage.taken + shift)
     }
 
@@ -320,33 +313,34 @@ fn Plan.draft(edit self, problem: Problem, move: Move) {
 
   entries = @entries[move.from..move.to]
   size = entries.size
-  var stage = @stage_at(move.from - 1)
+  var stage = @entries[move.from - 1].stage()
   edit drafts = @drafts[..size]
-  var waiting = entries[0].waiting, fixed_before = Int(entries[0].fixed_before)
+  var waiting = entries[0].waiting, fixed_before = entries[0].fixed_before
   var k = 0
   (middle, back) = (move.middle - move.from, move.back - move.from)
   var source = if move.turns_back { size - 1 } else { back }, stride = 1 - 2 * Int(move.turns_back)
   var part_end = size - back
   loop {
     while k < part_end {
-      booking = entries[source].booking
-      if not problem.advance(edit stage, booking.job) { panic("the move was judged to fit") }
-      drafts[k] = Draft {
-        entry: Entry {
-          booking,
-          outfit: stage.outfit,
-          until: stage.until,
-          steps_in: u32(stage.steps_in),
-          fixed_before: u32(fixed_before),
-          waiting,
-        },
-        taken: stage.taken,
-        room_later: recorded(stage.room_later),
-        room_earlier: recorded(stage.room_earlier),
+      entry = entries[source]
+      edit draft = drafts[k]
+      (draft.weight, draft.waiting, draft.fixed_before) = (entry.weight, waiting, fixed_before)
+      waiting -= entry.weight
+      fixed_before += u32(Int(entry.job.is_fixed()))
+      draft.job = entry.job
+      before = stage
+      fits = if k == 0 {
+        problem.time(before, entry.job, (timing, room) => {
+          (draft.timing, draft.room) = (timing, room)
+        })
+      } else {
+        problem.time_again(before, entry.job, entry.timing, (timing, room) => {
+          (draft.timing, draft.room) = (timing, room)
+        })
       }
 
-      waiting -= booking.weight
-      fixed_before += Int(booking.job.first_outfit == booking.job.last_outfit)
+      stage = Stage.of(entry.job, draft.timing)
+      if not fits { panic("the move was judged to fit") }
       source += stride
       k += 1
     }
@@ -374,49 +368,49 @@ simd fn Plan.weigh_draft(
   edit drafts = @drafts[..to - from]
   var cost = least, later = @entries[to].waiting, own = later - problem.rosters.weigh(@needed, to)
   for k in reverse 1..drafts.size {
-    taken_before = drafts[k - 1].taken
+    taken_before = drafts[k - 1].timing.taken
     edit draft = drafts[k]
-    photo = draft.entry.booking.job.photo
+    photo = draft.job.photo
     own += problem.rosters.own_weights[photo]
     waiting = own + problem.rosters.unite(photo, edit @needed, from + k)
-    cost += (waiting - draft.entry.waiting) * (Int(draft.taken) - Int(taken_before))
+    cost += (waiting - draft.waiting) * (Int(draft.timing.taken) - Int(taken_before))
     if F64(cost) > limit { return (cost, from + k) }
-    (draft.entry.booking.weight, draft.entry.waiting) = (waiting - later, waiting)
+    (draft.weight, draft.waiting) = (waiting - later, waiting)
     later = waiting
   }
 
-  drafts[0].entry.booking.weight = drafts[0].entry.waiting - later
+  drafts[0].weight = drafts[0].waiting - later
   (cost, from + 1)
 }
 
 simd fn Plan.restore_needed(edit self, problem: Problem, from: Size, to: Size) {
   for at in reverse from..to {
-    _ = problem.rosters.unite(@entries[at].booking.job.photo, edit @needed, at)
+    _ = problem.rosters.unite(@entries[at].job.photo, edit @needed, at)
   }
 }
 
 // Puts the draft in place, and times the photos after it.
 simd fn Plan.commit(edit self, problem: Problem, move: Move, increase: Increase) {
   edit entries = @entries[move.from..move.to]
-  edit taken = @taken[move.from..move.to]
   edit room_later = @room_later[move.from..move.to]
   edit room_earlier = @room_earlier[move.from..move.to]
   for k, draft in @drafts[..entries.size] {
-    (entries[k], taken[k]) = (draft.entry, draft.taken)
-    (room_later[k], room_earlier[k]) = (draft.room_later, draft.room_earlier)
+    entries[k] = draft
+    (room_later[k], room_earlier[k]) = (draft.room.later, draft.room.earlier)
   }
 
   @score.cost += increase.cost
   @score.steps_in += increase.steps_in
   var at = move.to
   while at < @end {
-    var stage = @stage_at(at - 1)
-    if not problem.advance(edit stage, @entries[at].booking.job) { panic("it was judged to fit") }
-    shift = Int(stage.taken) - Int(@taken[at])
-    keeps_outfit = stage.outfit == @entries[at].outfit
-    @record(at, stage)
+    (stage, entry) = (@entries[at - 1].stage(), copy @entries[at])
+    if not problem.time(stage, entry.job, (timing, room) => @record(at, timing, room)) {
+      panic("the move was judged to fit")
+    }
+
+    shift = Int(@entries[at].timing.taken) - Int(entry.timing.taken)
     at += 1
-    if keeps_outfit {
+    if @entries[at - 1].timing.outfit == entry.timing.outfit {
       if shift == 0 { return }
       to = @first_without_room(at, @end, shift)
       if at < to { @shift(at, to, i16(shift)) }
@@ -426,15 +420,13 @@ simd fn Plan.commit(edit self, problem: Problem, move: Move, increase: Increase)
 }
 
 inline fn Plan.shift(edit self, from: Size, to: Size, seconds: i16) {
+  for edit entry in @entries[from..to] { entry.timing.taken += i32(seconds) }
   for at in from..to by shift_lanes {
     count = i16(min(to - at, shift_lanes))
     var shifts = [i16(0); shift_lanes]
     for k in 0..shift_lanes {
       shifts[k] = if i16(k) < count { seconds } else { 0 }
     }
-
-    edit taken = @taken[at..at + shift_lanes]
-    for k in 0..shift_lanes { taken[k] += i32(shifts[k]) }
 
     // Recording less room than there is does no harm.
     edit later = @room_later[at..at + shift_lanes]
@@ -455,11 +447,12 @@ pub data Outcome { missing: Int, missing_rank: Int, steps_in: Int }
 // wouldn't fit.
 pub inline fn Plan.judge_insertion(self, problem: Problem, insertion: Insertion) -> Outcome? {
   photo = @left_out[insertion.choice]
-  var walk = Walk { stage: @stage_at(insertion.at - 1) }
-  var may_drop = problem.advance(edit walk.stage, problem.jobs[photo])
+  var walk = Walk { stage: @entries[insertion.at - 1].stage() }
+  job = problem.jobs[photo]
+  var may_drop = walk.step(problem, Entry { job })
   var outcome = Outcome { missing: 0, missing_rank: 0, steps_in: 0 }
   if may_drop {
-    outcome = Outcome { missing: -1, missing_rank: photo, steps_in: walk.stage.steps_in }
+    outcome = Outcome { missing: -1, missing_rank: photo, steps_in: job.headcount }
   } else if not insertion.replaces {
     return outcome
   }
@@ -473,7 +466,7 @@ pub inline fn Plan.judge_insertion(self, problem: Problem, insertion: Insertion)
   loop {
     at = @follow(problem, edit walk, at, @end)
     if at == @end {
-      return Outcome { ..outcome, steps_in: outcome.steps_in + walk.steps_in }
+      return Outcome { ..outcome, steps_in: outcome.steps_in - walk.staying }
     }
 
     if not may_drop { return none }
@@ -485,8 +478,8 @@ pub inline fn Plan.judge_insertion(self, problem: Problem, insertion: Insertion)
 
 inline fn Outcome.drop(edit self, entry: Entry) {
   @missing += 1
-  @missing_rank -= entry.booking.job.photo
-  @steps_in -= entry.steps_in
+  @missing_rank -= entry.job.photo
+  @steps_in -= entry.steps_in()
 }
 
 // Whether the new photo is the one that's dropped, and no other is taken out for it.
@@ -502,10 +495,10 @@ pub inline fn Plan.send_to_back(edit self, choice: Size) {
 // Makes an insertion, drops any photos that no longer fit, and leaves the cost unsettled.
 pub fn Plan.insert(edit self, problem: Problem, insertion: Insertion) {
   photo = @left_out.remove(insertion.choice)
-  replaced = @entries[insertion.at].booking.job.photo
+  replaced = @entries[insertion.at].job.photo
   rest = insertion.at + Int(insertion.replaces)
-  @drafts[0].entry.booking = Booking { job: problem.jobs[photo] }
-  for at in rest..@end { @drafts[1 + at - rest].entry.booking = @entries[at].booking }
+  @drafts[0] = Entry { job: problem.jobs[photo] }
+  for at in rest..@end { @drafts[1 + at - rest] = @entries[at] }
   @rebook(problem, insertion.at, 1 + @end - rest)
   if insertion.replaces {
     @left_out.push(replaced)

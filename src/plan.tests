@@ -10,8 +10,8 @@ fn expect_agrees_with_sheet(problem: Problem, plan: Plan) {
   expect shots.size == plan.size()
   for at, shot in shots {
     entry = plan.entries[at + 1]
-    expect shot.slot.taken == plan.taken[at + 1] and shot.slot.outfit == entry.outfit
-    expect shot.step_in.size == entry.steps_in
+    expect shot.slot.taken == entry.timing.taken and shot.slot.outfit == entry.timing.outfit
+    expect shot.step_in.size == entry.steps_in()
   }
 
   expect (plan.order() + plan.left_out).sorted() == problem.wanted

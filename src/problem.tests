@@ -9,10 +9,12 @@ test "the quick way to time a photo agrees with the plain one" (seed: u32, picks
     next_people = Set.of(wedding.photos[photo].people)
     shared = people.intersection(next_people).size
     next = timing.next_slot(wedding, slot, problem.needs[photo], shared)
-    expect problem.advance(edit stage, problem.jobs[photo]) == (next is not none)
+    (before, job) = (stage, problem.jobs[photo])
+    var found = Timing {}
+    expect problem.time(before, job, (timing, _) => { found = timing }) == (next is not none)
     slot = next else continue
-    people = next_people
-    expect stage.taken == slot.taken and stage.outfit == slot.outfit
-    expect stage.steps_in == slot.headcount - slot.staying
+    (people, stage) = (next_people, Stage.of(job, found))
+    expect found.taken == slot.taken and found.outfit == slot.outfit
+    expect found.staying == slot.staying
   }
 }

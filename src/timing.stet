@@ -3,7 +3,7 @@ import ./times { Seconds, Time }
 import ./wedding { OutfitId, Photo, Wedding }
 
 // Nobody is kept on the stage if the next photo can't be called within this time.
-const longest_hold: Seconds = 5 * 60
+pub const longest_hold: Seconds = 5 * 60
 
 // A photo can't be called before `opens`, and has to be taken by `closes`, in one of the outfits
 // from `first_outfit` to `last_outfit`.
