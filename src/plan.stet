@@ -11,7 +11,7 @@
 import hint
 import masks
 import ./problem { Job, Problem, Room, Stage, Timing, most_room }
-import ./rosters { Block, empty_block }
+import ./rosters { Needed }
 import ./wedding { PhotoId }
 
 // A step in or out is as bad as keeping one guest who isn't an elder for this many seconds.
@@ -64,8 +64,7 @@ pub type Plan {
   // The outfits of the photos that allow only one, in order, between a lowest and a highest.
   fixed_outfits: List<u32> = [],
 
-  // Row k has the people who are in any photo from position k on, if the cost is settled.
-  needed: List<Block>,
+  needed: Needed,  // only kept up while the cost is settled
   drafts: List<Entry>,
 }
 
@@ -77,7 +76,7 @@ pub fn Plan.of(problem: Problem, order: [PhotoId]) -> Plan {
     entries: List.filled(positions, Entry {}),
     room_later: List.filled(positions + scan_lanes, i16(0)),
     room_earlier: List.filled(positions + scan_lanes, i16(0)),
-    needed: List.filled(positions * problem.rosters.row_blocks, empty_block),
+    needed: Needed(problem.rosters, positions),
     drafts: List.filled(positions, Entry {}),
   }
 
@@ -155,13 +154,13 @@ fn Plan.add_up(edit self, problem: Problem) {
 
 // Makes the cost exact.
 pub simd fn Plan.settle(edit self, problem: Problem) {
-  @needed.chunk(@end, problem.rosters.row_blocks).fill(empty_block)
-  var later = 0
+  @needed.clear_row(@end)
+  var later = 0, union = @needed.first_block(@end)
   for at in reverse 1..@end {
     edit entry = @entries[at]
-    shared = problem.rosters.unite(entry.job.photo, edit @needed, at)
-    entry.weight = problem.rosters.own_weights[entry.job.photo] + shared - later
-    later = shared
+    waiting = problem.rosters.unite(edit @needed, at, entry.job.photo, edit union)
+    entry.weight = waiting - later
+    later = waiting
   }
 
   @add_up(problem)
@@ -365,14 +364,15 @@ simd fn Plan.weigh_draft(
   least: Int,
   limit: F64,
 ) -> (Int, Size) {
+  hint.no_inline()
+
   edit drafts = @drafts[..to - from]
-  var cost = least, later = @entries[to].waiting, own = later - problem.rosters.weigh(@needed, to)
+  var cost = least, later = @entries[to].waiting
+  var union = @needed.first_block(to)
   for k in reverse 1..drafts.size {
     taken_before = drafts[k - 1].timing.taken
     edit draft = drafts[k]
-    photo = draft.job.photo
-    own += problem.rosters.own_weights[photo]
-    waiting = own + problem.rosters.unite(photo, edit @needed, from + k)
+    waiting = problem.rosters.unite(edit @needed, from + k, draft.job.photo, edit union)
     cost += (waiting - draft.waiting) * (Int(draft.timing.taken) - Int(taken_before))
     if F64(cost) > limit { return (cost, from + k) }
     (draft.weight, draft.waiting) = (waiting - later, waiting)
@@ -384,8 +384,9 @@ simd fn Plan.weigh_draft(
 }
 
 simd fn Plan.restore_needed(edit self, problem: Problem, from: Size, to: Size) {
+  var union = @needed.first_block(to)
   for at in reverse from..to {
-    _ = problem.rosters.unite(@entries[at].job.photo, edit @needed, at)
+    _ = problem.rosters.unite(edit @needed, at, @entries[at].job.photo, edit union)
   }
 }
 

@@ -1,4 +1,5 @@
 // Each photo's people as a row of bits, so that vector instructions can compare hundreds at once.
+import hint
 import parallel
 import ./wedding { GuestId, PhotoId, Wedding }
 
@@ -67,23 +68,22 @@ inline fn count_shared(a: [u8], b: [u8]) -> Int {
 // Three of the widest vectors, which is a whole row for a wedding of some 2,000 guests.
 const block_words = 24
 pub type Block = [u64; block_words]
-pub const empty_block: Block = [0; block_words]
+const empty_block: Block = [0; block_words]
 
 // A heavier group takes several bits. This keeps a block's total well within a word.
 const heaviest_bit = (1 << 31) - 1
 type BitWeight = u64 where it <= heaviest_bit
 
 // Rows for weighing the guests who are still needed. Guests who are in just the same photos are
-// always released together, so they share their bits, and those in only one photo need none. All of
+// always released together, so they share their bits. All of
 // the bits in a word weigh the same. An elder weighs `elder_weight`, and anyone else 1.
-pub type Rosters {
-  pub readonly row_blocks: Size,
-  bits: List<Block>,
-  weights: List<[BitWeight; block_words]>,
+pub type Rosters { first: Column, others: List<Column> }
 
-  // The weight of those who are only in each photo.
-  pub readonly own_weights: List<Int>,
-}
+// One block of every photo's row.
+type Column { bits: List<Block>, weights: [BitWeight; block_words] }
+
+// Row k has the people who are in any photo from position k on.
+pub type Needed { first: List<Block>, others: List<List<Block>> }
 
 // Some guests who are in the same photos, one of them, and the weight that has no bit yet.
 data Group { guest: GuestId, weight: Int }
@@ -91,22 +91,9 @@ data Group { guest: GuestId, weight: Int }
 fn is_heavier(a: Group, b: Group) -> Bool { a.weight > b.weight }
 
 pub fn Rosters.of(wedding: Wedding) -> Rosters {
-  var photo_counts = List.filled(wedding.guests.size, u32(0))
-  for photo in wedding.photos {
-    for guest in photo.people { photo_counts[guest] += 1 }
-  }
-
-  own_weights = wedding.photos.map(photo => {
-    photo.people.sum(guest => if photo_counts[guest] == 1 { weight_of(wedding, guest) } else { 0 })
-  })
-
   // Each word goes to the heaviest groups, at the weight that accounts for the most.
-  var unplaced = Heap<Group>(), word_weights = List<BitWeight>()
+  var unplaced = Heap.of(groups_of(wedding), is_heavier), word_weights = List<BitWeight>()
   var bits_of = List.filled(wedding.guests.size, List<Size>())
-  for group in groups_of(wedding) {
-    if photo_counts[group.guest] > 1 { unplaced.push(group, is_heavier) }
-  }
-
   while not unplaced.is_empty() {
     var heaviest = List<Group>(), weight = 0, count = 0
     while heaviest.size < 64 and unplaced.pop(is_heavier) is some(group) {
@@ -127,28 +114,32 @@ pub fn Rosters.of(wedding: Wedding) -> Rosters {
     word_weights.push(BitWeight(weight))
   }
 
-  row_blocks = word_weights.size.ceil_div(block_words)
-  var weights = List.filled(row_blocks, [BitWeight(0); block_words])
-  for word, weight in word_weights { weights[word / block_words][word % block_words] = weight }
+  var columns = List.filled_by(max(word_weights.size.ceil_div(block_words), 1), _ => {
+    Column { bits: List.filled(wedding.photos.size, empty_block), weights: [0; block_words] }
+  })
 
-  var bits = List.filled(wedding.photos.size * row_blocks, empty_block)
+  for word, weight in word_weights {
+    columns[word / block_words].weights[word % block_words] = weight
+  }
+
   for id, photo in wedding.photos {
     for guest in photo.people {
       for bit in bits_of[guest] {
         word = bit / 64
-        bits[id * row_blocks + word / block_words][word % block_words] |= u64(1) << (bit % 64)
+        columns[word / block_words].bits[id][word % block_words] |= u64(1) << (bit % 64)
       }
     }
   }
 
-  Rosters { row_blocks, bits, weights, own_weights }
+  first = columns.remove(0)
+  Rosters { first, others: columns }
 }
 
 fn weight_of(wedding: Wedding, guest: GuestId) -> Int {
   if wedding.guests[guest].is_elder { wedding.settings.elder_weight } else { 1 }
 }
 
-// Everyone starts with the same label, and each photo gives new ones to its people.
+// Everyone starts with the label 0, and each photo gives new ones to its people.
 fn groups_of(wedding: Wedding) -> List<Group> {
   var labels = List.filled(wedding.guests.size, 0), label_count = 1, new_labels = Map<Int, Int>()
   for photo in wedding.photos {
@@ -161,34 +152,62 @@ fn groups_of(wedding: Wedding) -> List<Group> {
 
   var groups = Map<Int, Group>()
   for guest, label in labels {
+    if label == 0 { continue }
     groups.get_or_insert(label, Group { guest, weight: 0 }).weight += weight_of(wedding, guest)
   }
 
   groups.values()
 }
 
-// Makes row `at` of `rows` into the union of a photo and the row after it, and returns its weight.
-pub inline fn Rosters.unite(self, photo: PhotoId, edit rows: [Block], at: Size) -> Int {
-  var total = 0
-  for i, weights in @weights {
-    var union = rows[(at + 1) * @row_blocks + i]
-    row = @bits[photo * @row_blocks + i]
-    for k in 0..block_words { union[k] |= row[k] }
-    rows[at * @row_blocks + i] = union
-    total += weigh_block(union, weights)
+pub fn Needed.new(rosters: Rosters, positions: Size) -> Needed {
+  rows = List.filled(positions, empty_block)
+  Needed { first: rows, others: List.filled(rosters.others.size, rows) }
+}
+
+pub fn Needed.clear_row(edit self, at: Size) {
+  @first[at] = empty_block
+  for edit rows in @others { rows[at] = empty_block }
+}
+
+// A pass back through the rows starts with this, and keeps it in registers as it goes.
+pub inline fn Needed.first_block(self, at: Size) -> Block { @first[at] }
+
+// Makes row `at` into the union of a photo and the row after it, and returns its weight. `union`
+// is the first block of the row after it, and becomes this one's.
+pub inline fn Rosters.unite(
+  self,
+  edit needed: Needed,
+  at: Size,
+  photo: u32,
+  edit union: Block,
+) -> Int {
+  row = @first.bits[photo]
+  edit target = needed.first[at]
+  for k in 0..block_words { union[k] |= row[k] }
+  for k in 0..block_words { target[k] = union[k] }
+  weight = weigh(union, @first.weights)
+  if @others.is_empty() { return weight }
+  hint.cold_path()
+  weight + @unite_others(edit needed.others, at, photo)
+}
+
+simd fn Rosters.unite_others(self, edit needed: [List<Block>], at: Size, photo: u32) -> Int {
+  hint.no_inline()
+
+  var weight = 0
+  for i, column in @others {
+    var union = empty_block
+    (after, row) = (needed[i][at + 1], column.bits[photo])
+    for k in 0..block_words { union[k] = after[k] | row[k] }
+    needed[i][at] = union
+    weight += weigh(union, column.weights)
   }
 
-  total
+  weight
 }
 
-pub inline fn Rosters.weigh(self, rows: [Block], at: Size) -> Int {
-  var total = 0
-  for i, weights in @weights { total += weigh_block(rows[at * @row_blocks + i], weights) }
-  total
-}
-
-inline fn weigh_block(block: Block, weights: [BitWeight; block_words]) -> Int {
+inline fn weigh(block: Block, weights: [BitWeight; block_words]) -> Int {
   var sum: u64 = 0
-  for k in 0..block_words { sum += u64(u32(block[k].count_ones())) * weights[k] }
+  for k in 0..block_words { sum += u64(block[k].count_ones()) * weights[k] }
   Int(sum)
 }

@@ -28,13 +28,11 @@ test "a union weighs what its guests do" (seed: u32) {
   (guest_count, photo_count) = each((0, 2), (40, 3), (900, 4), (2500, 16))
   wedding = samples.random_wedding(seed, guest_count, photo_count)
   rosters = Rosters.of(wedding)
-  var rows = List.filled((photo_count + 1) * rosters.row_blocks, empty_block)
-  var people = Set<GuestId>(), own = 0
+  var needed = Needed(rosters, photo_count + 1), union = empty_block, people = Set<GuestId>()
   for id, photo in reverse wedding.photos {
     people.extend(photo.people)
-    own += rosters.own_weights[id]
     elders = people.count(guest => wedding.guests[guest].is_elder)
-    expect own + rosters.unite(id, edit rows, id)
+    expect rosters.unite(edit needed, id, u32(id), edit union)
       == wedding.settings.elder_weight * elders + (people.size - elders)
   }
 }
