@@ -33,7 +33,7 @@ fn quickest_first(problem: Problem, finishes_each_outfit: Bool) -> List<PhotoId>
     var choices = remaining.filter_map(photo => (photo, try problem.stage_after(before, photo)))
     remaining = choices.map(((photo, _)) => photo)
     if finishes_each_outfit {
-      unfinished = remaining.map(photo => problem.needs[photo].last_outfit).min() else return order
+      unfinished = remaining.map(photo => problem.jobs[photo].last_outfit).min() else return order
       choices.retain(((_, stage)) => stage.outfit <= unfinished)
     }
 

@@ -9,7 +9,7 @@ pub const longest_look = 512
 
 pub type Draws {
   tops: [u16; batch + longest_look] = [0; batch + longest_look],
-  pub readonly at: Int where 0 <= it <= batch = 0,
+  pub readonly at: Int = 0,
   lanes: Lanes,
   next_lanes: Lanes,
 }

@@ -10,7 +10,7 @@
 // go before any photo of theirs. That's enough to turn down most changes.
 import hint
 import masks
-import ./problem { Job, Problem, Room, Stage, Timing, most_room }
+import ./problem { Job, Problem, ShortTime, Stage, Timing }
 import ./rosters { Needed }
 import ./wedding { PhotoId }
 
@@ -34,7 +34,6 @@ pub Score is Ordered
 data Entry {
   job: Job = Job {},
   timing: Timing = Timing {},
-  room: Room = Room {},   // only kept up in a draft
   fixed_before: u32 = 0,  // how many earlier photos allow only one outfit
   weight: Int = 0,        // of the guests whose waiting is counted against it
   waiting: Int = 0,       // the total weight of this photo and the later ones
@@ -48,13 +47,16 @@ inline fn Entry.steps_in(self) -> Int { Int(@job.headcount) - Int(@timing.stayin
 const scan_lanes = 64
 const shift_lanes = 32
 
+// The most room that's recorded. A photo that moves further is timed again.
+const most_room = 32_767
+
 // The opening is at position 0, the photos follow it, and an empty entry is at `end`.
 pub type Plan {
   pub readonly left_out: List<PhotoId> = [],
 
   // After `make` or `insert`, the cost may be too low, until `settle` is called.
   pub readonly score: Score = Score { missing: 0, missing_rank: 0, cost: 0 },
-  end: Size = 1,
+  end: Size where it >= 1 = 1,
   entries: List<Entry>,
 
   // At least how many seconds later, and earlier, each photo can move along with the one before it.
@@ -100,9 +102,15 @@ pub fn Plan.order(self) -> List<PhotoId> {
   @entries[1..@end].map(entry => PhotoId(entry.job.photo))
 }
 
-inline fn Plan.record(edit self, at: Size, timing: Timing, room: Room) {
+inline fn Plan.record(edit self, at: Size, timing: Timing) {
   @entries[at].timing = timing
-  (@room_later[at], @room_earlier[at]) = (room.later, room.earlier)
+  (@room_later[at], @room_earlier[at]) = room_of(timing)
+}
+
+inline fn room_of(timing: Timing) -> (i16, i16) {
+  (later, earlier) =
+    (Int(timing.latest) - Int(timing.taken), Int(timing.taken) - Int(timing.earliest))
+  (i16((if earlier < 0 { 0 } else { later }).clamp(0, most_room)), i16(earlier.clamp(0, most_room)))
 }
 
 // Replaces the photos from position `from` on with the first `count` in `drafts`, and leaves out
@@ -111,9 +119,9 @@ fn Plan.rebook(edit self, problem: Problem, from: Size, count: Size) {
   @end = from
   for k in 0..count {
     (stage, draft) = (@entries[@end - 1].stage(), @drafts[k])
-    fits = problem.time(stage, draft.job, (timing, room) => {
+    fits = problem.time(stage, draft.job, timing => {
       @entries[@end] = draft
-      @record(@end, timing, room)
+      @record(@end, timing)
       @end += 1
     })
 
@@ -186,12 +194,12 @@ data Walk { stage: Stage, waiting: Int = 0, staying: Int = 0 }
 // Returns false if the photo doesn't fit.
 inline fn Walk.step(edit self, problem: Problem, entry: Entry) -> Bool {
   stage = @stage
-  problem.time(stage, entry.job, (timing, _) => @pass(entry, timing))
+  problem.time(stage, entry.job, timing => @pass(entry, timing))
 }
 
 inline fn Walk.step_again(edit self, problem: Problem, entry: Entry) -> Bool {
   stage = @stage
-  problem.time_again(stage, entry.job, entry.timing, (timing, _) => @pass(entry, timing))
+  problem.time_again(stage, entry.job, entry.timing, timing => @pass(entry, timing))
 }
 
 inline fn Walk.pass(edit self, entry: Entry, timing: Timing) {
@@ -233,7 +241,7 @@ inline fn Plan.follow_part(
 ) -> Bool {
   if not is_turned { return @follow(problem, edit walk, from, to) == to }
   last = @entries[to - 1]
-  if not walk.step(problem, last) { return false }
+  if not walk.step_again(problem, last) { return false }
   walk.waiting += last.weight * (Int(walk.stage.taken) - Int(last.timing.taken))
   for entry in reverse @entries[from..to - 1] {
     if not walk.step_again(problem, entry) { return false }
@@ -248,13 +256,13 @@ inline fn Plan.follow(self, problem: Problem, edit walk: Walk, from: Size, to: S
   var at = from
   while at < to {
     entry = @entries[at]
-    if not walk.step(problem, entry) { return at }
+    if not walk.step_again(problem, entry) { return at }
     shift = Int(walk.stage.taken) - Int(entry.timing.taken)
     at += 1
     if walk.stage.outfit == entry.timing.outfit {
       at = @first_without_room(at, to, shift)
       walk.stage = @entries[at - 1].stage()
-      walk.stage.taken = i32(walk.stage.taken + shift)
+      walk.stage.taken = ShortTime(walk.stage.taken + shift)
     }
 
     walk.waiting += shift * (entry.waiting - @entries[at].waiting)
@@ -306,51 +314,93 @@ pub inline fn Plan.make_if(
   true
 }
 
+// Where a draft has got to.
+data Drafter { stage: Stage, count: Size = 0, waiting: Int, fixed_before: Int }
+
 // Reorders and times the move's stretch, in `drafts`.
-fn Plan.draft(edit self, problem: Problem, move: Move) {
+simd fn Plan.draft(edit self, problem: Problem, move: Move) {
   hint.no_inline()
 
-  entries = @entries[move.from..move.to]
-  size = entries.size
-  var stage = @entries[move.from - 1].stage()
-  edit drafts = @drafts[..size]
-  var waiting = entries[0].waiting, fixed_before = entries[0].fixed_before
-  var k = 0
-  (middle, back) = (move.middle - move.from, move.back - move.from)
-  var source = if move.turns_back { size - 1 } else { back }, stride = 1 - 2 * Int(move.turns_back)
-  var part_end = size - back
-  loop {
-    while k < part_end {
-      entry = entries[source]
-      edit draft = drafts[k]
-      (draft.weight, draft.waiting, draft.fixed_before) = (entry.weight, waiting, fixed_before)
-      waiting -= entry.weight
-      fixed_before += u32(Int(entry.job.is_fixed()))
-      draft.job = entry.job
-      before = stage
-      fits = if k == 0 {
-        problem.time(before, entry.job, (timing, room) => {
-          (draft.timing, draft.room) = (timing, room)
-        })
-      } else {
-        problem.time_again(before, entry.job, entry.timing, (timing, room) => {
-          (draft.timing, draft.room) = (timing, room)
-        })
-      }
+  first = @entries[move.from]
+  var drafter = Drafter {
+    stage: @entries[move.from - 1].stage(),
+    waiting: first.waiting,
+    fixed_before: first.fixed_before,
+  }
 
-      stage = Stage.of(entry.job, draft.timing)
-      if not fits { panic("the move was judged to fit") }
-      source += stride
-      k += 1
+  @draft_part(problem, edit drafter, move.back, move.to, move.turns_back)
+  @draft_part(problem, edit drafter, move.middle, move.back, false)
+  @draft_part(problem, edit drafter, move.from, move.middle, move.turns_front)
+}
+
+inline fn Plan.draft_part(
+  edit self,
+  problem: Problem,
+  edit drafter: Drafter,
+  from: Size,
+  to: Size,
+  is_turned: Bool,
+) {
+  var at = from
+  while at < to {
+    entry = @entries[if is_turned { to - 1 } else { at }]
+    stage = drafter.stage
+    if not problem.time_again(
+      stage,
+      entry.job,
+      entry.timing,
+      timing => drafter.add(edit @drafts, entry, timing),
+    ) {
+      panic("the move was judged to fit")
     }
 
-    if k == size { return }
-    is_middle = k < size - middle
-    is_turned = move.turns_front & (not is_middle)
-    source = if is_middle { middle } else if is_turned { middle - 1 } else { 0 }
-    stride = 1 - 2 * Int(is_turned)
-    part_end = if is_middle { size - middle } else { size }
+    if is_turned {
+      for other in reverse @entries[from..to - 1] {
+        before = drafter.stage
+        if not problem.time_again(
+          before,
+          other.job,
+          other.timing,
+          timing => drafter.add(edit @drafts, other, timing),
+        ) {
+          panic("the move was judged to fit")
+        }
+      }
+
+      return
+    }
+
+    at += 1
+    if drafter.stage.outfit != entry.timing.outfit { continue }
+    shift = drafter.stage.taken - entry.timing.taken
+    span = @entries[at..@first_without_room(at, to, shift)]
+    waiting = drafter.waiting - @entries[at].waiting
+    fixed = drafter.fixed_before - Int(@entries[at].fixed_before)
+    edit drafts = @drafts[drafter.count..drafter.count + span.size]
+    for k, edit draft in drafts {
+      draft = span[k]
+      draft.timing.taken = span[k].timing.taken + shift
+      draft.waiting = span[k].waiting + waiting
+      draft.fixed_before = u32(span[k].fixed_before + fixed)
+    }
+
+    at += span.size
+    drafter.count += span.size
+    drafter.waiting = @entries[at].waiting + waiting
+    drafter.fixed_before = @entries[at].fixed_before + fixed
+    drafter.stage = @entries[at - 1].stage()
+    drafter.stage.taken += shift
   }
+}
+
+inline fn Drafter.add(edit self, edit drafts: [Entry], entry: Entry, timing: Timing) {
+  edit draft = drafts[@count]
+  draft = entry
+  (draft.timing, draft.waiting, draft.fixed_before) = (timing, @waiting, u32(@fixed_before))
+  @stage = Stage.of(entry.job, timing)
+  @count += 1
+  @waiting -= entry.weight
+  @fixed_before += Int(entry.job.is_fixed())
 }
 
 // Finds who is released after each drafted photo, from the last one back. Returns the increase in
@@ -397,7 +447,7 @@ simd fn Plan.commit(edit self, problem: Problem, move: Move, increase: Increase)
   edit room_earlier = @room_earlier[move.from..move.to]
   for k, draft in @drafts[..entries.size] {
     entries[k] = draft
-    (room_later[k], room_earlier[k]) = (draft.room.later, draft.room.earlier)
+    (room_later[k], room_earlier[k]) = room_of(draft.timing)
   }
 
   @score.cost += increase.cost
@@ -405,7 +455,7 @@ simd fn Plan.commit(edit self, problem: Problem, move: Move, increase: Increase)
   var at = move.to
   while at < @end {
     (stage, entry) = (@entries[at - 1].stage(), copy @entries[at])
-    if not problem.time(stage, entry.job, (timing, room) => @record(at, timing, room)) {
+    if not problem.time_again(stage, entry.job, entry.timing, timing => @record(at, timing)) {
       panic("the move was judged to fit")
     }
 

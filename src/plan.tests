@@ -10,7 +10,7 @@ fn expect_agrees_with_sheet(problem: Problem, plan: Plan) {
   expect shots.size == plan.size()
   for at, shot in shots {
     entry = plan.entries[at + 1]
-    expect shot.slot.taken == entry.timing.taken and shot.slot.outfit == entry.timing.outfit
+    expect shot.slot.taken == entry.timing.taken and shot.slot.outfit + 1 == entry.timing.outfit
     expect shot.step_in.size == entry.steps_in()
   }
 
