@@ -1,5 +1,5 @@
 // Quick first orders for the search to start from. Each copes with a different kind of wedding.
-import ./problem { Problem }
+import ./problem { Problem, Stage }
 import ./wedding { PhotoId }
 
 pub type Draft =
@@ -28,18 +28,22 @@ fn by_deadline(problem: Problem) -> List<PhotoId> {
 
 // Always goes on to the photo that can be taken soonest, and gives up on those that no longer fit.
 fn quickest_first(problem: Problem, finishes_each_outfit: Bool) -> List<PhotoId> {
-  var order = List<PhotoId>(), remaining = problem.wanted, before = problem.opening()
+  var order = List<PhotoId>(), stage = problem.opening()
+  var choices = problem.wanted.map(photo => Stage { ..stage, photo: u32(photo) })
   loop {
-    var choices = remaining.filter_map(photo => (photo, try problem.stage_after(before, photo)))
-    remaining = choices.map(((photo, _)) => photo)
-    if finishes_each_outfit {
-      unfinished = remaining.map(photo => problem.jobs[photo].last_outfit).min() else return order
-      choices.retain(((_, stage)) => stage.outfit <= unfinished)
+    var count = 0, unfinished = u32.max_value()
+    for k in 0..choices.size {
+      photo = choices[k].photo
+      if photo == stage.photo { continue }
+      choices[count] = problem.stage_after(stage, photo) else continue
+      count += 1
+      if finishes_each_outfit {
+        unfinished = min(unfinished, problem.jobs[photo].last_outfit)
+      }
     }
 
-    (next, next_stage) = choices.min_by(((_, stage)) => stage.taken) else return order
-    order.push(next)
-    remaining.retain(photo => photo != next)
-    before = next_stage
+    choices.truncate(count)
+    stage = choices.min_by(choice => (choice.outfit > unfinished, choice.taken)) else return order
+    order.push(stage.photo)
   }
 }

@@ -29,9 +29,10 @@ fn main() -> u8 {
     return 1
   }
 
+  _ = take input
   order = search.best_order(wedding, options.effort)
-  text = report.render(wedding, sheet.build(wedding, order))
-  io.with_stdout(add => add(text)) catch e {
+  calls = sheet.build(wedding, order)
+  io.with_stdout(add => report.write(wedding, calls, add)) catch e {
     return io.report(3, "photo-order: the output is incomplete: {e}")
   }
 

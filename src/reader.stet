@@ -16,7 +16,7 @@ data Mistake { message: Text }
 
 // A keyword in lower case, and the text after it.
 data Clause { keyword: Text, value: Text }
-data Line { number: Int, head: Clause, clauses: List<Clause> }
+data Line { head: Clause, clauses: List<Clause> }
 
 // A circle is a family, an association or any other set of guests that has a name.
 type CircleId = Size
@@ -43,22 +43,24 @@ type Reader {
 }
 
 // Fails with Mistakes. A name may be used above the line that declares it, so this takes two
-// passes.
+// passes. Only the second splits up a whole line, since the pieces of them all would take far more
+// memory than the file.
 pub fn read(file: [u8]) -> Wedding {
-  var reader = Reader {}, lines = List<Line>(), mistakes = List<(Int, Text)>()
+  var reader = Reader {}, lines = List<(Int, Str)>(), mistakes = List<(Int, Text)>(), line_count = 0
   contents = file.strip_prefix(byte_order_mark) else file
-  for index, bytes in contents.split('\n').list() {
+  for bytes in contents.split('\n') {
+    line_count += 1
     {
-      line = split_line(index + 1, bytes) else continue
-      reader.declare(line.head)
-      lines.push(line)
+      text = printable_text(bytes) else continue
+      reader.declare(first_clause(text) else continue)
+      lines.push((line_count, text))
     } catch mistake {
-      mistakes.push((index + 1, mistake.message))
+      mistakes.push((line_count, mistake.message))
     }
   }
 
-  for line in lines {
-    reader.describe(line) catch mistake { mistakes.push((line.number, mistake.message)) }
+  for (number, text) in lines {
+    reader.describe(split_line(text)) catch mistake { mistakes.push((number, mistake.message)) }
   }
 
   var messages = mistakes.sorted().map(((number, message)) => "line {number}: {message}")
@@ -72,22 +74,44 @@ pub fn read(file: [u8]) -> Wedding {
   reader.finish()
 }
 
-// Returns none for a blank line or a comment.
-fn split_line(number: Int, bytes: [u8]) -> Line? {
+// Returns none for a comment.
+fn printable_text(bytes: [u8]) -> Str? {
   text = bytes.utf8() else fail Mistake { message: "the line isn't UTF-8" }
   if unicode.trim(text).starts_with("#") { return none }
   if text.chars.any(c => c.is_unsafe_to_print() and not c.is_space()) {
     fail Mistake { message: "the line has a control character or a direction mark" }
   }
 
-  clauses = text.split(';').filter_map(part => split_clause(part))
-  Line { number, head: try clauses.first(), clauses: copy clauses[1..] }
+  text
+}
+
+// Returns none for a blank line.
+fn first_clause(text: Str) -> Clause? {
+  for part in text.split(';') {
+    if split_clause(part) is some(clause) { return clause }
+  }
+
+  none
+}
+
+fn split_line(text: Str) -> Line {
+  var clauses = text.split(';').filter_map(part => split_clause(part))
+  head = clauses.remove(0)
+  Line { head, clauses }
 }
 
 fn split_clause(text: Str) -> Clause? {
-  words = unicode.words(text)
-  keyword = try words.first()
-  Clause { keyword: keyword.lower_ascii(), value: words[1..].join(" ") }
+  trimmed = unicode.trim(text)
+  if trimmed.is_empty() { return none }
+
+  // Nearly every clause has just one plain space between its words.
+  if trimmed.bytes.all(byte => ' ' <= byte <= '~') and not trimmed.contains("  ") {
+    (keyword, value) = trimmed.cut(' ')
+    return Clause { keyword: keyword.lower_ascii(), value: value else "" }
+  }
+
+  words = unicode.words(trimmed)
+  Clause { keyword: words[0].lower_ascii(), value: words[1..].join(" ") }
 }
 
 // Takes note of the name that a line introduces.
@@ -243,14 +267,16 @@ fn Reader.outfit_id(self, name: Str) -> OutfitId {
   @outfit_ids.get(unicode.name_key(name)) else fail unknown("outfit", name)
 }
 
-fn Reader.finish(self) -> Wedding {
+fn Reader.finish(take self) -> Wedding {
+  photos = @requests.map(request => {
+    Photo { title: request.title, people: @people(request), outfit: request.outfit }
+  })
+
   Wedding {
     settings: @settings,
     guests: @guests,
     outfits: if @outfits.is_empty() { [Outfit { name: "" }] } else { @outfits },
-    photos: @requests.map(request => {
-      Photo { title: request.title, people: @people(request), outfit: request.outfit }
-    }),
+    photos,
   }
 }
 

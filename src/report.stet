@@ -10,14 +10,12 @@ const page_width = 100
 // Lines up with the text that follows a time.
 const margin = "         "
 
-pub fn render(wedding: Wedding, sheet: Sheet) -> Text {
-  sections = [
-    summary(wedding, sheet),
-    unscheduled(wedding, sheet),
-    call_sheet(wedding, sheet),
-    release_times(wedding, sheet),
-  ]
-  sections.filter(section => not section.is_empty()).join("\n")
+// Passes the text to `add` a piece at a time, since the whole of it is larger than all else here.
+pub fn write<E>(wedding: Wedding, sheet: Sheet, add: fn([u8]) fails E) {
+  add(summary(wedding, sheet))
+  write_unscheduled(wedding, sheet, add)
+  write_call_sheet(wedding, sheet, add)
+  write_release_times(wedding, sheet, add)
 }
 
 fn summary(wedding: Wedding, sheet: Sheet) -> Text {
@@ -51,29 +49,28 @@ fn release_time(sheet: Sheet, guest: GuestId) -> Time? {
   sheet.shots[try sheet.last_shots[guest]].slot.taken
 }
 
-fn unscheduled(wedding: Wedding, sheet: Sheet) -> Text {
-  if sheet.unscheduled.is_empty() { return "" }
-  var out = "UNSCHEDULED\n"
+fn write_unscheduled<E>(wedding: Wedding, sheet: Sheet, add: fn([u8]) fails E) {
+  if sheet.unscheduled.is_empty() { return }
+  add("\nUNSCHEDULED\n")
   for id in sheet.unscheduled {
     photo = wedding.photos[id]
-    out.add("\n- {photo.title}\n")
-    for line in reasons.explain(wedding, photo).lines() { out.add("  {line}\n") }
+    add("\n- {photo.title}\n")
+    for line in reasons.explain(wedding, photo).lines() { add("  {line}\n") }
   }
-
-  out
 }
 
-fn call_sheet(wedding: Wedding, sheet: Sheet) -> Text {
-  if sheet.shots.is_empty() { return "" }
-  var out = "CALL SHEET\n", worn: Int? = none
+fn write_call_sheet<E>(wedding: Wedding, sheet: Sheet, add: fn([u8]) fails E) {
+  if sheet.shots.is_empty() { return }
+  add("\nCALL SHEET\n")
+  var out = "", worn: Int? = none
   for at, shot in sheet.shots {
     outfit = wedding.outfits[shot.slot.outfit].name
-    if worn != shot.slot.outfit and not outfit.is_empty() { out.add("\n== Outfit: {outfit} ==\n") }
+    if worn != shot.slot.outfit and not outfit.is_empty() { add("\n== Outfit: {outfit} ==\n") }
     worn = shot.slot.outfit
+    out.clear()
     add_shot(edit out, wedding, sheet, at)
+    add(out)
   }
-
-  out
 }
 
 fn add_shot(edit out: Text, wedding: Wedding, sheet: Sheet, at: Size) {
@@ -111,19 +108,16 @@ fn add_call(edit out: Text, label: Str, wedding: Wedding, guests: [GuestId]) {
   out.add("\n")
 }
 
-fn release_times(wedding: Wedding, sheet: Sheet) -> Text {
-  if wedding.guests.is_empty() { return "" }
-  var out = "RELEASE TIMES\n\n"
+fn write_release_times<E>(wedding: Wedding, sheet: Sheet, add: fn([u8]) fails E) {
+  if wedding.guests.is_empty() { return }
+  add("\nRELEASE TIMES\n\n")
   for id, guest in wedding.guests {
-    name = if guest.is_elder { "{guest.name} (elder)" } else { guest.name }
+    note = if guest.is_elder { " (elder)" } else { "" }
     if sheet.last_shots[id] is some(at) {
-      out.add(
-        "  {times.show_rounded_up(sheet.shots[at].slot.taken)}  {name}, after photo {at + 1}\n"
-      )
+      time = times.show_rounded_up(sheet.shots[at].slot.taken)
+      add("  {time}  {guest.name}{note}, after photo {at + 1}\n")
     } else {
-      out.add("  --:--  {name}, in no scheduled photo\n")
+      add("  --:--  {guest.name}{note}, in no scheduled photo\n")
     }
   }
-
-  out
 }

@@ -4,7 +4,9 @@ test "a long call is broken between names, by their width on the page" {
   var file = "start 13:00\nphoto All; with everyone\n"
   for n in 0..6 { file.add("guest Olóyè Adébáyọ̀ Ọláòṣebìkan {n}\n") }
   wedding = reader.read(file)
-  expect render(wedding, sheet.build(wedding, [0])).contains("""
+  var text = List<u8>()
+  write(wedding, sheet.build(wedding, [0]), piece => text.extend(piece))
+  expect text.contains("""
     CALL SHEET
 
     1. All
