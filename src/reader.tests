@@ -58,6 +58,18 @@ test "case, spacing, line endings and the way that an accent was typed don't mat
   expect wedding.guests[0].name == "Chief Ọlá" and wedding.photos[0].people == [0]
 }
 
+fn plain_clause(text: Str) -> Clause? {
+  words = unicode.words(text)
+  keyword = try words.first()
+  Clause { keyword: keyword.lower_ascii(), value: words[1..].join(" ") }
+}
+
+test "a clause is split at any run of spaces" (picks: List<u8>) {
+  pieces = ["In", "a", " ", " ", "\t", "\u{a0}", "Ọ", "~"]
+  text = picks.map(pick => pieces[pick % 8]).join("")
+  expect split_clause(text) == plain_clause(text)
+}
+
 test "every mistake is reported, and one doesn't cause others" {
   expect mistakes_in("start 13:00\nguest Ada; arrives 2pm\nphoto P; with Ada\nguest Ada") == [
     "line 2: arrives needs a 24-hour time such as 09:30 or 14:00, but found \"2pm\"",

@@ -9,12 +9,11 @@ const vector_bytes = 32
 
 // The most that the table holds. For a pair that share this many or more, the rows are compared
 // again when it's asked.
-pub const many = 255
+pub const many = 65_535
 
 // How many people each pair of photos have in common. The rest of the first photo's people would
-// step out between them, and the rest of the second's would step in. It's a byte for each pair, so
-// that a large wedding's table stays in the processor's nearest cache.
-pub type Overlaps { row_bytes: Size, bits: List<u8>, photo_count: i32, counts: List<u8> }
+// step out between them, and the rest of the second's would step in.
+pub type Overlaps { row_bytes: Size, bits: List<u8>, photo_count: i32, counts: List<u16> }
 
 pub fn Overlaps.of(wedding: Wedding) -> Overlaps {
   row_bytes = wedding.guests.size.ceil_div(8).round_up(vector_bytes)
@@ -25,7 +24,7 @@ pub fn Overlaps.of(wedding: Wedding) -> Overlaps {
   }
 
   // The last row is for the empty stage, which shares nobody.
-  var counts = List.filled((photo_count + 1) * photo_count, u8(0))
+  var counts = List.filled((photo_count + 1) * photo_count, u16(0))
   parallel.each_index(photo_count, photo => {
     count_up_to(bits, row_bytes, photo, edit counts.chunk(photo, photo_count))
   })
@@ -42,7 +41,7 @@ pub inline fn Overlaps.shared(self, a: u32, b: u32) -> Size {
   if count < many { count } else { @compare(a, b) }
 }
 
-pub inline fn Overlaps.shared_up_to_many(self, a: u32, b: u32) -> u8 {
+pub inline fn Overlaps.shared_up_to_many(self, a: u32, b: u32) -> u16 {
   @counts[Int(a) * Int(@photo_count) + Int(b)]
 }
 
@@ -50,10 +49,10 @@ simd fn Overlaps.compare(self, a: u32, b: u32) -> Size {
   count_shared(@bits.chunk(a, @row_bytes), @bits.chunk(b, @row_bytes))
 }
 
-simd fn count_up_to(bits: [u8], row_bytes: Size, photo: PhotoId, edit counts: [u8]) {
+simd fn count_up_to(bits: [u8], row_bytes: Size, photo: PhotoId, edit counts: [u16]) {
   row = bits.chunk(photo, row_bytes)
   for other in 0..=photo {
-    counts[other] = u8(min(count_shared(row, bits.chunk(other, row_bytes)), many))
+    counts[other] = u16(min(count_shared(row, bits.chunk(other, row_bytes)), many))
   }
 }
 

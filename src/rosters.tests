@@ -15,7 +15,7 @@ test "every pair's overlap is what sets would give" (seed: u32, guest_count: u8)
 }
 
 test "rows that are full, or just fill or overflow a vector" {
-  guest_count = each(0, 1, 254, 255, 256, 257, 512, 513, 9000)
+  guest_count = each(0, 1, 255, 256, 257, 512, 513, 9000)
   are_elders = each(false, true)
   var wedding = samples.random_wedding(1, guest_count, 3)
   for edit guest in wedding.guests { guest.is_elder = are_elders }
@@ -34,5 +34,21 @@ test "a union weighs what its guests do" (seed: u32) {
     elders = people.count(guest => wedding.guests[guest].is_elder)
     expect rosters.unite(edit needed, id, u32(id), edit union)
       == wedding.settings.elder_weight * elders + (people.size - elders)
+  }
+}
+
+test "pairs that share as many people as the table holds, or more" {
+  set_time_limit(120s)
+  var wedding = samples.random_wedding(1, 1, 3)
+  wedding.guests = List.filled(many + 1, wedding.guests[0])
+  for id, edit photo in wedding.photos {
+    photo.people = List.filled_by(many - 1 + id, k => Size(k))
+  }
+
+  overlaps = Overlaps.of(wedding)
+  for a in 0..3 {
+    for b in 0..3 {
+      expect overlaps.shared(u32(a), u32(b)) == many - 1 + min(a, b)
+    }
   }
 }

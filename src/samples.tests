@@ -52,6 +52,36 @@ pub fn tight_wedding(seed: Int, guest_count: Size, photo_count: Size) -> Wedding
   wedding
 }
 
+// The couple with one or two households at a time, as at a real wedding, so that long runs of
+// photos can move. The times are loose or tight by chance.
+pub fn household_wedding(seed: Int, household_count: Size, photo_count: Size) -> Wedding {
+  var rng = random.new(seed)
+  minutes = 10 + photo_count * rng.between(1, 4)
+  settings = Settings {
+    start,
+    end: if rng.chance(0.4) { start + 60 * minutes } else { times.last_time },
+  }
+
+  guests = List.filled_by(2 + 3 * household_count, id => {
+    if id >= 2 and rng.chance(0.15) { return random_guest(edit rng, id, minutes) }
+    Guest { name: "G{id}", is_elder: rng.chance(0.125) }
+  })
+
+  outfits = List.filled_by(3, id => random_outfit(edit rng, id, minutes))
+  photos = List.filled_by(photo_count, id => {
+    var people = Set.of<GuestId>([0, 1])
+    for _ in 0..rng.between(1, 2) {
+      first = 2 + 3 * rng.below(household_count)
+      for guest in first..first + rng.between(2, 3) { people.add(guest) }
+    }
+
+    outfit: Size? = if rng.chance(0.6) { rng.below(3) } else { none }
+    Photo { title: "P{id}", people: people.keys().sorted(), outfit }
+  })
+
+  Wedding { settings, guests, outfits, photos }
+}
+
 fn time_within(edit rng: random.Rng, first_minute: Int, last_minute: Int) -> Time {
   start + 60 * rng.between(first_minute, last_minute)
 }

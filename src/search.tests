@@ -3,6 +3,7 @@ import ./plain_search
 import ./reader
 import ./samples
 import ./sheet
+import ./wedding { Guest, Outfit, Photo, Settings }
 
 fn titles_in_order(file: Str) -> Text {
   wedding = reader.read("start 13:00\n{file}")
@@ -156,4 +157,19 @@ test "gives the plain search's order" (seed: u32, guest_count: u8, photo_count: 
 
 test "gives the plain search's order when the times are tight" (seed: u32) {
   expect_plain_order(samples.tight_wedding(seed, 30, 10), 1)
+}
+
+test "gives the plain search's order when two photos share more people than the table holds" {
+  set_time_limit(120s)
+  crowd = List.filled_by(66_000, id => Size(id))
+  wedding = Wedding {
+    settings: Settings { start: 0, step: 1, end: 48 * 3600 },
+    guests: List.filled(66_000, Guest { name: "G" }),
+    outfits: [Outfit { name: "" }],
+    photos: [(0, 65_535), (400, 66_000), (0, 65_534), (0, 66_000)].map(((from, to)) => {
+      Photo { title: "P", people: copy crowd[from..to] }
+    }),
+  }
+
+  expect_plain_order(wedding, 0)
 }
