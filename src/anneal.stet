@@ -1,10 +1,9 @@
 // Improves a plan by simulated annealing: it tries small random changes, and takes worse ones less
 // and less often as it cools. It uses fixed seeds and no clock, so the same file always gives the
 // same sheet.
-import cpu/simd512
 import ./choices { Chooser }
 import ./draws { Odds, Range }
-import ./plan { Insertion, Move, Outcome, Plan, Score }
+import ./plan { Plan, Score }
 import ./problem { Problem }
 import ./wedding { PhotoId }
 
@@ -57,7 +56,6 @@ fn Annealer.new(problem: Problem, order: [PhotoId], seed: Int, phase: Phase) -> 
 }
 
 simd fn Annealer.fit(edit self, problem: Problem, tries: Int) {
-  simd512.enable()
   for round in 0..tries by tries_per_round {
     round_end = min(round + tries_per_round, tries)
     loss = Range.around(loss_chance.at(round_end, tries), loss_chance.at(round, tries))
@@ -102,7 +100,6 @@ inline fn Annealer.tolerates_steps(edit self, increase: Int) -> Bool {
 }
 
 simd fn Annealer.polish(edit self, problem: Problem, tries: Int) {
-  simd512.enable()
   photo_cost = F64(@plan.score.cost) / F64(max(@plan.size(), 1))
   for round in 0..tries by tries_per_round {
     round_end = min(round + tries_per_round, tries)

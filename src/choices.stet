@@ -1,6 +1,4 @@
 // Chooses the changes that the search tries.
-import hint
-import cpu/simd512
 import ./draws { Draws, Odds, is_close, scaled }
 import ./plan { Insertion, Move }
 
@@ -50,25 +48,12 @@ pub inline fn Chooser.move(edit self, count: Size) -> Move {
 
   var k = @draws.at - @first
   if count != @count or not 0 <= k < prepared {
-    hint.cold_path()
     @prepare(count)
     k = 0
   }
 
   flags = @flags[k]
-  if flags & draw_count == 0 {
-    hint.cold_path()
-    drawn = draw_move(edit @draws, count)
-    return Move {
-      from: drawn.from,
-      middle: drawn.middle,
-      back: drawn.back,
-      to: drawn.to,
-      turns_front: drawn.turns_front,
-      turns_back: drawn.turns_back,
-    }
-  }
-
+  if flags & draw_count == 0 { return draw_move(edit @draws, count) }
   @draws.skip(u8(flags & draw_count))
   Move {
     from: @from[k],
@@ -87,8 +72,6 @@ pub inline fn Chooser.move(edit self, count: Size) -> Move {
 // A lone photo is never said to be turned.
 fn draw_move(edit draws: Draws, count: Size) -> Move {
   require count >= 2
-
-  hint.no_inline()
 
   kind = draws.below(8)
   size = 2 + draws.below(1 + draws.below(count - 1))
@@ -118,9 +101,6 @@ const most_prepared_photos = 16_384
 
 simd fn Chooser.prepare(edit self, count: Size) {
   require count >= 2
-
-  hint.no_inline()
-  simd512.enable()
 
   (@count, @first) = (count, @draws.at)
   if count > most_prepared_photos {

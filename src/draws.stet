@@ -1,11 +1,9 @@
 // The search's random choices. They're exactly those that `random.Rng` would make, but the top 16
 // bits of a number nearly always settle one, so only those are kept, and the rest is seldom made.
-import arrays
-import hint
 import ./xoshiro { Lanes, batch, stride }
 
 // How many tops can be looked at together. Those beyond the batch are zeros.
-pub const longest_look = 512
+pub const longest_look = 288
 
 pub type Draws {
   tops: [u16; batch + longest_look] = [0; batch + longest_look],
@@ -31,8 +29,6 @@ pub inline fn Draws.top_up(edit self) -> Bool {
 fn Draws.refill(edit self) {
   require @at >= stride
 
-  hint.no_inline()
-
   @lanes = @next_lanes
   @next_lanes = @lanes.fill(edit @tops)
   @at -= stride
@@ -49,18 +45,13 @@ inline fn Draws.next_top(edit self) -> u16 {
 }
 
 // The whole of the number that was last drawn.
-fn Draws.last(self) -> u64 {
-  hint.no_inline()
-
-  @lanes.number(@at - 1)
-}
+fn Draws.last(self) -> u64 { @lanes.number(@at - 1) }
 
 pub inline fn Draws.below(edit self, n: Size) -> Size {
   require n >= 1
 
   top = @next_top()
   if u16.of(n) is some(limit) and not is_close(top, limit) { return scaled(top, limit) }
-  hint.cold_path()
   @exactly_below(n)
 }
 
@@ -74,8 +65,6 @@ pub inline fn is_close(top: u16, n: u16) -> Bool { top *% n +% n <= n }
 // over it.
 fn Draws.exactly_below(edit self, n: Size) -> Size {
   require n >= 1
-
-  hint.no_inline()
 
   loop {
     number = @last()
@@ -101,7 +90,6 @@ pub fn Odds.new(chance: F64) -> Odds { Odds { chance, deciding_top: deciding_top
 pub inline fn Draws.chance(edit self, odds: Odds) -> Bool {
   top = @next_top()
   if top != odds.deciding_top { return top < odds.deciding_top }
-  hint.cold_path()
   fraction(@last()) < odds.chance
 }
 
@@ -125,12 +113,17 @@ pub fn Range.around(low: F64, high: F64) -> Range {
 
 // The range of -ln(fraction) for each top byte. Even a fraction of 0 refuses an increase of 800
 // times the temperature, since exp then gives 0.
-const tolerances: [Range; 256] = arrays.filled_by(top => {
-  Range.around(
-    -(F64(top + 1) / 256.0).ln(),
-    if top == 0 { 800.0 } else { -(F64(top) / 256.0).ln() },
-  )
-})
+const tolerances: [Range; 256] = tolerance_table()
+
+fn tolerance_table() -> [Range; 256] {
+  var ranges = [Range { low: 0.0, high: 0.0 }; 256]
+  for top, edit range in ranges {
+    most = if top == 0 { 800.0 } else { -(F64(top) / 256.0).ln() }
+    range = Range.around(-(F64(top + 1) / 256.0).ln(), most)
+  }
+
+  ranges
+}
 
 // The next draw tolerates an increase of up to `low`, and none above `high`.
 pub inline fn Draws.tolerance(self, temperature: Range) -> Range {

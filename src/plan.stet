@@ -8,7 +8,6 @@
 // The guests' waiting is counted against the photo that they're released after. Working that out
 // again is slow, but leaving it as it was gives a cost that's never too high, since a guest can't
 // go before any photo of theirs. That's enough to turn down most changes.
-import hint
 import masks
 import ./problem { Job, Problem, ShortTime, Stage, Timing }
 import ./rosters { Needed }
@@ -318,9 +317,7 @@ pub inline fn Plan.make_if(
 data Drafter { stage: Stage, count: Size = 0, waiting: Int, fixed_before: Int }
 
 // Reorders and times the move's stretch, in `drafts`.
-simd fn Plan.draft(edit self, problem: Problem, move: Move) {
-  hint.no_inline()
-
+inline fn Plan.draft(edit self, problem: Problem, move: Move) {
   first = @entries[move.from]
   var drafter = Drafter {
     stage: @entries[move.from - 1].stage(),
@@ -414,8 +411,6 @@ simd fn Plan.weigh_draft(
   least: Int,
   limit: F64,
 ) -> (Int, Size) {
-  hint.no_inline()
-
   edit drafts = @drafts[..to - from]
   var cost = least, later = @entries[to].waiting
   var union = @needed.first_block(to)
@@ -440,8 +435,9 @@ simd fn Plan.restore_needed(edit self, problem: Problem, from: Size, to: Size) {
   }
 }
 
-// Puts the draft in place, and times the photos after it.
-simd fn Plan.commit(edit self, problem: Problem, move: Move, increase: Increase) {
+// Puts the draft in place, and times the photos after it. Inlining its rows of 64 bytes is also
+// what gets the annealer's loops their versions for AVX-512.
+inline fn Plan.commit(edit self, problem: Problem, move: Move, increase: Increase) {
   edit entries = @entries[move.from..move.to]
   edit room_later = @room_later[move.from..move.to]
   edit room_earlier = @room_earlier[move.from..move.to]

@@ -1,5 +1,4 @@
 // All that the search works out once, before it starts, and its quick ways to time a photo.
-import hint
 import ./rosters { Overlaps, Rosters, many }
 import ./times { Seconds, last_time }
 import ./timing { Needs, Slot, longest_hold }
@@ -124,7 +123,6 @@ pub inline fn Problem.time(self, stage: Stage, job: Job, on_fit: fn(Timing)) -> 
     if taken > job.closes and hours.from <= before and not is_change { return false }
   }
 
-  hint.cold_path()
   timing = @time_in_full(stage.photo, stage.headcount, stage.outfit, stage.taken, job.photo)
     else return false
   on_fit(timing)
@@ -159,7 +157,6 @@ pub inline fn Problem.time_again(
     return true
   }
 
-  hint.cold_path()
   @time(stage, job, on_fit)
 }
 
@@ -172,8 +169,6 @@ fn Problem.time_in_full(
   taken: ShortTime,
   photo: u32,
 ) -> Timing? {
-  hint.no_inline()
-
   before = Slot { outfit: max(outfit, 1) - 1, called: taken, taken, headcount, staying: 0 }
   slot = try timing.next_slot(@wedding, before, @needs[photo], @overlaps.shared(previous, photo))
   Timing {

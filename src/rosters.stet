@@ -1,5 +1,4 @@
 // Each photo's people as a row of bits, so that vector instructions can compare hundreds at once.
-import hint
 import parallel
 import ./wedding { GuestId, PhotoId, Wedding }
 
@@ -186,13 +185,10 @@ pub inline fn Rosters.unite(
   for k in 0..block_words { target[k] = union[k] }
   weight = weigh(union, @first.weights)
   if @others.is_empty() { return weight }
-  hint.cold_path()
   weight + @unite_others(edit needed.others, at, photo)
 }
 
 simd fn Rosters.unite_others(self, edit needed: [List<Block>], at: Size, photo: u32) -> Int {
-  hint.no_inline()
-
   var weight = 0
   for i, column in @others {
     var union = empty_block

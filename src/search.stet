@@ -23,8 +23,8 @@ pub fn best_order(wedding: Wedding, effort: Effort = usual_effort) -> List<Photo
   best.order()
 }
 
-// There are about as many changes to try as pairs of photos. But a try takes longer with more
-// photos and more guests, so a very large wedding gets fewer, to keep the whole search to seconds.
+// There are about as many changes to try as pairs of photos. A very large wedding gets fewer, to
+// keep the whole search to seconds. Any change to this number changes the sheets.
 fn tries_per_effort(problem: Problem) -> Int {
   photos = problem.wanted.size
   elders = problem.wedding.guests.count(guest => guest.is_elder)

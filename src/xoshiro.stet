@@ -1,6 +1,5 @@
 // The generator that `random.stream` uses, xoshiro256**, in eight vector lanes. Each lane makes a
 // different stretch of the one sequence, so the numbers and their order are the library's own.
-import arrays
 
 const lanes = 8
 
@@ -47,7 +46,12 @@ fn masks_for_jump() -> [u64; lane_length] {
     }
   }
 
-  arrays.filled_by(term => 0 -% ((power[term / 64] >> (term % 64)) & 1))
+  var masks = [u64(0); lane_length]
+  for term, edit mask in masks {
+    if (power[term / 64] >> (term % 64)) & 1 == 1 { mask = u64.max_value() }
+  }
+
+  masks
 }
 
 // Where each lane starts in a batch.
