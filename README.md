@@ -58,11 +58,14 @@ the default. The same file and effort always give the same sheet.
 
 | Guests | Photos | Time on four cores | Memory |
 |-:|-:|-:|-:|
-| 1,000 | 100 | 0.7 s | 4 MB |
-| 10,000 | 1,000 | 6 s | 20 MB |
-| 50,000 | 5,000 | 23 s | 260 MB |
+| 1,000 | 100 | 0.15 s | 3 MB |
+| 2,000 | 200 | 0.3 s, or 0.5 s if some can't fit | 4 MB |
+| 10,000 | 1,000 | 0.3 s | 13 MB |
+| 50,000 | 5,000 | 7 s | 140 MB |
 
-The last two get a shorter search for their size, so their orders are rougher.
+The last two get a shorter search for their size, so their orders are rougher. These times are with
+AVX-512, and with only AVX2 the search takes about a quarter longer. `python3 test/load.py FOLDER`
+writes the large weddings that it's tuned on.
 
 ## What's proved, and what's tested
 
@@ -79,5 +82,7 @@ The rest is only tested:
   reasons. A script acts out the printed sheets of weddings with up to 1,000 photos.
 - That photos get scheduled at all, and in a good order. The search is compared with trying every
   order on small weddings, and the SIMD counts are compared with plain sets.
+- That the tuned search gives the same order as the plain one in src/plain_search.tests. They're
+  compared on generated weddings, and a script checks the sheets of twelve large ones.
 
 Indexes and arithmetic that aren't proved safe are checked as the program runs.
