@@ -1,7 +1,10 @@
 // Reads the committee's file. Each line has a keyword, a name or a value, and perhaps some clauses:
 //
 //     guest Mama Nkechi; elder; in Okafor family, Women's Union; arrives 13:30
+part reader_rules
+
 import unicode
+import ./rules
 import ./times { Seconds, Time }
 import ./wedding { ElderWeight, Guest, GuestId, Outfit, OutfitId, Photo, Settings, Wedding }
 
@@ -40,15 +43,55 @@ type Reader {
   circles: List<List<GuestId>> = [[], []],
   outfits: List<Outfit> = [],
   requests: List<Request> = [],
+
+  // The lines of each kind that `describe` has accepted.
+  guest_lines: ProofOnly<List<Line>> = proof_only([]),
+  photo_lines: ProofOnly<List<Line>> = proof_only([]),
 }
+  claim @parties.get("everyone") == :circle(everyone) and @parties.get("elders") == :circle(elders)
+  claim every key, party in @parties { is_declared(@guests, @circles.size, key, party) }
+  claim every key, party in @parties {
+    every other_key, other in @parties { key == other_key or party != other }
+  }
+  claim every _, id in @outfit_ids { id < @outfits.size }
+
+  // Each circle has just the guests whose lines put them in it.
+  claim every circle in 0..@circles.size {
+    every guest: GuestId {
+      @circles[circle].has(guest) == includes(@parties, @guest_lines, :circle(circle), guest)
+    }
+  }
+
+  claim every circle in @circles {
+    every guest in circle { guest < @guests.size }
+  }
+
+  // Each request has just the names on its line.
+  claim @requests.size == @photo_lines.size
+  claim every at, request in @requests { is_read_from(@parties, @photo_lines[at], request) }
+  claim every request in @requests {
+    every party in request.included {
+      if party is :guest(id) { id < @guests.size }
+    }
+  }
+  claim every request in @requests {
+    if request.outfit is some(id) { id < @outfits.size }
+  }
 
 // Fails with Mistakes. A name may be used above the line that declares it, so this takes two
 // passes. Only the second splits up a whole line, since the pieces of them all would take far more
 // memory than the file.
 pub fn read(file: [u8]) -> Wedding {
+  claim if succeeds { rules.is_valid(result) }
+
+  // No line is passed over for having a mistake.
+  claim if succeeds { Reader.declare never failed and Reader.describe never failed }
+
   var reader = Reader {}, lines = List<(Int, Str)>(), mistakes = List<(Int, Text)>(), line_count = 0
   contents = file.strip_prefix(byte_order_mark) else file
   for bytes in contents.split('\n') {
+    invariant Reader.declare never failed or not mistakes.is_empty()
+
     line_count += 1
     {
       text = printable_text(bytes) else continue
@@ -60,6 +103,9 @@ pub fn read(file: [u8]) -> Wedding {
   }
 
   for (number, text) in lines {
+    invariant (Reader.declare never failed and Reader.describe never failed)
+      or not mistakes.is_empty()
+
     reader.describe(split_line(text)) catch mistake { mistakes.push((number, mistake.message)) }
   }
 
@@ -116,13 +162,16 @@ fn split_clause(text: Str) -> Clause? {
 
 // Takes note of the name that a line introduces.
 fn Reader.declare(edit self, head: Clause) {
+  proved require @guest_lines.is_empty() and @photo_lines.is_empty()
+  claim @guest_lines.is_empty() and @photo_lines.is_empty()
+
   match head.keyword {
     "guest" => {
-      @declare_party(head, :guest(@guests.size))
+      @parties[@new_party_key(head)] = :guest(@guests.size)
       @guests.push(Guest { name: head.value })
     }
     "circle" => {
-      @declare_party(head, :circle(@circles.size))
+      @parties[@new_party_key(head)] = :circle(@circles.size)
       @circles.push([])
     }
     "outfit" => {
@@ -140,7 +189,7 @@ fn Reader.declare(edit self, head: Clause) {
   }
 }
 
-fn Reader.declare_party(edit self, head: Clause, party: Party) {
+fn Reader.new_party_key(self, head: Clause) -> Text {
   key = declared_key(head)
   if head.value.has(',') {
     fail Mistake { message: "a {head.keyword}'s name can't have a comma" }
@@ -151,7 +200,7 @@ fn Reader.declare_party(edit self, head: Clause, party: Party) {
   }
 
   if @parties.has(key) { fail repeated(head.value) }
-  @parties[key] = party
+  key
 }
 
 fn declared_key(head: Clause) -> Text {
@@ -161,6 +210,16 @@ fn declared_key(head: Clause) -> Text {
 
 // Reads the rest of a line that `declare` accepted.
 fn Reader.describe(edit self, line: Line) {
+  claim if succeeds {
+    @guest_lines == old @guest_lines + (if line.head.keyword == "guest" { [line] } else { [] })
+      and @photo_lines
+        == old @photo_lines + (if line.head.keyword == "photo" { [line] } else { [] })
+  }
+
+  // A mistyped name is a mistake, and so is a mistyped word before some names.
+  claim if succeeds and line.head.keyword == "guest" { is_sound_guest_line(@parties, line) }
+  claim if succeeds and line.head.keyword == "photo" { is_sound_photo_line(@parties, line) }
+
   var keywords = Set<Text>()
   for clause in line.clauses {
     is_list = clause.keyword is "in" | "with" | "without"
@@ -189,25 +248,47 @@ fn Reader.describe_setting(edit self, setting: Clause) {
 }
 
 fn Reader.describe_guest(edit self, line: Line) {
+  claim if succeeds { @guest_lines == old @guest_lines + [line] }
+  claim if succeeds { is_sound_guest_line(@parties, line) }
+
   :guest(id) = @party(line.head.value) else panic("declare added this guest")
-  @circles[everyone].push(id)
-  for clause in line.clauses {
+  var guest = @guests[id], circles: List<CircleId> = [everyone]
+  for at, clause in line.clauses {
+    invariant every circle: CircleId {
+      circles.has(circle) == joins(@parties, line.clauses[..at], circle)
+    }
+
     match clause.keyword {
       "elder" => {
         if not clause.value.is_empty() { fail bad_value(clause, "nothing after it") }
-        @guests[id].is_elder = true
-        @circles[elders].push(id)
+        guest.is_elder = true
+        circles.push(elders)
       }
-      "in" => for name in read_names(clause) { @circles[@declared_circle(name)].push(id) }
-      "arrives" => @guests[id].arrives = read_time(clause)
-      "leaves" => @guests[id].leaves = read_time(clause)
+      "in" => circles += @circles_in(clause)
+      "arrives" => guest.arrives = read_time(clause)
+      "leaves" => guest.leaves = read_time(clause)
       else => fail unexpected(clause, "elder, in, arrives or leaves")
     }
   }
 
-  if @guests[id].leaves < @guests[id].arrives {
+  if guest.leaves < guest.arrives {
     fail Mistake { message: "the guest leaves before arriving. {after_midnight}" }
   }
+
+  @guests[id] = guest
+  enroll(edit @circles, circles, id)
+  @guest_lines = proof_only(@guest_lines + [line])
+}
+
+fn enroll(edit members: [List<GuestId>], circles: [CircleId], newcomer: GuestId) {
+  claim every circle in 0..members.size {
+    every guest: GuestId {
+      members[circle].has(guest)
+        == ((old members)[circle].has(guest) or (guest == newcomer and circles.has(circle)))
+    }
+  }
+
+  for circle in circles { members[circle].push(newcomer) }
 }
 
 fn Reader.describe_outfit(edit self, line: Line) {
@@ -233,11 +314,19 @@ fn Reader.describe_outfit(edit self, line: Line) {
 }
 
 fn Reader.describe_photo(edit self, line: Line) {
+  claim if succeeds { @photo_lines == old @photo_lines + [line] }
+  claim if succeeds { is_sound_photo_line(@parties, line) }
+
   var request = Request { title: line.head.value, included: [], excluded: [], outfit: none }
-  for clause in line.clauses {
+  for at, clause in line.clauses {
+    invariant every party: Party {
+      request.included.has(party) == mentions(@parties, line.clauses[..at], "with", party)
+        and request.excluded.has(party) == mentions(@parties, line.clauses[..at], "without", party)
+    }
+
     match clause.keyword {
-      "with" => request.included += read_names(clause).map(name => @party(name))
-      "without" => request.excluded += read_names(clause).map(name => @party(name))
+      "with" => request.included += @parties_in(clause)
+      "without" => request.excluded += @parties_in(clause)
       "outfit" => request.outfit = @outfit_id(clause.value)
       else => fail unexpected(clause, "with, without or outfit")
     }
@@ -248,6 +337,25 @@ fn Reader.describe_photo(edit self, line: Line) {
   }
 
   @requests.push(request)
+  @photo_lines = proof_only(@photo_lines + [line])
+}
+
+fn Reader.parties_in(self, clause: Clause) -> List<Party> {
+  claim if succeeds { are_all_known(@parties, clause) }
+  claim if succeeds {
+    every party: Party { result.has(party) == has_name(@parties, clause, party) }
+  }
+
+  read_names(clause).map(name => @party(name))
+}
+
+fn Reader.circles_in(self, clause: Clause) -> List<CircleId> {
+  claim if succeeds { are_all_circles(@parties, clause) }
+  claim if succeeds {
+    every id: CircleId { result.has(id) == has_name(@parties, clause, :circle(id)) }
+  }
+
+  read_names(clause).map(name => @declared_circle(name))
 }
 
 fn Reader.party(self, name: Str) -> Party {
@@ -268,6 +376,18 @@ fn Reader.outfit_id(self, name: Str) -> OutfitId {
 }
 
 fn Reader.finish(take self) -> Wedding {
+  claim rules.is_valid(result)
+
+  // Each photo line gives one photo, which has those after `with`, less those after `without`.
+  claim result.guests == @guests and result.photos.size == @photo_lines.size
+  claim every at, line in @photo_lines {
+    result.photos[at].title == line.head.value and every guest: GuestId {
+      result.photos[at].people.has(guest)
+        == (lists(@parties, @guest_lines, line, "with", guest)
+          and not lists(@parties, @guest_lines, line, "without", guest))
+    }
+  }
+
   photos = @requests.map(request => {
     Photo { title: request.title, people: @people(request), outfit: request.outfit }
   })
@@ -281,10 +401,22 @@ fn Reader.finish(take self) -> Wedding {
 }
 
 fn Reader.people(self, request: Request) -> List<GuestId> {
+  proved require @requests.has(request)
+  claim rules.is_ascending(result) and every guest in result { guest < @guests.size }
+  claim every guest: GuestId {
+    result.has(guest)
+      == ((any party in request.included { includes(@parties, @guest_lines, party, guest) })
+        and not any party in request.excluded { includes(@parties, @guest_lines, party, guest) })
+  }
+
   @members(request.included).difference(@members(request.excluded)).keys().sorted()
 }
 
 fn Reader.members(self, parties: [Party]) -> Set<GuestId> {
+  claim every guest: GuestId {
+    result.has(guest) == any party in parties { includes(@parties, @guest_lines, party, guest) }
+  }
+
   var members = Set<GuestId>()
   for party in parties {
     match party {
@@ -296,8 +428,10 @@ fn Reader.members(self, parties: [Party]) -> Set<GuestId> {
   members
 }
 
+fn split_names(clause: Clause) -> List<Str> { clause.value.split(',').map(name => name.trim()) }
+
 fn read_names(clause: Clause) -> List<Str> {
-  names = clause.value.split(',').map(name => name.trim())
+  names = split_names(clause)
   if names.any(name => name.is_empty()) { fail bad_value(clause, "names with commas between") }
   names
 }

@@ -121,3 +121,61 @@ test "other mistakes" {
     messages: ["line 2: the line isn't UTF-8"],
   }
 }
+
+type Name = ada | obi | mama | kin | friends | everyone | elders
+data Membership { is_elder: Bool, is_kin: Bool, is_friend: Bool }
+
+fn guest_line(name: Name, membership: Membership) -> Text {
+  var line = "guest {name.name}"
+  if membership.is_kin { line.add("; in kin") }
+  if membership.is_elder { line.add("; elder") }
+  if membership.is_friend { line.add("; in Friends , friends") }
+  line
+}
+
+fn stands_for(name: Name, guest: Int, membership: Membership) -> Bool {
+  match name {
+    :ada | :obi | :mama => Int(name) == guest
+    :kin => membership.is_kin
+    :friends => membership.is_friend
+    :everyone => true
+    :elders => membership.is_elder
+  }
+}
+
+// The photo is on line 2, above the names that it uses.
+fn file_with_photo(guests: [Membership; 3], clauses: Str) -> Text {
+  lines = List.filled_by(3, id => guest_line(Name.all[id], guests[id]))
+  "start 13:00\nphoto P; {clauses}\n{lines.join("\n")}\ncircle Kin\ncircle Friends"
+}
+
+test "any file's photo has those who are included, less those who are excluded" (
+  guests: [Membership; 3],
+  first: Name,
+  more: List<Name>,
+  excluded: List<Name>,
+) {
+  included = [first] + more
+  var clauses = excluded.map(name => "without {name.name}")
+  clauses.insert(clauses.size / 2, "with {included.map(name => name.name).join(", ")}")
+  people = read(file_with_photo(guests, clauses.join(";"))).photos[0].people
+  for id, membership in guests {
+    is_included = included.any(name => stands_for(name, id, membership))
+    is_excluded = excluded.any(name => stands_for(name, id, membership))
+    expect people.count(guest => guest == id) == Int(is_included and not is_excluded)
+  }
+}
+
+test "a name that's a letter short is reported, wherever it is in a list" (
+  guests: [Membership; 3],
+  others: List<Name>,
+  name: Name,
+  place: u8,
+) {
+  typo = name.name[1..]
+  var names = others.map(other => other.name)
+  names.insert(place % (names.size + 1), typo)
+  clauses = "with Ada; {each("with", "without")} {names.join(",")}"
+  expect mistakes_in(file_with_photo(guests, clauses))
+    == ["line 2: there's no guest or circle called \"{typo}\""]
+}

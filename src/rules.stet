@@ -3,6 +3,22 @@ import ./sheet { Shot }
 import ./timing { Slot }
 import ./wedding { GuestId, Wedding }
 
+// Each guest is listed once, in the guest list's order.
+pub spec fn is_ascending(people: [GuestId]) -> Bool {
+  every later in 0..people.size {
+    every at in 0..later { people[at] < people[later] }
+  }
+}
+
+// Every guest and outfit that a photo names exists.
+pub spec fn is_valid(wedding: Wedding) -> Bool {
+  wedding.outfits.size > 0 and every photo in wedding.photos {
+    is_ascending(photo.people)
+      and (every guest in photo.people { guest < wedding.guests.size })
+      and (if photo.outfit is some(id) { id < wedding.outfits.size })
+  }
+}
+
 pub spec fn is_there(wedding: Wedding, guest: Int, time: Int) -> Bool {
   0 <= guest < wedding.guests.size
     and wedding.guests[guest].arrives <= time <= wedding.guests[guest].leaves

@@ -1,0 +1,91 @@
+// What the lines of the file mean, for the reader's claims. None of this is built into the program.
+part of reader
+
+// A guest's key leads to the guest who has that name.
+spec fn is_declared(guests: [Guest], circle_count: Int, key: Text, party: Party) -> Bool {
+  match party {
+    :guest(id) => id < guests.size and unicode.name_key(guests[id].name) == key
+    :circle(id) => id < circle_count
+  }
+}
+
+spec fn party_called(parties: Map<Text, Party>, name: Str) -> Party? {
+  parties.get(unicode.name_key(name))
+}
+
+spec fn are_all_known(parties: Map<Text, Party>, clause: Clause) -> Bool {
+  every name in split_names(clause) { party_called(parties, name) is not none }
+}
+
+spec fn are_all_circles(parties: Map<Text, Party>, clause: Clause) -> Bool {
+  every name in split_names(clause) { party_called(parties, name) is some(:circle(_)) }
+}
+
+spec fn is_sound_guest_line(parties: Map<Text, Party>, line: Line) -> Bool {
+  every clause in line.clauses {
+    clause.keyword is "elder" | "arrives" | "leaves"
+      or (clause.keyword == "in" and are_all_circles(parties, clause))
+  }
+}
+
+spec fn is_sound_photo_line(parties: Map<Text, Party>, line: Line) -> Bool {
+  every clause in line.clauses {
+    clause.keyword == "outfit"
+      or (clause.keyword is "with" | "without" and are_all_known(parties, clause))
+  }
+}
+
+spec fn has_name(parties: Map<Text, Party>, clause: Clause, party: Party) -> Bool {
+  opaque
+
+  any name in split_names(clause) { party_called(parties, name) == party }
+}
+
+// Whether a clause with this keyword has the party's name.
+spec fn mentions(parties: Map<Text, Party>, clauses: [Clause], keyword: Str, party: Party) -> Bool {
+  any clause in clauses {
+    clause.keyword == keyword and has_name(parties, clause, party)
+  }
+}
+
+// Whether the clauses of a guest's line put them in this circle.
+spec fn joins(parties: Map<Text, Party>, clauses: [Clause], circle: CircleId) -> Bool {
+  circle == everyone
+    or (circle == elders and any clause in clauses { clause.keyword == "elder" })
+    or mentions(parties, clauses, "in", :circle(circle))
+}
+
+// Whether the party is this guest, or a circle that they're in.
+spec fn includes(
+  parties: Map<Text, Party>,
+  guest_lines: [Line],
+  party: Party,
+  guest: GuestId,
+) -> Bool {
+  match party {
+    :guest(id) => id == guest
+    :circle(id) => any line in guest_lines {
+      party_called(parties, line.head.value) == :guest(guest) and joins(parties, line.clauses, id)
+    }
+  }
+}
+
+// Whether a photo's line has the guest after this keyword, by name or in a circle.
+spec fn lists(
+  parties: Map<Text, Party>,
+  guest_lines: [Line],
+  line: Line,
+  keyword: Str,
+  guest: GuestId,
+) -> Bool {
+  any party: Party {
+    mentions(parties, line.clauses, keyword, party) and includes(parties, guest_lines, party, guest)
+  }
+}
+
+spec fn is_read_from(parties: Map<Text, Party>, line: Line, request: Request) -> Bool {
+  request.title == line.head.value and every party: Party {
+    request.included.has(party) == mentions(parties, line.clauses, "with", party)
+      and request.excluded.has(party) == mentions(parties, line.clauses, "without", party)
+  }
+}
