@@ -1,7 +1,7 @@
 // The terms in which the sheet's claims are stated. None of this is built into the program.
 import ./sheet { Shot }
 import ./timing { Slot }
-import ./wedding { GuestId, Wedding }
+import ./wedding { GuestId, OutfitId, Wedding }
 
 // Each guest is listed once, in the guest list's order.
 pub spec fn is_ascending(people: [GuestId]) -> Bool {
@@ -38,11 +38,22 @@ pub spec fn suits(wedding: Wedding, photo: Int, slot: Slot) -> Bool {
     and slot.taken <= wedding.outfits[slot.outfit].until
 }
 
-// The photos don't overlap, and the outfit is the same, or a later one with time to change into it.
-pub spec fn can_follow(wedding: Wedding, before: Slot, after: Slot) -> Bool {
-  if after.outfit == before.outfit { return before.taken <= after.called }
-  before.outfit < after.outfit < wedding.outfits.size
-    and before.taken + wedding.outfits[after.outfit].change <= after.called
+// With the couple in the outfit `worn` and free from `time`, the slot is in the same outfit, or in
+// a later one with time to change into it.
+pub spec fn can_follow(wedding: Wedding, worn: OutfitId, time: Int, slot: Slot) -> Bool {
+  if slot.outfit == worn { return time <= slot.called }
+  worn < slot.outfit < wedding.outfits.size
+    and time + wedding.outfits[slot.outfit].change <= slot.called
+}
+
+// When the last of those who step out after this shot is off the stage.
+pub spec fn cleared(wedding: Wedding, shot: Shot) -> Int {
+  shot.slot.taken + wedding.settings.step * shot.step_out.size
+}
+
+pub spec fn has_time_to_step_in(wedding: Wedding, shot: Shot) -> Bool {
+  shot.slot.called + wedding.settings.step * shot.step_in.size + wedding.settings.pose
+    == shot.slot.taken
 }
 
 // Whether a guest who has followed every call so far is on the stage for the shot at this position.
@@ -50,6 +61,27 @@ pub spec fn is_on_stage(shots: [Shot], at: Int, guest: GuestId) -> Bool {
   if not 0 <= at < shots.size { return false }
   shots[at].step_in.has(guest)
     or (at > 0 and is_on_stage(shots, at - 1, guest) and not shots[at - 1].step_out.has(guest))
+}
+
+// Whether they're still on it once the calls after that shot have been followed.
+pub spec fn stays_on_stage(shots: [Shot], at: Int, guest: GuestId) -> Bool {
+  0 <= at < shots.size and is_on_stage(shots, at, guest) and not shots[at].step_out.has(guest)
+}
+
+// Those who step in were off the stage, those who step out were on it, and no call has a name
+// twice.
+pub spec fn has_sensible_calls(shots: [Shot], at: Int) -> Bool {
+  0 <= at < shots.size
+    and (every guest in shots[at].step_in { not stays_on_stage(shots, at - 1, guest) })
+    and (every guest in shots[at].step_out { is_on_stage(shots, at, guest) })
+    and is_ascending(shots[at].step_in)
+    and is_ascending(shots[at].step_out)
+}
+
+// The stage is empty after this shot, if it's the last of all or the last in its outfit.
+pub spec fn clears_stage_when_due(shots: [Shot], at: Int) -> Bool {
+  if 0 <= at < shots.size - 1 and shots[at + 1].slot.outfit == shots[at].slot.outfit { return true }
+  every guest: GuestId { not stays_on_stage(shots, at, guest) }
 }
 
 pub spec fn is_requested(wedding: Wedding, shot: Shot, guest: GuestId) -> Bool {

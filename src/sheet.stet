@@ -1,5 +1,6 @@
 // Turns a running order into the announcer's calls and the guests' release times. The rules hold
 // here for any order at all, so a poor order can waste time but can't call the wrong people.
+import ./overlap { people_of }
 import ./rules
 import ./timing { Slot }
 import ./wedding { GuestId, PhotoId, Wedding }
@@ -15,6 +16,8 @@ data Booking { photo: PhotoId, slot: Slot }
 
 // Follows `order`, passing over any photo that's empty, is already booked or doesn't fit there.
 pub fn build(wedding: Wedding, order: [PhotoId]) -> Sheet {
+  proved require rules.is_valid(wedding)
+
   // Every photo is taken once or listed once, and never both.
   claim every photo in 0..wedding.photos.size {
     result.shots.count(shot => shot.photo == photo) + result.unscheduled.count(id => id == photo)
@@ -28,13 +31,27 @@ pub fn build(wedding: Wedding, order: [PhotoId]) -> Sheet {
       and (every guest in shot.step_out { rules.is_there(wedding, guest, shot.slot.taken) })
   }
 
-  // The outfits come in order.
+  // The outfits come in order, from the first. There's time for every step and every change.
+  claim every shot in result.shots { rules.has_time_to_step_in(wedding, shot) }
+  claim if result.shots.first() is some(first) {
+    rules.can_follow(wedding, 0, wedding.settings.start, first.slot)
+  }
+
   claim every at in 1..result.shots.size {
-    rules.can_follow(wedding, result.shots[at - 1].slot, result.shots[at].slot)
+    before = result.shots[at - 1]
+    rules.can_follow(
+      wedding,
+      before.slot.outfit,
+      rules.cleared(wedding, before),
+      result.shots[at].slot,
+    )
   }
 
   // Following the calls from an empty stage gives each photo exactly its people.
   claim every at in 0..result.shots.size { rules.has_its_people(wedding, result.shots, at) }
+  claim every shot in result.shots { shot.slot.headcount == people_of(wedding, shot.photo).size }
+  claim every at in 0..result.shots.size { rules.has_sensible_calls(result.shots, at) }
+  claim every at in 0..result.shots.size { rules.clears_stage_when_due(result.shots, at) }
 
   // Nobody is released while a photo still needs them.
   claim result.last_shots.size == wedding.guests.size
@@ -50,13 +67,14 @@ pub fn build(wedding: Wedding, order: [PhotoId]) -> Sheet {
 }
 
 fn book(wedding: Wedding, order: [PhotoId]) -> List<Booking> {
+  proved require rules.is_valid(wedding)
   claim every photo in 0..wedding.photos.size {
     result.count(booking => booking.photo == photo) <= 1
   }
 
   claim every booking in result { rules.suits(wedding, booking.photo, booking.slot) }
-  claim every at in 1..result.size {
-    rules.can_follow(wedding, result[at - 1].slot, result[at].slot)
+  claim every at, booking in result {
+    leaves_time(wedding, result[..at].last(), booking.photo, booking.slot)
   }
 
   var bookings = List<Booking>()
@@ -69,11 +87,26 @@ fn book(wedding: Wedding, order: [PhotoId]) -> List<Booking> {
   bookings
 }
 
+// The slot allows for the steps of all but those who stay, and they're in both photos.
+spec fn leaves_time(wedding: Wedding, previous: Booking?, photo: PhotoId, slot: Slot) -> Bool {
+  step = wedding.settings.step
+  slot.headcount == people_of(wedding, photo).size
+    and slot.taken == slot.called + step * (slot.headcount - slot.staying) + wedding.settings.pose
+    and match previous {
+      none => slot.staying == 0 and rules.can_follow(wedding, 0, wedding.settings.start, slot)
+      some(last) => {
+        cleared = last.slot.taken + step * (last.slot.headcount - slot.staying)
+        rules.can_follow(wedding, last.slot.outfit, cleared, slot)
+          and (slot.staying == 0
+            or (slot.outfit == last.slot.outfit
+              and slot.staying == overlap.shared(wedding, last.photo, photo)))
+      }
+    }
+}
+
 fn slot_after(wedding: Wedding, bookings: [Booking], id: PhotoId) -> Slot? {
   claim if result is some(slot) { rules.suits(wedding, id, slot) }
-  claim if result is some(slot) and bookings.last() is some(last) {
-    rules.can_follow(wedding, last.slot, slot)
-  }
+  claim if result is some(slot) { leaves_time(wedding, bookings.last(), id, slot) }
 
   photo = wedding.photos[id]
   if photo.people.is_empty() { return none }
@@ -84,6 +117,11 @@ fn slot_after(wedding: Wedding, bookings: [Booking], id: PhotoId) -> Slot? {
 }
 
 fn add_calls(wedding: Wedding, bookings: [Booking]) -> List<Shot> {
+  proved require rules.is_valid(wedding)
+  proved require every at, booking in bookings {
+    leaves_time(wedding, bookings[..at].last(), booking.photo, booking.slot)
+  }
+
   claim result.size == bookings.size
   claim every at, shot in result {
     shot.photo == bookings[at].photo and shot.slot == bookings[at].slot
@@ -95,11 +133,32 @@ fn add_calls(wedding: Wedding, bookings: [Booking]) -> List<Shot> {
 
   claim every shot in result { rules.calls_only_its_people(wedding, shot) }
   claim every at in 0..result.size { rules.has_its_people(wedding, result, at) }
+  claim every at in 0..result.size { rules.has_sensible_calls(result, at) }
+  claim every at in 0..result.size { rules.clears_stage_when_due(result, at) }
+  claim every shot in result { shot.step_in.size == shot.slot.headcount - shot.slot.staying }
+  claim every at in 1..result.size {
+    result[at - 1].step_out.size == result[at - 1].slot.headcount - result[at].slot.staying
+  }
 
   List.filled_by(bookings.size, at => shot_at(wedding, bookings, at))
 }
 
 fn shot_at(wedding: Wedding, bookings: [Booking], at: Size) -> Shot {
+  proved require rules.is_valid(wedding)
+  proved require every k, booking in bookings {
+    leaves_time(wedding, bookings[..k].last(), booking.photo, booking.slot)
+  }
+
+  claim rules.is_ascending(result.step_in) and rules.is_ascending(result.step_out)
+  claim result.step_in.size == result.slot.headcount - result.slot.staying
+  claim if bookings.get(at + 1) is some(next) {
+    result.step_out.size == result.slot.headcount - next.slot.staying
+  }
+
+  proof if at + 1 < bookings.size {
+    overlap.is_mutual(wedding, bookings[at].photo, bookings[at + 1].photo)
+  }
+
   people = wedding.photos[bookings[at].photo].people
   Shot {
     photo: bookings[at].photo,
@@ -126,6 +185,9 @@ fn without(people: [GuestId], others: [GuestId]) -> List<GuestId> {
   claim every guest: GuestId {
     result.has(guest) == (people.has(guest) and not others.has(guest))
   }
+
+  claim result.size == people.size - people.count(guest => others.has(guest))
+  claim if rules.is_ascending(people) { rules.is_ascending(result) }
 
   excluded = Set.of(others)
   people.filter(guest => not excluded.has(guest))

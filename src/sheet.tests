@@ -50,3 +50,8 @@ test "the calls fill the stage with the right people, in the time allowed" (
 
   expect stage.is_empty()
 }
+
+test "a first photo in a later outfit waits for the change" {
+  shots = build(reader.read(small), [2]).shots
+  expect shots.map(shot => (shot.slot.outfit, shot.slot.called)) == [(1, 13 * 3600 + 10 * 60)]
+}
