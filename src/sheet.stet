@@ -2,6 +2,7 @@
 // here for any order at all, so a poor order can waste time but can't call the wrong people.
 import ./overlap { people_of }
 import ./rules
+import ./timetable { Scene }
 import ./timing { Slot }
 import ./wedding { GuestId, PhotoId, Wedding }
 
@@ -11,6 +12,8 @@ pub data Shot { photo: PhotoId, slot: Slot, step_in: List<GuestId>, step_out: Li
 // For each guest, `last_shots` has the position of the shot after which they're released, or none
 // if they're in no shot.
 pub data Sheet { shots: List<Shot>, unscheduled: List<PhotoId>, last_shots: List<Size?> }
+
+pub spec fn Sheet.order(self) -> [PhotoId] { @shots.map(shot => shot.photo) }
 
 data Booking { photo: PhotoId, slot: Slot }
 
@@ -23,6 +26,9 @@ pub fn build(wedding: Wedding, order: [PhotoId]) -> Sheet {
     result.shots.count(shot => shot.photo == photo) + result.unscheduled.count(id => id == photo)
       == 1
   }
+
+  // An order that can be followed is followed in full.
+  claim if timetable.is_workable(wedding, order) { result.order() == order }
 
   // Nobody is called before arriving or after leaving.
   claim every shot in result.shots { rules.suits(wedding, shot.photo, shot.slot) }
@@ -77,8 +83,29 @@ fn book(wedding: Wedding, order: [PhotoId]) -> List<Booking> {
     leaves_time(wedding, result[..at].last(), booking.photo, booking.slot)
   }
 
+  claim if timetable.is_workable(wedding, order) {
+    result.size == order.size and every at, booking in result { booking.photo == order[at] }
+  }
+
   var bookings = List<Booking>()
-  for photo in order {
+  for done, photo in order {
+    invariant if timetable.is_workable(wedding, order) {
+      bookings.size == done
+        and (every at, booking in bookings { booking.photo == order[at] })
+        and timetable.after(wedding, timetable.opening(wedding), order[..done])
+          == scene_of(wedding, bookings.last())
+    }
+
+    invariant every booking in bookings {
+      booking.slot.headcount == people_of(wedding, booking.photo).size
+    }
+
+    proof timetable.goes_in_parts(
+      wedding,
+      timetable.opening(wedding),
+      order[..done + 1],
+      order[done + 1..],
+    )
     if bookings.any(booking => booking.photo == photo) { continue }
     slot = slot_after(wedding, bookings, photo) else continue
     bookings.push(Booking { photo, slot })
@@ -104,7 +131,21 @@ spec fn leaves_time(wedding: Wedding, previous: Booking?, photo: PhotoId, slot: 
     }
 }
 
+spec fn scene_of(wedding: Wedding, booking: Booking?) -> Scene {
+  last = booking else return timetable.opening(wedding)
+  Scene { photo: last.photo, outfit: last.slot.outfit, taken: last.slot.taken }
+}
+
 fn slot_after(wedding: Wedding, bookings: [Booking], id: PhotoId) -> Slot? {
+  proved require if bookings.last() is some(last) {
+    last.slot.headcount == people_of(wedding, last.photo).size
+  }
+
+  claim if not people_of(wedding, id).is_empty()
+      and timetable.next(wedding, scene_of(wedding, bookings.last()), id) is some(scene) {
+    result is some(slot) and slot.outfit == scene.outfit and slot.taken == scene.taken
+  }
+
   claim if result is some(slot) { rules.suits(wedding, id, slot) }
   claim if result is some(slot) { leaves_time(wedding, bookings.last(), id, slot) }
 

@@ -1,5 +1,6 @@
 // When a photo can be taken, given the one before it. The search and the call sheet both ask here.
 import ./times { Seconds, Time }
+import ./timetable
 import ./wedding { OutfitId, Photo, Wedding }
 
 // Nobody is kept on the stage if the next photo can't be called within this time.
@@ -23,6 +24,9 @@ pub fn needs_of(wedding: Wedding, photo: Photo) -> Needs {
       and wedding.guests[id].arrives <= result.opens
       and result.closes <= wedding.guests[id].leaves
   }
+
+  claim result.opens == timetable.opens(wedding, photo.people)
+  claim result.closes == timetable.closes(wedding, photo.people)
 
   var opens = wedding.settings.start, closes = wedding.settings.end
   for id in photo.people {
