@@ -1,5 +1,6 @@
 // All that the search works out once, before it starts, and its quick ways to time a photo.
 import ./rosters { Overlaps, Rosters, many }
+import ./rules
 import ./times { Seconds, last_time }
 import ./timing { Needs, Slot, longest_hold }
 import ./wedding { PhotoId, Wedding }
@@ -40,6 +41,8 @@ pub data Job {
 pub inline fn Job.is_fixed(self) -> Bool { @first_outfit == @last_outfit }
 
 pub fn Problem.of(wedding: Wedding) -> Problem {
+  proved require rules.is_valid(wedding)
+
   var outfits: List<Hours> = [Hours {}]
   for id, outfit in wedding.outfits {
     change = if id == 0 { 0 } else { outfit.change }

@@ -4,6 +4,7 @@ import ./anneal
 import ./drafts { Draft }
 import ./plan { Insertion, Plan }
 import ./problem { Problem }
+import ./rules
 import ./wedding { PhotoId, Wedding }
 
 // The search's time is in proportion to this.
@@ -11,6 +12,8 @@ pub type Effort = Int where 0 <= it <= 100_000
 pub const usual_effort: Effort = 10
 
 pub fn best_order(wedding: Wedding, effort: Effort = usual_effort) -> List<PhotoId> {
+  proved require rules.is_valid(wedding)
+
   problem = Problem.of(wedding)
   tries = effort * tries_per_effort(problem)
   results = parallel.map(Draft.all, draft => {
