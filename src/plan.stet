@@ -118,13 +118,13 @@ fn Plan.rebook(edit self, problem: Problem, from: Size, count: Size) {
   @end = from
   for k in 0..count {
     (stage, draft) = (@entries[@end - 1].stage(), @drafts[k])
-    fits = problem.time(stage, draft.job, timing => {
+    if problem.time(stage, draft.job) is some(timing) {
       @entries[@end] = draft
       @record(@end, timing)
       @end += 1
-    })
-
-    if not fits { @left_out.push(draft.job.photo) }
+    } else {
+      @left_out.push(draft.job.photo)
+    }
   }
 
   @entries[@end] = Entry {}
@@ -192,13 +192,15 @@ data Walk { stage: Stage, waiting: Int = 0, staying: Int = 0 }
 
 // Returns false if the photo doesn't fit.
 inline fn Walk.step(edit self, problem: Problem, entry: Entry) -> Bool {
-  stage = @stage
-  problem.time(stage, entry.job, timing => @pass(entry, timing))
+  timing = problem.time(@stage, entry.job) else return false
+  @pass(entry, timing)
+  true
 }
 
 inline fn Walk.step_again(edit self, problem: Problem, entry: Entry) -> Bool {
-  stage = @stage
-  problem.time_again(stage, entry.job, entry.timing, timing => @pass(entry, timing))
+  timing = problem.time_again(@stage, entry.job, entry.timing) else return false
+  @pass(entry, timing)
+  true
 }
 
 inline fn Walk.pass(edit self, entry: Entry, timing: Timing) {
@@ -341,27 +343,10 @@ inline fn Plan.draft_part(
   var at = from
   while at < to {
     entry = @entries[if is_turned { to - 1 } else { at }]
-    stage = drafter.stage
-    if not problem.time_again(
-      stage,
-      entry.job,
-      entry.timing,
-      timing => drafter.add(edit @drafts, entry, timing),
-    ) {
-      panic("the move was judged to fit")
-    }
-
+    drafter.add(edit @drafts, entry, time_judged(problem, drafter.stage, entry))
     if is_turned {
       for other in reverse @entries[from..to - 1] {
-        before = drafter.stage
-        if not problem.time_again(
-          before,
-          other.job,
-          other.timing,
-          timing => drafter.add(edit @drafts, other, timing),
-        ) {
-          panic("the move was judged to fit")
-        }
+        drafter.add(edit @drafts, other, time_judged(problem, drafter.stage, other))
       }
 
       return
@@ -388,6 +373,10 @@ inline fn Plan.draft_part(
     drafter.stage = @entries[at - 1].stage()
     drafter.stage.taken += shift
   }
+}
+
+inline fn time_judged(problem: Problem, stage: Stage, entry: Entry) -> Timing {
+  problem.time_again(stage, entry.job, entry.timing) else panic("the move was judged to fit")
 }
 
 inline fn Drafter.add(edit self, edit drafts: [Entry], entry: Entry, timing: Timing) {
@@ -451,10 +440,7 @@ inline fn Plan.commit(edit self, problem: Problem, move: Move, increase: Increas
   var at = move.to
   while at < @end {
     (stage, entry) = (@entries[at - 1].stage(), copy @entries[at])
-    if not problem.time_again(stage, entry.job, entry.timing, timing => @record(at, timing)) {
-      panic("the move was judged to fit")
-    }
-
+    @record(at, time_judged(problem, stage, entry))
     shift = Int(@entries[at].timing.taken) - Int(entry.timing.taken)
     at += 1
     if @entries[at - 1].timing.outfit == entry.timing.outfit {

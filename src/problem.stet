@@ -98,11 +98,11 @@ pub data Timing {
   staying: u32 = 0,
 }
 
-// Times a photo after another, as `timing.next_slot` would, and returns false if it doesn't fit.
+// Times a photo after another, as `timing.next_slot` would, and returns none if it doesn't fit.
 // Changes of outfit and waits come in no pattern, so they take no branch.
-pub inline fn Problem.time(self, stage: Stage, job: Job, on_fit: fn(Timing)) -> Bool {
+pub inline fn Problem.time(self, stage: Stage, job: Job) -> Timing? {
   outfit = max(stage.outfit, job.first_outfit)
-  if outfit > job.last_outfit { return false }
+  if outfit > job.last_outfit { return none }
   hours = @outfits[outfit]
   shared = Int(@overlaps.shared_up_to_many(stage.photo, job.photo))
   before = Int(stage.taken)
@@ -117,29 +117,19 @@ pub inline fn Problem.time(self, stage: Stage, job: Job, on_fit: fn(Timing)) -> 
     if taken <= latest {
       time = ShortTime(taken)
       earliest = i32(time - changed + ready)
-      on_fit(Timing { outfit, taken: time, earliest, latest, staying: u32(staying) })
-      return true
+      return Timing { outfit, taken: time, earliest, latest, staying: u32(staying) }
     }
 
     // A later outfit only helps if it's this one's hours that are in the way.
-    if outfit == job.last_outfit { return false }
-    if taken > job.closes and hours.from <= before and not is_change { return false }
+    if outfit == job.last_outfit { return none }
+    if taken > job.closes and hours.from <= before and not is_change { return none }
   }
 
-  timing = @time_in_full(stage.photo, stage.headcount, stage.outfit, stage.taken, job.photo)
-    else return false
-  on_fit(timing)
-  true
+  @time_in_full(stage.photo, stage.headcount, stage.outfit, stage.taken, job.photo)
 }
 
 // The same, for a photo that will most likely follow straight on, in the outfit that it was in.
-pub inline fn Problem.time_again(
-  self,
-  stage: Stage,
-  job: Job,
-  was: Timing,
-  on_fit: fn(Timing),
-) -> Bool {
+pub inline fn Problem.time_again(self, stage: Stage, job: Job, was: Timing) -> Timing? {
   shared = Int(@overlaps.shared_up_to_many(stage.photo, job.photo))
   steps = Int(stage.headcount) + Int(job.headcount) - 2 * shared
   taken = Int(stage.taken) + @pose + @step * steps
@@ -149,18 +139,16 @@ pub inline fn Problem.time_again(
       and taken <= was.latest {
     time = ShortTime(taken)
     earliest = time - stage.taken + job.opens
-    on_fit(Timing {
+    return Timing {
       outfit: stage.outfit,
       taken: time,
       earliest,
       latest: was.latest,
       staying: u32(shared),
-    })
-
-    return true
+    }
   }
 
-  @time(stage, job, on_fit)
+  @time(stage, job)
 }
 
 // It takes the stage's fields one by one, so that its callers can keep them in registers.
@@ -184,7 +172,5 @@ fn Problem.time_in_full(
 }
 
 pub fn Problem.stage_after(self, stage: Stage, photo: PhotoId) -> Stage? {
-  var next: Stage? = none
-  _ = @time(stage, @jobs[photo], timing => { next = Stage.of(@jobs[photo], timing) })
-  next
+  Stage.of(@jobs[photo], try @time(stage, @jobs[photo]))
 }

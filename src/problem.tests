@@ -10,9 +10,9 @@ test "the quick way to time a photo agrees with the plain one" (seed: u32, picks
     shared = people.intersection(next_people).size
     next = timing.next_slot(wedding, slot, problem.needs[photo], shared)
     (before, job) = (stage, problem.jobs[photo])
-    var found = Timing {}
-    expect problem.time(before, job, timing => { found = timing }) == (next is not none)
+    expect (problem.time(before, job) is not none) == (next is not none)
     slot = next else continue
+    found = problem.time(before, job) else continue
     (people, stage) = (next_people, Stage.of(job, found))
     expect found.taken == slot.taken and found.outfit == slot.outfit + 1
     expect found.staying == slot.staying
