@@ -1,7 +1,11 @@
 // All that the search works out once, before it starts, and its quick ways to time a photo.
+part problem_rules, proofs/problem
+
+import ./overlap { people_of }
 import ./rosters { Overlaps, Rosters, many }
 import ./rules
 import ./times { Seconds, last_time }
+import ./timetable { Scene }
 import ./timing { Needs, Slot, longest_hold }
 import ./wedding { PhotoId, Wedding }
 
@@ -13,17 +17,25 @@ pub type ShortTime = i32 where 0 <= it <= last_time
 pub type OutfitNumber = u32
 
 // `wanted` has the photos that might fit.
-pub data Problem {
-  wedding: read Wedding,
+pub type Problem {
+  pub readonly wedding: read Wedding,
   pose: Seconds,
   step: Seconds,
   outfits: List<Hours>,  // by number
-  needs: List<Needs>,
-  jobs: List<Job>,
-  wanted: List<PhotoId>,
-  rosters: Rosters,
+  pub readonly needs: List<Needs>,
+  pub readonly jobs: List<Job>,
+  pub readonly wanted: List<PhotoId>,
+  pub readonly rosters: Rosters,
   overlaps: Overlaps,
 }
+  claim @overlaps.wedding == @wedding
+  claim @pose == @wedding.settings.pose and @step == @wedding.settings.step
+  claim has_hours(@wedding, @outfits)
+  claim @needs.size == @wedding.photos.size and @jobs.size == @wedding.photos.size
+  claim every photo, needs in @needs { is_needs_of(@wedding, photo, needs) }
+  claim every photo, job in @jobs { job.photo == photo and is_job(@wedding, job) }
+  claim every photo: PhotoId { @wanted.has(photo) == is_wanted(@wedding, photo) }
+  claim rules.is_ascending(@wanted)
 
 pub data Hours { change: ShortTime = 0, from: ShortTime = 0, until: ShortTime = 0 }
 
@@ -42,6 +54,7 @@ pub inline fn Job.is_fixed(self) -> Bool { @first_outfit == @last_outfit }
 
 pub fn Problem.of(wedding: Wedding) -> Problem {
   proved require rules.is_valid(wedding)
+  claim result.wedding == wedding
 
   var outfits: List<Hours> = [Hours {}]
   for id, outfit in wedding.outfits {
@@ -85,6 +98,9 @@ pub inline fn Stage.of(job: Job, timing: Timing) -> Stage {
 
 // Nobody is on the stage before the first photo.
 pub fn Problem.opening(self) -> Stage {
+  claim is_stage(@wedding, result) and result.scene() == timetable.opening(@wedding)
+  claim result.headcount == 0 and result.outfit == 0
+
   Stage { photo: u32(@jobs.size), headcount: 0, outfit: 0, taken: i32(@wedding.settings.start) }
 }
 
@@ -101,6 +117,10 @@ pub data Timing {
 // Times a photo after another, as `timing.next_slot` would, and returns none if it doesn't fit.
 // Changes of outfit and waits come in no pattern, so they take no branch.
 pub inline fn Problem.time(self, stage: Stage, job: Job) -> Timing? {
+  claim if is_stage(@wedding, stage) and is_job(@wedding, job) {
+    is_answer(@wedding, stage, job, result)
+  }
+
   outfit = max(stage.outfit, job.first_outfit)
   if outfit > job.last_outfit { return none }
   hours = @outfits[outfit]
@@ -114,10 +134,21 @@ pub inline fn Problem.time(self, stage: Stage, job: Job) -> Timing? {
   taken = max(ready, cleared) + @step * (Int(job.headcount) - staying) + @pose
   latest = min(job.closes, hours.until)
   if staying < many {
+    spec is_known = is_stage(@wedding, stage) and is_job(@wedding, job)
+    prove if is_known {
+      staying == timetable.staying(@wedding, stage.scene(), job.photo, outfit - 1)
+    }
+
+    prove if is_known {
+      taken == timetable.taken(@wedding, stage.scene(), job.photo, outfit - 1)
+    }
+
     if taken <= latest {
       time = ShortTime(taken)
       earliest = i32(time - changed + ready)
-      return Timing { outfit, taken: time, earliest, latest, staying: u32(staying) }
+      timing = Timing { outfit, taken: time, earliest, latest, staying: u32(staying) }
+      proof if is_known { is_timed_in_first_outfit(@wedding, stage, job, timing) }
+      return timing
     }
 
     // A later outfit only helps if it's this one's hours that are in the way.
@@ -130,6 +161,10 @@ pub inline fn Problem.time(self, stage: Stage, job: Job) -> Timing? {
 
 // The same, for a photo that will most likely follow straight on, in the outfit that it was in.
 pub inline fn Problem.time_again(self, stage: Stage, job: Job, was: Timing) -> Timing? {
+  claim if is_stage(@wedding, stage) and is_job(@wedding, job) and is_allowed(@wedding, job, was) {
+    is_answer(@wedding, stage, job, result)
+  }
+
   shared = Int(@overlaps.shared_up_to_many(stage.photo, job.photo))
   steps = Int(stage.headcount) + Int(job.headcount) - 2 * shared
   taken = Int(stage.taken) + @pose + @step * steps
@@ -139,13 +174,23 @@ pub inline fn Problem.time_again(self, stage: Stage, job: Job, was: Timing) -> T
       and taken <= was.latest {
     time = ShortTime(taken)
     earliest = time - stage.taken + job.opens
-    return Timing {
+    timing = Timing {
       outfit: stage.outfit,
       taken: time,
       earliest,
       latest: was.latest,
       staying: u32(shared),
     }
+
+    proof if is_stage(@wedding, stage)
+        and is_job(@wedding, job)
+        and is_allowed(@wedding, job, was) {
+      overlap.is_mutual(@wedding, stage.photo, job.photo)
+      prove timetable.staying(@wedding, stage.scene(), job.photo, stage.outfit - 1) == shared
+      is_timed_in_first_outfit(@wedding, stage, job, timing)
+    }
+
+    return timing
   }
 
   @time(stage, job)
@@ -160,6 +205,11 @@ fn Problem.time_in_full(
   taken: ShortTime,
   photo: u32,
 ) -> Timing? {
+  claim if is_stage(@wedding, Stage { photo: previous, headcount, outfit, taken })
+      and photo < @jobs.size {
+    is_answer(@wedding, Stage { photo: previous, headcount, outfit, taken }, @jobs[photo], result)
+  }
+
   before = Slot { outfit: max(outfit, 1) - 1, called: taken, taken, headcount, staying: 0 }
   slot = try timing.next_slot(@wedding, before, @needs[photo], @overlaps.shared(previous, photo))
   Timing {

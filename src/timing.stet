@@ -27,6 +27,9 @@ pub fn needs_of(wedding: Wedding, photo: Photo) -> Needs {
 
   claim result.opens == timetable.opens(wedding, photo.people)
   claim result.closes == timetable.closes(wedding, photo.people)
+  claim result.headcount == photo.people.size
+  claim result.first_outfit == (photo.outfit else 0)
+  claim result.last_outfit == (photo.outfit else (wedding.outfits.size - 1))
 
   var opens = wedding.settings.start, closes = wedding.settings.end
   for id in photo.people {

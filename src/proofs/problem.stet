@@ -1,0 +1,55 @@
+// Why the quick ways to time a photo agree with the timetable.
+part of problem
+
+// No outfit before this one is both allowed and still to come.
+spec fn is_first_choice(wedding: Wedding, worn: Int, photo: Int, outfit: Int) -> Bool {
+  every earlier in worn..outfit { not timetable.allows(wedding, photo, earlier) }
+}
+
+proof fn takes_first_choice(wedding: Wedding, before: Scene, photo: Int, outfit: Int) {
+  require is_first_choice(wedding, before.outfit, photo, outfit)
+  require timetable.fits_in(wedding, before, photo, outfit)
+  claim timetable.next(wedding, before, photo)
+    == Scene { photo, outfit, taken: timetable.taken(wedding, before, photo, outfit) }
+}
+
+// From `earliest` on, the photo waits for nobody, so it keeps its gap.
+proof fn is_timed_in_first_outfit(wedding: Wedding, stage: Stage, job: Job, timing: Timing) {
+  spec before = stage.scene()
+  spec outfit = Int(timing.outfit) - 1
+  spec gap = Int(timing.taken) - stage.taken
+
+  require rules.is_valid(wedding)
+  require is_stage(wedding, stage), is_job(wedding, job), is_allowed(wedding, job, timing)
+  require timing.outfit == max(stage.outfit, job.first_outfit)
+  require timing.taken == timetable.taken(wedding, before, job.photo, outfit)
+  require timing.taken <= timing.latest
+
+  spec change = if outfit == before.outfit { 0 } else { wedding.outfits[outfit].change }
+
+  require timing.earliest >= gap - change + job.opens
+  require timing.outfit == stage.outfit
+    or timing.earliest >= gap - change + wedding.outfits[outfit].from
+
+  claim is_timing(wedding, stage, job, timing)
+
+  overlap.is_mutual(wedding, stage.photo, job.photo)
+  prove wedding.settings.step * (
+    people_of(wedding, stage.photo).size - timetable.staying(wedding, before, job.photo, outfit)
+  ) >= 0
+  takes_first_choice(wedding, before, job.photo, outfit)
+  if timing.earliest <= timing.taken {
+    prove every taken in Int(timing.earliest)..=Int(timing.latest) {
+      if stage.outfit == 0 or wedding.outfits[stage.outfit - 1].from <= taken - gap {
+        timetable.next(wedding, Scene { ..before, taken: taken - gap }, job.photo)
+          == Scene { photo: job.photo, outfit, taken }
+      }
+    } by {
+      spec moved = Scene { ..before, taken: taken - gap }
+      prove timetable.staying(wedding, moved, job.photo, outfit)
+        == timetable.staying(wedding, before, job.photo, outfit)
+      prove timetable.taken(wedding, moved, job.photo, outfit) == taken
+      takes_first_choice(wedding, moved, job.photo, outfit)
+    }
+  }
+}
