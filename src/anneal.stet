@@ -50,16 +50,24 @@ pub fn improve(problem: Problem, take order: List<PhotoId>, tries: Int, seed: In
 }
 
 fn Annealer.new(problem: Problem, order: [PhotoId], seed: Int, phase: Phase) -> Annealer {
+  claim result.plan.is_timed(problem)
+
   plan = Plan.of(problem, order)
   best = Found { order: plan.order(), score: plan.score }
   Annealer { plan, chooser: Chooser(seed, Int(phase)), best }
 }
 
 simd fn Annealer.fit(edit self, problem: Problem, tries: Int) {
+  proved require @plan.is_timed(problem)
+
   for round in 0..tries by tries_per_round {
+    invariant @plan.is_timed(problem)
+
     round_end = min(round + tries_per_round, tries)
     loss = Range.around(loss_chance.at(round_end, tries), loss_chance.at(round, tries))
     for done in round..round_end {
+      invariant @plan.is_timed(problem)
+
       if @plan.left_out.is_empty() { return }
       @chooser.begin_try()
       if @chooser.draws.chance(fitting_adding_odds) {
@@ -100,8 +108,12 @@ inline fn Annealer.tolerates_steps(edit self, increase: Int) -> Bool {
 }
 
 simd fn Annealer.polish(edit self, problem: Problem, tries: Int) {
+  proved require @plan.is_timed(problem)
+
   photo_cost = F64(@plan.score.cost) / F64(max(@plan.size(), 1))
   for round in 0..tries by tries_per_round {
+    invariant @plan.is_timed(problem)
+
     round_end = min(round + tries_per_round, tries)
     temperature = Range.around(
       photo_cost * polishing_temperature.at(round_end, tries),
@@ -109,6 +121,8 @@ simd fn Annealer.polish(edit self, problem: Problem, tries: Int) {
     )
 
     for done in round..round_end {
+      invariant @plan.is_timed(problem)
+
       @chooser.begin_try()
       if not @plan.left_out.is_empty() and @chooser.draws.chance(polishing_adding_odds) {
         @insert_if_better(problem)
@@ -139,6 +153,9 @@ simd fn Annealer.polish(edit self, problem: Problem, tries: Int) {
 
 // No saving in waiting is worth a photo, or a photo that the committee listed earlier.
 inline fn Annealer.insert_if_better(edit self, problem: Problem) {
+  proved require @plan.is_timed(problem)
+  claim @plan.is_timed(problem)
+
   insertion = @chooser.insertion(@plan.left_out.size, @plan.size())
   outcome = @plan.judge_insertion(problem, insertion) else return
   if outcome.changes_nothing() {

@@ -28,6 +28,9 @@ pub type Chooser {
   to: [u16; prepared] = [0; prepared],
   flags: [u16; prepared] = [0; prepared],
 }
+  claim @count == 0 or every k in 0..prepared {
+    @flags[k] & draw_count == 0 or 1 <= @from[k] < @middle[k] <= @back[k] < @to[k] <= @count + 1
+  }
 
 pub fn Chooser.new(seed: Int, stream: Int) -> Chooser { Chooser { draws: Draws(seed, stream) } }
 
@@ -37,6 +40,8 @@ pub inline fn Chooser.begin_try(edit self) {
 
 // Chooses a photo that was left out, to go either between two others or in place of one.
 pub inline fn Chooser.insertion(edit self, left_out: Size, count: Size) -> Insertion {
+  claim result.choice < left_out and 1 <= result.at <= count + 1 - Int(result.replaces)
+
   choice = @draws.below(left_out)
   at = 1 + @draws.below(count + 1)
   Insertion { choice, at, replaces: @draws.chance(even) & (at <= count) }
@@ -45,6 +50,7 @@ pub inline fn Chooser.insertion(edit self, left_out: Size, count: Size) -> Inser
 // Makes the same choice as `draw_move`.
 pub inline fn Chooser.move(edit self, count: Size) -> Move {
   require count >= 2
+  claim result.is_within(count)
 
   var k = @draws.at - @first
   if count != @count or not 0 <= k < prepared {
@@ -72,6 +78,7 @@ pub inline fn Chooser.move(edit self, count: Size) -> Move {
 // A lone photo is never said to be turned.
 fn draw_move(edit draws: Draws, count: Size) -> Move {
   require count >= 2
+  claim result.is_within(count)
 
   kind = draws.below(8)
   size = 2 + draws.below(1 + draws.below(count - 1))
@@ -101,6 +108,7 @@ const most_prepared_photos = 16_384
 
 simd fn Chooser.prepare(edit self, count: Size) {
   require count >= 2
+  claim @count == count
 
   (@count, @first) = (count, @draws.at)
   if count > most_prepared_photos {
@@ -111,6 +119,10 @@ simd fn Chooser.prepare(edit self, count: Size) {
   tops = @draws.look_ahead()[..prepared + 8]
   gaps = u16(count - 1)
   for k in 0..prepared {
+    invariant every done in 0..k {
+      1 <= @from[done] < @middle[done] <= @back[done] < @to[done] <= count + 1
+    }
+
     (kind, first, second, third) = (tops[k] >> 13, tops[k + 1], tops[k + 2], tops[k + 3])
     (fourth, fifth, sixth, seventh) = (tops[k + 4], tops[k + 5], tops[k + 6], tops[k + 7])
     sizes = 1 + scaled(first, gaps)

@@ -49,6 +49,7 @@ fn Draws.last(self) -> u64 { @lanes.number(@at - 1) }
 
 pub inline fn Draws.below(edit self, n: Size) -> Size {
   require n >= 1
+  claim result < n
 
   top = @next_top()
   if u16.of(n) is some(limit) and not is_close(top, limit) { return scaled(top, limit) }
@@ -56,7 +57,11 @@ pub inline fn Draws.below(edit self, n: Size) -> Size {
 }
 
 // The choice below `n` that a number with this top makes, unless it's close.
-pub inline fn scaled(top: u16, n: u16) -> u16 { u16((u32(top) * u32(n)) >> 16) }
+pub inline fn scaled(top: u16, n: u16) -> u16 {
+  claim n == 0 or result < n
+
+  u16((u32(top) * u32(n)) >> 16)
+}
 
 // Whether the number's other bits could carry into the choice, or make it a biased one.
 pub inline fn is_close(top: u16, n: u16) -> Bool { top *% n +% n <= n }
@@ -65,6 +70,7 @@ pub inline fn is_close(top: u16, n: u16) -> Bool { top *% n +% n <= n }
 // over it.
 fn Draws.exactly_below(edit self, n: Size) -> Size {
   require n >= 1
+  claim result < n
 
   loop {
     number = @last()

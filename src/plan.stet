@@ -8,10 +8,13 @@
 // The guests' waiting is counted against the photo that they're released after. Working that out
 // again is slow, but leaving it as it was gives a cost that's never too high, since a guest can't
 // go before any photo of theirs. That's enough to turn down most changes.
+part plan_rules, proofs/plan
+
 import masks
-import ./problem { Job, Problem, ShortTime, Stage, Timing }
+import ./problem as problems { Job, Problem, ShortTime, Stage, Timing, is_job, is_stage }
 import ./rosters { Needed }
-import ./wedding { PhotoId }
+import ./timetable { Scene, after }
+import ./wedding { PhotoId, Wedding }
 
 // A step in or out is as bad as keeping one guest who isn't an elder for this many seconds.
 const step_cost = 10 * 60
@@ -72,6 +75,9 @@ pub type Plan {
 // Follows `order`, passing over any photo that doesn't fit there. It lists wanted photos, once
 // each.
 pub fn Plan.of(problem: Problem, order: [PhotoId]) -> Plan {
+  claim result.is_timed(problem)
+  claim result.score.missing == result.left_out.size
+
   positions = problem.wanted.size + 2
   var plan = Plan {
     entries: List.filled(positions, Entry {}),
@@ -83,6 +89,10 @@ pub fn Plan.of(problem: Problem, order: [PhotoId]) -> Plan {
 
   var is_listed = List.filled(problem.jobs.size, false)
   for at, photo in order {
+    invariant every k in 0..at {
+      is_job(problem.wedding, plan.drafts[k].job) and plan.drafts[k].job.photo == order[k]
+    }
+
     is_listed[photo] = true
     plan.drafts[at].job = problem.jobs[photo]
   }
@@ -98,6 +108,8 @@ pub fn Plan.of(problem: Problem, order: [PhotoId]) -> Plan {
 pub inline fn Plan.size(self) -> Size { @end - 1 }
 
 pub fn Plan.order(self) -> List<PhotoId> {
+  claim result == @photos()
+
   @entries[1..@end].map(entry => PhotoId(entry.job.photo))
 }
 
@@ -107,6 +119,8 @@ inline fn Plan.record(edit self, at: Size, timing: Timing) {
 }
 
 inline fn room_of(timing: Timing) -> (i16, i16) {
+  claim has_room(timing, result.0, result.1)
+
   (later, earlier) =
     (Int(timing.latest) - Int(timing.taken), Int(timing.taken) - Int(timing.earliest))
   (i16((if earlier < 0 { 0 } else { later }).clamp(0, most_room)), i16(earlier.clamp(0, most_room)))
@@ -115,8 +129,29 @@ inline fn room_of(timing: Timing) -> (i16, i16) {
 // Replaces the photos from position `from` on with the first `count` in `drafts`, and leaves out
 // any that don't fit.
 fn Plan.rebook(edit self, problem: Problem, from: Size, count: Size) {
+  proved require 1 <= from <= @entries.size and @is_timed_before(problem, from)
+  proved require count <= @drafts.size
+    and every k in 0..count { is_job(problem.wedding, @drafts[k].job) }
+  claim @is_timed(problem) and @score.missing == @left_out.size
+
+  // It only leaves a photo out if they don't all fit.
+  claim if after(
+    problem.wedding,
+    (old @entries)[from - 1].stage().scene(),
+    photos_in(old @drafts)[..count],
+  ) is not none {
+    @left_out == old @left_out
+  }
+
+  spec start = @entries[from - 1].stage().scene()
+  spec photos = photos_in(@drafts)
   @end = from
   for k in 0..count {
+    invariant @end <= @entries.size and @is_timed_before(problem, @end)
+    invariant if after(problem.wedding, start, photos[..k]) is some(scene) {
+      @left_out == old @left_out and scene == @entries[@end - 1].stage().scene()
+    }
+
     (stage, draft) = (@entries[@end - 1].stage(), @drafts[k])
     if problem.time(stage, draft.job) is some(timing) {
       @entries[@end] = draft
@@ -132,8 +167,12 @@ fn Plan.rebook(edit self, problem: Problem, from: Size, count: Size) {
 }
 
 fn Plan.add_up(edit self, problem: Problem) {
+  claim has_same_times(@entries, old @entries) and @score.missing == @left_out.size
+
   var waiting = 0, cost = 0, steps_in = 0
   for at in reverse 1..@end {
+    invariant has_same_times(@entries, old @entries)
+
     edit entry = @entries[at]
     waiting += entry.weight
     entry.waiting = waiting
@@ -145,6 +184,8 @@ fn Plan.add_up(edit self, problem: Problem) {
   @fixed_outfits.clear()
   @fixed_outfits.push(0)
   for at in 1..@end {
+    invariant has_same_times(@entries, old @entries)
+
     job = @entries[at].job
     if job.is_fixed() { @fixed_outfits.push(job.first_outfit) }
     @entries[at + 1].fixed_before = u32(@fixed_outfits.size - 1)
@@ -161,9 +202,14 @@ fn Plan.add_up(edit self, problem: Problem) {
 
 // Makes the cost exact.
 pub simd fn Plan.settle(edit self, problem: Problem) {
+  claim if (old self).is_timed(problem) { @is_timed(problem) and @photos() == (old self).photos() }
+  claim @score.missing == @left_out.size
+
   @needed.clear_row(@end)
   var later = 0, union = @needed.first_block(@end)
   for at in reverse 1..@end {
+    invariant has_same_times(@entries, old @entries)
+
     edit entry = @entries[at]
     waiting = problem.rosters.unite(edit @needed, at, entry.job.photo, edit union)
     entry.weight = waiting - later
@@ -192,12 +238,37 @@ data Walk { stage: Stage, waiting: Int = 0, staying: Int = 0 }
 
 // Returns false if the photo doesn't fit.
 inline fn Walk.step(edit self, problem: Problem, entry: Entry) -> Bool {
+  proved require is_stage(problem.wedding, @stage) and is_job(problem.wedding, entry.job)
+  claim is_stage(problem.wedding, @stage)
+  claim timetable.next(problem.wedding, (old @stage).scene(), entry.job.photo)
+    == if result { @stage.scene() } else { none }
+  claim if result {
+    @stage.photo == entry.job.photo
+      and @stage.headcount == entry.job.headcount
+      and is_in_hours(problem.wedding, @stage, 0)
+  } else {
+    @stage == old @stage
+  }
+
   timing = problem.time(@stage, entry.job) else return false
   @pass(entry, timing)
   true
 }
 
 inline fn Walk.step_again(edit self, problem: Problem, entry: Entry) -> Bool {
+  proved require is_stage(problem.wedding, @stage) and is_job(problem.wedding, entry.job)
+  proved require problems.is_allowed(problem.wedding, entry.job, entry.timing)
+  claim is_stage(problem.wedding, @stage)
+  claim timetable.next(problem.wedding, (old @stage).scene(), entry.job.photo)
+    == if result { @stage.scene() } else { none }
+  claim if result {
+    @stage.photo == entry.job.photo
+      and @stage.headcount == entry.job.headcount
+      and is_in_hours(problem.wedding, @stage, 0)
+  } else {
+    @stage == old @stage
+  }
+
   timing = problem.time_again(@stage, entry.job, entry.timing) else return false
   @pass(entry, timing)
   true
@@ -220,6 +291,11 @@ inline fn Plan.mixes_outfits(self, move: Move) -> Bool {
 
 // Returns none if a photo wouldn't fit after the move.
 pub inline fn Plan.judge(self, problem: Problem, move: Move) -> Increase? {
+  proved require @is_timed(problem) and move.is_within(@end - 1)
+  claim if result is not none { @can_make(problem, move) }
+  claim if @can_make(problem, move) and not @mixes_outfits(move) { result is not none }
+
+  proof fits_in_parts(problem, self, move)
   if @mixes_outfits(move) { return none }
   var walk = Walk { stage: @entries[move.from - 1].stage() }
   if not @follow_part(problem, edit walk, move.back, move.to, move.turns_back) { return none }
@@ -240,11 +316,24 @@ inline fn Plan.follow_part(
   to: Size,
   is_turned: Bool,
 ) -> Bool {
+  proved require @is_timed(problem) and 1 <= from < to <= @end
+  proved require is_stage(problem.wedding, walk.stage)
+  spec photos = photos_in(@entries)
+  spec start = (old walk).stage.scene()
+  claim is_stage(problem.wedding, walk.stage)
+  claim after(problem.wedding, start, part(photos, from, to, is_turned))
+    == if result { walk.stage.scene() } else { none }
+
   if not is_turned { return @follow(problem, edit walk, from, to) == to }
   last = @entries[to - 1]
+  proof one_more_back(problem.wedding, start, photos, from, to - 1, to)
   if not walk.step_again(problem, last) { return false }
   walk.waiting += last.weight * (Int(walk.stage.taken) - Int(last.timing.taken))
-  for entry in reverse @entries[from..to - 1] {
+  for k, entry in reverse @entries[from..to - 1] {
+    invariant is_stage(problem.wedding, walk.stage)
+    invariant after(problem.wedding, start, part(photos, from + k, to, true)) == walk.stage.scene()
+
+    proof one_more_back(problem.wedding, start, photos, from, from + k, to)
     if not walk.step_again(problem, entry) { return false }
     walk.waiting += entry.weight * (Int(walk.stage.taken) - Int(entry.timing.taken))
   }
@@ -254,14 +343,30 @@ inline fn Plan.follow_part(
 
 // Walks on through these photos. Returns the position of the first that doesn't fit, or else `to`.
 inline fn Plan.follow(self, problem: Problem, edit walk: Walk, from: Size, to: Size) -> Size {
+  proved require @is_timed(problem) and 1 <= from <= to <= @end
+  proved require is_stage(problem.wedding, walk.stage)
+  spec photos = photos_in(@entries)
+  spec start = (old walk).stage.scene()
+  claim from <= result <= to and is_stage(problem.wedding, walk.stage)
+  claim after(problem.wedding, start, photos[from..result]) == walk.stage.scene()
+  claim if result < to { after(problem.wedding, start, photos[from..to]) is none }
+
   var at = from
   while at < to {
+    invariant from <= at <= to and is_stage(problem.wedding, walk.stage)
+    invariant after(problem.wedding, start, photos[from..at]) == walk.stage.scene()
+
     entry = @entries[at]
+    proof one_more(problem.wedding, start, photos, from, at)
+    proof goes_on(problem.wedding, start, photos, from, at + 1, to)
     if not walk.step_again(problem, entry) { return at }
     shift = Int(walk.stage.taken) - Int(entry.timing.taken)
     at += 1
     if walk.stage.outfit == entry.timing.outfit {
+      spec first = at
       at = @first_without_room(at, to, shift)
+      proof span_moves(problem.wedding, @entries, first, at, shift)
+      proof goes_on(problem.wedding, start, photos, from, first, at)
       walk.stage = @entries[at - 1].stage()
       walk.stage.taken = ShortTime(walk.stage.taken + shift)
     }
@@ -274,11 +379,17 @@ inline fn Plan.follow(self, problem: Problem, edit walk: Walk, from: Size, to: S
 
 // Returns the first of these positions whose photo may not simply move by `shift`, or else `to`.
 inline fn Plan.first_without_room(self, from: Size, to: Size, shift: Int) -> Size {
+  proved require from <= to and @has_rooms(from, to)
+  claim from <= result <= to
+  claim every at in from..result { may_move(@entries[at].timing, shift) }
+
   if shift == 0 { return to }
   rooms = if shift > 0 { @room_later[..] } else { @room_earlier[..] }
   too_little = i16(min(shift.abs() - 1, most_room))
   var at = from
   loop {
+    invariant from <= at <= to and every k in from..at { k < rooms.size and rooms[k] > too_little }
+
     lanes = rooms[at..at + scan_lanes]
     clear = masks.bitmask_x64(k => lanes[k] <= too_little).trailing_zeros()
     at += clear
@@ -289,6 +400,10 @@ inline fn Plan.first_without_room(self, from: Size, to: Size, shift: Int) -> Siz
 
 // Makes a move that `judge` allowed, and leaves the cost unsettled.
 pub inline fn Plan.make(edit self, problem: Problem, move: Move, increase: Increase) {
+  proved require @is_timed(problem) and @can_make(problem, move)
+  claim @is_timed(problem) and @photos() == (old self).moved(move)
+  claim @score.missing == old @score.missing
+
   @draft(problem, move)
   @commit(problem, move, increase)
 }
@@ -304,6 +419,10 @@ pub inline fn Plan.make_if(
   limit: F64,
   is_tolerated: fn(Int) -> Bool,
 ) -> Bool {
+  proved require @is_timed(problem) and @can_make(problem, move)
+  claim @is_timed(problem) and @score.missing == old @score.missing
+  claim @photos() == if result { (old self).moved(move) } else { (old self).photos() }
+
   @draft(problem, move)
   (cost, reached) = @weigh_draft(problem, move.from, move.to, increase.cost, limit)
   if not is_tolerated(cost) {
@@ -316,12 +435,23 @@ pub inline fn Plan.make_if(
 }
 
 // Where a draft has got to.
-data Drafter { stage: Stage, count: Size = 0, waiting: Int, fixed_before: Int }
+data Drafter {
+  start: ProofOnly<Stage>,
+  stage: Stage,
+  count: Size = 0,
+  waiting: Int,
+  fixed_before: Int,
+}
 
 // Reorders and times the move's stretch, in `drafts`.
 inline fn Plan.draft(edit self, problem: Problem, move: Move) {
+  proved require @is_timed(problem) and @can_make(problem, move)
+  claim @has_draft(problem, move)
+
+  proof fits_in_parts(problem, self, move)
   first = @entries[move.from]
   var drafter = Drafter {
+    start: proof_only(@entries[move.from - 1].stage()),
     stage: @entries[move.from - 1].stage(),
     waiting: first.waiting,
     fixed_before: first.fixed_before,
@@ -340,46 +470,76 @@ inline fn Plan.draft_part(
   to: Size,
   is_turned: Bool,
 ) {
+  spec wedding = problem.wedding
+  spec photos = photos_in(old @entries)
+  spec start = (old drafter).stage.scene()
+  spec drafted = (old drafter).photos(old @drafts)
+  proved require @is_timed(problem) and 1 <= from <= to <= @end
+  proved require drafter.is_sound(wedding, @drafts)
+  proved require after(
+    wedding,
+    drafter.stage.scene(),
+    part(photos_in(@entries), from, to, is_turned),
+  ) is not none
+  claim drafter.is_sound(wedding, @drafts) and drafter.start == old drafter.start
+  claim drafter.photos(@drafts) == drafted + part(photos, from, to, is_turned)
+  claim after(wedding, start, part(photos, from, to, is_turned)) == drafter.stage.scene()
+
+  if is_turned {
+    for k, entry in reverse @entries[from..to] {
+      invariant drafter.is_sound(wedding, @drafts) and drafter.start == old drafter.start
+      invariant drafter.photos(@drafts) == drafted + part(photos, from + k, to, true)
+      invariant after(wedding, start, part(photos, from + k, to, true)) == drafter.stage.scene()
+
+      proof one_more_back(wedding, start, photos, from, from + k, to)
+      drafter.add(problem, edit @drafts, entry)
+    }
+
+    return
+  }
+
   var at = from
   while at < to {
-    entry = @entries[if is_turned { to - 1 } else { at }]
-    drafter.add(edit @drafts, entry, time_judged(problem, drafter.stage, entry))
-    if is_turned {
-      for other in reverse @entries[from..to - 1] {
-        drafter.add(edit @drafts, other, time_judged(problem, drafter.stage, other))
-      }
+    invariant from <= at <= to
+    invariant drafter.is_sound(wedding, @drafts) and drafter.start == old drafter.start
+    invariant drafter.photos(@drafts) == drafted + photos[from..at]
+    invariant after(wedding, start, photos[from..at]) == drafter.stage.scene()
 
-      return
-    }
-
+    entry = @entries[at]
+    proof one_more(wedding, start, photos, from, at)
+    proof goes_on(wedding, start, photos, from, at + 1, to)
+    drafter.add(problem, edit @drafts, entry)
     at += 1
+    prove drafter.photos(@drafts) == drafted + photos[from..at]
     if drafter.stage.outfit != entry.timing.outfit { continue }
     shift = drafter.stage.taken - entry.timing.taken
-    span = @entries[at..@first_without_room(at, to, shift)]
-    waiting = drafter.waiting - @entries[at].waiting
-    fixed = drafter.fixed_before - Int(@entries[at].fixed_before)
-    edit drafts = @drafts[drafter.count..drafter.count + span.size]
-    for k, edit draft in drafts {
-      draft = span[k]
-      draft.timing.taken = span[k].timing.taken + shift
-      draft.waiting = span[k].waiting + waiting
-      draft.fixed_before = u32(span[k].fixed_before + fixed)
-    }
-
-    at += span.size
-    drafter.count += span.size
-    drafter.waiting = @entries[at].waiting + waiting
-    drafter.fixed_before = @entries[at].fixed_before + fixed
-    drafter.stage = @entries[at - 1].stage()
-    drafter.stage.taken += shift
+    span_end = @first_without_room(at, to, shift)
+    proof goes_on(wedding, start, photos, from, at, span_end)
+    drafter.add_span(problem, edit @drafts, @entries, at, span_end, shift)
+    at = span_end
   }
 }
 
 inline fn time_judged(problem: Problem, stage: Stage, entry: Entry) -> Timing {
-  problem.time_again(stage, entry.job, entry.timing) else panic("the move was judged to fit")
+  proved require is_stage(problem.wedding, stage) and is_job(problem.wedding, entry.job)
+  proved require problems.is_allowed(problem.wedding, entry.job, entry.timing)
+  proved require timetable.next(problem.wedding, stage.scene(), entry.job.photo) is not none
+  claim is_placed(problem.wedding, stage, entry.job, result)
+
+  timing = problem.time_again(stage, entry.job, entry.timing)
+  prove timing is not none
+  timing else panic("the move was judged to fit")
 }
 
-inline fn Drafter.add(edit self, edit drafts: [Entry], entry: Entry, timing: Timing) {
+inline fn Drafter.add(edit self, problem: Problem, edit drafts: [Entry], entry: Entry) {
+  proved require @is_sound(problem.wedding, drafts) and is_job(problem.wedding, entry.job)
+  proved require problems.is_allowed(problem.wedding, entry.job, entry.timing)
+  proved require timetable.next(problem.wedding, @stage.scene(), entry.job.photo) is not none
+  claim @is_sound(problem.wedding, drafts) and @start == old @start and @count > 0
+  claim @photos(drafts) == (old self).photos(old drafts) + [PhotoId(entry.job.photo)]
+  claim timetable.next(problem.wedding, (old @stage).scene(), entry.job.photo) == @stage.scene()
+
+  timing = time_judged(problem, @stage, entry)
   edit draft = drafts[@count]
   draft = entry
   (draft.timing, draft.waiting, draft.fixed_before) = (timing, @waiting, u32(@fixed_before))
@@ -387,6 +547,50 @@ inline fn Drafter.add(edit self, edit drafts: [Entry], entry: Entry, timing: Tim
   @count += 1
   @waiting -= entry.weight
   @fixed_before += Int(entry.job.is_fixed())
+}
+
+// Copies the photos that move along with the one that was just added.
+inline fn Drafter.add_span(
+  edit self,
+  _problem: Problem,
+  edit drafts: [Entry],
+  entries: [Entry],
+  from: Size,
+  to: Size,
+  shift: i32,
+) {
+  spec wedding = _problem.wedding
+  proved require @is_sound(wedding, drafts) and @count > 0
+  proved require from <= to and is_chain(wedding, entries, from, to)
+  proved require every at in from..to { may_move(entries[at].timing, shift) }
+  proved require is_moved(@stage, entries[from - 1].stage(), shift) and @stage.outfit > 0
+  claim @is_sound(wedding, drafts) and @start == old @start
+  claim @photos(drafts) == (old self).photos(old drafts) + photos_in(entries)[from..to]
+  claim after(wedding, (old @stage).scene(), photos_in(entries)[from..to]) == @stage.scene()
+
+  proof span_moves(wedding, entries, from, to, shift)
+  span = entries[from..to]
+  waiting = @waiting - entries[from].waiting
+  fixed = @fixed_before - Int(entries[from].fixed_before)
+  copy_span(edit drafts[@count..@count + span.size], span, shift, waiting, fixed)
+  proof span_stays_placed(wedding, entries, from, to, shift, drafts, @count)
+  @count += span.size
+  @waiting = entries[to].waiting + waiting
+  @fixed_before = entries[to].fixed_before + fixed
+  @stage = entries[to - 1].stage()
+  @stage.taken += shift
+}
+
+inline fn copy_span(edit drafts: [Entry], span: [Entry], shift: i32, waiting: Int, fixed: Int) {
+  proved require drafts.size == span.size
+  claim every k in 0..span.size { is_shifted(drafts[k], span[k], shift) }
+
+  for k, edit draft in drafts {
+    draft = span[k]
+    draft.timing.taken = span[k].timing.taken + shift
+    draft.waiting = span[k].waiting + waiting
+    draft.fixed_before = u32(span[k].fixed_before + fixed)
+  }
 }
 
 // Finds who is released after each drafted photo, from the last one back. Returns the increase in
@@ -400,6 +604,8 @@ simd fn Plan.weigh_draft(
   least: Int,
   limit: F64,
 ) -> (Int, Size) {
+  claim has_same_times(@drafts, old @drafts)
+
   edit drafts = @drafts[..to - from]
   var cost = least, later = @entries[to].waiting
   var union = @needed.first_block(to)
@@ -427,34 +633,120 @@ simd fn Plan.restore_needed(edit self, problem: Problem, from: Size, to: Size) {
 // Puts the draft in place, and times the photos after it. Inlining its rows of 64 bytes is also
 // what gets the annealer's loops their versions for AVX-512.
 inline fn Plan.commit(edit self, problem: Problem, move: Move, increase: Increase) {
-  edit entries = @entries[move.from..move.to]
-  edit room_later = @room_later[move.from..move.to]
-  edit room_earlier = @room_earlier[move.from..move.to]
+  proved require @is_timed(problem) and move.is_within(@end - 1) and @has_draft(problem, move)
+  claim @is_timed(problem) and @photos() == (old self).moved(move)
+  claim @score.missing == old @score.missing
+
+  @put_draft(move.from, move.to)
+  prove @is_timed_before(problem, move.to)
+  prove @photos() == (old self).moved(move)
+  prove photos_in(@entries)[move.to..@end] == photos_in(old @entries)[move.to..@end]
+  @score.cost += increase.cost
+  @score.steps_in += increase.steps_in
+  @retime(problem, move.to)
+}
+
+inline fn Plan.put_draft(edit self, from: Size, to: Size) {
+  claim @entries.size == old @entries.size
+    and from <= to <= @entries.size
+    and to - from <= @drafts.size
+  claim @room_later.size == old @room_later.size and @room_earlier.size == old @room_earlier.size
+  claim to <= @room_later.size and to <= @room_earlier.size
+  claim every at in 0..@entries.size {
+    @entries[at] == if from <= at < to { @drafts[at - from] } else { (old @entries)[at] }
+  }
+
+  claim every at in 0..min(@room_later.size, @room_earlier.size) {
+    if from <= at < to {
+      has_room(@drafts[at - from].timing, @room_later[at], @room_earlier[at])
+    } else {
+      @room_later[at] == (old @room_later)[at] and @room_earlier[at] == (old @room_earlier)[at]
+    }
+  }
+
+  edit entries = @entries[from..to]
+  edit room_later = @room_later[from..to]
+  edit room_earlier = @room_earlier[from..to]
   for k, draft in @drafts[..entries.size] {
     entries[k] = draft
     (room_later[k], room_earlier[k]) = room_of(draft.timing)
   }
+}
 
-  @score.cost += increase.cost
-  @score.steps_in += increase.steps_in
-  var at = move.to
+// Times the photos from this position on again, once the one before them has changed.
+inline fn Plan.retime(edit self, problem: Problem, from: Size) {
+  spec wedding = problem.wedding
+  spec photos = photos_in(old @entries)
+  proved require @awaits_timing(problem, from)
+  proved require after(wedding, @entries[from - 1].stage().scene(), photos_in(@entries)[from..@end])
+    is not none
+  claim @is_timed(problem) and photos_in(@entries) == photos
+
+  var at = from
   while at < @end {
+    invariant @awaits_timing(problem, at) and photos_in(@entries) == photos
+    invariant after(wedding, @entries[at - 1].stage().scene(), photos[at..@end]) is not none
+
     (stage, entry) = (@entries[at - 1].stage(), copy @entries[at])
+    spec before = @entries
+    proof one_more(wedding, stage.scene(), photos, at, at)
+    proof goes_on(wedding, stage.scene(), photos, at, at + 1, @end)
     @record(at, time_judged(problem, stage, entry))
     shift = Int(@entries[at].timing.taken) - Int(entry.timing.taken)
     at += 1
+    prove @awaits_timing(problem, at) and photos_in(@entries) == photos
+    prove after(wedding, @entries[at - 1].stage().scene(), photos[at..@end]) is not none
     if @entries[at - 1].timing.outfit == entry.timing.outfit {
       if shift == 0 { return }
       to = @first_without_room(at, @end, shift)
+      proof span_moves(wedding, before, at, to, shift)
+      proof goes_on(wedding, @entries[at - 1].stage().scene(), photos, at, to, @end)
       if at < to { @shift(at, to, i16(shift)) }
+      proof span_stays_placed(wedding, before, at, to, shift, @entries, at)
       at = to
     }
   }
 }
 
 inline fn Plan.shift(edit self, from: Size, to: Size, seconds: i16) {
+  proved require from <= to <= @end and @has_rooms(1, @end) and 1 <= from
+  proved require every at in from..to { may_move(@entries[at].timing, seconds) }
+  claim @entries.size == old @entries.size and @has_rooms(1, @end)
+  claim every at in 0..@entries.size {
+    is_shifted(@entries[at], (old @entries)[at], if from <= at < to { seconds } else { 0 })
+  }
+
   for edit entry in @entries[from..to] { entry.timing.taken += i32(seconds) }
+  shift_rooms(edit @room_later, edit @room_earlier, from, to, seconds)
+}
+
+inline fn shift_rooms(
+  edit room_later: [i16],
+  edit room_earlier: [i16],
+  from: Size,
+  to: Size,
+  seconds: i16,
+) {
+  claim every k in 0..room_later.size {
+    room_later[k] == (old room_later)[k].saturating_sub(if from <= k < to { seconds } else { 0 })
+  }
+
+  claim every k in 0..room_earlier.size {
+    room_earlier[k]
+      == (old room_earlier)[k].saturating_add(if from <= k < to { seconds } else { 0 })
+  }
+
   for at in from..to by shift_lanes {
+    invariant every k in 0..room_later.size {
+      room_later[k]
+        == (old room_later)[k].saturating_sub(if from <= k < min(at, to) { seconds } else { 0 })
+    }
+
+    invariant every k in 0..room_earlier.size {
+      room_earlier[k]
+        == (old room_earlier)[k].saturating_add(if from <= k < min(at, to) { seconds } else { 0 })
+    }
+
     count = i16(min(to - at, shift_lanes))
     var shifts = [i16(0); shift_lanes]
     for k in 0..shift_lanes {
@@ -462,9 +754,9 @@ inline fn Plan.shift(edit self, from: Size, to: Size, seconds: i16) {
     }
 
     // Recording less room than there is does no harm.
-    edit later = @room_later[at..at + shift_lanes]
+    edit later = room_later[at..at + shift_lanes]
     for k in 0..shift_lanes { later[k] = later[k].saturating_sub(shifts[k]) }
-    edit earlier = @room_earlier[at..at + shift_lanes]
+    edit earlier = room_earlier[at..at + shift_lanes]
     for k in 0..shift_lanes { earlier[k] = earlier[k].saturating_add(shifts[k]) }
   }
 }
@@ -479,7 +771,16 @@ pub data Outcome { missing: Int, missing_rank: Int, steps_in: Int }
 // One photo may be dropped if it doesn't fit, and that may be the new one. Returns none if more
 // wouldn't fit.
 pub inline fn Plan.judge_insertion(self, problem: Problem, insertion: Insertion) -> Outcome? {
+  proved require @is_timed(problem) and @allows(insertion)
+
+  // It gains a photo just when the longer order fits.
+  claim if not insertion.replaces {
+    longer = timetable.inserted(@photos(), insertion.at - 1, @left_out[insertion.choice])
+    (result is some(outcome) and outcome.missing != 0) == timetable.fits(problem.wedding, longer)
+  }
+
   photo = @left_out[insertion.choice]
+  proof fits_around(problem, self, insertion.at, photo)
   var walk = Walk { stage: @entries[insertion.at - 1].stage() }
   job = problem.jobs[photo]
   var may_drop = walk.step(problem, Entry { job })
@@ -497,6 +798,16 @@ pub inline fn Plan.judge_insertion(self, problem: Problem, insertion: Insertion)
   }
 
   loop {
+    invariant 1 <= at <= @end and is_stage(problem.wedding, walk.stage)
+    invariant if not insertion.replaces {
+      longer = timetable.inserted(@photos(), insertion.at - 1, photo)
+      outcome.missing == -Int(may_drop)
+        and timetable.fits(problem.wedding, longer)
+          == (may_drop
+            and after(problem.wedding, walk.stage.scene(), photos_in(@entries)[at..@end])
+              is not none)
+    }
+
     at = @follow(problem, edit walk, at, @end)
     if at == @end {
       return Outcome { ..outcome, steps_in: outcome.steps_in - walk.staying }
@@ -527,11 +838,29 @@ pub inline fn Plan.send_to_back(edit self, choice: Size) {
 
 // Makes an insertion, drops any photos that no longer fit, and leaves the cost unsettled.
 pub fn Plan.insert(edit self, problem: Problem, insertion: Insertion) {
+  proved require @is_timed(problem) and @allows(insertion)
+  claim @is_timed(problem) and @score.missing == @left_out.size
+  claim if not insertion.replaces {
+    longer =
+      timetable.inserted((old self).photos(), insertion.at - 1, (old @left_out)[insertion.choice])
+    if timetable.fits(problem.wedding, longer) { @left_out.size < old @left_out.size }
+  }
+
+  proof fits_around(problem, self, insertion.at, @left_out[insertion.choice])
   photo = @left_out.remove(insertion.choice)
   replaced = @entries[insertion.at].job.photo
   rest = insertion.at + Int(insertion.replaces)
   @drafts[0] = Entry { job: problem.jobs[photo] }
-  for at in rest..@end { @drafts[1 + at - rest] = @entries[at] }
+  for at in rest..@end {
+    invariant @drafts[0].job == problem.jobs[photo]
+    invariant every k in 1..1 + at - rest {
+      k < @drafts.size and @drafts[k] == @entries[rest + k - 1]
+    }
+
+    @drafts[1 + at - rest] = @entries[at]
+  }
+
+  prove photos_in(@drafts)[..1 + @end - rest] == [photo] + photos_in(@entries)[rest..@end]
   @rebook(problem, insertion.at, 1 + @end - rest)
   if insertion.replaces {
     @left_out.push(replaced)

@@ -38,6 +38,8 @@ fn tries_per_effort(problem: Problem) -> Int {
 
 // Adds photos until none of those that are left out fits anywhere without pushing another out.
 fn fill_gaps(edit plan: Plan, problem: Problem) {
+  proved require plan.is_timed(problem)
+
   loop {
     missing = plan.score.missing
     for photo in plan.left_out.sorted() { add_if_it_fits(edit plan, problem, photo) }
@@ -46,9 +48,14 @@ fn fill_gaps(edit plan: Plan, problem: Problem) {
 }
 
 fn add_if_it_fits(edit plan: Plan, problem: Problem, photo: PhotoId) {
+  proved require plan.is_timed(problem)
+  claim plan.is_timed(problem)
+
   choice = plan.left_out.find(photo) else panic("the photo is left out")
   var best: Plan? = none
   for at in 1..=plan.size() + 1 {
+    invariant if best is some(leader) { leader.is_timed(problem) }
+
     insertion = Insertion { choice, at, replaces: false }
     outcome = plan.judge_insertion(problem, insertion) else continue
     if outcome.missing == 0 { continue }

@@ -125,6 +125,12 @@ pub spec fn is_workable(wedding: Wedding, order: [PhotoId]) -> Bool {
     and fits(wedding, order)
 }
 
+pub spec fn inserted(order: [PhotoId], at: Int, photo: PhotoId) -> [PhotoId] {
+  require 0 <= at <= order.size
+
+  order[..at] + [photo] + order[at..]
+}
+
 pub proof fn goes_in_parts(wedding: Wedding, before: Scene, first: [PhotoId], rest: [PhotoId]) {
   claim after(wedding, before, first + rest) == match after(wedding, before, first) {
     some(between) => after(wedding, between, rest)

@@ -53,3 +53,24 @@ proof fn is_timed_in_first_outfit(wedding: Wedding, stage: Stage, job: Job, timi
     }
   }
 }
+
+pub proof fn at_any_time(
+  wedding: Wedding,
+  before: u32,
+  worn: OutfitNumber,
+  photo: u32,
+  outfit: OutfitNumber,
+  gap: Int,
+  earliest: Int,
+  latest: Int,
+  taken: Int,
+) {
+  require keeps_gap(wedding, before, worn, photo, outfit, gap, earliest, latest),
+    earliest <= taken <= latest
+  require 1 <= worn <= wedding.outfits.size, wedding.outfits[worn - 1].from <= taken - gap
+  claim timetable.next(
+    wedding,
+    Scene { photo: before, outfit: worn - 1, taken: taken - gap },
+    photo,
+  ) == Scene { photo, outfit: Int(outfit) - 1, taken }
+}

@@ -1,0 +1,155 @@
+// The terms in which a plan's claims are stated. None of this is built into the program.
+part of plan
+
+spec fn photos_in(entries: [Entry]) -> [PhotoId] { entries.map(entry => PhotoId(entry.job.photo)) }
+
+// The running order.
+pub spec fn Plan.photos(self) -> [PhotoId] {
+  if @end <= @entries.size { photos_in(@entries)[1..@end] } else { [] }
+}
+
+spec fn is_placed(wedding: Wedding, before: Stage, job: Job, timing: Timing) -> Bool {
+  opaque
+
+  is_stage(wedding, before)
+    and is_job(wedding, job)
+    and problems.is_timing(wedding, before, job, timing)
+}
+
+// Each of these entries has the time that the timetable gives it after the one before.
+spec fn is_chain(wedding: Wedding, entries: [Entry], from: Int, to: Int) -> Bool {
+  1 <= from and to <= entries.size and every at in from..to {
+    is_placed(wedding, entries[at - 1].stage(), entries[at].job, entries[at].timing)
+  }
+}
+
+spec fn may_move(timing: Timing, shift: Int) -> Bool {
+  shift == 0
+    or (timing.earliest <= timing.taken
+      and timing.earliest <= timing.taken + shift <= timing.latest)
+}
+
+// No more room is recorded than there is.
+spec fn has_room(timing: Timing, later: Int, earlier: Int) -> Bool {
+  (later <= 0 or (timing.earliest <= timing.taken and timing.taken + later <= timing.latest))
+    and (earlier <= 0 or timing.earliest <= timing.taken - earlier)
+}
+
+spec fn Plan.has_rooms(self, from: Int, to: Int) -> Bool {
+  0 <= from
+    and to <= @entries.size
+    and to <= @room_later.size
+    and to <= @room_earlier.size
+    and every at in from..to {
+      @entries[at].timing.taken <= @entries[at].timing.latest
+        and has_room(@entries[at].timing, @room_later[at], @room_earlier[at])
+    }
+}
+
+spec fn Plan.is_timed_before(self, problem: Problem, to: Int) -> Bool {
+  1 <= to <= @entries.size
+    and is_stage(problem.wedding, @entries[0].stage())
+    and @entries[0].stage().scene() == timetable.opening(problem.wedding)
+    and is_chain(problem.wedding, @entries, 1, to)
+    and @has_rooms(1, to)
+}
+
+// Every photo in the order has its time in the timetable.
+pub spec fn Plan.is_timed(self, problem: Problem) -> Bool {
+  opaque
+
+  @end < @entries.size and @is_timed_before(problem, @end)
+}
+
+pub spec fn Plan.allows(self, insertion: Insertion) -> Bool {
+  insertion.choice < @left_out.size and 1 <= insertion.at <= @end - Int(insertion.replaces)
+}
+
+spec fn has_same_times(entries: [Entry], others: [Entry]) -> Bool {
+  entries.size == others.size and every at in 0..entries.size {
+    entries[at].job == others[at].job and entries[at].timing == others[at].timing
+  }
+}
+
+// It reorders some of this many photos, and its front and its back aren't empty.
+pub spec fn Move.is_within(self, count: Int) -> Bool {
+  1 <= @from < @middle <= @back < @to <= count + 1
+}
+
+spec fn part(photos: [PhotoId], from: Int, to: Int, is_turned: Bool) -> [PhotoId] {
+  if not 0 <= from <= to <= photos.size { return [] }
+  if is_turned { photos[from..to].reversed() } else { photos[from..to] }
+}
+
+// The move's stretch, in its new order.
+spec fn stretch(photos: [PhotoId], move: Move) -> [PhotoId] {
+  part(photos, move.back, move.to, move.turns_back)
+    + part(photos, move.middle, move.back, false)
+    + part(photos, move.from, move.middle, move.turns_front)
+}
+
+// The running order after the move.
+pub spec fn Plan.moved(self, move: Move) -> [PhotoId] {
+  photos = photos_in(@entries)
+  part(photos, 1, move.from, false) + stretch(photos, move) + part(photos, move.to, @end, false)
+}
+
+pub spec fn Plan.can_make(self, problem: Problem, move: Move) -> Bool {
+  move.is_within(@end - 1) and timetable.fits(problem.wedding, @moved(move))
+}
+
+// The first `count` drafts are timed in turn, from `start`.
+spec fn is_draft(wedding: Wedding, start: Stage, drafts: [Entry], count: Int) -> Bool {
+  0 < count
+    and is_chain(wedding, drafts, 1, count)
+    and is_placed(wedding, start, drafts[0].job, drafts[0].timing)
+}
+
+spec fn Drafter.is_sound(self, wedding: Wedding, drafts: [Entry]) -> Bool {
+  is_stage(wedding, @stage)
+    and if @count == 0 {
+      @stage == @start
+    } else {
+      is_draft(wedding, @start, drafts, @count) and @stage == drafts[@count - 1].stage()
+    }
+}
+
+spec fn Drafter.photos(self, drafts: [Entry]) -> [PhotoId] {
+  if @count <= drafts.size { photos_in(drafts)[..@count] } else { [] }
+}
+
+// The drafts have the move's stretch, and the photos after it will still fit.
+spec fn Plan.has_draft(self, problem: Problem, move: Move) -> Bool {
+  count = move.to - move.from
+  1 <= move.from
+    and move.to <= @end <= @entries.size
+    and is_draft(problem.wedding, @entries[move.from - 1].stage(), @drafts, count)
+    and photos_in(@drafts)[..count] == stretch(photos_in(@entries), move)
+    and after(
+      problem.wedding,
+      @drafts[count - 1].stage().scene(),
+      photos_in(@entries)[move.to..@end],
+    ) is not none
+}
+
+// Only the photo at this position may not be timed from the one before it.
+spec fn Plan.awaits_timing(self, problem: Problem, at: Int) -> Bool {
+  at <= @end < @entries.size
+    and @is_timed_before(problem, at)
+    and @has_rooms(1, @end)
+    and is_chain(problem.wedding, @entries, at + 1, @end)
+    and every k in at..@end {
+      is_job(problem.wedding, @entries[k].job)
+        and problems.is_allowed(problem.wedding, @entries[k].job, @entries[k].timing)
+    }
+}
+
+spec fn is_shifted(entry: Entry, was: Entry, shift: Int) -> Bool {
+  entry.job == was.job
+    and entry.timing.taken == was.timing.taken + shift
+    and entry.timing == Timing { ..was.timing, taken: entry.timing.taken }
+}
+
+spec fn is_moved(stage: Stage, was: Stage, shift: Int) -> Bool {
+  stage.taken == was.taken + shift and stage == Stage { ..was, taken: stage.taken }
+}
