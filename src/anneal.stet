@@ -40,8 +40,15 @@ pub data Found { order: List<PhotoId>, score: Score }
 
 type Annealer { plan: Plan, chooser: Chooser, best: Found }
 
+spec fn Annealer.is_sound(self, problem: Problem) -> Bool {
+  @plan.is_sound(problem) and problem.is_selection(@best.order)
+}
+
 // The result is never worse than the order that it was given.
 pub fn improve(problem: Problem, take order: List<PhotoId>, tries: Int, seed: Int) -> Found {
+  proved require problem.is_selection(order)
+  claim problem.is_selection(result.order)
+
   var fitter = Annealer(problem, order, seed, :fitting)
   fitter.fit(problem, tries)
   var polisher = Annealer(problem, (take fitter).best.order, seed, :polishing)
@@ -50,7 +57,8 @@ pub fn improve(problem: Problem, take order: List<PhotoId>, tries: Int, seed: In
 }
 
 fn Annealer.new(problem: Problem, order: [PhotoId], seed: Int, phase: Phase) -> Annealer {
-  claim result.plan.is_timed(problem)
+  proved require problem.is_selection(order)
+  claim result.is_sound(problem)
 
   plan = Plan.of(problem, order)
   best = Found { order: plan.order(), score: plan.score }
@@ -58,15 +66,16 @@ fn Annealer.new(problem: Problem, order: [PhotoId], seed: Int, phase: Phase) -> 
 }
 
 simd fn Annealer.fit(edit self, problem: Problem, tries: Int) {
-  proved require @plan.is_timed(problem)
+  proved require @is_sound(problem)
+  claim @is_sound(problem)
 
   for round in 0..tries by tries_per_round {
-    invariant @plan.is_timed(problem)
+    invariant @is_sound(problem)
 
     round_end = min(round + tries_per_round, tries)
     loss = Range.around(loss_chance.at(round_end, tries), loss_chance.at(round, tries))
     for done in round..round_end {
-      invariant @plan.is_timed(problem)
+      invariant @is_sound(problem)
 
       if @plan.left_out.is_empty() { return }
       @chooser.begin_try()
@@ -108,11 +117,12 @@ inline fn Annealer.tolerates_steps(edit self, increase: Int) -> Bool {
 }
 
 simd fn Annealer.polish(edit self, problem: Problem, tries: Int) {
-  proved require @plan.is_timed(problem)
+  proved require @is_sound(problem)
+  claim @is_sound(problem)
 
   photo_cost = F64(@plan.score.cost) / F64(max(@plan.size(), 1))
   for round in 0..tries by tries_per_round {
-    invariant @plan.is_timed(problem)
+    invariant @is_sound(problem)
 
     round_end = min(round + tries_per_round, tries)
     temperature = Range.around(
@@ -121,7 +131,7 @@ simd fn Annealer.polish(edit self, problem: Problem, tries: Int) {
     )
 
     for done in round..round_end {
-      invariant @plan.is_timed(problem)
+      invariant @is_sound(problem)
 
       @chooser.begin_try()
       if not @plan.left_out.is_empty() and @chooser.draws.chance(polishing_adding_odds) {
@@ -153,8 +163,8 @@ simd fn Annealer.polish(edit self, problem: Problem, tries: Int) {
 
 // No saving in waiting is worth a photo, or a photo that the committee listed earlier.
 inline fn Annealer.insert_if_better(edit self, problem: Problem) {
-  proved require @plan.is_timed(problem)
-  claim @plan.is_timed(problem)
+  proved require @is_sound(problem)
+  claim @is_sound(problem)
 
   insertion = @chooser.insertion(@plan.left_out.size, @plan.size())
   outcome = @plan.judge_insertion(problem, insertion) else return

@@ -9,6 +9,8 @@ pub type Draft =
   | quickest_first_without_waiting  // for when waiting in one outfit would lose the later ones
 
 pub fn Draft.order(self, problem: Problem) -> List<PhotoId> {
+  claim problem.is_selection(result)
+
   match self {
     :as_requested => problem.wanted
     :by_deadline => by_deadline(problem)
@@ -28,11 +30,25 @@ fn by_deadline(problem: Problem) -> List<PhotoId> {
 
 // Always goes on to the photo that can be taken soonest, and gives up on those that no longer fit.
 fn quickest_first(problem: Problem, finishes_each_outfit: Bool) -> List<PhotoId> {
+  claim problem.is_selection(result)
+
   var order = List<PhotoId>(), stage = problem.opening()
   var choices = problem.wanted.map(photo => Stage { ..stage, photo: u32(photo) })
   loop {
+    invariant problem.is_selection(order)
+    invariant every choice in choices {
+      problem.wanted.has(choice.photo)
+        and (choice.photo == stage.photo or not order.has(choice.photo))
+    }
+
     var count = 0, unfinished = u32.max_value()
     for k in 0..choices.size {
+      invariant count <= k
+      invariant every at, choice in choices {
+        problem.wanted.has(choice.photo)
+          and ((at >= count and choice.photo == stage.photo) or not order.has(choice.photo))
+      }
+
       photo = choices[k].photo
       if photo == stage.photo { continue }
       choices[count] = problem.stage_after(stage, photo) else continue

@@ -75,8 +75,8 @@ pub type Plan {
 // Follows `order`, passing over any photo that doesn't fit there. It lists wanted photos, once
 // each.
 pub fn Plan.of(problem: Problem, order: [PhotoId]) -> Plan {
-  claim result.is_timed(problem)
-  claim result.score.missing == result.left_out.size
+  proved require problem.is_selection(order)
+  claim result.is_sound(problem)
 
   positions = problem.wanted.size + 2
   var plan = Plan {
@@ -89,6 +89,7 @@ pub fn Plan.of(problem: Problem, order: [PhotoId]) -> Plan {
 
   var is_listed = List.filled(problem.jobs.size, false)
   for at, photo in order {
+    invariant every id in 0..is_listed.size { is_listed[id] == order[..at].has(id) }
     invariant every k in 0..at {
       is_job(problem.wedding, plan.drafts[k].job) and plan.drafts[k].job.photo == order[k]
     }
@@ -98,6 +99,11 @@ pub fn Plan.of(problem: Problem, order: [PhotoId]) -> Plan {
   }
 
   plan.left_out = problem.wanted.filter(photo => not is_listed[photo])
+  prove photos_in(plan.drafts)[..order.size] == order
+  prove every photo: PhotoId {
+    plan.left_out.count_of(photo) + order.count_of(photo) == problem.wanted.count_of(photo)
+  }
+
   plan.entries[0].job.photo = problem.opening().photo
   plan.entries[0].timing.taken = problem.opening().taken
   plan.rebook(problem, 1, order.size)
@@ -133,6 +139,12 @@ fn Plan.rebook(edit self, problem: Problem, from: Size, count: Size) {
   proved require count <= @drafts.size
     and every k in 0..count { is_job(problem.wedding, @drafts[k].job) }
   claim @is_timed(problem) and @score.missing == @left_out.size
+  claim every photo: PhotoId {
+    @tally(photo)
+      == photos_in(old @entries)[1..from].count_of(photo)
+        + photos_in(old @drafts)[..count].count_of(photo)
+        + (old @left_out).count_of(photo)
+  }
 
   // It only leaves a photo out if they don't all fit.
   claim if after(
@@ -148,22 +160,33 @@ fn Plan.rebook(edit self, problem: Problem, from: Size, count: Size) {
   @end = from
   for k in 0..count {
     invariant @end <= @entries.size and @is_timed_before(problem, @end)
+    invariant every photo: PhotoId {
+      @tally(photo)
+        == photos_in(old @entries)[1..from].count_of(photo)
+          + photos[..k].count_of(photo)
+          + (old @left_out).count_of(photo)
+    }
+
     invariant if after(problem.wedding, start, photos[..k]) is some(scene) {
       @left_out == old @left_out and scene == @entries[@end - 1].stage().scene()
     }
 
     (stage, draft) = (@entries[@end - 1].stage(), @drafts[k])
     if problem.time(stage, draft.job) is some(timing) {
+      spec kept = @photos()
       @entries[@end] = draft
       @record(@end, timing)
       @end += 1
+      prove @photos() == kept + [photos[k]]
     } else {
       @left_out.push(draft.job.photo)
     }
   }
 
+  spec kept = @photos()
   @entries[@end] = Entry {}
   @add_up(problem)
+  prove @photos() == kept
 }
 
 fn Plan.add_up(edit self, problem: Problem) {
@@ -203,6 +226,7 @@ fn Plan.add_up(edit self, problem: Problem) {
 // Makes the cost exact.
 pub simd fn Plan.settle(edit self, problem: Problem) {
   claim if (old self).is_timed(problem) { @is_timed(problem) and @photos() == (old self).photos() }
+  claim if (old self).is_sound(problem) { @is_sound(problem) }
   claim @score.missing == @left_out.size
 
   @needed.clear_row(@end)
@@ -400,10 +424,10 @@ inline fn Plan.first_without_room(self, from: Size, to: Size, shift: Int) -> Siz
 
 // Makes a move that `judge` allowed, and leaves the cost unsettled.
 pub inline fn Plan.make(edit self, problem: Problem, move: Move, increase: Increase) {
-  proved require @is_timed(problem) and @can_make(problem, move)
-  claim @is_timed(problem) and @photos() == (old self).moved(move)
-  claim @score.missing == old @score.missing
+  proved require @is_sound(problem) and @can_make(problem, move)
+  claim @is_sound(problem) and @photos() == (old self).moved(move)
 
+  proof moving_loses_none(problem, self, move)
   @draft(problem, move)
   @commit(problem, move, increase)
 }
@@ -419,10 +443,11 @@ pub inline fn Plan.make_if(
   limit: F64,
   is_tolerated: fn(Int) -> Bool,
 ) -> Bool {
-  proved require @is_timed(problem) and @can_make(problem, move)
-  claim @is_timed(problem) and @score.missing == old @score.missing
+  proved require @is_sound(problem) and @can_make(problem, move)
+  claim @is_sound(problem)
   claim @photos() == if result { (old self).moved(move) } else { (old self).photos() }
 
+  proof moving_loses_none(problem, self, move)
   @draft(problem, move)
   (cost, reached) = @weigh_draft(problem, move.from, move.to, increase.cost, limit)
   if not is_tolerated(cost) {
@@ -831,15 +856,22 @@ pub inline fn Outcome.changes_nothing(self) -> Bool { (@missing == 0) & (@missin
 
 // Does all that an insertion does when it changes nothing.
 pub inline fn Plan.send_to_back(edit self, choice: Size) {
+  claim is_permutation(@left_out, old @left_out)
+
   photo = @left_out[choice]
-  for k in choice..@left_out.size - 1 { @left_out[k] = @left_out[k + 1] }
+  for k in choice..@left_out.size - 1 {
+    invariant is_permutation(@left_out.with_item_at(k, photo), old @left_out)
+
+    @left_out[k] = @left_out[k + 1]
+  }
+
   @left_out[@left_out.size - 1] = photo
 }
 
 // Makes an insertion, drops any photos that no longer fit, and leaves the cost unsettled.
 pub fn Plan.insert(edit self, problem: Problem, insertion: Insertion) {
-  proved require @is_timed(problem) and @allows(insertion)
-  claim @is_timed(problem) and @score.missing == @left_out.size
+  proved require @is_sound(problem) and @allows(insertion)
+  claim @is_sound(problem)
   claim if not insertion.replaces {
     longer =
       timetable.inserted((old self).photos(), insertion.at - 1, (old @left_out)[insertion.choice])
@@ -861,6 +893,10 @@ pub fn Plan.insert(edit self, problem: Problem, insertion: Insertion) {
   }
 
   prove photos_in(@drafts)[..1 + @end - rest] == [photo] + photos_in(@entries)[rest..@end]
+  prove (old self).photos()
+    == photos_in(@entries)[1..insertion.at]
+      + photos_in(@entries)[insertion.at..rest]
+      + photos_in(@entries)[rest..@end]
   @rebook(problem, insertion.at, 1 + @end - rest)
   if insertion.replaces {
     @left_out.push(replaced)

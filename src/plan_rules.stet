@@ -61,6 +61,17 @@ pub spec fn Plan.is_timed(self, problem: Problem) -> Bool {
   @end < @entries.size and @is_timed_before(problem, @end)
 }
 
+spec fn Plan.tally(self, photo: PhotoId) -> Int {
+  @photos().count_of(photo) + @left_out.count_of(photo)
+}
+
+// It's timed, and each wanted photo is either in the order or left out, once.
+pub spec fn Plan.is_sound(self, problem: Problem) -> Bool {
+  @is_timed(problem)
+    and @score.missing == @left_out.size
+    and every photo: PhotoId { @tally(photo) == problem.wanted.count_of(photo) }
+}
+
 pub spec fn Plan.allows(self, insertion: Insertion) -> Bool {
   insertion.choice < @left_out.size and 1 <= insertion.at <= @end - Int(insertion.replaces)
 }

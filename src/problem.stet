@@ -34,8 +34,7 @@ pub type Problem {
   claim @needs.size == @wedding.photos.size and @jobs.size == @wedding.photos.size
   claim every photo, needs in @needs { is_needs_of(@wedding, photo, needs) }
   claim every photo, job in @jobs { job.photo == photo and is_job(@wedding, job) }
-  claim every photo: PhotoId { @wanted.has(photo) == is_wanted(@wedding, photo) }
-  claim rules.is_ascending(@wanted)
+  claim every photo: PhotoId { @wanted.count_of(photo) == Int(is_wanted(@wedding, photo)) }
 
 pub data Hours { change: ShortTime = 0, from: ShortTime = 0, until: ShortTime = 0 }
 
@@ -65,6 +64,10 @@ pub fn Problem.of(wedding: Wedding) -> Problem {
   needs = wedding.photos.map(photo => timing.needs_of(wedding, photo))
   var jobs = List<Job>(), wanted = List<PhotoId>()
   for photo, its in needs {
+    invariant every id: PhotoId {
+      wanted.count_of(id) == Int(id < photo and is_wanted(wedding, id))
+    }
+
     if its.headcount > 0 and its.opens + wedding.settings.pose <= its.closes { wanted.push(photo) }
     jobs.push(Job {
       photo: u32(photo),

@@ -117,3 +117,8 @@ pub spec fn is_answer(wedding: Wedding, stage: Stage, job: Job, answer: Timing?)
     none => timetable.next(wedding, stage.scene(), job.photo) is none
   }
 }
+
+// It has only wanted photos, and none of them twice.
+pub spec fn Problem.is_selection(self, order: [PhotoId]) -> Bool {
+  every photo: PhotoId { order.count_of(photo) <= Int(@wanted.has(photo)) }
+}

@@ -2,9 +2,10 @@
 import parallel
 import ./anneal
 import ./drafts { Draft }
-import ./plan { Insertion, Plan }
+import ./plan as plans { Insertion, Plan }
 import ./problem { Problem }
 import ./rules
+import ./timetable { has_no_room }
 import ./wedding { PhotoId, Wedding }
 
 // The search's time is in proportion to this.
@@ -13,6 +14,10 @@ pub const usual_effort: Effort = 10
 
 pub fn best_order(wedding: Wedding, effort: Effort = usual_effort) -> List<PhotoId> {
   proved require rules.is_valid(wedding)
+  claim timetable.is_workable(wedding, result)
+
+  // A photo is only left out if it fits nowhere in the order without pushing another out.
+  claim timetable.is_full(wedding, result)
 
   problem = Problem.of(wedding)
   tries = effort * tries_per_effort(problem)
@@ -23,6 +28,15 @@ pub fn best_order(wedding: Wedding, effort: Effort = usual_effort) -> List<Photo
   found = results.min_by(result => result.score) else panic("there's a result for each draft")
   var best = Plan.of(problem, found.order)
   fill_gaps(edit best, problem)
+  proof plans.is_workable(problem, best)
+  prove every photo in 0..wedding.photos.size {
+    if not best.photos().has(photo) and not wedding.photos[photo].people.is_empty() {
+      has_no_room(wedding, best.photos(), photo)
+    }
+  } by {
+    if not problem.wanted.has(photo) { timetable.never_fits(wedding, best.photos(), photo) }
+  }
+
   best.order()
 }
 
@@ -38,23 +52,45 @@ fn tries_per_effort(problem: Problem) -> Int {
 
 // Adds photos until none of those that are left out fits anywhere without pushing another out.
 fn fill_gaps(edit plan: Plan, problem: Problem) {
-  proved require plan.is_timed(problem)
+  proved require plan.is_sound(problem)
+  claim plan.is_sound(problem)
+  claim every photo in plan.left_out { has_no_room(problem.wedding, plan.photos(), photo) }
 
   loop {
-    missing = plan.score.missing
-    for photo in plan.left_out.sorted() { add_if_it_fits(edit plan, problem, photo) }
+    invariant plan.is_sound(problem)
+
+    (missing, left_out) = (plan.score.missing, plan.left_out.sorted())
+    spec was = plan
+    for done, photo in left_out {
+      invariant plan.is_sound(problem)
+      invariant plan.score.missing < missing
+        or (identical(plan, was) and every tried in left_out[..done] {
+          has_no_room(problem.wedding, plan.photos(), tried)
+        })
+
+      add_if_it_fits(edit plan, problem, photo)
+    }
+
     if plan.score.missing == missing { return }
   }
 }
 
 fn add_if_it_fits(edit plan: Plan, problem: Problem, photo: PhotoId) {
-  proved require plan.is_timed(problem)
-  claim plan.is_timed(problem)
+  proved require plan.is_sound(problem)
+  claim plan.is_sound(problem)
+  claim plan.score.missing < (old plan).score.missing
+    or (identical(plan, old plan) and has_no_room(problem.wedding, plan.photos(), photo))
 
   choice = plan.left_out.find(photo) else panic("the photo is left out")
   var best: Plan? = none
   for at in 1..=plan.size() + 1 {
-    invariant if best is some(leader) { leader.is_timed(problem) }
+    invariant match best {
+      some(leader) => leader.is_sound(problem) and leader.score.missing < plan.score.missing
+      none => every tried in 0..at - 1 {
+        tried <= plan.photos().size
+          and not timetable.fits(problem.wedding, timetable.inserted(plan.photos(), tried, photo))
+      }
+    }
 
     insertion = Insertion { choice, at, replaces: false }
     outcome = plan.judge_insertion(problem, insertion) else continue

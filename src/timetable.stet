@@ -131,6 +131,33 @@ pub spec fn inserted(order: [PhotoId], at: Int, photo: PhotoId) -> [PhotoId] {
   order[..at] + [photo] + order[at..]
 }
 
+// Wherever the photo is put in, either it or a later one doesn't fit.
+pub spec fn has_no_room(wedding: Wedding, order: [PhotoId], photo: PhotoId) -> Bool {
+  every at in 0..=order.size { not fits(wedding, inserted(order, at, photo)) }
+}
+
+// There's no room for any photo that has people and was left out.
+pub spec fn is_full(wedding: Wedding, order: [PhotoId]) -> Bool {
+  every photo in 0..wedding.photos.size {
+    order.has(photo)
+      or wedding.photos[photo].people.is_empty()
+      or has_no_room(wedding, order, photo)
+  }
+}
+
+// A photo whose people aren't together for as long as a pose takes has no room in any order.
+pub proof fn never_fits(wedding: Wedding, order: [PhotoId], photo: PhotoId) {
+  spec people = people_of(wedding, photo)
+
+  require opens(wedding, people) + wedding.settings.pose > closes(wedding, people)
+
+  claim has_no_room(wedding, order, photo)
+
+  prove every at in 0..=order.size { not fits(wedding, inserted(order, at, photo)) } by {
+    goes_in_parts(wedding, opening(wedding), order[..at] + [photo], order[at..])
+  }
+}
+
 pub proof fn goes_in_parts(wedding: Wedding, before: Scene, first: [PhotoId], rest: [PhotoId]) {
   claim after(wedding, before, first + rest) == match after(wedding, before, first) {
     some(between) => after(wedding, between, rest)

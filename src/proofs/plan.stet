@@ -210,3 +210,25 @@ proof fn fits_in_parts(problem: Problem, plan: Plan, move: Move) {
   timetable.goes_in_parts(wedding, timetable.opening(wedding), first, stretch(photos, move))
   timetable.goes_in_parts(wedding, timetable.opening(wedding), first + stretch(photos, move), rest)
 }
+
+proof fn moving_loses_none(problem: Problem, plan: Plan, move: Move) {
+  require plan.is_timed(problem), move.is_within(plan.end - 1)
+  claim every photo: PhotoId {
+    plan.moved(move).count_of(photo) == plan.photos().count_of(photo)
+  }
+
+  spec photos = photos_in(plan.entries)
+  prove plan.photos()
+    == photos[1..move.from]
+      + photos[move.from..move.middle]
+      + photos[move.middle..move.back]
+      + photos[move.back..move.to]
+      + photos[move.to..plan.end]
+}
+
+pub proof fn is_workable(problem: Problem, plan: Plan) {
+  require plan.is_sound(problem)
+  claim timetable.is_workable(problem.wedding, plan.photos())
+
+  chain_fits(problem.wedding, plan.entries, plan.end)
+}
