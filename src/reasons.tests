@@ -1,4 +1,5 @@
 import ./reader
+import ./sheet
 
 fn reason(clauses: Str) -> List<Text> {
   wedding = reader.read("""
@@ -13,7 +14,7 @@ fn reason(clauses: Str) -> List<Text> {
     guest Last; arrives 16:00
     photo P; {clauses}
     """)
-  explain(wedding, wedding.photos[0]).lines().map(line => Text(line))
+  explain(wedding, 0).lines().map(line => Text(line))
 }
 
 test "each reason" {
@@ -23,16 +24,34 @@ test "each reason" {
     "It can't be called before 14:30 (Late arrives), and has to be taken by 14:00 (Early leaves).",
     "There's no such time.",
   ]
-  expect reason("with Brief")[1] == "That's less than the 63 seconds it takes."
+  expect reason("with Brief")[1] == "That's less than the 63 seconds it takes from an empty stage."
   expect reason("with Early; outfit Lace") == [
     "It can't be called before 13:00 (the start), and has to be taken by 14:00 (Early leaves).",
-    "The couple aren't in Lace for long enough in that time.",
+    "The couple aren't in Lace for long enough in that time to take it from an empty stage.",
   ]
   expect reason("with Last") == [
     "It can't be called before 16:00 (Last arrives), and has to be taken by 17:00 (the end).",
-    "The couple aren't in any outfit for long enough in that time.",
+    "The couple aren't in any outfit for long enough in that time to take it from an empty stage.",
   ]
   expect reason("with Ada")[1] == "No room was found for it among the other photos."
   expect reason("with Ada; outfit Lace")[1]
     == "No room was found for it in Lace among the other photos."
+}
+
+// A photo is quicker after one with the same people, so its length is only given for an empty
+// stage.
+test "a photo that's too long from an empty stage may fit after another" {
+  wedding = reader.read("""
+    start 13:00
+    step 30s
+    guest Ada
+    guest Obi
+    guest Late; arrives 13:02; leaves 13:04
+    photo Before; with Ada, Obi
+    photo First; with everyone
+    photo Second; with everyone
+    """)
+  expect sheet.build(wedding, [0, 1, 2]).unscheduled == [2]
+  expect explain(wedding, 2)
+    .ends_with("That's less than the 150 seconds it takes from an empty stage.")
 }

@@ -1,8 +1,10 @@
 // Lays out the sheet as text.
 import unicode
 import ./reasons
+import ./rules
 import ./sheet { Sheet }
 import ./times { Time }
+import ./timetable
 import ./wedding { GuestId, Wedding }
 
 const page_width = 100
@@ -12,6 +14,15 @@ const margin = "         "
 
 // Passes the text to `add` a piece at a time, since the whole of it is larger than all else here.
 pub fn write<E>(wedding: Wedding, sheet: Sheet, add: fn([u8]) fails E) {
+  proved require rules.is_valid(wedding)
+
+  // Whatever else a reason says, there's no room on this sheet for a photo that it leaves out.
+  proved require every id in sheet.unscheduled {
+    id < wedding.photos.size
+      and (wedding.photos[id].people.is_empty()
+        or timetable.has_no_room(wedding, sheet.order(), id))
+  }
+
   add(summary(wedding, sheet))
   write_unscheduled(wedding, sheet, add)
   write_call_sheet(wedding, sheet, add)
@@ -50,12 +61,13 @@ fn release_time(sheet: Sheet, guest: GuestId) -> Time? {
 }
 
 fn write_unscheduled<E>(wedding: Wedding, sheet: Sheet, add: fn([u8]) fails E) {
+  proved require rules.is_valid(wedding)
+
   if sheet.unscheduled.is_empty() { return }
   add("\nUNSCHEDULED\n")
   for id in sheet.unscheduled {
-    photo = wedding.photos[id]
-    add("\n- {photo.title}\n")
-    for line in reasons.explain(wedding, photo).lines() { add("  {line}\n") }
+    add("\n- {wedding.photos[id].title}\n")
+    for line in reasons.explain(wedding, id).lines() { add("  {line}\n") }
   }
 }
 

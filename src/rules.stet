@@ -46,6 +46,25 @@ pub spec fn can_follow(wedding: Wedding, worn: OutfitId, time: Int, slot: Slot) 
     and time + wedding.outfits[slot.outfit].change <= slot.called
 }
 
+// They're all there from one time to the other, between the start and the end.
+pub spec fn are_together(wedding: Wedding, people: [GuestId], from: Int, to: Int) -> Bool {
+  wedding.settings.start <= from <= to <= wedding.settings.end and every guest in people {
+    is_there(wedding, guest, from) and is_there(wedding, guest, to)
+  }
+}
+
+// How long a photo takes from an empty stage.
+pub spec fn length_alone(wedding: Wedding, people: [GuestId]) -> Int {
+  wedding.settings.step * people.size + wedding.settings.pose
+}
+
+// The photo could be taken in this slot, if it were the only one.
+pub spec fn suits_alone(wedding: Wedding, photo: Int, slot: Slot) -> Bool {
+  suits(wedding, photo, slot)
+    and can_follow(wedding, 0, wedding.settings.start, slot)
+    and slot.called + length_alone(wedding, wedding.photos[photo].people) <= slot.taken
+}
+
 // When the last of those who step out after this shot is off the stage.
 pub spec fn cleared(wedding: Wedding, shot: Shot) -> Int {
   shot.slot.taken + wedding.settings.step * shot.step_out.size

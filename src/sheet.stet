@@ -27,6 +27,10 @@ pub fn build(wedding: Wedding, order: [PhotoId]) -> Sheet {
       == 1
   }
 
+  claim every photo in result.unscheduled {
+    photo < wedding.photos.size and not result.order().has(photo)
+  }
+
   // An order that can be followed is followed in full.
   claim if timetable.is_workable(wedding, order) { result.order() == order }
 
@@ -238,6 +242,8 @@ fn left_out(wedding: Wedding, shots: [Shot]) -> List<PhotoId> {
   claim every photo in 0..wedding.photos.size {
     result.count(id => id == photo) == if shots.any(shot => shot.photo == photo) { 0 } else { 1 }
   }
+
+  claim every photo in result { photo < wedding.photos.size }
 
   var unscheduled = List<PhotoId>()
   for photo in 0..wedding.photos.size {
