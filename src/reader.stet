@@ -53,6 +53,7 @@ type Reader {
   claim every key, party in @parties {
     every other_key, other in @parties { key == other_key or party != other }
   }
+  claim rules.keeps_whole_minutes(@guests)
   claim every _, id in @outfit_ids { id < @outfits.size }
 
   // Each circle has just the guests whose lines put them in it.
@@ -82,7 +83,9 @@ type Reader {
 // passes. Only the second splits up a whole line, since the pieces of them all would take far more
 // memory than the file.
 pub fn read(file: [u8]) -> Wedding {
-  claim if succeeds { rules.is_valid(result) }
+  claim if succeeds {
+    rules.is_valid(result) and rules.keeps_whole_minutes(result.guests)
+  }
 
   // No line is passed over for having a mistake.
   claim if succeeds { Reader.declare never failed and Reader.describe never failed }

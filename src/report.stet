@@ -2,7 +2,7 @@
 import unicode
 import ./reasons
 import ./rules
-import ./sheet { Sheet }
+import ./sheet { Sheet, Shot }
 import ./times { Time }
 import ./timetable
 import ./wedding { GuestId, Wedding }
@@ -14,7 +14,7 @@ const margin = "         "
 
 // Passes the text to `add` a piece at a time, since the whole of it is larger than all else here.
 pub fn write<E>(wedding: Wedding, sheet: Sheet, add: fn([u8]) fails E) {
-  proved require rules.is_valid(wedding)
+  proved require rules.is_valid(wedding) and rules.is_fit_to_print(wedding, sheet)
 
   // Whatever else a reason says, there's no room on this sheet for a photo that it leaves out.
   proved require every id in sheet.unscheduled {
@@ -72,6 +72,8 @@ fn write_unscheduled<E>(wedding: Wedding, sheet: Sheet, add: fn([u8]) fails E) {
 }
 
 fn write_call_sheet<E>(wedding: Wedding, sheet: Sheet, add: fn([u8]) fails E) {
+  proved require rules.is_fit_to_print(wedding, sheet)
+
   if sheet.shots.is_empty() { return }
   add("\nCALL SHEET\n")
   var out = "", worn: Int? = none
@@ -86,17 +88,66 @@ fn write_call_sheet<E>(wedding: Wedding, sheet: Sheet, add: fn([u8]) fails E) {
 }
 
 fn add_shot(edit out: Text, wedding: Wedding, sheet: Sheet, at: Size) {
+  proved require rules.is_fit_to_print(wedding, sheet)
+
+  // Those who are told to step in are there at the time beside their names.
+  claim before add_call(_, label, _, guests) {
+    label.starts_with(margin) or all_are_there_at(wedding, guests, label)
+  }
+
   shot = sheet.shots[at]
   out.add("\n{at + 1}. {wedding.photos[shot.photo].title}\n")
-  add_call(edit out, "  {times.show(shot.slot.called)}  Step in:", wedding, shot.step_in)
+  add_call(edit out, step_in_label(shot), wedding, shot.step_in)
+  out.add(take_line(wedding, shot))
 
-  people = shot.slot.headcount.with_noun("person", "people")
-  out.add("  {times.show(shot.slot.taken)}  Take the photo, with {people}\n")
-
-  needed_again = shot.step_out.filter(guest => sheet.last_shots[guest] != at)
-  released = shot.step_out.filter(guest => sheet.last_shots[guest] == at)
+  (needed_again, released) = leavers(wedding, sheet, at)
   add_call(edit out, "{margin}Step out, stay close:", wedding, needed_again)
   add_call(edit out, "{margin}Step out, free to go:", wedding, released)
+}
+
+// The time that a line begins with, after its two spaces.
+spec fn time_on(line: [u8]) -> Int? {
+  if line.size < 7 { none } else { times.on_clock(line[2..7]) }
+}
+
+spec fn all_are_there_at(wedding: Wedding, guests: [GuestId], line: [u8]) -> Bool {
+  time_on(line) is some(time) and every guest in guests { rules.is_there(wedding, guest, time) }
+}
+
+fn step_in_label(shot: Shot) -> Text {
+  claim time_on(result) == shot.slot.called - shot.slot.called % 60
+
+  "  {times.show(shot.slot.called)}  Step in:"
+}
+
+// Its time is also when the calls to step out are made.
+fn take_line(_wedding: Wedding, shot: Shot) -> Text {
+  proved require rules.keeps_whole_minutes(_wedding.guests)
+  proved require rules.suits(_wedding, shot.photo, shot.slot)
+  claim all_are_there_at(_wedding, _wedding.photos[shot.photo].people, result)
+
+  people = shot.slot.headcount.with_noun("person", "people")
+  "  {times.show(shot.slot.taken)}  Take the photo, with {people}\n"
+}
+
+// Splits those who step out after a shot into those who are needed again, and those who may go.
+fn leavers(_wedding: Wedding, sheet: Sheet, at: Size) -> (List<GuestId>, List<GuestId>) {
+  proved require rules.is_fit_to_print(_wedding, sheet) and at < sheet.shots.size
+  claim every guest: GuestId {
+    steps_out = sheet.shots[at].step_out.has(guest)
+    is_needed = any later in at + 1..sheet.shots.size {
+      rules.is_requested(_wedding, sheet.shots[later], guest)
+    }
+
+    result.0.has(guest) == (steps_out and is_needed)
+      and result.1.has(guest) == (steps_out and not is_needed)
+  }
+
+  step_out = sheet.shots[at].step_out
+  (
+    step_out.filter(guest => sheet.last_shots[guest] != at),
+    step_out.filter(guest => sheet.last_shots[guest] == at),
+  )
 }
 
 // Lines only break between names, so that each can be read out in one breath.
@@ -121,15 +172,35 @@ fn add_call(edit out: Text, label: Str, wedding: Wedding, guests: [GuestId]) {
 }
 
 fn write_release_times<E>(wedding: Wedding, sheet: Sheet, add: fn([u8]) fails E) {
+  proved require rules.is_fit_to_print(wedding, sheet)
+
   if wedding.guests.is_empty() { return }
   add("\nRELEASE TIMES\n\n")
-  for id, guest in wedding.guests {
-    note = if guest.is_elder { " (elder)" } else { "" }
-    if sheet.last_shots[id] is some(at) {
-      time = times.show_rounded_up(sheet.shots[at].slot.taken)
-      add("  {time}  {guest.name}{note}, after photo {at + 1}\n")
-    } else {
-      add("  --:--  {guest.name}{note}, in no scheduled photo\n")
+  for id in 0..wedding.guests.size { add(release_line(wedding, sheet, id)) }
+}
+
+fn release_line(wedding: Wedding, sheet: Sheet, id: GuestId) -> Text {
+  proved require rules.is_fit_to_print(wedding, sheet)
+
+  // The printed time isn't before any of the guest's photos, or after they leave.
+  claim every shot in sheet.shots {
+    if rules.is_requested(wedding, shot, id) {
+      time_on(result) is some(time)
+        and shot.slot.taken <= time
+        and rules.is_there(wedding, id, time)
     }
   }
+
+  // Nor is it a minute or more after the last of them.
+  claim if time_on(result) is some(time) {
+    any shot in sheet.shots {
+      rules.is_requested(wedding, shot, id) and time - 60 < shot.slot.taken
+    }
+  }
+
+  guest = wedding.guests[id]
+  note = if guest.is_elder { " (elder)" } else { "" }
+  at = sheet.last_shots[id] else return "  --:--  {guest.name}{note}, in no scheduled photo\n"
+  time = times.show_rounded_up(sheet.shots[at].slot.taken)
+  "  {time}  {guest.name}{note}, after photo {at + 1}\n"
 }

@@ -1,7 +1,7 @@
 // The terms in which the sheet's claims are stated. None of this is built into the program.
-import ./sheet { Shot }
+import ./sheet { Sheet, Shot }
 import ./timing { Slot }
-import ./wedding { GuestId, OutfitId, Wedding }
+import ./wedding { Guest, GuestId, OutfitId, Wedding }
 
 // Each guest is listed once, in the guest list's order.
 pub spec fn is_ascending(people: [GuestId]) -> Bool {
@@ -17,6 +17,11 @@ pub spec fn is_valid(wedding: Wedding) -> Bool {
       and (every guest in photo.people { guest < wedding.guests.size })
       and (if photo.outfit is some(id) { id < wedding.outfits.size })
   }
+}
+
+// The sheet shows whole minutes, so a time between two could be shown on the wrong side of them.
+pub spec fn keeps_whole_minutes(guests: [Guest]) -> Bool {
+  every guest in guests { guest.arrives % 60 == 0 and guest.leaves % 60 == 0 }
 }
 
 pub spec fn is_there(wedding: Wedding, guest: Int, time: Int) -> Bool {
@@ -138,4 +143,17 @@ pub spec fn releases_after_own_photo(wedding: Wedding, shots: [Shot], last_shots
       last < shots.size and is_requested(wedding, shots[last], guest)
     }
   }
+}
+
+// What the printed times and the words "free to go" rely on.
+pub spec fn is_fit_to_print(wedding: Wedding, sheet: Sheet) -> Bool {
+  keeps_whole_minutes(wedding.guests)
+    and sheet.last_shots.size == wedding.guests.size
+    and releases_after_own_photo(wedding, sheet.shots, sheet.last_shots)
+    and every at, shot in sheet.shots {
+      suits(wedding, shot.photo, shot.slot)
+        and calls_only_its_people(wedding, shot)
+        and releases_none_before(wedding, sheet.shots, sheet.last_shots, at)
+        and every earlier in sheet.shots[..at] { earlier.slot.taken <= shot.slot.called }
+    }
 }

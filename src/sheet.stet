@@ -42,6 +42,12 @@ pub fn build(wedding: Wedding, order: [PhotoId]) -> Sheet {
   }
 
   // The outfits come in order, from the first. There's time for every step and every change.
+  claim every at, shot in result.shots {
+    every earlier in result.shots[..at] {
+      earlier.slot.taken <= shot.slot.called and earlier.slot.outfit <= shot.slot.outfit
+    }
+  }
+
   claim every shot in result.shots { rules.has_time_to_step_in(wedding, shot) }
   claim if result.shots.first() is some(first) {
     rules.can_follow(wedding, 0, wedding.settings.start, first.slot)
@@ -60,6 +66,7 @@ pub fn build(wedding: Wedding, order: [PhotoId]) -> Sheet {
   // Following the calls from an empty stage gives each photo exactly its people.
   claim every at in 0..result.shots.size { rules.has_its_people(wedding, result.shots, at) }
   claim every shot in result.shots { shot.slot.headcount == people_of(wedding, shot.photo).size }
+  claim every shot in result.shots { rules.calls_only_its_people(wedding, shot) }
   claim every at in 0..result.shots.size { rules.has_sensible_calls(result.shots, at) }
   claim every at in 0..result.shots.size { rules.clears_stage_when_due(result.shots, at) }
 
@@ -80,6 +87,12 @@ fn book(wedding: Wedding, order: [PhotoId]) -> List<Booking> {
   proved require rules.is_valid(wedding)
   claim every photo in 0..wedding.photos.size {
     result.count(booking => booking.photo == photo) <= 1
+  }
+
+  claim every at, booking in result {
+    every earlier in result[..at] {
+      earlier.slot.taken <= booking.slot.called and earlier.slot.outfit <= booking.slot.outfit
+    }
   }
 
   claim every booking in result { rules.suits(wedding, booking.photo, booking.slot) }
@@ -152,6 +165,10 @@ fn slot_after(wedding: Wedding, bookings: [Booking], id: PhotoId) -> Slot? {
 
   claim if result is some(slot) { rules.suits(wedding, id, slot) }
   claim if result is some(slot) { leaves_time(wedding, bookings.last(), id, slot) }
+
+  claim if result is some(slot) and bookings.last() is some(last) {
+    last.slot.taken <= slot.called and last.slot.outfit <= slot.outfit
+  }
 
   photo = wedding.photos[id]
   if photo.people.is_empty() { return none }

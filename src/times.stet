@@ -12,8 +12,20 @@ pub const last_time = 48 * hour
 pub type Time = Int where 0 <= it <= last_time
 pub type Seconds = Int where 0 <= it <= last_time
 
+// The time that someone reads in HH:MM, or none if the text isn't in that form.
+pub spec fn on_clock(text: [u8]) -> Int? {
+  if text.size != 5 or text[2] != ':' { return none }
+  (try two_digits(text[0], text[1])) * hour + (try two_digits(text[3], text[4])) * minute
+}
+
+spec fn two_digits(tens: u8, ones: u8) -> Int? {
+  if '0' <= tens <= '9' and '0' <= ones <= '9' { 10 * (tens - '0') + (ones - '0') } else { none }
+}
+
 // Reads HH:MM. The hour needs both digits, so that 2:30 in the afternoon isn't read as 02:30.
 pub fn parse_time(text: Str) -> Time? {
+  claim if result is some(time) { on_clock(text) == time and time % minute == 0 }
+
   (hour_digits, some(minute_digits)) = text.cut(':') else return none
   if hour_digits.size != 2 or minute_digits.size != 2 { return none }
   hours = try hour_digits.parse_digits(10)
@@ -32,8 +44,23 @@ pub fn parse_length(text: Str) -> Seconds? {
 
 // Shows the minute that `time` falls in.
 pub fn show(time: Time) -> Text {
+  claim on_clock(result) == time - time % minute
+
+  proof pads_to_two_digits(time / hour)
+  proof pads_to_two_digits(time / minute % 60)
   "{(time / hour).zero_pad(2)}:{(time / minute % 60).zero_pad(2)}"
 }
 
 // Shows the first whole minute that isn't before `time`.
-pub fn show_rounded_up(time: Time) -> Text { show(time.round_up(minute)) }
+pub fn show_rounded_up(time: Time) -> Text {
+  claim on_clock(result) is some(shown) and shown % minute == 0 and shown - minute < time <= shown
+
+  show(time.round_up(minute))
+}
+
+proof fn pads_to_two_digits(n: Int) {
+  require 0 <= n < 100
+
+  spec digits = zero_padded(n, 2)
+  claim digits.size == 2 and two_digits(digits[0], digits[1]) == n
+}
