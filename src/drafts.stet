@@ -1,5 +1,5 @@
 // Quick first orders for the search to start from. Each copes with a different kind of wedding.
-import ./problem { Problem, Stage }
+import ./problem { Problem, Stage, is_stage }
 import ./wedding { PhotoId }
 
 pub type Draft =
@@ -35,7 +35,7 @@ fn quickest_first(problem: Problem, finishes_each_outfit: Bool) -> List<PhotoId>
   var order = List<PhotoId>(), stage = problem.opening()
   var choices = problem.wanted.map(photo => Stage { ..stage, photo: u32(photo) })
   loop {
-    invariant problem.is_selection(order)
+    invariant problem.is_selection(order) and is_stage(problem.wedding, stage)
     invariant every choice in choices {
       problem.wanted.has(choice.photo)
         and (choice.photo == stage.photo or not order.has(choice.photo))
@@ -44,6 +44,7 @@ fn quickest_first(problem: Problem, finishes_each_outfit: Bool) -> List<PhotoId>
     var count = 0, unfinished = u32.max_value()
     for k in 0..choices.size {
       invariant count <= k
+        and every choice in choices[..count] { is_stage(problem.wedding, choice) }
       invariant every at, choice in choices {
         problem.wanted.has(choice.photo)
           and ((at >= count and choice.photo == stage.photo) or not order.has(choice.photo))

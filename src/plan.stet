@@ -13,6 +13,7 @@ part plan_rules, proofs/plan
 import masks
 import ./problem as problems { Job, Problem, ShortTime, Stage, Timing, is_job, is_stage }
 import ./rosters { Needed }
+import ./times
 import ./timetable { Scene, after }
 import ./wedding { PhotoId, Wedding }
 
@@ -303,6 +304,10 @@ inline fn Walk.pass(edit self, entry: Entry, timing: Timing) {
   @staying += Int(timing.staying) - Int(entry.timing.staying)
 }
 
+inline fn Walk.delay(edit self, waiting: Int, still_waiting: Int, seconds: Int) {
+  @waiting += seconds * (waiting - still_waiting)
+}
+
 // Whether a move would put a photo after one that needs a later outfit, as nearly half would.
 inline fn Plan.mixes_outfits(self, move: Move) -> Bool {
   (from, to) = (Int(@entries[move.from].fixed_before), Int(@entries[move.to].fixed_before))
@@ -374,6 +379,7 @@ inline fn Plan.follow(self, problem: Problem, edit walk: Walk, from: Size, to: S
   claim from <= result <= to and is_stage(problem.wedding, walk.stage)
   claim after(problem.wedding, start, photos[from..result]) == walk.stage.scene()
   claim if result < to { after(problem.wedding, start, photos[from..to]) is none }
+  claim never panics except [Walk.pass, Walk.delay]
 
   var at = from
   while at < to {
@@ -395,7 +401,7 @@ inline fn Plan.follow(self, problem: Problem, edit walk: Walk, from: Size, to: S
       walk.stage.taken = ShortTime(walk.stage.taken + shift)
     }
 
-    walk.waiting += shift * (entry.waiting - @entries[at].waiting)
+    walk.delay(entry.waiting, @entries[at].waiting, shift)
   }
 
   to
@@ -404,8 +410,11 @@ inline fn Plan.follow(self, problem: Problem, edit walk: Walk, from: Size, to: S
 // Returns the first of these positions whose photo may not simply move by `shift`, or else `to`.
 inline fn Plan.first_without_room(self, from: Size, to: Size, shift: Int) -> Size {
   proved require from <= to and @has_rooms(from, to)
+  proved require shift.abs() <= times.last_time
   claim from <= result <= to
   claim every at in from..result { may_move(@entries[at].timing, shift) }
+  claim result == from or shift.abs() <= most_room
+  claim never panics
 
   if shift == 0 { return to }
   rooms = if shift > 0 { @room_later[..] } else { @room_earlier[..] }
@@ -706,6 +715,7 @@ inline fn Plan.retime(edit self, problem: Problem, from: Size) {
   proved require after(wedding, @entries[from - 1].stage().scene(), photos_in(@entries)[from..@end])
     is not none
   claim @is_timed(problem) and photos_in(@entries) == photos
+  claim never panics
 
   var at = from
   while at < @end {

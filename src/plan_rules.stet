@@ -38,8 +38,8 @@ spec fn has_room(timing: Timing, later: Int, earlier: Int) -> Bool {
 spec fn Plan.has_rooms(self, from: Int, to: Int) -> Bool {
   0 <= from
     and to <= @entries.size
-    and to <= @room_later.size
-    and to <= @room_earlier.size
+    and @room_later.size == @entries.size + scan_lanes
+    and @room_earlier.size == @entries.size + scan_lanes
     and every at in from..to {
       @entries[at].timing.taken <= @entries[at].timing.latest
         and has_room(@entries[at].timing, @room_later[at], @room_earlier[at])

@@ -120,10 +120,11 @@ pub data Timing {
 // Times a photo after another, as `timing.next_slot` would, and returns none if it doesn't fit.
 // Changes of outfit and waits come in no pattern, so they take no branch.
 pub inline fn Problem.time(self, stage: Stage, job: Job) -> Timing? {
-  claim if is_stage(@wedding, stage) and is_job(@wedding, job) {
-    is_answer(@wedding, stage, job, result)
-  }
+  proved require is_stage(@wedding, stage) and is_job(@wedding, job)
+  claim is_answer(@wedding, stage, job, result)
+  claim never panics
 
+  proof overlap.is_mutual(@wedding, stage.photo, job.photo)
   outfit = max(stage.outfit, job.first_outfit)
   if outfit > job.last_outfit { return none }
   hours = @outfits[outfit]
@@ -137,20 +138,13 @@ pub inline fn Problem.time(self, stage: Stage, job: Job) -> Timing? {
   taken = max(ready, cleared) + @step * (Int(job.headcount) - staying) + @pose
   latest = min(job.closes, hours.until)
   if staying < many {
-    spec is_known = is_stage(@wedding, stage) and is_job(@wedding, job)
-    prove if is_known {
-      staying == timetable.staying(@wedding, stage.scene(), job.photo, outfit - 1)
-    }
-
-    prove if is_known {
-      taken == timetable.taken(@wedding, stage.scene(), job.photo, outfit - 1)
-    }
-
+    prove staying == timetable.staying(@wedding, stage.scene(), job.photo, outfit - 1)
+    prove taken == timetable.taken(@wedding, stage.scene(), job.photo, outfit - 1)
     if taken <= latest {
       time = ShortTime(taken)
       earliest = i32(time - changed + ready)
       timing = Timing { outfit, taken: time, earliest, latest, staying: u32(staying) }
-      proof if is_known { is_timed_in_first_outfit(@wedding, stage, job, timing) }
+      proof is_timed_in_first_outfit(@wedding, stage, job, timing)
       return timing
     }
 
@@ -164,10 +158,12 @@ pub inline fn Problem.time(self, stage: Stage, job: Job) -> Timing? {
 
 // The same, for a photo that will most likely follow straight on, in the outfit that it was in.
 pub inline fn Problem.time_again(self, stage: Stage, job: Job, was: Timing) -> Timing? {
-  claim if is_stage(@wedding, stage) and is_job(@wedding, job) and is_allowed(@wedding, job, was) {
-    is_answer(@wedding, stage, job, result)
-  }
+  proved require is_stage(@wedding, stage) and is_job(@wedding, job)
+  proved require is_allowed(@wedding, job, was)
+  claim is_answer(@wedding, stage, job, result)
+  claim never panics
 
+  proof overlap.is_mutual(@wedding, stage.photo, job.photo)
   shared = Int(@overlaps.shared_up_to_many(stage.photo, job.photo))
   steps = Int(stage.headcount) + Int(job.headcount) - 2 * shared
   taken = Int(stage.taken) + @pose + @step * steps
@@ -185,14 +181,8 @@ pub inline fn Problem.time_again(self, stage: Stage, job: Job, was: Timing) -> T
       staying: u32(shared),
     }
 
-    proof if is_stage(@wedding, stage)
-        and is_job(@wedding, job)
-        and is_allowed(@wedding, job, was) {
-      overlap.is_mutual(@wedding, stage.photo, job.photo)
-      prove timetable.staying(@wedding, stage.scene(), job.photo, stage.outfit - 1) == shared
-      is_timed_in_first_outfit(@wedding, stage, job, timing)
-    }
-
+    prove timetable.staying(@wedding, stage.scene(), job.photo, stage.outfit - 1) == shared
+    proof is_timed_in_first_outfit(@wedding, stage, job, timing)
     return timing
   }
 
@@ -208,11 +198,15 @@ fn Problem.time_in_full(
   taken: ShortTime,
   photo: u32,
 ) -> Timing? {
-  claim if is_stage(@wedding, Stage { photo: previous, headcount, outfit, taken })
-      and photo < @jobs.size {
-    is_answer(@wedding, Stage { photo: previous, headcount, outfit, taken }, @jobs[photo], result)
-  }
+  spec stage = Stage { photo: previous, headcount, outfit, taken }
+  proved require is_stage(@wedding, stage) and photo < @jobs.size
+  claim is_answer(@wedding, stage, @jobs[photo], result)
+  claim never panics
 
+  proof overlap.is_mutual(@wedding, previous, photo)
+  prove is_job(@wedding, @jobs[photo]) and is_needs_of(@wedding, photo, @needs[photo])
+  prove @needs[photo].headcount == @jobs[photo].headcount
+  prove @needs[photo].last_outfit + 1 == @jobs[photo].last_outfit
   before = Slot { outfit: max(outfit, 1) - 1, called: taken, taken, headcount, staying: 0 }
   slot = try timing.next_slot(@wedding, before, @needs[photo], @overlaps.shared(previous, photo))
   Timing {
@@ -225,5 +219,8 @@ fn Problem.time_in_full(
 }
 
 pub fn Problem.stage_after(self, stage: Stage, photo: PhotoId) -> Stage? {
+  proved require is_stage(@wedding, stage)
+  claim if result is some(next) { is_stage(@wedding, next) and next.photo == photo }
+
   Stage.of(@jobs[photo], try @time(stage, @jobs[photo]))
 }

@@ -105,31 +105,27 @@ fn mirror(edit counts: [u16], photo_count: Size, wedding: ProofOnly<Wedding>) {
 }
 
 pub inline fn Overlaps.shared(self, a: u32, b: u32) -> Size {
-  claim if a <= @wedding.photos.size and b < @wedding.photos.size {
-    result == overlap.shared(@wedding, a, b)
-  }
+  proved require a <= @wedding.photos.size and b < @wedding.photos.size
+  claim result == overlap.shared(@wedding, a, b)
+  claim never panics
 
   count = @shared_up_to_many(a, b)
   if count < many { count } else { @compare(a, b) }
 }
 
 pub inline fn Overlaps.shared_up_to_many(self, a: u32, b: u32) -> u16 {
-  claim if a <= @wedding.photos.size and b < @wedding.photos.size {
-    result == min(overlap.shared(@wedding, a, b), many)
-  }
+  proved require a <= @wedding.photos.size and b < @wedding.photos.size
+  claim result == min(overlap.shared(@wedding, a, b), many)
+  claim never panics
 
   @counts[Int(a) * Int(@photo_count) + Int(b)]
 }
 
 simd fn Overlaps.compare(self, a: u32, b: u32) -> Size {
-  claim if a < @wedding.photos.size and b < @wedding.photos.size {
-    result == overlap.shared(@wedding, a, b)
-  }
+  proved require a < @wedding.photos.size and b < @wedding.photos.size
+  claim result == overlap.shared(@wedding, a, b)
 
-  proof if a < @wedding.photos.size and b < @wedding.photos.size {
-    rows_give_shared(@wedding, @bits, @row_bytes, a, b)
-  }
-
+  proof rows_give_shared(@wedding, @bits, @row_bytes, a, b)
   count_shared(@bits.chunk(a, @row_bytes), @bits.chunk(b, @row_bytes))
 }
 
