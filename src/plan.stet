@@ -226,14 +226,14 @@ fn Plan.add_up(edit self, problem: Problem) {
 
 // Makes the cost exact.
 pub simd fn Plan.settle(edit self, problem: Problem) {
-  claim if (old self).is_timed(problem) { @is_timed(problem) and @photos() == (old self).photos() }
-  claim if (old self).is_sound(problem) { @is_sound(problem) }
-  claim @score.missing == @left_out.size
+  proved require @is_sound(problem)
+  claim @is_sound(problem) and @photos() == (old self).photos()
 
   @needed.clear_row(@end)
   var later = 0, union = @needed.first_block(@end)
   for at in reverse 1..@end {
     invariant has_same_times(@entries, old @entries)
+    invariant @weighs_by(problem) and @needed.begins_with(at, union)
 
     edit entry = @entries[at]
     waiting = problem.rosters.unite(edit @needed, at, entry.job.photo, edit union)
@@ -638,12 +638,16 @@ simd fn Plan.weigh_draft(
   least: Int,
   limit: F64,
 ) -> (Int, Size) {
-  claim has_same_times(@drafts, old @drafts)
+  proved require @weighs_by(problem) and from < to
+  claim has_same_times(@drafts, old @drafts) and @weighs_by(problem)
+  claim from < result.1 <= to
 
   edit drafts = @drafts[..to - from]
   var cost = least, later = @entries[to].waiting
   var union = @needed.first_block(to)
   for k in reverse 1..drafts.size {
+    invariant @weighs_by(problem) and @needed.begins_with(from + k, union)
+
     taken_before = drafts[k - 1].timing.taken
     edit draft = drafts[k]
     waiting = problem.rosters.unite(edit @needed, from + k, draft.job.photo, edit union)
@@ -658,8 +662,13 @@ simd fn Plan.weigh_draft(
 }
 
 simd fn Plan.restore_needed(edit self, problem: Problem, from: Size, to: Size) {
+  proved require @weighs_by(problem) and from <= to
+  claim @weighs_by(problem)
+
   var union = @needed.first_block(to)
   for at in reverse from..to {
+    invariant @weighs_by(problem) and @needed.begins_with(at, union)
+
     _ = problem.rosters.unite(edit @needed, at, @entries[at].job.photo, edit union)
   }
 }

@@ -65,10 +65,15 @@ spec fn Plan.tally(self, photo: PhotoId) -> Int {
   @photos().count_of(photo) + @left_out.count_of(photo)
 }
 
+spec fn Plan.weighs_by(self, problem: Problem) -> Bool {
+  identical(@needed.rosters, problem.rosters)
+}
+
 // It's timed, and each wanted photo is either in the order or left out, once.
 pub spec fn Plan.is_sound(self, problem: Problem) -> Bool {
   @is_timed(problem)
     and @score.missing == @left_out.size
+    and @weighs_by(problem)
     and every photo: PhotoId { @tally(photo) == problem.wanted.count_of(photo) }
 }
 

@@ -28,7 +28,7 @@ pub type Problem {
   pub readonly rosters: Rosters,
   overlaps: Overlaps,
 }
-  claim @overlaps.wedding == @wedding
+  claim @overlaps.wedding == @wedding and @rosters.wedding == @wedding
   claim @pose == @wedding.settings.pose and @step == @wedding.settings.step
   claim has_hours(@wedding, @outfits)
   claim @needs.size == @wedding.photos.size and @jobs.size == @wedding.photos.size
