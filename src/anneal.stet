@@ -58,7 +58,7 @@ pub fn improve(problem: Problem, take order: List<PhotoId>, tries: Int, seed: In
 
 fn Annealer.new(problem: Problem, order: [PhotoId], seed: Int, phase: Phase) -> Annealer {
   proved require problem.is_selection(order)
-  claim result.is_sound(problem)
+  claim result.is_sound(problem) and result.plan.is_settled(problem)
 
   plan = Plan.of(problem, order)
   best = Found { order: plan.order(), score: plan.score }
@@ -117,12 +117,12 @@ inline fn Annealer.tolerates_steps(edit self, increase: Int) -> Bool {
 }
 
 simd fn Annealer.polish(edit self, problem: Problem, tries: Int) {
-  proved require @is_sound(problem)
+  proved require @is_sound(problem) and @plan.is_settled(problem)
   claim @is_sound(problem)
 
   photo_cost = F64(@plan.score.cost) / F64(max(@plan.size(), 1))
   for round in 0..tries by tries_per_round {
-    invariant @is_sound(problem)
+    invariant @is_sound(problem) and @plan.is_settled(problem)
 
     round_end = min(round + tries_per_round, tries)
     temperature = Range.around(
@@ -131,7 +131,7 @@ simd fn Annealer.polish(edit self, problem: Problem, tries: Int) {
     )
 
     for done in round..round_end {
-      invariant @is_sound(problem)
+      invariant @is_sound(problem) and @plan.is_settled(problem)
 
       @chooser.begin_try()
       if not @plan.left_out.is_empty() and @chooser.draws.chance(polishing_adding_odds) {
@@ -163,8 +163,8 @@ simd fn Annealer.polish(edit self, problem: Problem, tries: Int) {
 
 // No saving in waiting is worth a photo, or a photo that the committee listed earlier.
 inline fn Annealer.insert_if_better(edit self, problem: Problem) {
-  proved require @is_sound(problem)
-  claim @is_sound(problem)
+  proved require @is_sound(problem) and @plan.is_settled(problem)
+  claim @is_sound(problem) and @plan.is_settled(problem)
 
   insertion = @chooser.insertion(@plan.left_out.size, @plan.size())
   outcome = @plan.judge_insertion(problem, insertion) else return

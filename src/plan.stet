@@ -8,13 +8,15 @@
 // The guests' waiting is counted against the photo that they're released after. Working that out
 // again is slow, but leaving it as it was gives a cost that's never too high, since a guest can't
 // go before any photo of theirs. That's enough to turn down most changes.
-part plan_rules, proofs/plan
+part plan_rules, proofs/plan, proofs/bound
 
 import masks
 import ./problem as problems { Job, Problem, ShortTime, Stage, Timing, is_job, is_stage }
 import ./rosters { Needed }
+import ./rules
 import ./times
 import ./timetable { Scene, after }
+import ./waiting as waits { still_waiting }
 import ./wedding { PhotoId, Wedding }
 
 // A step in or out is as bad as keeping one guest who isn't an elder for this many seconds.
@@ -77,7 +79,7 @@ pub type Plan {
 // each.
 pub fn Plan.of(problem: Problem, order: [PhotoId]) -> Plan {
   proved require problem.is_selection(order)
-  claim result.is_sound(problem)
+  claim result.is_sound(problem) and result.is_settled(problem)
 
   positions = problem.wanted.size + 2
   var plan = Plan {
@@ -139,7 +141,7 @@ fn Plan.rebook(edit self, problem: Problem, from: Size, count: Size) {
   proved require 1 <= from <= @entries.size and @is_timed_before(problem, from)
   proved require count <= @drafts.size
     and every k in 0..count { is_job(problem.wedding, @drafts[k].job) }
-  claim @is_timed(problem) and @score.missing == @left_out.size
+  claim @is_timed(problem) and @score.missing == @left_out.size and @entries[@end].waiting == 0
   claim every photo: PhotoId {
     @tally(photo)
       == photos_in(old @entries)[1..from].count_of(photo)
@@ -191,11 +193,18 @@ fn Plan.rebook(edit self, problem: Problem, from: Size, count: Size) {
 }
 
 fn Plan.add_up(edit self, problem: Problem) {
+  proved require @end < @entries.size and @entries[@end].waiting == 0
   claim has_same_times(@entries, old @entries) and @score.missing == @left_out.size
+  claim every at in 0..@entries.size { @entries[at].weight == (old @entries)[at].weight }
+  claim adds_up(@entries, 1, @end) and @entries[@end].waiting == 0
 
   var waiting = 0, cost = 0, steps_in = 0
   for at in reverse 1..@end {
     invariant has_same_times(@entries, old @entries)
+    invariant every k in 0..@entries.size { @entries[k].weight == (old @entries)[k].weight }
+    invariant adds_up(@entries, at, @end)
+      and waiting == @entries[at].waiting
+      and @entries[@end].waiting == 0
 
     edit entry = @entries[at]
     waiting += entry.weight
@@ -204,11 +213,12 @@ fn Plan.add_up(edit self, problem: Problem) {
     steps_in += entry.steps_in()
   }
 
+  spec summed = @entries
   @entries[1].fixed_before = 0
   @fixed_outfits.clear()
   @fixed_outfits.push(0)
   for at in 1..@end {
-    invariant has_same_times(@entries, old @entries)
+    invariant has_same_times(@entries, old @entries) and has_same_weights(@entries, summed)
 
     job = @entries[at].job
     if job.is_fixed() { @fixed_outfits.push(job.first_outfit) }
@@ -227,14 +237,26 @@ fn Plan.add_up(edit self, problem: Problem) {
 // Makes the cost exact.
 pub simd fn Plan.settle(edit self, problem: Problem) {
   proved require @is_sound(problem)
-  claim @is_sound(problem) and @photos() == (old self).photos()
+  claim @is_sound(problem) and @is_settled(problem) and @photos() == (old self).photos()
 
+  spec photos = photos_in(@entries)
+  proof waits.is_none_for_no_photos(problem.wedding, problem.wedding.guests.size)
   @needed.clear_row(@end)
   var later = 0, union = @needed.first_block(@end)
   for at in reverse 1..@end {
     invariant has_same_times(@entries, old @entries)
     invariant @weighs_by(problem) and @needed.begins_with(at, union)
+    invariant @end < @needed.photos.size
+      and every k in at..=@end { @needed.photos[k] == photos[k..@end] }
+    invariant later == still_waiting(problem.wedding, photos[at..@end])
+      and @entries[@end].waiting == 0
+    invariant every k in at..@end {
+      @entries[k].weight
+        == still_waiting(problem.wedding, photos[k..@end])
+          - still_waiting(problem.wedding, photos[k + 1..@end])
+    }
 
+    prove photos[at..@end] == [photos[at]] + photos[at + 1..@end]
     edit entry = @entries[at]
     waiting = problem.rosters.unite(edit @needed, at, entry.job.photo, edit union)
     entry.weight = waiting - later
@@ -242,6 +264,8 @@ pub simd fn Plan.settle(edit self, problem: Problem) {
   }
 
   @add_up(problem)
+  prove photos_in(@entries) == photos
+  proof weights_add_up(problem.wedding, @entries, 1, @end)
 }
 
 // Exchanges the front of a stretch of photos with its back, around a middle that may be empty, and
@@ -264,7 +288,7 @@ data Walk { stage: Stage, waiting: Int = 0, staying: Int = 0 }
 // Returns false if the photo doesn't fit.
 inline fn Walk.step(edit self, problem: Problem, entry: Entry) -> Bool {
   proved require is_stage(problem.wedding, @stage) and is_job(problem.wedding, entry.job)
-  claim is_stage(problem.wedding, @stage)
+  claim is_stage(problem.wedding, @stage) and @waiting == old @waiting
   claim timetable.next(problem.wedding, (old @stage).scene(), entry.job.photo)
     == if result { @stage.scene() } else { none }
   claim if result {
@@ -283,7 +307,7 @@ inline fn Walk.step(edit self, problem: Problem, entry: Entry) -> Bool {
 inline fn Walk.step_again(edit self, problem: Problem, entry: Entry) -> Bool {
   proved require is_stage(problem.wedding, @stage) and is_job(problem.wedding, entry.job)
   proved require problems.is_allowed(problem.wedding, entry.job, entry.timing)
-  claim is_stage(problem.wedding, @stage)
+  claim is_stage(problem.wedding, @stage) and @waiting == old @waiting
   claim timetable.next(problem.wedding, (old @stage).scene(), entry.job.photo)
     == if result { @stage.scene() } else { none }
   claim if result {
@@ -324,6 +348,16 @@ pub inline fn Plan.judge(self, problem: Problem, move: Move) -> Increase? {
   claim if result is not none { @can_make(problem, move) }
   claim if @can_make(problem, move) and not @mixes_outfits(move) { result is not none }
 
+  // Its figure for the waiting is never too high, so the bound turns down no move that's better.
+  claim if @is_settled(problem) and result is some(increase) {
+    increase.cost - increase.steps_in * step_in_cost
+      <= waiting_in(problem, @moved(move)) - waiting_in(problem, @photos())
+  }
+
+  proof if @is_settled(problem) and @can_make(problem, move) {
+    bounds_the_waiting(problem, self, move)
+  }
+
   proof fits_in_parts(problem, self, move)
   if @mixes_outfits(move) { return none }
   var walk = Walk { stage: @entries[move.from - 1].stage() }
@@ -352,17 +386,25 @@ inline fn Plan.follow_part(
   claim is_stage(problem.wedding, walk.stage)
   claim after(problem.wedding, start, part(photos, from, to, is_turned))
     == if result { walk.stage.scene() } else { none }
+  claim if result and adds_up(@entries, 1, @end) {
+    walk.waiting
+      == (old walk).waiting + lateness(problem.wedding, start, part(@entries, from, to, is_turned))
+  }
 
   if not is_turned { return @follow(problem, edit walk, from, to) == to }
   last = @entries[to - 1]
   proof one_more_back(problem.wedding, start, photos, from, to - 1, to)
+  proof one_more_is_late(problem.wedding, start, @entries, to, to, true)
   if not walk.step_again(problem, last) { return false }
   walk.waiting += last.weight * (Int(walk.stage.taken) - Int(last.timing.taken))
   for k, entry in reverse @entries[from..to - 1] {
     invariant is_stage(problem.wedding, walk.stage)
     invariant after(problem.wedding, start, part(photos, from + k, to, true)) == walk.stage.scene()
+    invariant walk.waiting
+      == (old walk).waiting + lateness(problem.wedding, start, part(@entries, from + k, to, true))
 
     proof one_more_back(problem.wedding, start, photos, from, from + k, to)
+    proof one_more_is_late(problem.wedding, start, @entries, from + k + 1, to, true)
     if not walk.step_again(problem, entry) { return false }
     walk.waiting += entry.weight * (Int(walk.stage.taken) - Int(entry.timing.taken))
   }
@@ -379,14 +421,22 @@ inline fn Plan.follow(self, problem: Problem, edit walk: Walk, from: Size, to: S
   claim from <= result <= to and is_stage(problem.wedding, walk.stage)
   claim after(problem.wedding, start, photos[from..result]) == walk.stage.scene()
   claim if result < to { after(problem.wedding, start, photos[from..to]) is none }
+  claim if adds_up(@entries, 1, @end) {
+    walk.waiting == (old walk).waiting + lateness(problem.wedding, start, @entries[from..result])
+  }
+
   claim never panics except [Walk.pass, Walk.delay]
 
   var at = from
   while at < to {
     invariant from <= at <= to and is_stage(problem.wedding, walk.stage)
     invariant after(problem.wedding, start, photos[from..at]) == walk.stage.scene()
+    invariant if adds_up(@entries, 1, @end) {
+      walk.waiting == (old walk).waiting + lateness(problem.wedding, start, @entries[from..at])
+    }
 
     entry = @entries[at]
+    proof one_more_is_late(problem.wedding, start, @entries, from, at, false)
     proof one_more(problem.wedding, start, photos, from, at)
     proof goes_on(problem.wedding, start, photos, from, at + 1, to)
     if not walk.step_again(problem, entry) { return at }
@@ -397,6 +447,10 @@ inline fn Plan.follow(self, problem: Problem, edit walk: Walk, from: Size, to: S
       at = @first_without_room(at, to, shift)
       proof span_moves(problem.wedding, @entries, first, at, shift)
       proof goes_on(problem.wedding, start, photos, from, first, at)
+      proof if adds_up(@entries, 1, @end) {
+        span_is_late(problem.wedding, start, @entries, from, first, at, shift)
+      }
+
       walk.stage = @entries[at - 1].stage()
       walk.stage.taken = ShortTime(walk.stage.taken + shift)
     }
@@ -442,8 +496,8 @@ pub inline fn Plan.make(edit self, problem: Problem, move: Move, increase: Incre
 }
 
 // Makes a move that `judge` allowed, if the exact increase in cost is tolerated. The cost has to be
-// settled, and stays so. `is_tolerated` has to refuse any increase above `limit`, and may be given
-// one of those in place of the exact one.
+// settled, and stays so. No increase above `limit` is made, and `is_tolerated` may be given one of
+// those in place of the exact one.
 pub inline fn Plan.make_if(
   edit self,
   problem: Problem,
@@ -452,19 +506,21 @@ pub inline fn Plan.make_if(
   limit: F64,
   is_tolerated: fn(Int) -> Bool,
 ) -> Bool {
-  proved require @is_sound(problem) and @can_make(problem, move)
-  claim @is_sound(problem)
+  proved require @is_sound(problem) and @is_settled(problem) and @can_make(problem, move)
+  claim @is_sound(problem) and @is_settled(problem)
   claim @photos() == if result { (old self).moved(move) } else { (old self).photos() }
 
   proof moving_loses_none(problem, self, move)
   @draft(problem, move)
   (cost, reached) = @weigh_draft(problem, move.from, move.to, increase.cost, limit)
-  if not is_tolerated(cost) {
+  if not is_tolerated(cost) or F64(cost) > limit {
     @restore_needed(problem, reached, move.to)
     return false
   }
 
+  spec drafted = self
   @commit(problem, move, Increase { ..increase, cost })
+  proof stays_settled(problem, old self, drafted, self, move)
   true
 }
 
@@ -640,14 +696,38 @@ simd fn Plan.weigh_draft(
 ) -> (Int, Size) {
   proved require @weighs_by(problem) and from < to
   claim has_same_times(@drafts, old @drafts) and @weighs_by(problem)
-  claim from < result.1 <= to
+  spec wedding = problem.wedding
+  proved require to <= @end
+    and has_rows(@needed.photos, photos_in(@entries), to, @end)
+    and is_weighed(wedding, @entries, @end)
+    and 1 <= from
+  proved require to - from <= @drafts.size and to - from + @needed.photos[to].size <= @entries.size
+  claim from < result.1 <= to and keeps_other_rows(@needed.photos, old @needed.photos, result.1, to)
+  claim if not F64(result.0) > limit {
+    result.1 == from + 1 and @has_weighed_draft(problem, from, to)
+  }
 
+  spec photos = photos_in(@drafts)[..to - from]
+  spec rest = @needed.photos[to]
+  proof waits.ignores_order(wedding, rest, photos_in(@entries)[to..@end], wedding.guests.size)
   edit drafts = @drafts[..to - from]
   var cost = least, later = @entries[to].waiting
   var union = @needed.first_block(to)
   for k in reverse 1..drafts.size {
     invariant @weighs_by(problem) and @needed.begins_with(from + k, union)
+    invariant keeps_other_rows(@needed.photos, old @needed.photos, from + k, to)
+    invariant every j in 0..drafts.size {
+      drafts[j].job == (old @drafts)[j].job and drafts[j].timing == (old @drafts)[j].timing
+    }
 
+    invariant every j in k..=drafts.size { @needed.photos[from + j] == photos[j..] + rest }
+    invariant later == still_waiting(wedding, photos[k..] + rest)
+    invariant every j in k..drafts.size {
+      drafts[j].waiting == still_waiting(wedding, photos[j..] + rest)
+        and drafts[j].weight == drafts[j].waiting - still_waiting(wedding, photos[j + 1..] + rest)
+    }
+
+    prove photos[k..] + rest == [photos[k]] + (photos[k + 1..] + rest)
     taken_before = drafts[k - 1].timing.taken
     edit draft = drafts[k]
     waiting = problem.rosters.unite(edit @needed, from + k, draft.job.photo, edit union)
@@ -657,18 +737,25 @@ simd fn Plan.weigh_draft(
     later = waiting
   }
 
-  drafts[0].weight = drafts[0].waiting - later
+  (drafts[0].weight, drafts[0].waiting) = (@entries[from].waiting - later, @entries[from].waiting)
+  prove photos_in(@drafts)[..to - from] == photos
   (cost, from + 1)
 }
 
 simd fn Plan.restore_needed(edit self, problem: Problem, from: Size, to: Size) {
   proved require @weighs_by(problem) and from <= to
-  claim @weighs_by(problem)
+  proved require to <= @end and has_rows(@needed.photos, photos_in(@entries), to, @end)
+  claim @weighs_by(problem) and keeps_other_rows(@needed.photos, old @needed.photos, from, to)
+  claim has_rows(@needed.photos, photos_in(@entries), from, @end)
 
+  spec photos = photos_in(@entries)
   var union = @needed.first_block(to)
   for at in reverse from..to {
     invariant @weighs_by(problem) and @needed.begins_with(at, union)
+    invariant keeps_other_rows(@needed.photos, old @needed.photos, at, to)
+      and has_rows(@needed.photos, photos, at, @end)
 
+    prove photos[at..@end] == [photos[at]] + photos[at + 1..@end]
     _ = problem.rosters.unite(edit @needed, at, @entries[at].job.photo, edit union)
   }
 }
@@ -679,6 +766,7 @@ inline fn Plan.commit(edit self, problem: Problem, move: Move, increase: Increas
   proved require @is_timed(problem) and move.is_within(@end - 1) and @has_draft(problem, move)
   claim @is_timed(problem) and @photos() == (old self).moved(move)
   claim @score.missing == old @score.missing
+  claim @took_weights(old @entries, move.from, move.to)
 
   @put_draft(move.from, move.to)
   prove @is_timed_before(problem, move.to)
@@ -723,12 +811,15 @@ inline fn Plan.retime(edit self, problem: Problem, from: Size) {
   proved require @awaits_timing(problem, from)
   proved require after(wedding, @entries[from - 1].stage().scene(), photos_in(@entries)[from..@end])
     is not none
-  claim @is_timed(problem) and photos_in(@entries) == photos
+  claim @is_timed(problem)
+    and photos_in(@entries) == photos
+    and has_same_weights(@entries, old @entries)
   claim never panics
 
   var at = from
   while at < @end {
     invariant @awaits_timing(problem, at) and photos_in(@entries) == photos
+    invariant has_same_weights(@entries, old @entries)
     invariant after(wedding, @entries[at - 1].stage().scene(), photos[at..@end]) is not none
 
     (stage, entry) = (@entries[at - 1].stage(), copy @entries[at])
@@ -755,7 +846,7 @@ inline fn Plan.retime(edit self, problem: Problem, from: Size) {
 inline fn Plan.shift(edit self, from: Size, to: Size, seconds: i16) {
   proved require from <= to <= @end and @has_rooms(1, @end) and 1 <= from
   proved require every at in from..to { may_move(@entries[at].timing, seconds) }
-  claim @entries.size == old @entries.size and @has_rooms(1, @end)
+  claim has_same_weights(@entries, old @entries) and @has_rooms(1, @end)
   claim every at in 0..@entries.size {
     is_shifted(@entries[at], (old @entries)[at], if from <= at < to { seconds } else { 0 })
   }

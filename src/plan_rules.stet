@@ -74,6 +74,8 @@ pub spec fn Plan.is_sound(self, problem: Problem) -> Bool {
   @is_timed(problem)
     and @score.missing == @left_out.size
     and @weighs_by(problem)
+    and @end < @entries.size
+    and @entries[@end].waiting == 0
     and every photo: PhotoId { @tally(photo) == problem.wanted.count_of(photo) }
 }
 
@@ -92,9 +94,9 @@ pub spec fn Move.is_within(self, count: Int) -> Bool {
   1 <= @from < @middle <= @back < @to <= count + 1
 }
 
-spec fn part(photos: [PhotoId], from: Int, to: Int, is_turned: Bool) -> [PhotoId] {
-  if not 0 <= from <= to <= photos.size { return [] }
-  if is_turned { photos[from..to].reversed() } else { photos[from..to] }
+spec fn part<T: Exact>(items: [T], from: Int, to: Int, is_turned: Bool) -> [T] {
+  if not 0 <= from <= to <= items.size { return [] }
+  if is_turned { items[from..to].reversed() } else { items[from..to] }
 }
 
 // The move's stretch, in its new order.
@@ -168,4 +170,82 @@ spec fn is_shifted(entry: Entry, was: Entry, shift: Int) -> Bool {
 
 spec fn is_moved(stage: Stage, was: Stage, shift: Int) -> Bool {
   stage.taken == was.taken + shift and stage == Stage { ..was, taken: stage.taken }
+}
+
+// Each of these entries' `waiting` is the next one's, plus its own weight.
+spec fn adds_up(entries: [Entry], from: Int, to: Int) -> Bool {
+  0 <= from and to < entries.size and every at in from..to {
+    entries[at].waiting == entries[at].weight + entries[at + 1].waiting
+  }
+}
+
+// Every guest is counted against the photo that they're released after.
+spec fn is_weighed(wedding: Wedding, entries: [Entry], end: Int) -> Bool {
+  adds_up(entries, 1, end) and every at in 1..=end {
+    entries[at].waiting == still_waiting(wedding, photos_in(entries)[at..end])
+  }
+}
+
+// These rows of `needed` have the people of the photos from their positions to the end.
+spec fn has_rows(rows: [List<PhotoId>], photos: [PhotoId], from: Int, end: Int) -> Bool {
+  0 <= from
+    and end < rows.size
+    and end <= photos.size
+    and every at in from..=end { is_permutation(rows[at], photos[at..end]) }
+}
+
+pub spec fn Plan.is_settled(self, problem: Problem) -> Bool {
+  opaque
+
+  is_weighed(problem.wedding, @entries, @end)
+    and has_rows(@needed.photos, photos_in(@entries), 1, @end)
+}
+
+// The guests' weighted waiting, if the photos are taken in this order.
+pub spec fn waiting_in(problem: Problem, order: [PhotoId]) -> Int {
+  waits.cost(problem.wedding, timetable.opening(problem.wedding), order)
+}
+
+// How much later these entries come if they follow `before`, by the weights that they have now.
+spec fn lateness(wedding: Wedding, before: Scene, entries: [Entry]) -> Int {
+  first = entries.first() else return 0
+  scene = timetable.next(wedding, before, first.job.photo) else return 0
+  first.weight * (scene.taken - first.timing.taken) + lateness(wedding, scene, entries[1..])
+}
+
+spec fn has_same_weights(entries: [Entry], others: [Entry]) -> Bool {
+  entries.size == others.size and every at in 0..entries.size {
+    entries[at].weight == others[at].weight and entries[at].waiting == others[at].waiting
+  }
+}
+
+spec fn keeps_other_rows(rows: [List<PhotoId>], was: [List<PhotoId>], from: Int, to: Int) -> Bool {
+  rows.size == was.size and every at in 0..rows.size { from <= at < to or rows[at] == was[at] }
+}
+
+// The drafts have the weights, and `needed` has the rows, that this stretch will have.
+spec fn Plan.has_weighed_draft(self, problem: Problem, from: Int, to: Int) -> Bool {
+  if not (0 <= from < to < min(@entries.size, @needed.photos.size) and to - from <= @drafts.size) {
+    return false
+  }
+
+  photos = photos_in(@drafts)[..to - from]
+  rest = @needed.photos[to]
+  @drafts[0].waiting == @entries[from].waiting
+    and (every k in 0..to - from {
+      @drafts[k].weight
+        == @drafts[k].waiting - still_waiting(problem.wedding, photos[k + 1..] + rest)
+    })
+    and every k in 1..to - from {
+      @needed.photos[from + k] == photos[k..] + rest
+        and @drafts[k].waiting == still_waiting(problem.wedding, photos[k..] + rest)
+    }
+}
+
+// This stretch has the drafts' weights, and the other entries have kept theirs.
+spec fn Plan.took_weights(self, was: [Entry], from: Int, to: Int) -> Bool {
+  @entries.size == was.size and to - from <= @drafts.size and every at in 0..was.size {
+    source = if from <= at < to { @drafts[at - from] } else { was[at] }
+    @entries[at].weight == source.weight and @entries[at].waiting == source.waiting
+  }
 }

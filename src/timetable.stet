@@ -1,6 +1,7 @@
 // What it means for a photo to fit, and for an order to have no room left. The sheet, the reasons
 // and the tuned search are each proved against this. None of it is built into the program.
 import ./overlap { people_of, shared }
+import ./rules
 import ./timing { longest_hold }
 import ./wedding { GuestId, Guest, PhotoId, Wedding }
 
@@ -165,4 +166,11 @@ pub proof fn goes_in_parts(wedding: Wedding, before: Scene, first: [PhotoId], re
   }
 
   if not rest.is_empty() { goes_in_parts(wedding, before, first, rest[..rest.size - 1]) }
+}
+
+pub proof fn never_goes_back(wedding: Wedding, before: Scene, photo: Int) {
+  require rules.is_valid(wedding)
+  claim if next(wedding, before, photo) is some(scene) { before.taken <= scene.taken }
+
+  overlap.is_mutual(wedding, before.photo, photo)
 }
