@@ -131,8 +131,6 @@ simd fn Annealer.polish(edit self, problem: Problem, tries: Int) {
     )
 
     for done in round..round_end {
-      invariant @is_sound(problem) and @plan.is_settled(problem)
-
       @chooser.begin_try()
       if not @plan.left_out.is_empty() and @chooser.draws.chance(polishing_adding_odds) {
         @insert_if_better(problem)

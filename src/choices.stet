@@ -119,10 +119,6 @@ simd fn Chooser.prepare(edit self, count: Size) {
   tops = @draws.look_ahead()[..prepared + 8]
   gaps = u16(count - 1)
   for k in 0..prepared {
-    invariant every done in 0..k {
-      1 <= @from[done] < @middle[done] <= @back[done] < @to[done] <= count + 1
-    }
-
     (kind, first, second, third) = (tops[k] >> 13, tops[k + 1], tops[k + 2], tops[k + 3])
     (fourth, fifth, sixth, seventh) = (tops[k + 4], tops[k + 5], tops[k + 6], tops[k + 7])
     sizes = 1 + scaled(first, gaps)

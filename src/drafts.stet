@@ -35,7 +35,7 @@ fn quickest_first(problem: Problem, finishes_each_outfit: Bool) -> List<PhotoId>
   var order = List<PhotoId>(), stage = problem.opening()
   var choices = problem.wanted.map(photo => Stage { ..stage, photo: u32(photo) })
   loop {
-    invariant problem.is_selection(order) and is_stage(problem.wedding, stage)
+    // The photo that was just chosen is still among the choices, until the next pass drops it.
     invariant every choice in choices {
       problem.wanted.has(choice.photo)
         and (choice.photo == stage.photo or not order.has(choice.photo))

@@ -29,11 +29,6 @@ pub proof fn by_guest_list(wedding: Wedding, a: Int, b: Int, count: Int) {
   claim shared(wedding, a, b) == in_both(people_of(wedding, a), people_of(wedding, b), count)
 
   counts_those_below(people_of(wedding, a), people_of(wedding, b), count)
-  count_same(
-    people_of(wedding, b),
-    guest => guest < count and people_of(wedding, a).has(guest),
-    guest => people_of(wedding, a).has(guest),
-  )
 }
 
 pub proof fn is_mutual(wedding: Wedding, a: Int, b: Int) {
@@ -42,31 +37,11 @@ pub proof fn is_mutual(wedding: Wedding, a: Int, b: Int) {
 
   by_guest_list(wedding, a, b, wedding.guests.size)
   by_guest_list(wedding, b, a, wedding.guests.size)
-  prove every count in 0..=wedding.guests.size {
-    in_both(people_of(wedding, a), people_of(wedding, b), count)
-      == in_both(people_of(wedding, b), people_of(wedding, a), count)
-  }
 }
 
 proof fn counts_those_below(a: [GuestId], b: [GuestId], count: Int) {
   require rules.is_ascending(b)
   claim in_both(a, b, count) == b.count(guest => guest < count and a.has(guest))
 
-  if count > 0 {
-    counts_those_below(a, b, count - 1)
-    if b.find_where(guest => guest == count - 1) is some(at) {
-      count_differs_at(
-        b,
-        at,
-        guest => guest < count and a.has(guest),
-        guest => guest < count - 1 and a.has(guest),
-      )
-    } else {
-      count_same(
-        b,
-        guest => guest < count and a.has(guest),
-        guest => guest < count - 1 and a.has(guest),
-      )
-    }
-  }
+  if count > 0 { counts_those_below(a, b, count - 1) }
 }

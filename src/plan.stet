@@ -93,9 +93,6 @@ pub fn Plan.of(problem: Problem, order: [PhotoId]) -> Plan {
   var is_listed = List.filled(problem.jobs.size, false)
   for at, photo in order {
     invariant every id in 0..is_listed.size { is_listed[id] == order[..at].has(id) }
-    invariant every k in 0..at {
-      is_job(problem.wedding, plan.drafts[k].job) and plan.drafts[k].job.photo == order[k]
-    }
 
     is_listed[photo] = true
     plan.drafts[at].job = problem.jobs[photo]
@@ -200,8 +197,6 @@ fn Plan.add_up(edit self, problem: Problem) {
 
   var waiting = 0, cost = 0, steps_in = 0
   for at in reverse 1..@end {
-    invariant has_same_times(@entries, old @entries)
-    invariant every k in 0..@entries.size { @entries[k].weight == (old @entries)[k].weight }
     invariant adds_up(@entries, at, @end)
       and waiting == @entries[at].waiting
       and @entries[@end].waiting == 0
@@ -213,13 +208,10 @@ fn Plan.add_up(edit self, problem: Problem) {
     steps_in += entry.steps_in()
   }
 
-  spec summed = @entries
   @entries[1].fixed_before = 0
   @fixed_outfits.clear()
   @fixed_outfits.push(0)
   for at in 1..@end {
-    invariant has_same_times(@entries, old @entries) and has_same_weights(@entries, summed)
-
     job = @entries[at].job
     if job.is_fixed() { @fixed_outfits.push(job.first_outfit) }
     @entries[at + 1].fixed_before = u32(@fixed_outfits.size - 1)
@@ -244,7 +236,6 @@ pub simd fn Plan.settle(edit self, problem: Problem) {
   @needed.clear_row(@end)
   var later = 0, union = @needed.first_block(@end)
   for at in reverse 1..@end {
-    invariant has_same_times(@entries, old @entries)
     invariant @weighs_by(problem) and @needed.begins_with(at, union)
     invariant @end < @needed.photos.size
       and every k in at..=@end { @needed.photos[k] == photos[k..@end] }
@@ -256,7 +247,6 @@ pub simd fn Plan.settle(edit self, problem: Problem) {
           - still_waiting(problem.wedding, photos[k + 1..@end])
     }
 
-    prove photos[at..@end] == [photos[at]] + photos[at + 1..@end]
     edit entry = @entries[at]
     waiting = problem.rosters.unite(edit @needed, at, entry.job.photo, edit union)
     entry.weight = waiting - later
@@ -615,10 +605,9 @@ inline fn time_judged(problem: Problem, stage: Stage, entry: Entry) -> Timing {
   proved require problems.is_allowed(problem.wedding, entry.job, entry.timing)
   proved require timetable.next(problem.wedding, stage.scene(), entry.job.photo) is not none
   claim is_placed(problem.wedding, stage, entry.job, result)
+  claim never panics
 
-  timing = problem.time_again(stage, entry.job, entry.timing)
-  prove timing is not none
-  timing else panic("the move was judged to fit")
+  problem.time_again(stage, entry.job, entry.timing) else panic("the move was judged to fit")
 }
 
 inline fn Drafter.add(edit self, problem: Problem, edit drafts: [Entry], entry: Entry) {
@@ -714,12 +703,6 @@ simd fn Plan.weigh_draft(
   var cost = least, later = @entries[to].waiting
   var union = @needed.first_block(to)
   for k in reverse 1..drafts.size {
-    invariant @weighs_by(problem) and @needed.begins_with(from + k, union)
-    invariant keeps_other_rows(@needed.photos, old @needed.photos, from + k, to)
-    invariant every j in 0..drafts.size {
-      drafts[j].job == (old @drafts)[j].job and drafts[j].timing == (old @drafts)[j].timing
-    }
-
     invariant every j in k..=drafts.size { @needed.photos[from + j] == photos[j..] + rest }
     invariant later == still_waiting(wedding, photos[k..] + rest)
     invariant every j in k..drafts.size {
@@ -727,7 +710,6 @@ simd fn Plan.weigh_draft(
         and drafts[j].weight == drafts[j].waiting - still_waiting(wedding, photos[j + 1..] + rest)
     }
 
-    prove photos[k..] + rest == [photos[k]] + (photos[k + 1..] + rest)
     taken_before = drafts[k - 1].timing.taken
     edit draft = drafts[k]
     waiting = problem.rosters.unite(edit @needed, from + k, draft.job.photo, edit union)
@@ -748,14 +730,8 @@ simd fn Plan.restore_needed(edit self, problem: Problem, from: Size, to: Size) {
   claim @weighs_by(problem) and keeps_other_rows(@needed.photos, old @needed.photos, from, to)
   claim has_rows(@needed.photos, photos_in(@entries), from, @end)
 
-  spec photos = photos_in(@entries)
   var union = @needed.first_block(to)
   for at in reverse from..to {
-    invariant @weighs_by(problem) and @needed.begins_with(at, union)
-    invariant keeps_other_rows(@needed.photos, old @needed.photos, at, to)
-      and has_rows(@needed.photos, photos, at, @end)
-
-    prove photos[at..@end] == [photos[at]] + photos[at + 1..@end]
     _ = problem.rosters.unite(edit @needed, at, @entries[at].job.photo, edit union)
   }
 }
@@ -770,7 +746,6 @@ inline fn Plan.commit(edit self, problem: Problem, move: Move, increase: Increas
 
   @put_draft(move.from, move.to)
   prove @is_timed_before(problem, move.to)
-  prove @photos() == (old self).moved(move)
   prove photos_in(@entries)[move.to..@end] == photos_in(old @entries)[move.to..@end]
   @score.cost += increase.cost
   @score.steps_in += increase.steps_in
@@ -933,7 +908,6 @@ pub inline fn Plan.judge_insertion(self, problem: Problem, insertion: Insertion)
   }
 
   loop {
-    invariant 1 <= at <= @end and is_stage(problem.wedding, walk.stage)
     invariant if not insertion.replaces {
       longer = timetable.inserted(@photos(), insertion.at - 1, photo)
       outcome.missing == -Int(may_drop)

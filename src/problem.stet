@@ -138,8 +138,6 @@ pub inline fn Problem.time(self, stage: Stage, job: Job) -> Timing? {
   taken = max(ready, cleared) + @step * (Int(job.headcount) - staying) + @pose
   latest = min(job.closes, hours.until)
   if staying < many {
-    prove staying == timetable.staying(@wedding, stage.scene(), job.photo, outfit - 1)
-    prove taken == timetable.taken(@wedding, stage.scene(), job.photo, outfit - 1)
     if taken <= latest {
       time = ShortTime(taken)
       earliest = i32(time - changed + ready)

@@ -93,8 +93,6 @@ pub fn read(file: [u8]) -> Wedding {
   var reader = Reader {}, lines = List<(Int, Str)>(), mistakes = List<(Int, Text)>(), line_count = 0
   contents = file.strip_prefix(byte_order_mark) else file
   for bytes in contents.split('\n') {
-    invariant Reader.declare never failed or not mistakes.is_empty()
-
     line_count += 1
     {
       text = printable_text(bytes) else continue

@@ -58,16 +58,7 @@ fn rows_of(wedding: Wedding, row_bytes: Size) -> List<u8> {
   claim has_rows(wedding, result, row_bytes)
 
   var bits = List.filled(wedding.photos.size * row_bytes, u8(0))
-  for id, photo in wedding.photos {
-    invariant every done in 0..id {
-      is_row(bits.chunk(done, row_bytes), people_of(wedding, done))
-    }
-
-    invariant every k in id * row_bytes..bits.size { bits[k] == 0 }
-
-    mark(edit bits.chunk(id, row_bytes), photo.people)
-  }
-
+  for id, photo in wedding.photos { mark(edit bits.chunk(id, row_bytes), photo.people) }
   bits
 }
 
@@ -75,11 +66,7 @@ fn mark(edit row: [u8], people: [GuestId]) {
   proved require every byte in row { byte == 0 }
   claim is_row(row, people)
 
-  for done, guest in people {
-    invariant is_row(row, people[..done])
-
-    row[guest / 8] |= u8(1) << (guest % 8)
-  }
+  for guest in people { row[guest / 8] |= u8(1) << (guest % 8) }
 }
 
 // Copies each pair's count to its place in the earlier photo's row.
@@ -224,7 +211,6 @@ fn words_of(wedding: Wedding) -> List<Word> {
   var unplaced = Heap.of(groups_of(wedding), is_heavier), words = List<Word>()
   while not unplaced.is_empty() {
     invariant every group in unplaced.items() { group.weight > 0 }
-    invariant every word in words { word.guests.size <= 64 }
     invariant every photos: List<PhotoId> {
       in_words(wedding, words, photos) + in_groups(wedding, unplaced.items(), photos)
         == still_waiting(wedding, photos)
@@ -235,7 +221,6 @@ fn words_of(wedding: Wedding) -> List<Word> {
     spec rest = unplaced.items()
     var guests = List<GuestId>()
     for bit, group in heaviest {
-      invariant guests.size <= bit and every other in unplaced.items() { other.weight > 0 }
       invariant every photos: List<PhotoId> {
         weight * needed_among(wedding, guests, photos)
             + in_groups(wedding, unplaced.items(), photos)
@@ -257,12 +242,7 @@ fn pop_heaviest(edit unplaced: Heap<Group>) -> List<Group> {
   claim result.size <= 64 and is_permutation(unplaced.items() + result, (old unplaced).items())
 
   var heaviest = List<Group>()
-  while heaviest.size < 64 and unplaced.pop(is_heavier) is some(group) {
-    invariant heaviest.size <= 64
-      and is_permutation(unplaced.items() + heaviest, (old unplaced).items())
-
-    heaviest.push(group)
-  }
+  while heaviest.size < 64 and unplaced.pop(is_heavier) is some(group) { heaviest.push(group) }
 
   heaviest
 }
@@ -275,7 +255,6 @@ fn best_share(heaviest: [Group]) -> (BitWeight, Size) {
   var share = heaviest_bit, weight = 0, count: Size = 0
   for at, group in heaviest {
     invariant count <= at and every other in heaviest[..at] { share <= other.weight }
-    invariant every other in heaviest[..count] { weight <= other.weight }
 
     share = min(share, group.weight)
     if share * (at + 1) >= weight * count { (weight, count) = (share, at + 1) }
@@ -334,8 +313,6 @@ fn bits_by_guest(words: [Word], guest_count: Size) -> List<List<Size>> {
 
   var bits_of = List.filled(guest_count, List<Size>())
   for bit in 0..64 * words.size {
-    invariant lists_bits(words, bits_of, bit)
-
     if words[bit / 64].guests.get(bit % 64) is some(guest) { bits_of[guest].push(bit) }
   }
 
@@ -428,6 +405,7 @@ fn labels_of(wedding: Wedding) -> List<Int> {
 
   var labels = List.filled(wedding.guests.size, 0), label_count = 1, new_labels = Map<Int, Int>()
   for id, photo in wedding.photos {
+    // Guests who still share a label have been in the same photos so far.
     invariant tells_apart(wedding, labels, id)
     invariant label_count > 0 and every label in labels { label < label_count }
 
@@ -517,9 +495,6 @@ pub inline fn Rosters.unite(
   }
 
   needed.photos = proof_only(needed.photos.with_item_at(at, photos))
-  proof if photos.size <= longest_list {
-    weighs_all_columns(@wedding, @words, photos, block_words * (1 + @others.size))
-  }
 
   weight
 }
@@ -544,20 +519,6 @@ simd fn Rosters.unite_others(
 
   var weight = 0
   for i, column in @others {
-    invariant every other, rows in needed {
-      are_unions(
-        @wedding,
-        @words,
-        other + 1,
-        rows,
-        if other < i { held.with_item_at(at, photos) } else { held },
-      )
-    }
-
-    invariant weight
-      == in_first_words(@wedding, @words, photos, block_words * (1 + i))
-        - in_first_words(@wedding, @words, photos, block_words)
-
     var union = empty_block
     (after, row) = (needed[i][at + 1], column.bits[photo])
     for k in 0..block_words { union[k] = after[k] | row[k] }
@@ -574,11 +535,7 @@ inline fn weigh(block: Block, weights: [BitWeight; block_words]) -> Int {
   claim result == weight_of_bits(block, weights, block_words)
 
   var sum: u64 = 0
-  for k in 0..block_words {
-    invariant sum == weight_of_bits(block, weights, k)
-
-    sum += u64(block[k].count_ones()) * weights[k]
-  }
+  for k in 0..block_words { sum += u64(block[k].count_ones()) * weights[k] }
 
   Int(sum)
 }

@@ -57,12 +57,9 @@ fn fill_gaps(edit plan: Plan, problem: Problem) {
   claim every photo in plan.left_out { has_no_room(problem.wedding, plan.photos(), photo) }
 
   loop {
-    invariant plan.is_sound(problem)
-
     (missing, left_out) = (plan.score.missing, plan.left_out.sorted())
     spec was = plan
     for done, photo in left_out {
-      invariant plan.is_sound(problem)
       invariant plan.score.missing < missing
         or (identical(plan, was) and every tried in left_out[..done] {
           has_no_room(problem.wedding, plan.photos(), tried)

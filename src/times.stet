@@ -46,8 +46,6 @@ pub fn parse_length(text: Str) -> Seconds? {
 pub fn show(time: Time) -> Text {
   claim on_clock(result) == time - time % minute
 
-  proof pads_to_two_digits(time / hour)
-  proof pads_to_two_digits(time / minute % 60)
   "{(time / hour).zero_pad(2)}:{(time / minute % 60).zero_pad(2)}"
 }
 
@@ -56,11 +54,4 @@ pub fn show_rounded_up(time: Time) -> Text {
   claim on_clock(result) is some(shown) and shown % minute == 0 and shown - minute < time <= shown
 
   show(time.round_up(minute))
-}
-
-proof fn pads_to_two_digits(n: Int) {
-  require 0 <= n < 100
-
-  spec digits = zero_padded(n, 2)
-  claim digits.size == 2 and two_digits(digits[0], digits[1]) == n
 }

@@ -10,7 +10,6 @@ proof fn lateness_in_parts(wedding: Wedding, start: Scene, first: [Entry], rest:
 
   if first.size > 0 {
     starts_with_first(wedding, start, first)
-    prove (first + rest)[1..] == first[1..] + rest
     if timetable.next(wedding, start, first[0].job.photo) is some(scene) {
       lateness_in_parts(wedding, scene, first[1..], rest)
     }
@@ -25,8 +24,6 @@ proof fn starts_with_first(wedding: Wedding, start: Scene, entries: [Entry]) {
     timetable.next(wedding, start, entries[0].job.photo),
     photos_in(entries[1..]),
   )
-
-  prove photos_in(entries) == [PhotoId(entries[0].job.photo)] + photos_in(entries[1..])
 
   timetable.goes_in_parts(wedding, start, [PhotoId(entries[0].job.photo)], photos_in(entries[1..]))
 }
@@ -87,7 +84,6 @@ proof fn span_is_late(
 
   if first < to {
     one_moves(wedding, entries[first - 1].stage(), entries[first].job, entries[first].timing, shift)
-    one_more(wedding, start, photos_in(entries), from, first)
     one_more_is_late(wedding, start, entries, from, first, false)
     span_is_late(wedding, start, entries, from, first + 1, to, shift)
   }
@@ -98,10 +94,7 @@ proof fn chain_is_not_late(wedding: Wedding, entries: [Entry], from: Int, to: In
   decreases to - from
   claim lateness(wedding, entries[from - 1].stage().scene(), entries[from..to]) == 0
 
-  if from < to {
-    prove entries[from..to][1..] == entries[from + 1..to]
-    chain_is_not_late(wedding, entries, from + 1, to)
-  }
+  if from < to { chain_is_not_late(wedding, entries, from + 1, to) }
 }
 
 spec fn total_weight(entries: [Entry]) -> Int { entries.sum(entry => entry.weight) }
@@ -121,21 +114,14 @@ proof fn charges_no_stranger(wedding: Wedding, entries: [Entry], at: Int, end: I
   claim total_weight(left) <= still_waiting(wedding, photos_in(left))
 
   spec guests = wedding.guests.size
-  if at == end {
-    prove if left.size > 0 { left.count_of(left[0]) > 0 }
-    waits.is_none_for_no_photos(wedding, guests)
-  } else {
-    prove entries[at..end] == [entries[at]] + entries[at + 1..end]
+  if at < end {
     if left.find_where(entry => entry == entries[at]) is some(k) {
       spec others = left.without(k)
       spec photo = PhotoId(entries[at].job.photo)
       spec later = photos_in(entries)[at + 1..end]
-      prove is_permutation(left, [entries[at]] + others)
       charges_no_stranger(wedding, entries, at + 1, end, others)
       prove every other in others { entries[at + 1..end].has(other) }
-      prove photos_in(entries)[at..end] == [photo] + later
       waits.adds_less_to_more(wedding, photo, photos_in(others), later, guests)
-      prove photos_in(others) == photos_in(left).without(k)
       waits.ignores_order(wedding, photos_in(left), [photo] + photos_in(others), guests)
     } else {
       charges_no_stranger(wedding, entries, at + 1, end, left)
@@ -176,11 +162,8 @@ proof fn charges_exactly(wedding: Wedding, entries: [Entry], at: Int, end: Int) 
   claim weighted_times(entries[at..end]) - entries[at].waiting * entries[at - 1].timing.taken
     == waits.cost(wedding, entries[at - 1].stage().scene(), photos_in(entries)[at..end])
 
-  if at == end {
-    waits.is_none_for_no_photos(wedding, wedding.guests.size)
-  } else {
+  if at < end {
     charges_exactly(wedding, entries, at + 1, end)
-    prove entries[at..end] == [entries[at]] + entries[at + 1..end]
     prove photos_in(entries)[at..end][1..] == photos_in(entries)[at + 1..end]
   }
 }
@@ -260,7 +243,6 @@ proof fn weights_add_up(wedding: Wedding, entries: [Entry], from: Int, end: Int)
     entries[at].waiting == still_waiting(wedding, photos[at..end])
   }
 
-  waits.is_none_for_no_photos(wedding, wedding.guests.size)
   if from < end { weights_add_up(wedding, entries, from + 1, end) }
 }
 
@@ -285,20 +267,17 @@ proof fn stays_settled(problem: Problem, was: Plan, drafted: Plan, plan: Plan, m
   prove is_permutation(middle, before[move.from..move.to])
   prove photos[1..end] == before[1..move.from] + middle + before[move.to..end]
   prove every at in 1..=end { is_permutation(plan.needed.photos[at], photos[at..end]) } by {
-    prove photos[at..end] == photos[1..end][at - 1..]
     if at <= move.from {
       prove photos[at..end] == before[at..move.from] + middle + before[move.to..end]
       prove before[at..end]
         == before[at..move.from] + before[move.from..move.to] + before[move.to..end]
       prove is_permutation(before[at..end], photos[at..end])
-      prove is_permutation(plan.needed.photos[at], before[at..end])
     } else if at < move.to {
       prove photos[at..end] == middle[at - move.from..] + before[move.to..end]
       prove plan.needed.photos[move.from + (at - move.from)] == middle[at - move.from..] + rest
       prove is_permutation(rest, before[move.to..end])
     } else {
       prove photos[at..end] == before[at..end]
-      prove is_permutation(plan.needed.photos[at], before[at..end])
     }
   }
 

@@ -17,8 +17,6 @@ proof fn goes_on(wedding: Wedding, start: Scene, photos: [PhotoId], from: Int, a
     none => none
   }
 
-  prove photos[from..to] == photos[from..at] + photos[at..to]
-
   timetable.goes_in_parts(wedding, start, photos[from..at], photos[at..to])
 }
 
@@ -31,10 +29,6 @@ proof fn one_moves(wedding: Wedding, before: Stage, job: Job, timing: Timing, sh
 
   if shift != 0 {
     gap = Int(timing.taken) - before.taken
-    prove problems.keeps_gap(
-      wedding, before.photo, before.outfit, job.photo, timing.outfit, gap, timing.earliest,
-      timing.latest,
-    )
     problems.at_any_time(
       wedding,
       before.photo,
@@ -124,9 +118,6 @@ proof fn one_more_back(
     after(wedding, start, part(photos, from, to, true)) is none
   }
 
-  prove part(photos, at, to, true) == part(photos, at + 1, to, true) + [photos[at]]
-  prove part(photos, from, to, true) == part(photos, at, to, true) + part(photos, from, at, true)
-
   timetable.goes_in_parts(wedding, start, part(photos, at, to, true), part(photos, from, at, true))
 }
 
@@ -169,7 +160,6 @@ proof fn span_stays_placed(
 
   claim is_chain(wedding, moved, first, first + to - from)
 
-  span_moves(wedding, entries, from, to, shift)
   prove every at in first..first + to - from {
     is_placed(wedding, moved[at - 1].stage(), moved[at].job, moved[at].timing)
   } by {
@@ -205,7 +195,6 @@ proof fn fits_in_parts(problem: Problem, plan: Plan, move: Move) {
 
   spec first = photos[1..move.from]
   chain_fits(wedding, plan.entries, move.from)
-  timetable.goes_in_parts(wedding, start, back, middle)
   timetable.goes_in_parts(wedding, start, back + middle, front)
   timetable.goes_in_parts(wedding, timetable.opening(wedding), first, stretch(photos, move))
   timetable.goes_in_parts(wedding, timetable.opening(wedding), first + stretch(photos, move), rest)

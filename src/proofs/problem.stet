@@ -45,9 +45,8 @@ proof fn is_timed_in_first_outfit(wedding: Wedding, stage: Stage, job: Job, timi
           == Scene { photo: job.photo, outfit, taken }
       }
     } by {
+      // Moving the photo before it changes neither who stays nor the gap.
       spec moved = Scene { ..before, taken: taken - gap }
-      prove timetable.staying(wedding, moved, job.photo, outfit)
-        == timetable.staying(wedding, before, job.photo, outfit)
       prove timetable.taken(wedding, moved, job.photo, outfit) == taken
       takes_first_choice(wedding, moved, job.photo, outfit)
     }

@@ -39,18 +39,6 @@ spec fn common_bits(a: [u8], b: [u8], bytes: Int) -> Int {
 
 spec fn in_both_bytes(x: u8, y: u8, bit: Int) -> Int { Int(has_bit(x, bit) and has_bit(y, bit)) }
 
-proof fn counts_a_byte(x: u8, y: u8) {
-  claim (x & y).count_ones()
-    == in_both_bytes(x, y, 0)
-      + in_both_bytes(x, y, 1)
-      + in_both_bytes(x, y, 2)
-      + in_both_bytes(x, y, 3)
-      + in_both_bytes(x, y, 4)
-      + in_both_bytes(x, y, 5)
-      + in_both_bytes(x, y, 6)
-      + in_both_bytes(x, y, 7) by bits
-}
-
 proof fn bits_are_guests(a: [u8], b: [u8], first: [GuestId], second: [GuestId], bytes: Int) {
   require is_row(a, first), is_row(b, second), 0 <= bytes <= a.size, bytes <= b.size
   claim common_bits(a, b, bytes) == overlap.in_both(first, second, 8 * bytes)
@@ -58,7 +46,6 @@ proof fn bits_are_guests(a: [u8], b: [u8], first: [GuestId], second: [GuestId], 
   if bytes > 0 {
     at = bytes - 1
     bits_are_guests(a, b, first, second, at)
-    counts_a_byte(a[at], b[at])
     prove every bit in 0..8 {
       overlap.in_both(first, second, 8 * at + bit + 1)
         == overlap.in_both(first, second, 8 * at + bit) + in_both_bytes(a[at], b[at], bit)

@@ -174,8 +174,3 @@ proof fn weighs_block(
     }
   }
 }
-
-proof fn weighs_all_columns(wedding: Wedding, words: [Word], photos: [PhotoId], count: Int) {
-  require weighs_everyone(wedding, words), words.size <= count, photos.size <= longest_list
-  claim in_first_words(wedding, words, photos, count) == still_waiting(wedding, photos)
-}
