@@ -335,6 +335,7 @@ inline fn Plan.mixes_outfits(self, move: Move) -> Bool {
 // Returns none if a photo wouldn't fit after the move.
 pub inline fn Plan.judge(self, problem: Problem, move: Move) -> Increase? {
   proved require @is_timed(problem) and move.is_within(@end - 1)
+  claim terminates
   claim if result is not none { @can_make(problem, move) }
   claim if @can_make(problem, move) and not @mixes_outfits(move) { result is not none }
 
@@ -479,6 +480,7 @@ inline fn Plan.first_without_room(self, from: Size, to: Size, shift: Int) -> Siz
 pub inline fn Plan.make(edit self, problem: Problem, move: Move, increase: Increase) {
   proved require @is_sound(problem) and @can_make(problem, move)
   claim @is_sound(problem) and @photos() == (old self).moved(move)
+  claim terminates
 
   proof moving_loses_none(problem, self, move)
   @draft(problem, move)

@@ -55,8 +55,11 @@ fn fill_gaps(edit plan: Plan, problem: Problem) {
   proved require plan.is_sound(problem)
   claim plan.is_sound(problem)
   claim every photo in plan.left_out { has_no_room(problem.wedding, plan.photos(), photo) }
+  claim terminates
 
   loop {
+    decreases plan.left_out.size
+
     (missing, left_out) = (plan.score.missing, plan.left_out.sorted())
     spec was = plan
     for done, photo in left_out {
