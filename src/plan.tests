@@ -132,3 +132,15 @@ test "times are right when a change moves photos by more than the room that's re
   wedding.settings.pose = each(60, 3 * 3600)
   try_changes(wedding, seed, 30)
 }
+
+// `mixes_outfits` and the sum of the cost aren't proved, and rely on counts that each move keeps
+// up.
+test "moves are judged rightly in a long order that has runs of each outfit" (seed: u32) {
+  set_time_limit(120s)
+  var wedding = samples.household_wedding(seed, 6, 70)
+  for edit outfit in wedding.outfits { (outfit.from, outfit.until) = (0, 48 * 3600) }
+  for edit guest in wedding.guests { (guest.arrives, guest.leaves) = (0, 48 * 3600) }
+  wedding.settings.end = 48 * 3600
+  wedding.photos.sort_by(photo => photo.outfit else Size(photo.people.size % 3))
+  try_changes(wedding, seed, 12)
+}

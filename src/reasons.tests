@@ -1,4 +1,5 @@
 import ./reader
+import ./samples
 import ./sheet
 
 fn reason(clauses: Str) -> List<Text> {
@@ -54,4 +55,25 @@ test "a photo that's too long from an empty stage may fit after another" {
   expect sheet.build(wedding, [0, 1, 2]).unscheduled == [2]
   expect explain(wedding, 2)
     .ends_with("That's less than the 150 seconds it takes from an empty stage.")
+}
+
+test "a reason's words have the times that close in on the photo, and whose they are" (seed: u32) {
+  wedding = samples.random_wedding(seed, 8, 6)
+  for id, photo in wedding.photos {
+    if photo.people.is_empty() { continue }
+    guests = photo.people.map(guest => copy wedding.guests[guest])
+    openers = [(wedding.settings.start, "the start")]
+      + guests.map(guest => (guest.arrives, "{guest.name} arrives"))
+    closers = [(wedding.settings.end, "the end")]
+      + guests.map(guest => (guest.leaves, "{guest.name} leaves"))
+    (opens, closes) = (openers.map(limit => limit.0).max(), closers.map(limit => limit.0).min())
+    text = explain(wedding, id)
+    expect openers.any(((time, why)) => {
+      time == opens and text.contains("called before {times.show(time)} ({why})")
+    })
+
+    expect closers.any(((time, why)) => {
+      time == closes and text.contains("taken by {times.show(time)} ({why})")
+    })
+  }
 }
