@@ -95,6 +95,13 @@ fn add_shot(edit out: Text, wedding: Wedding, sheet: Sheet, at: Size) {
     label.starts_with(margin) or all_are_there_at(wedding, guests, label)
   }
 
+  // Nobody hears "free to go" while a later photo needs them.
+  claim before add_call(_, label, _, guests) {
+    not label.ends_with("free to go:") or every later in at + 1..sheet.shots.size {
+      every guest in guests { not rules.is_requested(wedding, sheet.shots[later], guest) }
+    }
+  }
+
   shot = sheet.shots[at]
   out.add("\n{at + 1}. {wedding.photos[shot.photo].title}\n")
   add_call(edit out, step_in_label(shot), wedding, shot.step_in)
