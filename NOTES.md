@@ -11,7 +11,7 @@
 
 ## Rules that must always hold
 1. Every photo that we asked for is on the sheet exactly once, or is listed as unscheduled with a
-   reason.
+   reason, and the reason is true.
 2. Nobody is called before they arrive or after they leave.
 3. The couple never go back to an earlier outfit, and each photo is in the outfit that we asked for.
 4. If everyone follows the step-in and step-out calls, each photo has exactly the people that we
@@ -31,6 +31,8 @@
   `until`. No photo at all is taken before the first outfit's `from`, unless it's in a later outfit.
 - Calls show the minute that they fall in, and release times are rounded up to the next minute.
 - A photo that has nobody left in it is unscheduled, and isn't a mistake in the file.
+- A reason that says there's too little time counts from an empty stage. The photo might be quick
+  enough straight after one with some of the same people, but there's no such place for it on the sheet.
 - A photo is only left out if it fits nowhere in the final order without pushing another out.
 - Names match whatever their case or spacing, but accents count. Guests and circles can't share a
   name or have a comma in one, and two photos can't share a title.

@@ -69,20 +69,66 @@ writes the large weddings that it's tuned on.
 
 ## What's proved, and what's tested
 
-These are proved of the sheet, whatever order the search proposes (src/sheet.stet):
+`stet prove --list-claims` lists the claims. They're about runs that finish, and assume that the
+library's comparing and splitting of names return.
+
+### Proved
+
+**Who is in a photo** (src/reader.stet)
+- A photo has just those after `with`, less those after `without`. A circle has just the guests whose
+  lines put them in it, and that includes `everyone` and `elders`.
+- A file is refused if it has an unknown name after `with`, `without` or `in`, or an unknown clause
+  on a guest's or a photo's line.
+- This starts from lines that are already split into clauses and names. Splitting them, getting to
+  every line, and accepting a good file are only tested. So is reading the settings, the outfits and
+  the guests' times, apart from what an HH:MM stands for and that a guest's times are whole minutes.
+
+**The sheet,** whatever order the search proposes (src/sheet.stet)
 - Every photo is on the call sheet exactly once, or else is listed once as unscheduled.
 - Nobody is called in, photographed or called out before arriving or after leaving.
-- The outfits never go backwards, and there's time for each change between two photos. Each photo is
-  in the outfit that it asked for, within that outfit's hours.
-- Following the step-in and step-out calls gives each photo exactly its people.
+- The outfits never go backwards. Each photo is in the outfit that it asked for, within that outfit's
+  hours.
+- There's time for each step in or out, each pose and each change, including a change before the
+  first photo. The steps out after a photo may run past the end, or a guest's leaving.
+- Following the calls gives each photo exactly its people. Those who step in were off the stage,
+  those who step out were on it, and it's empty for a change and at the end.
 - Everyone who is photographed is released after their own last photo, and no earlier.
 
-The rest is only tested:
-- Reading the file, which includes working out who is in each photo, and printing the sheet and the
-  reasons. A script acts out the printed sheets of weddings with up to 1,000 photos.
-- That photos get scheduled at all, and in a good order. The search is compared with trying every
-  order on small weddings, and the SIMD counts are compared with plain sets.
-- That the tuned search gives the same order as the plain one in src/plain_search.tests. They're
-  compared on generated weddings, and a script checks the sheets of twelve large ones.
+**What's left out, and why** (src/search.stet, src/reasons.stet)
+- A photo that has people is only left out if there's no place in the final order where it and all
+  the others would fit. So if any photo fits by itself, the sheet isn't empty. src/timetable.stet says
+  what fitting means. This doesn't say that no other order would fit more.
+- The reason that's chosen is true: the guests are never there together, or not for long enough from
+  an empty stage, or the outfits' hours and changes don't allow it, or else it would fit by itself.
+  The guests that it names are the last to arrive and the first to leave. Putting that into words is
+  only tested.
 
-Indexes and arithmetic that aren't proved safe are checked as the program runs.
+**The printed times** (src/report.stet)
+- The time beside a call to step in, or to take a photo, is one at which those people are all there.
+- A release time is never before one of the guest's photos or after they leave, and is less than a
+  minute after their last.
+- Nobody is told that they're free to go while a later photo needs them.
+- These are about single lines. Printing every line, in order and with the right names, is only
+  tested, and so are the figures at the top of the sheet.
+
+**The search's shortcuts**
+- The SIMD counts are the number of people that each pair of photos share (src/rosters.stet).
+- For any photos, the grouped weights add up to the weight of their guests (src/rosters.stet).
+- The quick timing gives the timetable's outfit and time, and can't panic (src/problem.stet).
+- No more room is recorded than there is, so after any move or insertion every photo has the
+  timetable's time, and none is lost or repeated. A move that's judged to fit does (src/plan*.stet).
+- While polishing, the lower bound on the waiting that a move adds is never too high.
+
+### Only tested
+- That the order is a good one. The search is compared with trying every order on small weddings.
+- The rest of the tuning: the count of steps, the running total of the cost, the quick refusal of a
+  move that mixes up the outfits, and the random choices. A slip there could give a worse order, even
+  one that fits fewer photos, or stop the program, but couldn't break a rule above on a printed sheet.
+  Plans are compared with their sheets after generated changes. The whole search is compared with the
+  plain one in src/plain_search.tests, and a script checks the sheets of twelve large weddings.
+- The parts that are named above. A script acts out the printed sheets of weddings with up to 1,000
+  photos.
+
+### Checked as it runs
+The program as a whole isn't proved never to panic. Indexes and arithmetic that aren't proved safe,
+such as the sums of the cost, are checked as it runs, and a failure stops it with exit code 101.
