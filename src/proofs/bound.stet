@@ -24,8 +24,6 @@ proof fn starts_with_first(wedding: Wedding, start: Scene, entries: [Entry]) {
     timetable.next(wedding, start, entries[0].job.photo),
     photos_in(entries[1..]),
   )
-
-  timetable.goes_in_parts(wedding, start, [PhotoId(entries[0].job.photo)], photos_in(entries[1..]))
 }
 
 proof fn part_has_its_photos(entries: [Entry], from: Int, to: Int, is_turned: Bool) {
@@ -162,10 +160,7 @@ proof fn charges_exactly(wedding: Wedding, entries: [Entry], at: Int, end: Int) 
   claim weighted_times(entries[at..end]) - entries[at].waiting * entries[at - 1].timing.taken
     == waits.cost(wedding, entries[at - 1].stage().scene(), photos_in(entries)[at..end])
 
-  if at < end {
-    charges_exactly(wedding, entries, at + 1, end)
-    prove photos_in(entries)[at..end][1..] == photos_in(entries)[at + 1..end]
-  }
+  if at < end { charges_exactly(wedding, entries, at + 1, end) }
 }
 
 // The lateness of a move's parts in turn is at most what the move adds to the waiting.

@@ -16,8 +16,6 @@ proof fn goes_on(wedding: Wedding, start: Scene, photos: [PhotoId], from: Int, a
     some(between) => after(wedding, between, photos[at..to])
     none => none
   }
-
-  timetable.goes_in_parts(wedding, start, photos[from..at], photos[at..to])
 }
 
 proof fn one_moves(wedding: Wedding, before: Stage, job: Job, timing: Timing, shift: Int) {
@@ -196,7 +194,6 @@ proof fn fits_in_parts(problem: Problem, plan: Plan, move: Move) {
   spec first = photos[1..move.from]
   chain_fits(wedding, plan.entries, move.from)
   timetable.goes_in_parts(wedding, start, back + middle, front)
-  timetable.goes_in_parts(wedding, timetable.opening(wedding), first, stretch(photos, move))
   timetable.goes_in_parts(wedding, timetable.opening(wedding), first + stretch(photos, move), rest)
 }
 
