@@ -58,6 +58,12 @@ test "case, spacing, line endings and the way that an accent was typed don't mat
   expect wedding.guests[0].name == "Chief Ọlá" and wedding.photos[0].people == [0]
 }
 
+test "a soft line break doesn't hide a photo in a comment, or join two guests" {
+  wedding = read("start 13:00\nguest Ada\u{b}guest Obi\n# Family\u{2028}photo P; with everyone\n")
+  expect wedding.photos == [Photo { title: "P", people: [0, 1] }]
+  expect wedding.guests.map(guest => guest.name[..]) == ["Ada", "Obi"]
+}
+
 fn plain_clause(text: Str) -> Clause? {
   words = unicode.words(text)
   keyword = try words.first()
