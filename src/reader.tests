@@ -64,6 +64,52 @@ test "a soft line break doesn't hide a photo in a comment, or join two guests" {
   expect wedding.guests.map(guest => guest.name[..]) == ["Ada", "Obi"]
 }
 
+// These are all of the breaks that Unicode says must end a line.
+table LineEnd         | text: Str {
+  line_feed           | "\n"
+  windows             | "\r\n"
+  carriage_return     | "\r"
+  vertical_tab        | "\u{b}"
+  form_feed           | "\u{c}"
+  next_line           | "\u{85}"
+  line_separator      | "\u{2028}"
+  paragraph_separator | "\u{2029}"
+}
+
+type LineKind = blank | comment | guest | photo | mistake
+
+test "every line is read and numbered, however the lines end" (lines: List<(LineKind, LineEnd)>) {
+  has_mistakes = each(false, true)
+  var file = "start 13:00\n", guests = List<Text>(), titles = List<Text>(), wrong = List<Text>()
+  for at, (kind, end) in lines {
+    name = "Åsa’s ₨… {at}"  // Its UTF-8 has some of the same bytes as the line ends'.
+    file.add(match kind {
+      :comment => "# {name}"
+      :guest => {
+        guests.push(name)
+        "guest {name}"
+      }
+      :photo => {
+        titles.push(name)
+        "photo {name}; with everyone"
+      }
+      :mistake if has_mistakes => {
+        wrong.push("line {at + 2}: the guest needs a name")
+        "guest"
+      }
+      else => " "
+    })
+
+    file.add(end.text)
+  }
+
+  expect mistakes_in(file) == wrong
+  if not wrong.is_empty() { return }
+  wedding = read(file)
+  expect wedding.guests.map(guest => copy guest.name) == guests
+  expect wedding.photos.map(photo => copy photo.title) == titles
+}
+
 fn plain_clause(text: Str) -> Clause? {
   words = unicode.words(text)
   keyword = try words.first()
