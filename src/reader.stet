@@ -92,7 +92,7 @@ pub fn read(file: [u8]) -> Wedding {
 
   var reader = Reader {}, lines = List<(Int, Str)>(), mistakes = List<(Int, Text)>(), line_count = 0
   contents = file.strip_prefix(byte_order_mark) else file
-  for bytes in contents.split('\n') {
+  for bytes in lines_of(contents) {
     line_count += 1
     {
       text = printable_text(bytes) else continue
@@ -119,6 +119,37 @@ pub fn read(file: [u8]) -> Wedding {
 
   if not messages.is_empty() { fail Mistakes { messages } }
   reader.finish()
+}
+
+// A line ends wherever an editor may show a break. It takes bytes, so that a line that isn't UTF-8
+// can be reported by its number.
+fn lines_of(file: [u8]) -> List<[u8]> {
+  var lines = List<[u8]>(), start = 0, at = 0
+  while at < file.size {
+    size = line_end_size(file[at..])
+    if size == 0 {
+      at += 1
+      continue
+    }
+
+    lines.push(file[start..at])
+    at += size
+    start = at
+  }
+
+  lines.push(file[start..])
+  lines
+}
+
+// Returns 0 if `rest` doesn't begin with a line end.
+fn line_end_size(rest: [u8]) -> Size {
+  match rest {
+    ['\r', '\n', ..] => 2
+    ['\n'..='\r', ..] => 1              // LF, a vertical tab, a form feed or CR
+    [0xc2, 0x85, ..] => 2               // next line
+    [0xe2, 0x80, 0xa8 | 0xa9, ..] => 3  // the line and paragraph separators
+    else => 0
+  }
 }
 
 // Returns none for a comment.
