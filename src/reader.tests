@@ -110,6 +110,12 @@ test "every line is read and numbered, however the lines end" (lines: List<(Line
   expect wedding.photos.map(photo => copy photo.title) == titles
 }
 
+test "a zero-width space doesn't make a second guest, who escapes an exclusion" {
+  file = "start 13:00\ncircle Kin\nguest Ada\u{200b}; in Kin\nphoto P; with Kin; without Ada\n"
+  expect mistakes_in(file + "guest Ada") == [`line 5: "Ada" is given twice`]
+  expect read(file).photos[0].people == []
+}
+
 fn plain_clause(text: Str) -> Clause? {
   words = unicode.words(text)
   keyword = try words.first()
