@@ -116,6 +116,40 @@ test "a zero-width space doesn't make a second guest, who escapes an exclusion" 
   expect read(file).photos[0].people == []
 }
 
+// Some of each kind: spaces, joiners, a soft hyphen, a byte-order mark and an emoji's selector.
+const invisible = "\u{200b}\u{200c}\u{200d}\u{2060}\u{ad}\u{34f}\u{feff}\u{fe0f}"
+
+// Adds invisible characters, alone or between spaces, so that it still reads the same.
+fn disguised(name: Str, picks: [(u8, u8)]) -> Text {
+  marks = invisible.char_list()
+  var pieces = " {name} ".char_list().map(c => "{c}")
+  for (place, mark) in picks {
+    edit piece = pieces[place % pieces.size]
+    piece = "{piece}{marks[mark % marks.size]}{if piece == " " { " " } else { "" }}"
+  }
+
+  pieces.join("")
+}
+
+test "names that read the same are the same name" (declared: List<(u8, u8)>, used: List<(u8, u8)>) {
+  name = "Mama O\u{323}lá"
+  (first, second) = (disguised(name, declared), disguised(name, used))
+  keyword = each("guest", "circle", "outfit", "photo")
+  (clauses, use) = match keyword {
+    "guest" => ("", "photo P; with everyone; without {second}")
+    "circle" => ("", "guest Obi; in {second}")
+    "outfit" => ("", "photo P; with everyone; outfit {second}")
+    else => ("; with everyone", "")
+  }
+
+  file = "start 13:00\n{keyword} {first}{clauses}\n{use}\n"
+  expect mistakes_in(file) == []
+  [twice] = mistakes_in("{file}{keyword} {second}{clauses}") else panic("expected one mistake")
+  expect twice.starts_with("line 4: ") and twice.ends_with("is given twice")
+  expect mistakes_in("{file}{keyword} {disguised("", used)}")
+    == ["line 4: the {keyword} needs a name"]
+}
+
 fn plain_clause(text: Str) -> Clause? {
   words = unicode.words(text)
   keyword = try words.first()
