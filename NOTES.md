@@ -35,6 +35,6 @@
   enough straight after one with some of the same people, but there's no such place for it on the sheet.
 - A photo is only left out if it fits nowhere in the final order without pushing another out.
 - A line ends at any kind of line break, including a lone CR and a word processor's soft break.
-- Names match whatever their case or spacing, but accents count. Guests and circles can't share a
-  name or have a comma in one, and two photos can't share a title.
+- Names match whatever their case, spacing or invisible characters, but accents count. Guests and
+  circles can't share a name or have a comma in one, and two photos can't share a title.
 - Names in calls and release times are in the guest list's order.

@@ -31,7 +31,7 @@ const elders: CircleId = 1
 // A photo as it was written, before the circles have all their members.
 data Request { title: Text, included: List<Party>, excluded: List<Party>, outfit: OutfitId? }
 
-// The keys of the Maps and Sets are from `unicode.name_key`.
+// The keys of the Maps and Sets are from `key_of`.
 type Reader {
   parties: Map<Text, Party> =
     Map.of_pairs([("everyone", Party.circle(everyone)), ("elders", Party.circle(elders))]),
@@ -236,8 +236,17 @@ fn Reader.new_party_key(self, head: Clause) -> Text {
 }
 
 fn declared_key(head: Clause) -> Text {
-  if head.value.is_empty() { fail Mistake { message: "the {head.keyword} needs a name" } }
-  unicode.name_key(head.value)
+  key = key_of(head.value)
+  if key.is_empty() { fail Mistake { message: "the {head.keyword} needs a name" } }
+  key
+}
+
+// Pasted text can have invisible characters, which mustn't tell two names apart. They stay in the
+// name that's printed, since some of them shape its letters or emoji.
+fn key_of(name: Str) -> Text {
+  if name.is_ascii() { return unicode.name_key(name) }
+  visible = unicode.split_where(name, c => unicode.is_default_ignorable(c)).join("")
+  unicode.name_key(unicode.words(visible).join(" "))
 }
 
 // Reads the rest of a line that `declare` accepted.
@@ -391,11 +400,11 @@ fn Reader.circles_in(self, clause: Clause) -> List<CircleId> {
 }
 
 fn Reader.party(self, name: Str) -> Party {
-  @parties.get(unicode.name_key(name)) else fail unknown("guest or circle", name)
+  @parties.get(key_of(name)) else fail unknown("guest or circle", name)
 }
 
 fn Reader.declared_circle(self, name: Str) -> CircleId {
-  some(:circle(id)) = @parties.get(unicode.name_key(name)) else fail unknown("circle", name)
+  some(:circle(id)) = @parties.get(key_of(name)) else fail unknown("circle", name)
   if id == everyone or id == elders {
     fail Mistake { message: "\"{name}\" is a built-in circle, which fills itself" }
   }
@@ -404,7 +413,7 @@ fn Reader.declared_circle(self, name: Str) -> CircleId {
 }
 
 fn Reader.outfit_id(self, name: Str) -> OutfitId {
-  @outfit_ids.get(unicode.name_key(name)) else fail unknown("outfit", name)
+  @outfit_ids.get(key_of(name)) else fail unknown("outfit", name)
 }
 
 fn Reader.finish(take self) -> Wedding {

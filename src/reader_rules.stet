@@ -4,14 +4,12 @@ part of reader
 // A guest's key leads to the guest who has that name.
 spec fn is_declared(guests: [Guest], circle_count: Int, key: Text, party: Party) -> Bool {
   match party {
-    :guest(id) => id < guests.size and unicode.name_key(guests[id].name) == key
+    :guest(id) => id < guests.size and key_of(guests[id].name) == key
     :circle(id) => id < circle_count
   }
 }
 
-spec fn party_called(parties: Map<Text, Party>, name: Str) -> Party? {
-  parties.get(unicode.name_key(name))
-}
+spec fn party_called(parties: Map<Text, Party>, name: Str) -> Party? { parties.get(key_of(name)) }
 
 spec fn are_all_known(parties: Map<Text, Party>, clause: Clause) -> Bool {
   every name in split_names(clause) { party_called(parties, name) is not none }
