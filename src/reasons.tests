@@ -39,6 +39,11 @@ test "each reason" {
     == "No room was found for it in Lace among the other photos."
 }
 
+test "a circle that nobody was put in isn't blamed on exclusions" {
+  wedding = reader.read("start 13:00\ncircle Old Boys\nguest Femi\nphoto P; with Old Boys")
+  expect explain(wedding, 0) == "Nobody is in it, since its circles have no guests."
+}
+
 // A photo is quicker after one with the same people, so its length is only given for an empty
 // stage.
 test "a photo that's too long from an empty stage may fit after another" {
