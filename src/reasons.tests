@@ -44,6 +44,28 @@ test "a circle that nobody was put in isn't blamed on exclusions" {
   expect explain(wedding, 0) == "Nobody is in it, since its circles have no guests."
 }
 
+// Where a photo's line names a circle.
+type Mention = nowhere | included | excluded | both
+
+test "exclusions are blamed for an empty photo just when they emptied it" (
+  circles: [(Mention, Bool); 3],
+) {
+  var file = "start 13:00\ncircle Empty\n", photo = "photo P; with Empty", had_guests = false
+  for id, (mention, has_guest) in circles {
+    file.add("circle C{id}\n")
+    if has_guest { file.add("guest G{id}; in C{id}\n") }
+    if mention is :included | :both { photo.add("; with C{id}") }
+    if mention is :excluded | :both { photo.add("; without C{id}") }
+    if has_guest and mention is :included | :both { had_guests = true }
+  }
+
+  wedding = reader.read(file + photo)
+  is_empty = wedding.photos[0].people.is_empty()
+  text = explain(wedding, 0)
+  expect text.contains("exclusions") == (is_empty and had_guests)
+  expect text.contains("circles have no guests") == (not had_guests)
+}
+
 // A photo is quicker after one with the same people, so its length is only given for an empty
 // stage.
 test "a photo that's too long from an empty stage may fit after another" {
