@@ -430,7 +430,9 @@ fn Reader.finish(take self) -> Wedding {
   }
 
   photos = @requests.map(request => {
-    Photo { title: request.title, people: @people(request), outfit: request.outfit }
+    people = @people(request)
+    is_emptied = people.is_empty() and not @members(request.included).is_empty()
+    Photo { title: request.title, people, outfit: request.outfit, is_emptied }
   })
 
   Wedding {

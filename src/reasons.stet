@@ -12,7 +12,8 @@ pub fn explain(wedding: Wedding, id: PhotoId) -> Text {
   proved require rules.is_valid(wedding)
 
   photo = wedding.photos[id]
-  if photo.people.is_empty() { return "Nobody is in it, once the exclusions are applied." }
+  if photo.is_emptied { return "Nobody is in it, once the exclusions are applied." }
+  if photo.people.is_empty() { return "Nobody is in it, since its circles have no guests." }
   needs = timing.needs_of(wedding, photo)
   opener = match last_to_arrive(wedding, photo.people) {
     some(guest) => "{wedding.guests[guest].name} arrives"

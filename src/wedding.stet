@@ -27,7 +27,12 @@ pub data Guest {
 pub data Outfit { name: Text, change: Seconds = 0, from: Time = 0, until: Time = times.last_time }
 
 // A photo with no outfit can be taken in any of them. Its people are in the guest list's order.
-pub data Photo { title: Text, people: List<GuestId>, outfit: OutfitId? = none }
+pub data Photo {
+  title: Text,
+  people: List<GuestId>,
+  outfit: OutfitId? = none,
+  is_emptied: Bool = false,  // it included some guests, but excluded them all
+}
 
 // The outfits are in the order that they're worn, and the couple start in the first. If the
 // committee lists none, there's one with no name.
