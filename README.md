@@ -80,8 +80,10 @@ library's comparing and splitting of names return.
 - A file is refused if it has an unknown name after `with`, `without` or `in`, or an unknown clause
   on a guest's or a photo's line.
 - This starts from lines that are already split into clauses and names. Splitting them, getting to
-  every line, and accepting a good file are only tested. So is reading the settings, the outfits and
-  the guests' times, apart from what an HH:MM stands for and that a guest's times are whole minutes.
+  every line, telling whether two names are the same, and accepting a good file are only tested. So
+  is reading the settings, the outfits, which outfit a photo asks for, whose waiting counts as an
+  elder's, and the guests' times, apart from what an HH:MM stands for and that a guest's times are
+  whole minutes.
 
 **The sheet,** whatever order the search proposes (src/sheet.stet)
 - Every photo is on the call sheet exactly once, or else is listed once as unscheduled.
@@ -89,19 +91,21 @@ library's comparing and splitting of names return.
 - The outfits never go backwards. Each photo is in the outfit that it asked for, within that outfit's
   hours.
 - There's time for each step in or out, each pose and each change, including a change before the
-  first photo. The steps out after a photo may run past the end, or a guest's leaving.
+  first photo. The steps out after a photo may run past the end, or a guest's leaving. This is
+  counted in seconds, and a printed call can be up to 59 seconds early.
 - Following the calls gives each photo exactly its people. Those who step in were off the stage,
   those who step out were on it, and it's empty for a change and at the end.
 - Everyone who is photographed is released after their own last photo, and no earlier.
 
 **What's left out, and why** (src/search.stet, src/reasons.stet)
 - A photo that has people is only left out if there's no place in the final order where it and all
-  the others would fit. So if any photo fits by itself, the sheet isn't empty. src/timetable.stet says
-  what fitting means. This doesn't say that no other order would fit more.
+  the others would fit. So if any photo fits by itself, the sheet isn't empty. Another order might fit
+  more, and so might other timing: src/timetable.stet never has the couple change before a photo needs
+  it, or keeps people on the stage for a guest who is over five minutes away.
 - The reason that's chosen is true: the guests are never there together, or not for long enough from
   an empty stage, or the outfits' hours and changes don't allow it, or else it would fit by itself.
   The guests that it names are the last to arrive and the first to leave. Putting that into words is
-  only tested.
+  only tested, and so is the reason for a photo that has nobody in it.
 
 **The printed times** (src/report.stet)
 - The time beside a call to step in, or to take a photo, is one at which those people are all there.
@@ -120,7 +124,9 @@ library's comparing and splitting of names return.
 - While polishing, the lower bound on the waiting that a move adds is never too high.
 
 ### Only tested
-- That the order is a good one. The search is compared with trying every order on small weddings.
+- That the order is a good one, so that elders go early and few people have to move. The search is
+  compared with trying every order on small weddings.
+- That the sheet has no needless steps or pauses, given its order.
 - The rest of the tuning: the count of steps, the running total of the cost, the quick refusal of a
   move that mixes up the outfits, and the random choices. A slip there could give a worse order, even
   one that fits fewer photos, or stop the program, but couldn't break a rule above on a printed sheet.
