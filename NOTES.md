@@ -1,15 +1,6 @@
 # Notes
 
 ## Open questions
-- **Which photo gives way when they can't all fit?** The spec doesn't say. The program schedules as
-  many as it can, so one long photo may be left out for the sake of two short ones, even if it's
-  listed first. Between equal numbers it adds up their places in the list, so it keeps the 2nd and
-  3rd in preference to the 1st and 5th. The alternative is never to give up a photo for later ones.
-- **Should the couple change early, while nobody is ready for them?** For now a photo that allows any
-  outfit is taken in the one that they have on, if it can be. Say the start is 13:00, one guest is
-  there from 14:00 to 14:05, and another, from 14:05 to 14:15, is wanted with the next outfit. With a
-  20-minute change the second photo is left out, though changing before 14:00 would fit both. Giving
-  the first photo that outfit too gets round it.
 - **Should a large group stay on the stage for more than five minutes?** For now it doesn't. If 200
   people are in two photos, and a guest for the second is seven minutes away, all 200 step out and
   straight back in. That takes 20 minutes, and can lose the photo. The alternative is to hold them
@@ -21,10 +12,6 @@
   of 22:00, `arrives 00:30` (for 24:30) means that the guest is there already, so they're called too
   early. `guest Mama leaves 14:30`, with no `;`, is all a name. A photo `with Couple, Old Boys` is of
   the couple alone if nobody was put in Old Boys.
-- **Can photos without the couple go on during an outfit change?** For now they can't. The stage is
-  cleared, and nothing is taken until the change is over.
-- **What if a guest is both included and excluded?** Exclusion wins, even over a guest who is
-  included by name, since putting someone in a photo that they were barred from does more harm.
 
 ## Rules that must always hold
 1. Every photo that we asked for is on the sheet exactly once, or is listed as unscheduled with a
@@ -37,6 +24,12 @@
 6. A mistyped name is reported, and never quietly changes who is in a photo.
 
 ## Other rules
+- When the photos can't all fit, the order with the most photos wins, and then the one with the
+  lowest sum of their places in the list.
+- The couple never change early, even while nobody is ready for them. A photo that allows any outfit
+  is taken in the one that they have on, if it can be.
+- Nothing is taken during an outfit change, even a photo without the couple.
+- Exclusion wins, even over a guest who is included by name.
 - People step out as soon as a photo is taken, unless they're in the next one. Everyone steps out for
   an outfit change, or if a guest or the outfit for the next photo is more than five minutes away.
 - A photo may be taken at the very moment that one of its guests leaves.

@@ -49,12 +49,19 @@ A TIME is HH:MM on a 24-hour clock, and goes on past midnight as 25:30, up to 48
 
 ## How the order is chosen
 
-First it fits in as many photos as it can, favoring those listed first if it has to choose. Then it
-cuts the guests' waiting, with the elders' weighted, and the steps in and out. Each photo's people are
-a row of bits, and SIMD compares every row with every other. Four annealing searches then run side by
-side on those counts. The order is good but may not be the best, and if the times are very tight, it
-can leave out a photo that some other order would fit. `--effort 100` searches ten times as long as
-the default. The same file and effort always give the same sheet.
+When the photos can't all fit, the order with the most photos wins, so one long photo may be left out
+for two short ones, even if it's listed first. Between equal numbers, the lowest sum of places in the
+list wins, so the 2nd and 3rd are kept in preference to the 1st and 5th. After that it cuts the guests'
+waiting, with the elders' weighted, and the steps in and out.
+
+The couple never change early. A photo that allows any outfit is taken in the one that they have on, if
+it can be, even when changing in an idle hour before it would have saved a later photo. To get round
+that, name the later outfit on that photo's line.
+
+Each photo's people are a row of bits, and SIMD compares every row with every other. Four annealing
+searches then run side by side on those counts. The order is good but may not be the best, and if the
+times are very tight, it can leave out a photo that some other order would fit. `--effort 100` searches
+ten times as long as the default. The same file and effort always give the same sheet.
 
 | Guests | Photos | Time on four cores | Memory |
 |-:|-:|-:|-:|

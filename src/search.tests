@@ -173,3 +173,45 @@ test "gives the plain search's order when two photos share more people than the 
 
   expect_plain_order(wedding, 0)
 }
+
+test "two short photos beat a long one, and then the lowest sum of places in the list wins" {
+  expect titles_in_order("""
+    step 1m
+    end 13:05
+    guest A
+    guest B
+    guest C
+    guest D
+    guest E
+    photo Long; with C, D, E
+    photo A; with A
+    photo B; with B
+    """) is "A B" | "B A"
+
+  // The only pairs that fit are the 1st and 5th, and the 2nd and 3rd.
+  expect titles_in_order("""
+    step 1m
+    end 13:03
+    guest B
+    guest C
+    guest Gone; leaves 13:00
+    photo First; with C
+    photo Second; with B
+    photo Third; with B
+    photo Fourth; with Gone
+    photo Fifth; with C
+    """) is "Second Third" | "Third Second"
+}
+
+test "the couple don't change early, unless a photo names the later outfit" {
+  file = """
+    guest Ada; arrives 14:00; leaves 14:05
+    guest Obi; arrives 14:05; leaves 14:15
+    outfit First
+    outfit Second; change 20m
+    photo Obi; with Obi; outfit Second
+    photo Ada; with Ada
+    """
+  expect titles_in_order(file) == "Obi"
+  expect titles_in_order("{file}; outfit Second") == "Ada Obi"
+}
