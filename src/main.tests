@@ -111,3 +111,83 @@ test "a missing file, a wrong option and a closed pipe" with scenarios {
     expect process.wait_for_exit(1m) == 141
   })
 }
+
+fn expect_sheet(file: Str, printed: Str) {
+  with_tool(() => {
+    expect run_command("", input: file) == CommandResult { stdout: printed }
+  })
+}
+
+test "an outfit waits for the `from` of the one above it, and then for its change" with scenarios {
+  file = """
+    start 13:00
+    outfit Aso-oke
+    outfit White lace; change 15m; from 16:00
+    outfit Evening; change 20m
+    guest Ada
+    guest Mama; elder
+    photo With Mama; with Ada, Mama; outfit Evening
+    """
+  printed = """
+    Photos scheduled: 1 of 1, from 16:20 to 16:22
+    Steps in or out: 4
+    Average wait for elders: 201 min
+    Average wait for other guests: 201 min
+
+    CALL SHEET
+
+    == Outfit: Evening ==
+
+    1. With Mama
+      16:20  Step in: Ada, Mama
+      16:21  Take the photo, with 2 people
+             Step out, free to go: Ada, Mama
+
+    RELEASE TIMES
+
+      16:22  Ada, after photo 1
+      16:22  Mama (elder), after photo 1
+
+    """
+  expect_sheet(file, printed)
+}
+
+test "an outfit whose turn comes after its `until` only loses its photos" with scenarios {
+  file = """
+    start 13:00
+    outfit Aso-oke
+    outfit White lace; change 15m; from 16:00
+    outfit Evening; change 20m; until 15:00
+    guest Ada
+    guest Obi
+    photo Dance; with Ada; outfit Evening
+    photo Lace; with Ada, Obi; outfit White lace
+    """
+  printed = """
+    Photos scheduled: 1 of 2, from 16:00 to 16:02
+    Steps in or out: 4
+    Average wait for other guests: 181 min
+
+    UNSCHEDULED
+
+    - Dance
+      It can't be called before 13:00 (the start), and has to be taken by 24:00 (the end).
+      The couple aren't in Evening for long enough in that time to take it from an empty stage.
+
+    CALL SHEET
+
+    == Outfit: White lace ==
+
+    1. Lace
+      16:00  Step in: Ada, Obi
+      16:01  Take the photo, with 2 people
+             Step out, free to go: Ada, Obi
+
+    RELEASE TIMES
+
+      16:02  Ada, after photo 1
+      16:02  Obi, after photo 1
+
+    """
+  expect_sheet(file, printed)
+}
