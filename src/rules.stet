@@ -41,6 +41,14 @@ pub spec fn suits(wedding: Wedding, photo: Int, slot: Slot) -> Bool {
     and slot.outfit < wedding.outfits.size
     and wedding.outfits[slot.outfit].from <= slot.called
     and slot.taken <= wedding.outfits[slot.outfit].until
+    and is_in_turn(wedding, slot)
+}
+
+// By the call, the outfits above this one could all have been worn, with time to change after that.
+pub spec fn is_in_turn(wedding: Wedding, slot: Slot) -> Bool {
+  slot.outfit < wedding.outfits.size and every above in wedding.outfits[..slot.outfit] {
+    above.from + wedding.outfits[slot.outfit].change <= slot.called
+  }
 }
 
 // With the couple in the outfit `worn` and free from `time`, the slot is in the same outfit, or in

@@ -34,7 +34,7 @@ pub fn build(wedding: Wedding, order: [PhotoId]) -> Sheet {
   // An order that can be followed is followed in full.
   claim if timetable.is_workable(wedding, order) { result.order() == order }
 
-  // Nobody is called before arriving or after leaving.
+  // Nobody is called before arriving or after leaving, or before the outfit's turn has come.
   claim every shot in result.shots { rules.suits(wedding, shot.photo, shot.slot) }
   claim every shot in result.shots {
     (every guest in shot.step_in { rules.is_there(wedding, guest, shot.slot.called) })

@@ -1,5 +1,6 @@
 import ./reader
 import ./samples
+import ./wedding { Outfit }
 
 const small = """
   start 13:00
@@ -54,4 +55,23 @@ test "the calls fill the stage with the right people, in the time allowed" (
 test "a first photo in a later outfit waits for the change" {
   shots = build(reader.read(small), [2]).shots
   expect shots.map(shot => (shot.slot.outfit, shot.slot.called)) == [(1, 13 * 3600 + 10 * 60)]
+}
+
+// Each outfit's `from` and `change` are in tens of minutes, so a turn can come after 48:00.
+test "a photo is called as soon as its outfit's turn has come, and no sooner" (
+  hours: [(u8, u8); 4],
+) {
+  asked = each(0..4)
+  var wedding = reader.read("start 01:00\nend 48:00\nguest Ada\nphoto P; with Ada")
+  wedding.outfits = hours.map(((from, change)) => {
+    Outfit { name: "", from: 600 * Int(from), change: 600 * Int(change) }
+  })
+
+  wedding.outfits[0].change = 0
+  wedding.photos[0].outfit = asked
+  outfit = wedding.outfits[asked]
+  var turn: Int = max(outfit.from, 3600 + outfit.change)
+  for above in wedding.outfits[..asked] { turn = max(turn, above.from + outfit.change) }
+  calls = build(wedding, [0]).shots.map(shot => Int(shot.slot.called))
+  expect if turn < 48 * 3600 { calls == [turn] } else { calls.is_empty() }
 }
