@@ -5,9 +5,6 @@
   people are in two photos, and a guest for the second is seven minutes away, all 200 step out and
   straight back in. That takes 20 minutes, and can lose the photo. The alternative is to hold them
   whenever that's quicker.
-- **Does an outfit's `from` hold back the outfits after it?** For now it doesn't. If the second is
-  `from 16:00` and the third has no `from`, the couple may skip the second and be called in the third
-  at 13:20. If they'll really wear each in turn, give the later outfits a `from` too.
 - **Should likely slips in the file get a warning?** For now these are taken as written. With a start
   of 22:00, `arrives 00:30` (for 24:30) means that the guest is there already, so they're called too
   early. `guest Mama leaves 14:30`, with no `;`, is all a name. A photo `with Couple, Old Boys` is of
@@ -22,6 +19,7 @@
    asked for.
 5. Nobody is released while a photo still needs them.
 6. A mistyped name is reported, and never quietly changes who is in a photo.
+7. No photo is called before its outfit's turn has come, or taken after the `until` that we wrote.
 
 ## Other rules
 - When the photos can't all fit, the order with the most photos wins, and then the one with the
@@ -37,8 +35,9 @@
   arriving, whichever is later.
 - A step in or out counts as much as ten minutes' waiting by a guest who isn't an elder.
 - The couple start in the first outfit. They only change when a photo needs it, and may skip an outfit.
-- `from` only says when an outfit can first be photographed. To end the one before it, give that an
-  `until`. No photo at all is taken before the first outfit's `from`, unless it's in a later outfit.
+- An outfit's `from` doesn't end the one before it. To do that, give that one an `until`. No photo at
+  all is called before the first outfit's `from`.
+- An outfit's turn counts its own change, and not the changes of any that are skipped on the way.
 - Calls show the minute that they fall in, and release times are rounded up to the next minute.
 - A photo that has nobody left in it is unscheduled, and isn't a mistake in the file.
 - A reason that says there's too little time counts from an empty stage. The photo might be quick

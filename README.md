@@ -47,6 +47,10 @@ A TIME is HH:MM on a 24-hour clock, and goes on past midnight as 25:30, up to 48
 `45s` or `15m`. NAMES are guests and circles with commas between, and the circles `everyone` and
 `elders` are built in. `without` always wins over `with`.
 
+Nobody is called for a photo in an outfit until its turn has come. That's its own `from`, or the `from`
+of any outfit above it plus its own `change`, whichever is latest. If that leaves no time before its
+`until`, the photos that need it are unscheduled.
+
 ## How the order is chosen
 
 When the photos can't all fit, the order with the most photos wins, so one long photo may be left out

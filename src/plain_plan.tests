@@ -2,7 +2,7 @@
 //
 // A running order and its score, kept in a form that makes a change to part of it quick to score.
 import ./plain_rosters { Overlaps, Rosters }
-import ./timing { Needs, Slot }
+import ./timing { Needs, Slot, Turn }
 import ./wedding { PhotoId, Wedding }
 
 // A step in or out is as bad as keeping one guest who isn't an elder for this many seconds.
@@ -11,6 +11,7 @@ const step_cost = 10 * 60
 // All that the search works out once, before it starts. `wanted` has the photos that might fit.
 pub data Problem {
   wedding: Wedding,
+  turns: List<Turn>,
   needs: List<Needs>,
   wanted: List<PhotoId>,
   rosters: Rosters,
@@ -24,8 +25,15 @@ pub fn Problem.of(wedding: Wedding) -> Problem {
     if its.headcount > 0 and its.opens + wedding.settings.pose <= its.closes { wanted.push(photo) }
   }
 
+  turns = List.filled_by(wedding.outfits.size, id => {
+    outfit = wedding.outfits[id]
+    var turn: Turn = outfit.from
+    for above in wedding.outfits[..id] { turn = max(turn, above.from + outfit.change) }
+    turn
+  })
+
   rosters = Rosters.of(wedding)
-  Problem { wedding, needs, wanted, rosters, overlaps: Overlaps.of(rosters, needs.size) }
+  Problem { wedding, turns, needs, wanted, rosters, overlaps: Overlaps.of(rosters, needs.size) }
 }
 
 // Where a running order has got to. There's no photo before the first.
@@ -37,7 +45,7 @@ pub fn Problem.opening(self) -> Position {
 
 pub inline fn Problem.slot_after(self, before: Position, photo: PhotoId) -> Slot? {
   shared = if before.photo is some(previous) { @overlaps.shared(previous, photo) } else { 0 }
-  timing.next_slot(@wedding, before.slot, @needs[photo], shared)
+  timing.next_slot(@wedding, @turns, before.slot, @needs[photo], shared)
 }
 
 // Lower is better, and each field only settles a tie in those before it.

@@ -6,14 +6,14 @@ import ./rosters { Overlaps, Rosters, many }
 import ./rules
 import ./times { Seconds, last_time }
 import ./timetable { Scene }
-import ./timing { Needs, Slot, longest_hold }
+import ./timing { Needs, Slot, Turn, longest_hold }
 import ./wedding { PhotoId, Wedding }
 
 // A Time or some Seconds, in half the space.
 pub type ShortTime = i32 where 0 <= it <= last_time
 
 // An OutfitId plus 1. Before the first photo it's 0, so that photo is timed as a change of outfit,
-// which is when an outfit's `from` matters. The change into the first outfit takes no time.
+// which is when an outfit's turn matters. The change into the first outfit takes no time.
 pub type OutfitNumber = u32
 
 // `wanted` has the photos that might fit.
@@ -22,6 +22,7 @@ pub type Problem {
   pose: Seconds,
   step: Seconds,
   outfits: List<Hours>,  // by number
+  turns: List<Turn>,
   pub readonly needs: List<Needs>,
   pub readonly jobs: List<Job>,
   pub readonly wanted: List<PhotoId>,
@@ -30,13 +31,13 @@ pub type Problem {
 }
   claim @overlaps.wedding == @wedding and @rosters.wedding == @wedding
   claim @pose == @wedding.settings.pose and @step == @wedding.settings.step
-  claim has_hours(@wedding, @outfits)
+  claim has_hours(@wedding, @outfits) and timing.are_turns(@wedding, @turns)
   claim @needs.size == @wedding.photos.size and @jobs.size == @wedding.photos.size
   claim every photo, needs in @needs { is_needs_of(@wedding, photo, needs) }
   claim every photo, job in @jobs { job.photo == photo and is_job(@wedding, job) }
   claim every photo: PhotoId { @wanted.count_of(photo) == Int(is_wanted(@wedding, photo)) }
 
-pub data Hours { change: ShortTime = 0, from: ShortTime = 0, until: ShortTime = 0 }
+pub data Hours { change: ShortTime = 0, turn: i32 = 0, until: ShortTime = 0 }
 
 // A photo and its Needs, in narrow numbers.
 pub data Job {
@@ -55,10 +56,11 @@ pub fn Problem.of(wedding: Wedding) -> Problem {
   proved require rules.is_valid(wedding)
   claim result.wedding == wedding
 
+  turns = timing.turns_of(wedding)
   var outfits: List<Hours> = [Hours {}]
   for id, outfit in wedding.outfits {
     change = if id == 0 { 0 } else { outfit.change }
-    outfits.push(Hours { change: i32(change), from: i32(outfit.from), until: i32(outfit.until) })
+    outfits.push(Hours { change: i32(change), turn: i32(turns[id]), until: i32(outfit.until) })
   }
 
   needs = wedding.photos.map(photo => timing.needs_of(wedding, photo))
@@ -84,6 +86,7 @@ pub fn Problem.of(wedding: Wedding) -> Problem {
     pose: wedding.settings.pose,
     step: wedding.settings.step,
     outfits,
+    turns,
     needs,
     jobs,
     wanted,
@@ -131,7 +134,7 @@ pub inline fn Problem.time(self, stage: Stage, job: Job) -> Timing? {
   shared = Int(@overlaps.shared_up_to_many(stage.photo, job.photo))
   before = Int(stage.taken)
   is_change = outfit != stage.outfit
-  ready = Int(max(job.opens, hours.from))
+  ready = Int(max(job.opens, hours.turn))
   staying = if is_change | (ready > before + longest_hold) { 0 } else { shared }
   changed = before + (if is_change { Int(hours.change) } else { 0 })
   cleared = changed + @step * (Int(stage.headcount) - staying)
@@ -148,7 +151,7 @@ pub inline fn Problem.time(self, stage: Stage, job: Job) -> Timing? {
 
     // A later outfit only helps if it's this one's hours that are in the way.
     if outfit == job.last_outfit { return none }
-    if taken > job.closes and hours.from <= before and not is_change { return none }
+    if taken > job.closes and hours.turn <= before and not is_change { return none }
   }
 
   @time_in_full(stage.photo, stage.headcount, stage.outfit, stage.taken, job.photo)
@@ -206,7 +209,8 @@ fn Problem.time_in_full(
   prove @needs[photo].headcount == @jobs[photo].headcount
   prove @needs[photo].last_outfit + 1 == @jobs[photo].last_outfit
   before = Slot { outfit: max(outfit, 1) - 1, called: taken, taken, headcount, staying: 0 }
-  slot = try timing.next_slot(@wedding, before, @needs[photo], @overlaps.shared(previous, photo))
+  slot =
+    try timing.next_slot(@wedding, @turns, before, @needs[photo], @overlaps.shared(previous, photo))
   Timing {
     outfit: u32(slot.outfit + 1),
     taken: i32(slot.taken),

@@ -8,7 +8,7 @@ test "the quick way to time a photo agrees with the plain one" (seed: u32, picks
     photo = pick % 10
     next_people = Set.of(wedding.photos[photo].people)
     shared = people.intersection(next_people).size
-    next = timing.next_slot(wedding, slot, problem.needs[photo], shared)
+    next = timing.next_slot(wedding, timing.turns_of(wedding), slot, problem.needs[photo], shared)
     (before, job) = (stage, problem.jobs[photo])
     expect (problem.time(before, job) is not none) == (next is not none)
     slot = next else continue

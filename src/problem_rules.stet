@@ -5,7 +5,7 @@ part of problem
 spec fn has_hours(wedding: Wedding, hours: [Hours]) -> Bool {
   hours.size == wedding.outfits.size + 1 and every number in 1..hours.size {
     outfit = wedding.outfits[number - 1]
-    hours[number].from == outfit.from
+    hours[number].turn == timetable.turn(wedding, number - 1)
       and hours[number].until == outfit.until
       and hours[number].change == if number == 1 { 0 } else { outfit.change }
   }
@@ -55,7 +55,7 @@ pub spec fn is_stage(wedding: Wedding, stage: Stage) -> Bool {
     } else {
       stage.photo < wedding.photos.size
         and stage.outfit <= wedding.outfits.size
-        and wedding.outfits[stage.outfit - 1].from <= stage.taken
+        and timetable.turn(wedding, stage.outfit - 1) <= stage.taken
     }
 }
 
@@ -82,7 +82,7 @@ pub spec fn keeps_gap(
 
   every taken in earliest..=latest {
     if worn == 0
-        or (worn <= wedding.outfits.size and wedding.outfits[worn - 1].from <= taken - gap) {
+        or (worn <= wedding.outfits.size and timetable.turn(wedding, worn - 1) <= taken - gap) {
       timetable.next(
         wedding,
         Scene { photo: before, outfit: max(Int(worn), 1) - 1, taken: taken - gap },

@@ -85,7 +85,9 @@ fn obstacle_to(wedding: Wedding, id: PhotoId) -> Obstacle {
   length = wedding.settings.step * needs.headcount + wedding.settings.pose
   if needs.closes < needs.opens { return :no_such_time }
   if needs.closes < needs.opens + length { return :too_brief(length) }
-  slot = timing.next_slot(wedding, timing.opening(wedding), needs, 0) else return :outfit_hours
+  turns = timing.turns_of(wedding)
+  slot =
+    timing.next_slot(wedding, turns, timing.opening(wedding), needs, 0) else return :outfit_hours
 
   // This slot is the one that shows that it would fit alone.
   prove rules.suits_alone(wedding, id, slot)

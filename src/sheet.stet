@@ -173,9 +173,11 @@ fn slot_after(wedding: Wedding, bookings: [Booking], id: PhotoId) -> Slot? {
   photo = wedding.photos[id]
   if photo.people.is_empty() { return none }
   needs = timing.needs_of(wedding, photo)
-  last = bookings.last() else return timing.next_slot(wedding, timing.opening(wedding), needs, 0)
+  turns = timing.turns_of(wedding)
+  last =
+    bookings.last() else return timing.next_slot(wedding, turns, timing.opening(wedding), needs, 0)
   newcomers = without(photo.people, wedding.photos[last.photo].people)
-  timing.next_slot(wedding, last.slot, needs, photo.people.size - newcomers.size)
+  timing.next_slot(wedding, turns, last.slot, needs, photo.people.size - newcomers.size)
 }
 
 fn add_calls(wedding: Wedding, bookings: [Booking]) -> List<Shot> {

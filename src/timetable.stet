@@ -3,7 +3,7 @@
 import ./overlap { people_of, shared }
 import ./rules
 import ./timing { longest_hold }
-import ./wedding { GuestId, Guest, PhotoId, Wedding }
+import ./wedding { GuestId, Guest, Outfit, PhotoId, Wedding }
 
 // The stage as a photo is taken.
 pub spec data Scene { photo: Int, outfit: Int, taken: Int }
@@ -50,11 +50,33 @@ pub spec fn allows(wedding: Wedding, photo: Int, outfit: Int) -> Bool {
     and if wedding.photos[photo].outfit is some(asked) { outfit == asked }
 }
 
-// When the photo's people are all there, and the outfit's hours have begun.
+pub spec fn latest_from(outfits: [Outfit]) -> Int {
+  claim every outfit in outfits { outfit.from <= result }
+  claim if outfits.is_empty() {
+    result == 0
+  } else {
+    any outfit in outfits { outfit.from == result }
+  }
+
+  last = outfits.last() else return 0
+  max(latest_from(outfits[..outfits.size - 1]), last.from)
+}
+
+// An outfit's turn comes at its `from`, or once there's been time to change into it after the
+// `from` of every outfit above it, whichever is later.
+pub spec fn turn(wedding: Wedding, outfit: Int) -> Int {
+  require 0 <= outfit < wedding.outfits.size
+
+  own = wedding.outfits[outfit]
+  if outfit == 0 { return own.from }
+  max(own.from, latest_from(wedding.outfits[..outfit]) + own.change)
+}
+
+// When the photo's people are all there, and the outfit's turn has come.
 pub spec fn ready(wedding: Wedding, photo: Int, outfit: Int) -> Int {
   require 0 <= outfit < wedding.outfits.size
 
-  max(opens(wedding, people_of(wedding, photo)), wedding.outfits[outfit].from)
+  max(opens(wedding, people_of(wedding, photo)), turn(wedding, outfit))
 }
 
 pub spec fn deadline(wedding: Wedding, photo: Int, outfit: Int) -> Int {

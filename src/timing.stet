@@ -1,5 +1,5 @@
 // When a photo can be taken, given the one before it. The search and the call sheet both ask here.
-import ./times { Seconds, Time }
+import ./times { Seconds, Time, last_time }
 import ./timetable
 import ./wedding { OutfitId, Photo, Wedding }
 
@@ -46,6 +46,29 @@ pub fn needs_of(wedding: Wedding, photo: Photo) -> Needs {
   }
 }
 
+// When an outfit can first be called. A late `from` and a long change can put it after any Time.
+pub type Turn = Int where 0 <= it <= 2 * last_time
+
+pub spec fn are_turns(wedding: Wedding, turns: [Turn]) -> Bool {
+  turns.size == wedding.outfits.size
+    and every id in 0..turns.size { turns[id] == timetable.turn(wedding, id) }
+}
+
+// An outfit waits for the `from` of every one above it, even those that the couple skip.
+pub fn turns_of(wedding: Wedding) -> List<Turn> {
+  claim are_turns(wedding, result)
+
+  var turns = List<Turn>(), latest_from: Time = 0
+  for id, outfit in wedding.outfits {
+    invariant latest_from == timetable.latest_from(wedding.outfits[..id])
+
+    turns.push(if id == 0 { outfit.from } else { max(outfit.from, latest_from + outfit.change) })
+    latest_from = max(latest_from, outfit.from)
+  }
+
+  turns
+}
+
 // A photo's people are called in at `called`, and those who aren't in the next one step out at
 // `taken`. `staying` of them were already there from the photo before.
 pub data Slot { outfit: OutfitId, called: Time, taken: Time, headcount: Size, staying: Size }
@@ -58,14 +81,21 @@ pub fn opening(wedding: Wedding) -> Slot {
 
 // Returns the slot that a photo gets if it follows `before`, with which it has `shared` people in
 // common, or none if it doesn't fit. The couple only change if the photo needs them to.
-pub inline fn next_slot(wedding: Wedding, before: Slot, needs: Needs, shared: Size) -> Slot? {
+pub inline fn next_slot(
+  wedding: Wedding,
+  turns: [Turn],
+  before: Slot,
+  needs: Needs,
+  shared: Size,
+) -> Slot? {
+  proved require are_turns(wedding, turns)
   require shared <= before.headcount, shared <= needs.headcount
 
   step = wedding.settings.step
   for id in max(before.outfit, needs.first_outfit)..=needs.last_outfit {
     outfit = wedding.outfits[id]
     is_change = id != before.outfit
-    ready = max(needs.opens, outfit.from)
+    ready = max(needs.opens, turns[id])
     staying = if is_change or ready > before.taken + longest_hold { 0 } else { shared }
     cleared = before.taken + step * (before.headcount - staying)
     called = max(ready, if is_change { cleared + outfit.change } else { cleared })

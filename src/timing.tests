@@ -16,7 +16,7 @@ fn second_slot(obi: Str, first_outfit: Str, second_outfit: Str, photo: Str) -> T
     """)
   before = Slot { outfit: 0, called: 47_160, taken: 47_400, headcount: 2, staying: 0 }
   needs = needs_of(wedding, wedding.photos[0])
-  slot = next_slot(wedding, before, needs, 1) else return "doesn't fit"
+  slot = next_slot(wedding, turns_of(wedding), before, needs, 1) else return "doesn't fit"
   outfit = wedding.outfits[slot.outfit].name
   "{times.show(slot.called)} to {times.show(slot.taken)} in {outfit}, {slot.staying} staying"
 }
@@ -47,6 +47,7 @@ test "an earlier outfit isn't put on again" {
     "start 13:00\nguest Ada\noutfit A\noutfit B; change 1m\nphoto P; with Ada; outfit A"
   )
   needs = needs_of(wedding, wedding.photos[0])
-  expect next_slot(wedding, opening(wedding), needs, 0) is not none
-  expect next_slot(wedding, Slot { ..opening(wedding), outfit: 1 }, needs, 0) is none
+  turns = turns_of(wedding)
+  expect next_slot(wedding, turns, opening(wedding), needs, 0) is not none
+  expect next_slot(wedding, turns, Slot { ..opening(wedding), outfit: 1 }, needs, 0) is none
 }

@@ -7,7 +7,7 @@ spec fn moved_by(stage: Stage, shift: Int) -> Scene {
 
 spec fn is_in_hours(wedding: Wedding, stage: Stage, shift: Int) -> Bool {
   1 <= stage.outfit <= wedding.outfits.size
-    and wedding.outfits[stage.outfit - 1].from <= stage.taken + shift
+    and timetable.turn(wedding, stage.outfit - 1) <= stage.taken + shift
 }
 
 proof fn goes_on(wedding: Wedding, start: Scene, photos: [PhotoId], from: Int, at: Int, to: Int) {

@@ -29,7 +29,7 @@ proof fn is_timed_in_first_outfit(wedding: Wedding, stage: Stage, job: Job, timi
 
   require timing.earliest >= gap - change + job.opens
   require timing.outfit == stage.outfit
-    or timing.earliest >= gap - change + wedding.outfits[outfit].from
+    or timing.earliest >= gap - change + timetable.turn(wedding, outfit)
 
   claim is_timing(wedding, stage, job, timing)
 
@@ -40,7 +40,7 @@ proof fn is_timed_in_first_outfit(wedding: Wedding, stage: Stage, job: Job, timi
   takes_first_choice(wedding, before, job.photo, outfit)
   if timing.earliest <= timing.taken {
     prove every taken in Int(timing.earliest)..=Int(timing.latest) {
-      if stage.outfit == 0 or wedding.outfits[stage.outfit - 1].from <= taken - gap {
+      if stage.outfit == 0 or timetable.turn(wedding, stage.outfit - 1) <= taken - gap {
         timetable.next(wedding, Scene { ..before, taken: taken - gap }, job.photo)
           == Scene { photo: job.photo, outfit, taken }
       }
@@ -66,7 +66,7 @@ pub proof fn at_any_time(
 ) {
   require keeps_gap(wedding, before, worn, photo, outfit, gap, earliest, latest),
     earliest <= taken <= latest
-  require 1 <= worn <= wedding.outfits.size, wedding.outfits[worn - 1].from <= taken - gap
+  require 1 <= worn <= wedding.outfits.size, timetable.turn(wedding, worn - 1) <= taken - gap
   claim timetable.next(
     wedding,
     Scene { photo: before, outfit: worn - 1, taken: taken - gap },
