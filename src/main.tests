@@ -191,3 +191,102 @@ test "an outfit whose turn comes after its `until` only loses its photos" with s
     """
   expect_sheet(file, printed)
 }
+
+test "a group stays for a guest who arrives just as the stage would have cleared" with scenarios {
+  file = """
+    start 14:00
+    step 60s
+    circle Kin
+    guest Ada; in Kin
+    guest Obi; in Kin
+    guest Ngozi; in Kin
+    guest Emeka; in Kin
+    guest Chidi; in Kin
+    guest Bisi; in Kin
+    guest Mama; elder; leaves 14:08
+    guest Senator; arrives 14:15; leaves 14:18
+    photo With Mama; with Kin, Mama
+    photo With the Senator; with Kin, Senator
+    """
+  printed = """
+    Photos scheduled: 2 of 2, from 14:00 to 14:17
+    Steps in or out: 16
+    Average wait for elders: 8 min
+    Average wait for other guests: 15 min
+
+    CALL SHEET
+
+    1. With Mama
+      14:00  Step in: Ada, Obi, Ngozi, Emeka, Chidi, Bisi, Mama
+      14:08  Take the photo, with 7 people
+             Step out, free to go: Mama
+
+    2. With the Senator
+      14:15  Step in: Senator
+      14:17  Take the photo, with 7 people
+             Step out, free to go: Ada, Obi, Ngozi, Emeka, Chidi, Bisi, Senator
+
+    RELEASE TIMES
+
+      14:17  Ada, after photo 2
+      14:17  Obi, after photo 2
+      14:17  Ngozi, after photo 2
+      14:17  Emeka, after photo 2
+      14:17  Chidi, after photo 2
+      14:17  Bisi, after photo 2
+      14:08  Mama (elder), after photo 1
+      14:17  Senator, after photo 2
+
+    """
+  expect_sheet(file, printed)
+}
+
+test "a group steps out for a guest who arrives any later than that" with scenarios {
+  file = """
+    start 14:00
+    step 60s
+    circle Kin
+    guest Ada; in Kin
+    guest Obi; in Kin
+    guest Ngozi; in Kin
+    guest Emeka; in Kin
+    guest Chidi; in Kin
+    guest Bisi; in Kin
+    guest Mama; elder; leaves 14:08
+    guest Senator; arrives 14:16
+    photo With Mama; with Kin, Mama
+    photo With the Senator; with Kin, Senator
+    """
+  printed = """
+    Photos scheduled: 2 of 2, from 14:00 to 14:24
+    Steps in or out: 28
+    Average wait for elders: 8 min
+    Average wait for other guests: 22 min
+
+    CALL SHEET
+
+    1. With Mama
+      14:00  Step in: Ada, Obi, Ngozi, Emeka, Chidi, Bisi, Mama
+      14:08  Take the photo, with 7 people
+             Step out, stay close: Ada, Obi, Ngozi, Emeka, Chidi, Bisi
+             Step out, free to go: Mama
+
+    2. With the Senator
+      14:16  Step in: Ada, Obi, Ngozi, Emeka, Chidi, Bisi, Senator
+      14:24  Take the photo, with 7 people
+             Step out, free to go: Ada, Obi, Ngozi, Emeka, Chidi, Bisi, Senator
+
+    RELEASE TIMES
+
+      14:24  Ada, after photo 2
+      14:24  Obi, after photo 2
+      14:24  Ngozi, after photo 2
+      14:24  Emeka, after photo 2
+      14:24  Chidi, after photo 2
+      14:24  Bisi, after photo 2
+      14:08  Mama (elder), after photo 1
+      14:24  Senator, after photo 2
+
+    """
+  expect_sheet(file, printed)
+}
