@@ -1,5 +1,7 @@
 // The terms in which the sheet's claims are stated. None of this is built into the program.
+import ./overlap { people_of }
 import ./sheet { Sheet, Shot }
+import ./timetable
 import ./timing { Slot }
 import ./wedding { Guest, GuestId, OutfitId, Wedding }
 
@@ -114,6 +116,20 @@ pub spec fn has_sensible_calls(shots: [Shot], at: Int) -> Bool {
 pub spec fn clears_stage_when_due(shots: [Shot], at: Int) -> Bool {
   if 0 <= at < shots.size - 1 and shots[at + 1].slot.outfit == shots[at].slot.outfit { return true }
   every guest: GuestId { not stays_on_stage(shots, at, guest) }
+}
+
+// Someone who is in both shots steps out between them just if the outfit changes, or a guest for the
+// second is over five minutes away, and still wouldn't be there once everyone had stepped out.
+pub spec fn holds_stage_when_due(wedding: Wedding, first: Shot, second: Shot) -> Bool {
+  emptied = first.slot.taken + wedding.settings.step * people_of(wedding, first.photo).size
+  ready = timetable.opens(wedding, people_of(wedding, second.photo))
+  must_clear = first.slot.outfit != second.slot.outfit
+    or (ready > first.slot.taken + 5 * 60 and ready > emptied)
+  every guest: GuestId {
+    if is_requested(wedding, first, guest) and is_requested(wedding, second, guest) {
+      first.step_out.has(guest) == must_clear
+    }
+  }
 }
 
 pub spec fn is_requested(wedding: Wedding, shot: Shot, guest: GuestId) -> Bool {

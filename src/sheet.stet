@@ -70,6 +70,19 @@ pub fn build(wedding: Wedding, order: [PhotoId]) -> Sheet {
   claim every at in 0..result.shots.size { rules.has_sensible_calls(result.shots, at) }
   claim every at in 0..result.shots.size { rules.clears_stage_when_due(result.shots, at) }
 
+  // Those who are in the next photo stay for it, unless there's a change or a long wait.
+  claim every at in 1..result.shots.size {
+    rules.holds_stage_when_due(wedding, result.shots[at - 1], result.shots[at])
+  }
+
+  // Unless the outfit changes, nobody is sent off the stage and straight back on.
+  claim every at in 1..result.shots.size {
+    (before, shot) = (result.shots[at - 1], result.shots[at])
+    before.slot.outfit != shot.slot.outfit
+      or rules.cleared(wedding, before) < shot.slot.called
+      or every guest in shot.step_in { not before.step_out.has(guest) }
+  }
+
   // Nobody is released while a photo still needs them.
   claim result.last_shots.size == wedding.guests.size
   claim every at in 0..result.shots.size {

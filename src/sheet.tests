@@ -1,6 +1,6 @@
 import ./reader
 import ./samples
-import ./wedding { Outfit }
+import ./wedding { Guest, Outfit, Photo, Settings }
 
 const small = """
   start 13:00
@@ -74,4 +74,32 @@ test "a photo is called as soon as its outfit's turn has come, and no sooner" (
   for above in wedding.outfits[..asked] { turn = max(turn, above.from + outfit.change) }
   calls = build(wedding, [0]).shots.map(shot => Int(shot.slot.called))
   expect if turn < 48 * 3600 { calls == [turn] } else { calls.is_empty() }
+}
+
+// The first photo has those who are leaving and those who are in both. The second has a late guest.
+test "those in the next photo only step out for a change or a long wait" (
+  leaving: u8,
+  in_both: u8,
+  step: u8,
+  seconds_away: u16,
+) {
+  (gone, headcount) = (Size(leaving % 20), Size(leaving % 20 + in_both % 20 + 1))
+  limit = max(300, headcount * step)
+  (away, outfit) = (each(Int(seconds_away), limit - 1, limit, limit + 1), each(0, 1))
+  everyone = List.filled_by(headcount + 1, id => GuestId(id))
+  var wedding = Wedding {
+    settings: Settings { start: 0, step },
+    guests: List.filled(everyone.size, Guest { name: "" }),
+    outfits: List.filled(2, Outfit { name: "" }),
+    photos: [
+      Photo { title: "First", people: copy everyone[..headcount] },
+      Photo { title: "Second", people: copy everyone[gone..], outfit },
+    ],
+  }
+
+  wedding.guests[headcount].arrives = build(wedding, [0]).shots[0].slot.taken + away
+  [first, second] = build(wedding, [0, 1]).shots else panic("both photos fit")
+  is_held = outfit == 0 and away <= limit
+  expect first.step_out == everyone[..if is_held { gone } else { headcount }]
+  expect second.step_in == everyone[if is_held { headcount } else { gone }..]
 }
