@@ -1,10 +1,6 @@
 # Notes
 
 ## Open questions
-- **Should a large group stay on the stage for more than five minutes?** For now it doesn't. If 200
-  people are in two photos, and a guest for the second is seven minutes away, all 200 step out and
-  straight back in. That takes 20 minutes, and can lose the photo. The alternative is to hold them
-  whenever that's quicker.
 - **Should likely slips in the file get a warning?** For now these are taken as written. With a start
   of 22:00, `arrives 00:30` (for 24:30) means that the guest is there already, so they're called too
   early. `guest Mama leaves 14:30`, with no `;`, is all a name. A photo `with Couple, Old Boys` is of
@@ -20,6 +16,8 @@
 5. Nobody is released while a photo still needs them.
 6. A mistyped name is reported, and never quietly changes who is in a photo.
 7. No photo is called before its outfit's turn has come, or taken after the `until` that we wrote.
+8. Unless the outfit changes, nobody who is needed in the next photo steps out when it would be ready
+   by the time the stage had cleared.
 
 ## Other rules
 - When the photos can't all fit, the order with the most photos wins, and then the one with the
@@ -29,7 +27,8 @@
 - Nothing is taken during an outfit change, even a photo without the couple.
 - Exclusion wins, even over a guest who is included by name.
 - People step out as soon as a photo is taken, unless they're in the next one. Everyone steps out for
-  an outfit change, or if a guest or the outfit for the next photo is more than five minutes away.
+  an outfit change, or if the next photo won't be ready within five minutes, or within the time that
+  they'd all take to step out, whichever is longer. Exactly that long counts as within.
 - A photo may be taken at the very moment that one of its guests leaves.
 - A guest with no `arrives` or `leaves` is there throughout, and waits from the start or from
   arriving, whichever is later.

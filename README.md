@@ -106,13 +106,15 @@ library's comparing and splitting of names return.
   counted in seconds, and a printed call can be up to 59 seconds early.
 - Following the calls gives each photo exactly its people. Those who step in were off the stage,
   those who step out were on it, and it's empty for a change and at the end.
+- Those who are in the next photo stay on the stage, unless the outfit changes, or one of its guests is
+  over five minutes away and wouldn't be there by the time that everyone had stepped out.
 - Everyone who is photographed is released after their own last photo, and no earlier.
 
 **What's left out, and why** (src/search.stet, src/reasons.stet)
 - A photo that has people is only left out if there's no place in the final order where it and all
   the others would fit. So if any photo fits by itself, the sheet isn't empty. Another order might fit
   more, and so might other timing: src/timetable.stet never has the couple change before a photo needs
-  it, or keeps people on the stage for a guest who is over five minutes away.
+  it, or keeps people on the stage for longer than is said above.
 - The reason that's chosen is true: the guests are never there together, or not for long enough from
   an empty stage, or the outfits' hours and changes don't allow it, or else it would fit by itself.
   The guests that it names are the last to arrive and the first to leave. Putting that into words is

@@ -115,6 +115,13 @@ test "after any changes, a plan's times and score are those of its sheet" (seed:
   try_changes(samples.random_wedding(seed, 8, 10), seed, 30)
 }
 
+test "times and steps are right when groups are held for over five minutes" (seed: u32) {
+  var wedding = samples.random_wedding(seed, 12, 10)
+  for edit guest in wedding.guests { guest.leaves = 48 * 3600 }
+  wedding.settings.step = 150
+  try_changes(wedding, seed, 30)
+}
+
 test "scores are right when the elders and the others each fill several vectors" (seed: u32) {
   var wedding = samples.random_wedding(seed, 1200, 6)
   for edit guest in wedding.guests { (guest.arrives, guest.leaves) = (0, 48 * 3600) }

@@ -135,7 +135,8 @@ pub inline fn Problem.time(self, stage: Stage, job: Job) -> Timing? {
   before = Int(stage.taken)
   is_change = outfit != stage.outfit
   ready = Int(max(job.opens, hours.turn))
-  staying = if is_change | (ready > before + longest_hold) { 0 } else { shared }
+  held_until = before + longest_hold(@step, stage.headcount)
+  staying = if is_change | (ready > held_until) { 0 } else { shared }
   changed = before + (if is_change { Int(hours.change) } else { 0 })
   cleared = changed + @step * (Int(stage.headcount) - staying)
   taken = max(ready, cleared) + @step * (Int(job.headcount) - staying) + @pose

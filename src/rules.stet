@@ -118,8 +118,8 @@ pub spec fn clears_stage_when_due(shots: [Shot], at: Int) -> Bool {
   every guest: GuestId { not stays_on_stage(shots, at, guest) }
 }
 
-// Someone who is in both shots steps out between them just if the outfit changes, or a guest for the
-// second is over five minutes away, and still wouldn't be there once everyone had stepped out.
+// Someone who is in both shots steps out between them just if the outfit changes, or a guest for
+// the second is over five minutes away, and still wouldn't be there once everyone had stepped out.
 pub spec fn holds_stage_when_due(wedding: Wedding, first: Shot, second: Shot) -> Bool {
   emptied = first.slot.taken + wedding.settings.step * people_of(wedding, first.photo).size
   ready = timetable.opens(wedding, people_of(wedding, second.photo))
@@ -130,6 +130,12 @@ pub spec fn holds_stage_when_due(wedding: Wedding, first: Shot, second: Shot) ->
       first.step_out.has(guest) == must_clear
     }
   }
+}
+
+pub spec fn sends_off_and_straight_back(wedding: Wedding, first: Shot, second: Shot) -> Bool {
+  first.slot.outfit == second.slot.outfit
+    and second.slot.called <= cleared(wedding, first)
+    and any guest in first.step_out { is_requested(wedding, second, guest) }
 }
 
 pub spec fn is_requested(wedding: Wedding, shot: Shot, guest: GuestId) -> Bool {

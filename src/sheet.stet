@@ -77,10 +77,7 @@ pub fn build(wedding: Wedding, order: [PhotoId]) -> Sheet {
 
   // Unless the outfit changes, nobody is sent off the stage and straight back on.
   claim every at in 1..result.shots.size {
-    (before, shot) = (result.shots[at - 1], result.shots[at])
-    before.slot.outfit != shot.slot.outfit
-      or rules.cleared(wedding, before) < shot.slot.called
-      or every guest in shot.step_in { not before.step_out.has(guest) }
+    not rules.sends_off_and_straight_back(wedding, result.shots[at - 1], result.shots[at])
   }
 
   // Nobody is released while a photo still needs them.
@@ -93,6 +90,13 @@ pub fn build(wedding: Wedding, order: [PhotoId]) -> Sheet {
   claim rules.releases_after_own_photo(wedding, result.shots, result.last_shots)
 
   shots = add_calls(wedding, book(wedding, order))
+  prove every at in 1..shots.size {
+    rules.holds_stage_when_due(wedding, shots[at - 1], shots[at])
+      and not rules.sends_off_and_straight_back(wedding, shots[at - 1], shots[at])
+  } by {
+    holds_stage(wedding, shots[at - 1], shots[at])
+  }
+
   Sheet { shots, unscheduled: left_out(wedding, shots), last_shots: last_shots(wedding, shots) }
 }
 
@@ -144,19 +148,19 @@ fn book(wedding: Wedding, order: [PhotoId]) -> List<Booking> {
   bookings
 }
 
-// The slot allows for the steps of all but those who stay, and they're in both photos.
+// The slot allows for the steps of all but those who stay, who are as many as the timetable says.
 spec fn leaves_time(wedding: Wedding, previous: Booking?, photo: PhotoId, slot: Slot) -> Bool {
   step = wedding.settings.step
   slot.headcount == people_of(wedding, photo).size
+    and slot.outfit < wedding.outfits.size
     and slot.taken == slot.called + step * (slot.headcount - slot.staying) + wedding.settings.pose
     and match previous {
       none => slot.staying == 0 and rules.can_follow(wedding, 0, wedding.settings.start, slot)
       some(last) => {
         cleared = last.slot.taken + step * (last.slot.headcount - slot.staying)
         rules.can_follow(wedding, last.slot.outfit, cleared, slot)
-          and (slot.staying == 0
-            or (slot.outfit == last.slot.outfit
-              and slot.staying == overlap.shared(wedding, last.photo, photo)))
+          and slot.staying
+            == timetable.staying(wedding, scene_of(wedding, last), photo, slot.outfit)
       }
     }
 }
@@ -217,7 +221,38 @@ fn add_calls(wedding: Wedding, bookings: [Booking]) -> List<Shot> {
     result[at - 1].step_out.size == result[at - 1].slot.headcount - result[at].slot.staying
   }
 
+  claim every at in 1..result.size { steps_out_as_timed(wedding, result[at - 1], result[at]) }
+
   List.filled_by(bookings.size, at => shot_at(wedding, bookings, at))
+}
+
+// Those who are in both shots stay just if the timetable has anyone stay.
+spec fn steps_out_as_timed(wedding: Wedding, first: Shot, second: Shot) -> Bool {
+  opaque
+
+  before = Scene { photo: first.photo, outfit: first.slot.outfit, taken: first.slot.taken }
+  second.slot.outfit < wedding.outfits.size
+    and second.slot.staying == timetable.staying(wedding, before, second.photo, second.slot.outfit)
+    and first.step_out.size <= people_of(wedding, first.photo).size
+    and every guest: GuestId {
+      first.step_out.has(guest)
+        == (rules.is_requested(wedding, first, guest)
+          and not (second.slot.staying > 0 and rules.is_requested(wedding, second, guest)))
+    }
+}
+
+// The outfit's turn came before the first shot, so only a guest can keep the second waiting.
+proof fn holds_stage(wedding: Wedding, first: Shot, second: Shot) {
+  require rules.suits(wedding, first.photo, first.slot),
+    rules.suits(wedding, second.photo, second.slot)
+  require steps_out_as_timed(wedding, first, second)
+  claim rules.holds_stage_when_due(wedding, first, second)
+  claim not rules.sends_off_and_straight_back(wedding, first, second)
+
+  prove timetable.turn(wedding, first.slot.outfit) <= first.slot.taken
+  prove timetable.opens(wedding, people_of(wedding, second.photo)) <= second.slot.called
+  prove rules.cleared(wedding, first)
+    <= first.slot.taken + wedding.settings.step * people_of(wedding, first.photo).size
 }
 
 fn shot_at(wedding: Wedding, bookings: [Booking], at: Size) -> Shot {

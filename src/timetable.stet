@@ -2,7 +2,7 @@
 // and the tuned search are each proved against this. None of it is built into the program.
 import ./overlap { people_of, shared }
 import ./rules
-import ./timing { longest_hold }
+import ./timing { usual_hold }
 import ./wedding { GuestId, Guest, Outfit, PhotoId, Wedding }
 
 // The stage as a photo is taken.
@@ -88,7 +88,9 @@ pub spec fn deadline(wedding: Wedding, photo: Int, outfit: Int) -> Int {
 pub spec fn staying(wedding: Wedding, before: Scene, photo: Int, outfit: Int) -> Int {
   require 0 <= outfit < wedding.outfits.size
 
-  is_held = outfit == before.outfit and ready(wedding, photo, outfit) <= before.taken + longest_hold
+  wait = ready(wedding, photo, outfit) - before.taken
+  stepping_out = wedding.settings.step * people_of(wedding, before.photo).size
+  is_held = outfit == before.outfit and (wait <= usual_hold or wait <= stepping_out)
   if is_held { shared(wedding, before.photo, photo) } else { 0 }
 }
 

@@ -3,8 +3,13 @@ import ./times { Seconds, Time, last_time }
 import ./timetable
 import ./wedding { OutfitId, Photo, Wedding }
 
-// Nobody is kept on the stage if the next photo can't be called within this time.
-pub const longest_hold: Seconds = 5 * 60
+pub const usual_hold: Seconds = 5 * 60
+
+// Nobody is kept on the stage if the next photo can't be called within this time. A group that
+// would take longer than usual to step out is held for that long.
+pub inline fn longest_hold(step: Seconds, headcount: Size) -> Int {
+  max(usual_hold, step * headcount)
+}
 
 // A photo can't be called before `opens`, and has to be taken by `closes`, in one of the outfits
 // from `first_outfit` to `last_outfit`.
@@ -92,11 +97,12 @@ pub inline fn next_slot(
   require shared <= before.headcount, shared <= needs.headcount
 
   step = wedding.settings.step
+  held_until = before.taken + longest_hold(step, before.headcount)
   for id in max(before.outfit, needs.first_outfit)..=needs.last_outfit {
     outfit = wedding.outfits[id]
     is_change = id != before.outfit
     ready = max(needs.opens, turns[id])
-    staying = if is_change or ready > before.taken + longest_hold { 0 } else { shared }
+    staying = if is_change or ready > held_until { 0 } else { shared }
     cleared = before.taken + step * (before.headcount - staying)
     called = max(ready, if is_change { cleared + outfit.change } else { cleared })
     taken = called + step * (needs.headcount - staying) + wedding.settings.pose

@@ -24,7 +24,7 @@ fn second_slot(obi: Str, first_outfit: Str, second_outfit: Str, photo: Str) -> T
 test second_slot {
   "", "", "", ""                          => "13:11 to 13:14 in Aso-oke, 1 staying"
 
-  // The stage is only held for five minutes.
+  // The stage is only held for five minutes, since these two would step out in less.
   "arrives 13:15", "", "", ""             => "13:15 to 13:18 in Aso-oke, 1 staying"
   "arrives 13:16", "", "", ""             => "13:16 to 13:20 in Aso-oke, 0 staying"
 
