@@ -290,3 +290,37 @@ test "a group steps out for a guest who arrives any later than that" with scenar
     """
   expect_sheet(file, printed)
 }
+
+fn expect_mistake(file: Str, message: Str) {
+  refusal = CommandResult { exit_code: 1, stderr: "photo-order: {message}\n" }
+  with_tool(() => { expect run_command("", input: file) == refusal })
+}
+
+test "a time that's part of a guest's name is a mistake" with scenarios {
+  file = """
+    start 15:00
+    circle Kin
+    guest Ada; in Kin
+    guest Mama leaves 14:30; in Kin
+    photo Family; with Kin
+    """
+  expect_mistake(
+    file,
+    "line 4: the guest's name has a time in it. "
+      + "Take it out, or put a ; before its clause, as in: ; leaves 14:30",
+  )
+}
+
+test "a time in the small hours before the start is a mistake" with scenarios {
+  file = """
+    guest Ada
+    guest Chief; elder; arrives 00:30
+    photo With the Chief; with Ada, Chief
+    start 22:00
+    """
+  expect_mistake(
+    file,
+    "line 2: arrives 00:30 is before the start. "
+      + "For the next morning, write 24:30, or for the same day, 06:00 or later",
+  )
+}
