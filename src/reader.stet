@@ -261,6 +261,13 @@ fn Reader.describe(edit self, line: Line) {
   claim if succeeds and line.head.keyword == "guest" { is_sound_guest_line(@parties, line) }
   claim if succeeds and line.head.keyword == "photo" { is_sound_photo_line(@parties, line) }
 
+  // So is a likely slip in a time. Every line is judged against the same start.
+  claim if succeeds and line.head.keyword is "guest" | "outfit" {
+    not has_time_in(key_of(line.head.value)) and not has_small_hours(line, @settings.start)
+  }
+
+  claim @settings.start == old @settings.start
+
   var keywords = Set<Text>()
   for clause in line.clauses {
     is_list = clause.keyword is "in" | "with" | "without"

@@ -271,3 +271,39 @@ test "a name that's a letter short is reported, wherever it is in a list" (
   expect mistakes_in(file_with_photo(guests, clauses))
     == ["line 2: there's no guest or circle called \"{typo}\""]
 }
+
+test "a name is refused just when it's a guest's or an outfit's, with a colon between digits" (
+  picks: List<u8>,
+) {
+  pieces = ["0", "9", ":", ":", " ", "Ọ", "\u{200b}", "."]
+  name = "A" + picks.map(pick => pieces[pick % 8]).join("")
+  keyword = each("guest", "outfit", "circle", "photo")
+
+  // The other lines rely on this one, and mustn't be blamed for its mistake.
+  rest = match keyword {
+    "outfit" => "\noutfit Gown; change 5m\nphoto P; with everyone; outfit {name}"
+    "photo" => "; with everyone"
+    else => "\nphoto P; with {name}"
+  }
+
+  mistakes = mistakes_in("start 13:00\n{keyword} {name}{rest}")
+  has_time = name.replace("\u{200b}", "").replace("9", "0").contains("0:0")
+  expect mistakes.size == Int(has_time and keyword is "guest" | "outfit")
+  expect mistakes.all(text => text.starts_with("line 2: the {keyword}'s name has a time in it"))
+}
+
+test "a time is refused just when it's before both 06:00 and the start, wherever that's given" (
+  start_in_tens: u8,
+  time_in_tens: u8,
+) {
+  start = 600 * Int(start_in_tens % 144)
+  time = each(600 * Int(time_in_tens), start, max(start - 60, 0), 6 * 3600, 6 * 3600 - 60)
+  clause = each("guest Ada; arrives", "guest Ada; leaves", "outfit A; from", "outfit A; until")
+  (line, start_line) = ("{clause} {times.show(time)}", "start {times.show(start)}")
+  (file, number) = each(("{line}\n{start_line}", 1), ("{start_line}\n{line}", 2))
+  mistakes = mistakes_in(file)
+  expect mistakes.size == Int(time < 6 * 3600 and time < start)
+  expect mistakes.all(text => {
+    text.starts_with("line {number}: ") and text.contains("write {times.show(time + 24 * 3600)}")
+  })
+}

@@ -33,6 +33,23 @@ spec fn is_sound_photo_line(parties: Map<Text, Party>, line: Line) -> Bool {
   }
 }
 
+// It has a colon between two digits.
+spec fn has_time_in(name: [u8]) -> Bool {
+  any at in 1..name.size - 1 {
+    '0' <= name[at - 1] <= '9' and name[at] == ':' and '0' <= name[at + 1] <= '9'
+  }
+}
+
+// One of the line's times is earlier than both 06:00 and the start.
+spec fn has_small_hours(line: Line, start: Int) -> Bool {
+  any clause in line.clauses {
+    clause.keyword is "arrives" | "leaves" | "from" | "until"
+      and times.on_clock(clause.value) is some(time)
+      and time < 6 * 3600
+      and time < start
+  }
+}
+
 spec fn has_name(parties: Map<Text, Party>, clause: Clause, party: Party) -> Bool {
   opaque
 
