@@ -1,10 +1,6 @@
 # Notes
 
 ## Open questions
-- **Should likely slips in the file get a warning?** For now these are taken as written. With a start
-  of 22:00, `arrives 00:30` (for 24:30) means that the guest is there already, so they're called too
-  early. `guest Mama leaves 14:30`, with no `;`, is all a name. A photo `with Couple, Old Boys` is of
-  the couple alone if nobody was put in Old Boys.
 
 ## Rules that must always hold
 1. Every photo that we asked for is on the sheet exactly once, or is listed as unscheduled with a
@@ -18,6 +14,8 @@
 7. No photo is called before its outfit's turn has come, or taken after the `until` that we wrote.
 8. Unless the outfit changes, nobody who is needed in the next photo steps out when it would be ready
    by the time the stage had cleared.
+9. A file never gives a sheet if a guest's or an outfit's name has a colon between two digits, or if
+   an `arrives`, `leaves`, `from` or `until` is earlier than both 06:00 and the start.
 
 ## Other rules
 - When the photos can't all fit, the order with the most photos wins, and then the one with the

@@ -51,6 +51,15 @@ Nobody is called for a photo in an outfit until its turn has come. That's its ow
 of any outfit above it plus its own `change`, whichever is latest. If that leaves no time before its
 `until`, the photos that need it are unscheduled.
 
+Two likely slips count as mistakes:
+- A guest's or an outfit's name that has a colon between two digits, as in `guest Mama leaves 14:30`,
+  where a `;` is missing. Circles and photo titles may have one.
+- An `arrives`, `leaves`, `from` or `until` that's earlier than both 06:00 and the start, such as 00:30
+  for 24:30.
+
+The program guesses no further. Other slips, such as `guest Mama elder`, or 06:30 for 18:30, are taken
+as written.
+
 ## How the order is chosen
 
 When the photos can't all fit, the order with the most photos wins, so one long photo may be left out
@@ -89,7 +98,7 @@ library's comparing and splitting of names return.
 - A photo has just those after `with`, less those after `without`. A circle has just the guests whose
   lines put them in it, and that includes `everyone` and `elders`.
 - A file is refused if it has an unknown name after `with`, `without` or `in`, or an unknown clause
-  on a guest's or a photo's line.
+  on a guest's or a photo's line. It's also refused if it has either of the two slips above.
 - This starts from lines that are already split into clauses and names. Splitting them, getting to
   every line, telling whether two names are the same, and accepting a good file are only tested. So
   is reading the settings, the outfits, which outfit a photo asks for, whose waiting counts as an

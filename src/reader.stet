@@ -11,6 +11,9 @@ import ./wedding { ElderWeight, Guest, GuestId, Outfit, OutfitId, Photo, Setting
 const byte_order_mark = "\u{feff}"
 const after_midnight = "For 01:30 the next morning, write 25:30"
 
+// A time before this, and before the start, was most likely meant for the next morning.
+const dawn: Time = 6 * 3600
+
 // Every mistake in the file, in order, so that they can all be mended at once.
 pub data Mistakes { messages: List<Text> }
 
@@ -192,7 +195,7 @@ fn split_clause(text: Str) -> Clause? {
   Clause { keyword: words[0].lower_ascii(), value: words[1..].join(" ") }
 }
 
-// Takes note of the name that a line introduces.
+// Takes note of the name that a line introduces, and of the start, which other times are judged by.
 fn Reader.declare(edit self, head: Clause) {
   proved require @guest_lines.is_empty() and @photo_lines.is_empty()
   claim @guest_lines.is_empty() and @photo_lines.is_empty()
@@ -215,6 +218,7 @@ fn Reader.declare(edit self, head: Clause) {
     "photo" => if not @titles.add(declared_key(head)) { fail repeated(head.value) }
     "start" | "end" | "pose" | "step" | "elder-weight" => {
       if not @settings_given.add(head.keyword) { fail repeated(head.keyword) }
+      if head.keyword == "start" { @settings.start = read_time(head) }
     }
     else =>
       fail unexpected(head, "guest, circle, outfit, photo, start, end, pose, step or elder-weight")
@@ -268,6 +272,9 @@ fn Reader.describe(edit self, line: Line) {
 
   claim @settings.start == old @settings.start
 
+  // This isn't left to `declare`, since other lines would be blamed if the name weren't known.
+  if line.head.keyword is "guest" | "outfit" { refuse_time_in_name(line.head) }
+
   var keywords = Set<Text>()
   for clause in line.clauses {
     is_list = clause.keyword is "in" | "with" | "without"
@@ -279,14 +286,47 @@ fn Reader.describe(edit self, line: Line) {
     "outfit" => @describe_outfit(line)
     "photo" => @describe_photo(line)
     _ if not line.clauses.is_empty() => fail unexpected(line.clauses[0], "the end of the line")
-    "circle" => {}
+    "circle" | "start" => {}
     else => @describe_setting(line.head)
+  }
+
+  refuse_small_hours(line, @settings.start)
+}
+
+fn refuse_time_in_name(head: Clause) {
+  claim fails == has_time_in(key_of(head.value))
+
+  name = key_of(head.value)
+  for at in 1..name.size - 1 {
+    if name[at] == ':' and name[at - 1].is_digit() and name[at + 1].is_digit() {
+      example = if head.keyword == "guest" { "leaves 14:30" } else { "from 16:00" }
+      fail Mistake {
+        message: "the {head.keyword}'s name has a time in it. "
+          + "Take it out, or put a ; before its clause, as in: ; {example}",
+      }
+    }
+  }
+}
+
+fn refuse_small_hours(line: Line, start: Time) {
+  claim if succeeds { not has_small_hours(line, start) }
+
+  earliest = min(dawn, start)
+  for clause in line.clauses {
+    if clause.keyword is not "arrives" | "leaves" | "from" | "until" { continue }
+    time = read_time(clause)
+    if time < earliest {
+      fail Mistake {
+        message: "{clause.keyword} {clause.value} is before the start. "
+          + "For the next morning, write {times.show(time + times.midnight)}, "
+          + "or for the same day, {times.show(earliest)} or later",
+      }
+    }
   }
 }
 
 fn Reader.describe_setting(edit self, setting: Clause) {
   match setting.keyword {
-    "start" => @settings.start = read_time(setting)
     "end" => @settings.end = read_time(setting)
     "pose" => @settings.pose = read_length(setting)
     "step" => @settings.step = read_length(setting)
