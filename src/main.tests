@@ -324,3 +324,13 @@ test "a time in the small hours before the start is a mistake" with scenarios {
       + "For the next morning, write 24:30, or for the same day, 06:00 or later",
   )
 }
+
+test "an empty circle gets a warning, and the sheet is the same" with scenarios {
+  file = "start 15:00\ncircle Old Boys\nguest Ada\nphoto P; with Ada"
+  with_tool(() => {
+    expect run_command("", input: "{file}, Old Boys") == CommandResult {
+      stdout: run_command("", input: file).stdout,
+      stderr: "photo-order: line 2: warning: the circle \"Old Boys\" has no guests\n",
+    }
+  })
+}
