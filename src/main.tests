@@ -334,3 +334,34 @@ test "an empty circle gets a warning, and the sheet is the same" with scenarios 
     }
   })
 }
+
+data CircleUse { has_guest: Bool, is_included: Bool, is_excluded: Bool }
+
+// The photos come first, and name the circles backwards, twice each and in another case. There are
+// no elders either, but that circle isn't declared.
+test "each empty circle that a photo names is warned of once, in line order" (
+  circles: [CircleUse; 4],
+  has_mistake: Bool,
+) with scenarios {
+  var clauses = "with elders", declarations = "", warnings = ""
+  for id, circle in circles {
+    if circle.is_included { clauses = "with c{id}; {clauses}" }
+    if circle.is_excluded { clauses = "without c{id}; {clauses}" }
+    declarations.add(
+      "circle C{id}\n{if circle.has_guest { "guest G{id}; in C{id}" } else { "" }}\n"
+    )
+    if not circle.has_guest and (circle.is_included or circle.is_excluded) {
+      warnings.add("photo-order: line {4 + 2 * id}: warning: the circle \"C{id}\" has no guests\n")
+    }
+  }
+
+  file = "start 13:00\nphoto P; {clauses}\nphoto Q; {clauses}\n{declarations}"
+  if has_mistake {
+    return expect_mistake("{file}guest", "line 12: the guest needs a name")
+  }
+
+  with_tool(() => {
+    run = run_command("--effort 0", input: file)
+    expect run.exit_code == 0 and run.stderr == warnings
+  })
+}
