@@ -37,6 +37,7 @@
 - An outfit's turn counts its own change, and not the changes of any that are skipped on the way.
 - Calls show the minute that they fall in, and release times are rounded up to the next minute.
 - A photo that has nobody left in it is unscheduled, and isn't a mistake in the file.
+- Warnings come in the order of the lines that declare the circles. `everyone` and `elders` get none.
 - A reason that says there's too little time counts from an empty stage. The photo might be quick
   enough straight after one with some of the same people, but there's no such place for it on the sheet.
 - A photo is only left out if it fits nowhere in the final order without pushing another out.

@@ -60,6 +60,11 @@ Two likely slips count as mistakes:
 The program guesses no further. Other slips, such as `guest Mama elder`, or 06:30 for 18:30, are taken
 as written.
 
+If the file has no mistakes, each declared circle that has no guests, and that a photo names after `with`
+or `without`, gets one warning on standard error. That doesn't change the sheet or the exit code.
+
+    photo-order: line 2: warning: the circle "Old Boys" has no guests
+
 ## How the order is chosen
 
 When the photos can't all fit, the order with the most photos wins, so one long photo may be left out
@@ -148,6 +153,7 @@ library's comparing and splitting of names return.
 ### Only tested
 - That the order is a good one, so that elders go early and few people have to move. The search is
   compared with trying every order on small weddings.
+- The warnings about empty circles.
 - That the sheet has no needless steps or pauses, given its order.
 - The rest of the tuning: the count of steps, the running total of the cost, the quick refusal of a
   move that mixes up the outfits, and the random choices. A slip there could give a worse order, even

@@ -29,6 +29,7 @@ fn main() -> u8 {
     return 1
   }
 
+  for warning in wedding.warnings { io.print_error("{program}: {warning}") }
   _ = take input
   order = search.best_order(wedding, options.effort)
   calls = sheet.build(wedding, order)

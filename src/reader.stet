@@ -31,6 +31,9 @@ type Party = guest(GuestId) | circle(CircleId)
 const everyone: CircleId = 0
 const elders: CircleId = 1
 
+// A circle that isn't built in.
+data DeclaredCircle { id: CircleId, name: Text, line_number: Int }
+
 // A photo as it was written, before the circles have all their members.
 data Request { title: Text, included: List<Party>, excluded: List<Party>, outfit: OutfitId? }
 
@@ -44,6 +47,7 @@ type Reader {
   settings: Settings = Settings { start: 0 },
   guests: List<Guest> = [],
   circles: List<List<GuestId>> = [[], []],
+  declared_circles: List<DeclaredCircle> = [],
   outfits: List<Outfit> = [],
   requests: List<Request> = [],
 
@@ -99,7 +103,7 @@ pub fn read(file: [u8]) -> Wedding {
     line_count += 1
     {
       text = printable_text(bytes) else continue
-      reader.declare(first_clause(text) else continue)
+      reader.declare(first_clause(text) else continue, line_count)
       lines.push((line_count, text))
     } catch mistake {
       mistakes.push((line_count, mistake.message))
@@ -196,7 +200,7 @@ fn split_clause(text: Str) -> Clause? {
 }
 
 // Takes note of the name that a line introduces, and of the start, which other times are judged by.
-fn Reader.declare(edit self, head: Clause) {
+fn Reader.declare(edit self, head: Clause, line_number: Int) {
   proved require @guest_lines.is_empty() and @photo_lines.is_empty()
   claim @guest_lines.is_empty() and @photo_lines.is_empty()
 
@@ -207,6 +211,7 @@ fn Reader.declare(edit self, head: Clause) {
     }
     "circle" => {
       @parties[@new_party_key(head)] = :circle(@circles.size)
+      @declared_circles.push(DeclaredCircle { id: @circles.size, name: head.value, line_number })
       @circles.push([])
     }
     "outfit" => {
@@ -482,12 +487,26 @@ fn Reader.finish(take self) -> Wedding {
     Photo { title: request.title, people, outfit: request.outfit, is_emptied }
   })
 
+  warnings = @warnings()
   Wedding {
     settings: @settings,
     guests: @guests,
     outfits: if @outfits.is_empty() { [Outfit { name: "" }] } else { @outfits },
     photos,
+    warnings,
   }
+}
+
+fn Reader.warnings(self) -> List<Text> {
+  var named = Set<Party>()
+  for request in @requests {
+    named.extend(request.included)
+    named.extend(request.excluded)
+  }
+
+  @declared_circles
+    .filter(circle => @circles[circle.id].is_empty() and named.has(:circle(circle.id)))
+    .map(circle => "line {circle.line_number}: warning: the circle \"{circle.name}\" has no guests")
 }
 
 fn Reader.people(self, request: Request) -> List<GuestId> {

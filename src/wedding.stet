@@ -41,4 +41,5 @@ pub data Wedding {
   guests: List<Guest>,
   outfits: List<Outfit>,
   photos: List<Photo>,
+  warnings: List<Text> = [],  // what looks wrong in the file but isn't a mistake, in line order
 }
