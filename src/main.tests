@@ -365,3 +365,34 @@ test "each empty circle that a photo names is warned of once, in line order" (
     expect run.exit_code == 0 and run.stderr == warnings
   })
 }
+
+test "joined files are read, with their byte-order marks" with scenarios {
+  file = """
+    start 15:00
+    circle Old Boys
+    \u{feff}# From the bride's side
+    \u{feff}guest Ada; arrives 06:00
+    photo Class of 8:30; with Ada, Old Boys
+    """
+  printed = """
+    Photos scheduled: 1 of 1, from 15:00 to 15:02
+    Steps in or out: 2
+    Average wait for other guests: 1 min
+
+    CALL SHEET
+
+    1. Class of 8:30
+      15:00  Step in: Ada
+      15:01  Take the photo, with 1 person
+             Step out, free to go: Ada
+
+    RELEASE TIMES
+
+      15:02  Ada, after photo 1
+
+    """
+  warning = "photo-order: line 2: warning: the circle \"Old Boys\" has no guests\n"
+  with_tool(() => {
+    expect run_command("", input: file) == CommandResult { stdout: printed, stderr: warning }
+  })
+}
