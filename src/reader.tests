@@ -78,10 +78,16 @@ table LineEnd         | text: Str {
 
 type LineKind = blank | comment | guest | photo | mistake
 
-test "every line is read and numbered, however the lines end" (lines: List<(LineKind, LineEnd)>) {
+// A line begins with two byte-order marks if an empty file was joined on just before it.
+type MarkCount = Int where 0 <= it <= 2
+
+test "every line is read and numbered, however the lines begin and end" (
+  lines: List<(MarkCount, LineKind, LineEnd)>,
+) {
   has_mistakes = each(false, true)
   var file = "start 13:00\n", guests = List<Text>(), titles = List<Text>(), wrong = List<Text>()
-  for at, (kind, end) in lines {
+  for at, (marks, kind, end) in lines {
+    file.add("\u{feff}".repeat(marks))
     name = "Åsa’s ₨… {at}"  // Its UTF-8 has some of the same bytes as the line ends'.
     file.add(match kind {
       :comment => "# {name}"
