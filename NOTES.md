@@ -1,6 +1,9 @@
 # Notes
 
 ## Open questions
+- **Should a byte-order mark in the middle of a line end it?** For now it's just an invisible
+  character. If a file with no line break at its end is joined to another, their two lines become one,
+  so a photo could be lost in a comment.
 
 ## Rules that must always hold
 1. Every photo that we asked for is on the sheet exactly once, or is listed as unscheduled with a
@@ -42,6 +45,7 @@
   enough straight after one with some of the same people, but there's no such place for it on the sheet.
 - A photo is only left out if it fits nowhere in the final order without pushing another out.
 - A line ends at any kind of line break, including a lone CR and a word processor's soft break.
+- Byte-order marks at the start of any line are ignored, so files can be joined.
 - Names match whatever their case, spacing or invisible characters, but accents count. Guests and
   circles can't share a name or have a comma in one, and two photos can't share a title.
 - Names in calls and release times are in the guest list's order.

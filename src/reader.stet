@@ -98,11 +98,10 @@ pub fn read(file: [u8]) -> Wedding {
   claim if succeeds { Reader.declare never failed and Reader.describe never failed }
 
   var reader = Reader {}, lines = List<(Int, Str)>(), mistakes = List<(Int, Text)>(), line_count = 0
-  contents = file.strip_prefix(byte_order_mark) else file
-  for bytes in lines_of(contents) {
+  for bytes in lines_of(file) {
     line_count += 1
     {
-      text = printable_text(bytes) else continue
+      text = printable_text(without_byte_order_marks(bytes)) else continue
       reader.declare(first_clause(text) else continue, line_count)
       lines.push((line_count, text))
     } catch mistake {
@@ -157,6 +156,12 @@ fn line_end_size(rest: [u8]) -> Size {
     [0xe2, 0x80, 0xa8 | 0xa9, ..] => 3  // the line and paragraph separators
     else => 0
   }
+}
+
+// Each of the files that were joined to make this one may have begun with a mark.
+fn without_byte_order_marks(line: [u8]) -> [u8] {
+  var rest = line
+  loop { rest = rest.strip_prefix(byte_order_mark) else return rest }
 }
 
 // Returns none for a comment.
