@@ -99,16 +99,17 @@ library's comparing and splitting of names return.
 
 ### Proved
 
-**Who is in a photo** (src/reader.stet)
+**Reading the file** (src/reader.stet)
 - A photo has just those after `with`, less those after `without`. A circle has just the guests whose
   lines put them in it, and that includes `everyone` and `elders`.
 - A file is refused if it has an unknown name after `with`, `without` or `in`, or an unknown clause
   on a guest's or a photo's line. It's also refused if it has either of the two slips above.
+- An outfit's `from` and `until` are those on its line, wherever it is in the list.
 - This starts from lines that are already split into clauses and names. Splitting them, getting to
   every line, telling whether two names are the same, and accepting a good file are only tested. So
-  is reading the settings, the outfits, which outfit a photo asks for, whose waiting counts as an
-  elder's, and the guests' times, apart from what an HH:MM stands for and that a guest's times are
-  whole minutes.
+  is reading the settings, including the start that a slip is judged by, the outfits' order and
+  changes, which outfit a photo asks for, whose waiting counts as an elder's, and the guests' times,
+  apart from what an HH:MM stands for and that a guest's times are whole minutes.
 
 **The sheet,** whatever order the search proposes (src/sheet.stet)
 - Every photo is on the call sheet exactly once, or else is listed once as unscheduled.

@@ -396,3 +396,43 @@ test "joined files are read, with their byte-order marks" with scenarios {
     expect run_command("", input: file) == CommandResult { stdout: printed, stderr: warning }
   })
 }
+
+test "the first outfit's `from` and a middle one's `until` are kept" with scenarios {
+  file = """
+    start 13:00
+    outfit Aso-oke; from 13:30
+    outfit White lace; change 10m; until 14:00
+    outfit Evening; change 10m
+    guest Ada
+    guest Obi; arrives 14:00
+    photo Bride; with Ada; outfit Aso-oke
+    photo Lace; with Ada, Obi; outfit White lace
+    """
+  printed = """
+    Photos scheduled: 1 of 2, from 13:30 to 13:32
+    Steps in or out: 2
+    Average wait for other guests: 31 min
+
+    UNSCHEDULED
+
+    - Lace
+      It can't be called before 14:00 (Obi arrives), and has to be taken by 24:00 (the end).
+      The couple aren't in White lace for long enough in that time to take it from an empty stage.
+
+    CALL SHEET
+
+    == Outfit: Aso-oke ==
+
+    1. Bride
+      13:30  Step in: Ada
+      13:31  Take the photo, with 1 person
+             Step out, free to go: Ada
+
+    RELEASE TIMES
+
+      13:32  Ada, after photo 1
+      --:--  Obi, in no scheduled photo
+
+    """
+  expect_sheet(file, printed)
+}

@@ -390,9 +390,26 @@ fn enroll(edit members: [List<GuestId>], circles: [CircleId], newcomer: GuestId)
 }
 
 fn Reader.describe_outfit(edit self, line: Line) {
+  // The outfit's hours are those on its line, wherever it is in the list, and no other's change.
+  claim if succeeds {
+    @outfits.size == old @outfits.size and every id, outfit in @outfits {
+      was = (old @outfits)[id]
+      if @outfit_ids.get(key_of(line.head.value)) == id {
+        outfit.from == (time_after(line.clauses, "from") else was.from)
+          and outfit.until == (time_after(line.clauses, "until") else was.until)
+      } else {
+        outfit == was
+      }
+    }
+  }
+
   id = @outfit_id(line.head.value)
   edit outfit = @outfits[id]
-  for clause in line.clauses {
+  spec was = outfit
+  for at, clause in line.clauses {
+    invariant outfit.from == (time_after(line.clauses[..at], "from") else was.from)
+    invariant outfit.until == (time_after(line.clauses[..at], "until") else was.until)
+
     match clause.keyword {
       "change" if id == 0 => fail Mistake { message: "the first outfit needs no change" }
       "change" => outfit.change = read_length(clause)
@@ -475,6 +492,7 @@ fn Reader.outfit_id(self, name: Str) -> OutfitId {
 
 fn Reader.finish(take self) -> Wedding {
   claim rules.is_valid(result)
+  claim result.settings == @settings and (@outfits.is_empty() or result.outfits == @outfits)
 
   // Each photo line gives one photo, which has those after `with`, less those after `without`.
   claim result.guests == @guests and result.photos.size == @photo_lines.size

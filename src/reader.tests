@@ -313,3 +313,32 @@ test "a time is refused just when it's before both 06:00 and the start, wherever
     text.starts_with("line {number}: ") and text.contains("write {times.show(time + 24 * 3600)}")
   })
 }
+
+// The times are in tens of minutes from 06:00.
+data OutfitLine { change: u8, from: u8?, until: u8? }
+
+test "every outfit keeps its hours as they were written" (lines: List<OutfitLine>) {
+  var file = "start 13:00", outfits = List<Outfit>()
+  for id, line in lines {
+    var outfit = Outfit { name: "O{id}" }
+    file.add("\noutfit O{id}")
+    if line.from is some(tens) {
+      outfit.from = 6 * 3600 + 600 * Int(tens % 120)
+      file.add("; from {times.show(outfit.from)}")
+    }
+
+    if line.until is some(tens) {
+      outfit.until = max(outfit.from, 6 * 3600) + 600 * Int(tens % 120)
+      file.add("; until {times.show(outfit.until)}")
+    }
+
+    if id > 0 {
+      outfit.change = 60 * Int(line.change)
+      file.add("; change {line.change}m")
+    }
+
+    outfits.push(outfit)
+  }
+
+  expect read(file).outfits == if lines.is_empty() { [Outfit { name: "" }] } else { outfits }
+}

@@ -50,6 +50,13 @@ spec fn has_small_hours(line: Line, start: Int) -> Bool {
   }
 }
 
+// The time in the last clause that has this keyword, if any does.
+spec fn time_after(clauses: [Clause], keyword: Str) -> Int? {
+  last = try clauses.last()
+  if last.keyword == keyword { return times.on_clock(last.value) }
+  time_after(clauses[..clauses.size - 1], keyword)
+}
+
 spec fn has_name(parties: Map<Text, Party>, clause: Clause, party: Party) -> Bool {
   opaque
 
