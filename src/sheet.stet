@@ -248,11 +248,6 @@ proof fn holds_stage(wedding: Wedding, first: Shot, second: Shot) {
   require steps_out_as_timed(wedding, first, second)
   claim rules.holds_stage_when_due(wedding, first, second)
   claim not rules.sends_off_and_straight_back(wedding, first, second)
-
-  prove timetable.turn(wedding, first.slot.outfit) <= first.slot.taken
-  prove timetable.opens(wedding, people_of(wedding, second.photo)) <= second.slot.called
-  prove rules.cleared(wedding, first)
-    <= first.slot.taken + wedding.settings.step * people_of(wedding, first.photo).size
 }
 
 fn shot_at(wedding: Wedding, bookings: [Booking], at: Size) -> Shot {

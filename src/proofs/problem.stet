@@ -34,9 +34,6 @@ proof fn is_timed_in_first_outfit(wedding: Wedding, stage: Stage, job: Job, timi
   claim is_timing(wedding, stage, job, timing)
 
   overlap.is_mutual(wedding, stage.photo, job.photo)
-  prove wedding.settings.step * (
-    people_of(wedding, stage.photo).size - timetable.staying(wedding, before, job.photo, outfit)
-  ) >= 0
   takes_first_choice(wedding, before, job.photo, outfit)
   if timing.earliest <= timing.taken {
     prove every taken in Int(timing.earliest)..=Int(timing.latest) {
@@ -48,6 +45,8 @@ proof fn is_timed_in_first_outfit(wedding: Wedding, stage: Stage, job: Job, timi
       // Moving the photo before it changes neither who stays nor the gap.
       spec moved = Scene { ..before, taken: taken - gap }
       prove timetable.taken(wedding, moved, job.photo, outfit) == taken
+
+      // So it still fits in the same outfit, which is the first that it could have.
       takes_first_choice(wedding, moved, job.photo, outfit)
     }
   }
