@@ -104,7 +104,7 @@ library's comparing and splitting of names return.
   lines put them in it, and that includes `everyone` and `elders`.
 - A file is refused if it has an unknown name after `with`, `without` or `in`, or an unknown clause
   on a guest's or a photo's line. It's also refused if it has either of the two slips above.
-- An outfit's `from` and `until` are those on its line, wherever it is in the list.
+- A `from` or an `until` on an outfit's line is kept as written, wherever the outfit is in the list.
 - This starts from lines that are already split into clauses and names. Splitting them, getting to
   every line, telling whether two names are the same, and accepting a good file are only tested. So
   is reading the settings, including the start that a slip is judged by, the outfits' order and
@@ -114,11 +114,11 @@ library's comparing and splitting of names return.
 **The sheet,** whatever order the search proposes (src/sheet.stet)
 - Every photo is on the call sheet exactly once, or else is listed once as unscheduled.
 - Nobody is called in, photographed or called out before arriving or after leaving.
-- The outfits never go backwards. Each photo is in the outfit that it asked for, within that outfit's
-  hours.
+- The outfits never go backwards. Each photo is in the outfit that it asked for. It's called once that
+  outfit's turn has come, and taken by its `until`.
 - There's time for each step in or out, each pose and each change, including a change before the
-  first photo. The steps out after a photo may run past the end, or a guest's leaving. This is
-  counted in seconds, and a printed call can be up to 59 seconds early.
+  first photo. The steps out after a photo may run past the end, or a guest's leaving. This and
+  an outfit's turn are counted in seconds, and a printed call can be up to 59 seconds early.
 - Following the calls gives each photo exactly its people. Those who step in were off the stage,
   those who step out were on it, and it's empty for a change and at the end.
 - Those who are in the next photo stay on the stage, unless the outfit changes, or one of its guests is
@@ -129,9 +129,9 @@ library's comparing and splitting of names return.
 - A photo that has people is only left out if there's no place in the final order where it and all
   the others would fit. So if any photo fits by itself, the sheet isn't empty. Another order might fit
   more, and so might other timing: src/timetable.stet never has the couple change before a photo needs
-  it, or keeps people on the stage for longer than is said above.
+  it, or keeps people on the stage through a longer wait than the one above.
 - The reason that's chosen is true: the guests are never there together, or not for long enough from
-  an empty stage, or the outfits' hours and changes don't allow it, or else it would fit by itself.
+  an empty stage, or the outfits' turns, hours and changes don't allow it, or else it would fit by itself.
   The guests that it names are the last to arrive and the first to leave. Putting that into words is
   only tested, and so is the reason for a photo that has nobody in it.
 

@@ -282,6 +282,13 @@ fn Reader.describe(edit self, line: Line) {
 
   claim @settings.start == old @settings.start
 
+  // An outfit's hours are kept as written, and no other line changes them.
+  claim if succeeds and line.head.keyword == "outfit" {
+    has_written_hours(@outfit_ids, line, old @outfits, @outfits)
+  }
+
+  claim line.head.keyword == "outfit" or @outfits == old @outfits
+
   // This isn't left to `declare`, since other lines would be blamed if the name weren't known.
   if line.head.keyword is "guest" | "outfit" { refuse_time_in_name(line.head) }
 
@@ -390,18 +397,7 @@ fn enroll(edit members: [List<GuestId>], circles: [CircleId], newcomer: GuestId)
 }
 
 fn Reader.describe_outfit(edit self, line: Line) {
-  // The outfit's hours are those on its line, wherever it is in the list, and no other's change.
-  claim if succeeds {
-    @outfits.size == old @outfits.size and every id, outfit in @outfits {
-      was = (old @outfits)[id]
-      if @outfit_ids.get(key_of(line.head.value)) == id {
-        outfit.from == (time_after(line.clauses, "from") else was.from)
-          and outfit.until == (time_after(line.clauses, "until") else was.until)
-      } else {
-        outfit == was
-      }
-    }
-  }
+  claim if succeeds { has_written_hours(@outfit_ids, line, old @outfits, @outfits) }
 
   id = @outfit_id(line.head.value)
   edit outfit = @outfits[id]

@@ -57,6 +57,23 @@ spec fn time_after(clauses: [Clause], keyword: Str) -> Int? {
   time_after(clauses[..clauses.size - 1], keyword)
 }
 
+// The line's outfit now has the hours on the line, and the others are as they were.
+spec fn has_written_hours(
+  ids: Map<Text, OutfitId>,
+  line: Line,
+  was: [Outfit],
+  now: [Outfit],
+) -> Bool {
+  now.size == was.size and every id, outfit in now {
+    if ids.get(key_of(line.head.value)) == id {
+      outfit.from == (time_after(line.clauses, "from") else was[id].from)
+        and outfit.until == (time_after(line.clauses, "until") else was[id].until)
+    } else {
+      outfit == was[id]
+    }
+  }
+}
+
 spec fn has_name(parties: Map<Text, Party>, clause: Clause, party: Party) -> Bool {
   opaque
 
