@@ -436,3 +436,48 @@ test "the first outfit's `from` and a middle one's `until` are kept" with scenar
     """
   expect_sheet(file, printed)
 }
+
+test "a replan's calls, waits and reasons count from `now`" with scenarios {
+  file = """
+    start 13:00
+    outfit Aso-oke
+    outfit White lace; change 20m; from 16:00
+    guest Ada
+    guest Mama; leaves 14:30
+    photo Traditional; with Ada; outfit Aso-oke
+    photo With Mama; with Ada, Mama
+    photo Bride; with Ada
+    now 15:00; wearing White lace
+    """
+  printed = """
+    Now 15:00. Photos already taken: 0
+    Photos scheduled: 1 of 3, from 15:00 to 15:02
+    Steps in or out: 2
+    Average wait for other guests: 1 min
+
+    UNSCHEDULED
+
+    - Traditional
+      The couple have moved on from Aso-oke.
+
+    - With Mama
+      It can't be called before 15:00 (now), and has to be taken by 14:30 (Mama leaves).
+      There's no such time.
+
+    CALL SHEET
+
+    == Outfit: White lace ==
+
+    1. Bride
+      15:00  Step in: Ada
+      15:01  Take the photo, with 1 person
+             Step out, free to go: Ada
+
+    RELEASE TIMES
+
+      15:02  Ada, after photo 1
+      --:--  Mama, in no scheduled photo
+
+    """
+  expect_sheet(file, printed)
+}

@@ -1,12 +1,12 @@
 // Reads the committee's file. Each line has a keyword, a name or a value, and perhaps some clauses:
 //
 //     guest Mama Nkechi; elder; in Okafor family, Women's Union; arrives 13:30
-part reader_rules
+part reader_replan, reader_rules
 
 import unicode
 import ./rules
 import ./times { Seconds, Time }
-import ./wedding { ElderWeight, Guest, GuestId, Outfit, OutfitId, Photo, Settings, Wedding }
+import ./wedding { ElderWeight, Guest, GuestId, Outfit, OutfitId, Photo, Settings, Status, Wedding }
 
 const byte_order_mark = "\u{feff}"
 const after_midnight = "For 01:30 the next morning, write 25:30"
@@ -50,6 +50,8 @@ type Reader {
   declared_circles: List<DeclaredCircle> = [],
   outfits: List<Outfit> = [],
   requests: List<Request> = [],
+  now: Time? = none,
+  wearing: OutfitId? = none,
 
   // The lines of each kind that `describe` has accepted.
   guest_lines: ProofOnly<List<Line>> = proof_only([]),
@@ -62,6 +64,7 @@ type Reader {
   }
   claim rules.keeps_whole_minutes(@guests)
   claim every _, id in @outfit_ids { id < @outfits.size }
+  claim if @wearing is some(id) { id < @outfits.size }
 
   // Each circle has just the guests whose lines put them in it.
   claim every circle in 0..@circles.size {
@@ -226,12 +229,14 @@ fn Reader.declare(edit self, head: Clause, line_number: Int) {
       @outfits.push(Outfit { name: head.value })
     }
     "photo" => if not @titles.add(declared_key(head)) { fail repeated(head.value) }
-    "start" | "end" | "pose" | "step" | "elder-weight" => {
+    "start" | "end" | "pose" | "step" | "elder-weight" | "now" => {
       if not @settings_given.add(head.keyword) { fail repeated(head.keyword) }
       if head.keyword == "start" { @settings.start = read_time(head) }
     }
-    else =>
-      fail unexpected(head, "guest, circle, outfit, photo, start, end, pose, step or elder-weight")
+    else => fail unexpected(
+      head,
+      "guest, circle, outfit, photo, start, end, pose, step, elder-weight or now",
+    )
   }
 }
 
@@ -302,6 +307,7 @@ fn Reader.describe(edit self, line: Line) {
     "guest" => @describe_guest(line)
     "outfit" => @describe_outfit(line)
     "photo" => @describe_photo(line)
+    "now" => @describe_now(line)
     _ if not line.clauses.is_empty() => fail unexpected(line.clauses[0], "the end of the line")
     "circle" | "start" => {}
     else => @describe_setting(line.head)
@@ -500,19 +506,30 @@ fn Reader.finish(take self) -> Wedding {
     }
   }
 
-  photos = @requests.map(request => {
-    people = @people(request)
-    is_emptied = people.is_empty() and not @members(request.included).is_empty()
-    Photo { title: request.title, people, outfit: request.outfit, is_emptied }
-  })
-
-  warnings = @warnings()
+  photos = @requests.map(request => @photo(request))
+  (outfits, warnings) = (@outfits_left(), @warnings())
   Wedding {
-    settings: @settings,
+    settings: Settings { ..@settings, start: @now else @settings.start },
     guests: @guests,
-    outfits: if @outfits.is_empty() { [Outfit { name: "" }] } else { @outfits },
+    outfits,
     photos,
     warnings,
+    is_replan: @now is not none,
+  }
+}
+
+fn Reader.photo(self, request: Request) -> Photo {
+  proved require @requests.has(request)
+
+  people = @people(request)
+  is_emptied = people.is_empty() and not @members(request.included).is_empty()
+  status = @status(request, people)
+  Photo {
+    title: request.title,
+    people: if status is :to_take { people } else { [] },
+    outfit: @place_among_outfits_left(request.outfit),
+    is_emptied,
+    status,
   }
 }
 

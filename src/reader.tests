@@ -207,6 +207,12 @@ test mistake {
   "outfit Gown; change 15"                 => `change needs a length such as 45s or 15m, but found "15"`
   "outfit Gown; at 15:00"                  => `expected change, from or until, but found "at"`
   "outfit Gown; from 15:00; until 14:00"   => "until is earlier than from. {after_midnight}"
+  "now 14:00"                              => "say which outfit the couple have on, as in: ; wearing Lace"
+  "now 12:59; wearing Lace"                => "now 12:59 is before the start. {after_midnight}"
+  "now 2pm; wearing Lace"                  => `now needs a 24-hour time such as 09:30 or 14:00, but found "2pm"`
+  "now 14:00; wearing Lacy"                => `there's no outfit called "Lacy"`
+  "now 14:00; outfit Lace"                 => `expected wearing, but found "outfit"`
+  "now 14:00; wearing Lace; wearing Lace"  => `"wearing" is given twice`
   "start 14:00"                            => `"start" is given twice`
   "elder-weight 0"                         => `elder-weight needs a number from 1 to 1000, but found "0"`
 }
@@ -341,4 +347,39 @@ test "every outfit keeps its hours as they were written" (lines: List<OutfitLine
   }
 
   expect read(file).outfits == if lines.is_empty() { [Outfit { name: "" }] } else { outfits }
+}
+
+test "`now` is given once, may be the start itself, and only needs `wearing` if there are outfits" {
+  expect mistakes_in("now 13:00\nstart 13:00") == []
+  expect mistakes_in("now 14:00\nstart 13:00\nNOW 14:00") == [`line 3: "now" is given twice`]
+  expect mistakes_in("start 13:00\nnow 14:00; wearing Lace")
+    == [`line 2: there's no outfit called "Lace"`]
+}
+
+test "small hours are judged by the start, and not by `now`" {
+  expect mistakes_in("start 01:00\nnow 05:00\nguest Ada; arrives 02:00") == []
+}
+
+test "a replan starts at `now`, in the outfit being worn, which keeps only its `until`" {
+  wedding = read("""
+    now 15:00; wearing lace
+    start 13:00
+    outfit Aso-oke; from 17:00
+    outfit Lace; change 20m; from 16:00; until 18:00
+    outfit Gown; change 5m; from 15:30; until 19:00
+    guest Ada
+    photo Past; with Ada; outfit Aso-oke
+    photo Empty; with elders; outfit Aso-oke
+    photo Later; with Ada; outfit Gown
+    """)
+  expect wedding.settings.start == 15 * 3600
+  expect wedding.outfits == [
+    Outfit { name: "Lace", until: 18 * 3600 },
+    Outfit { name: "Gown", change: 300, from: 55_800, until: 19 * 3600 },
+  ]
+  expect wedding.photos == [
+    Photo { title: "Past", people: [], status: :outfit_is_past("Aso-oke") },
+    Photo { title: "Empty", people: [] },
+    Photo { title: "Later", people: [0], outfit: 1 },
+  ]
 }

@@ -12,12 +12,17 @@ pub fn explain(wedding: Wedding, id: PhotoId) -> Text {
   proved require rules.is_valid(wedding)
 
   photo = wedding.photos[id]
+  match photo.status {
+    :outfit_is_past(outfit) => return "The couple have moved on from {outfit}."
+    :to_take => {}
+  }
+
   if photo.is_emptied { return "Nobody is in it, once the exclusions are applied." }
   if photo.people.is_empty() { return "Nobody is in it, since its circles have no guests." }
   needs = timing.needs_of(wedding, photo)
   opener = match last_to_arrive(wedding, photo.people) {
     some(guest) => "{wedding.guests[guest].name} arrives"
-    none => "the start"
+    none => if wedding.is_replan { "now" } else { "the start" }
   }
 
   closer = match first_to_leave(wedding, photo.people) {

@@ -23,6 +23,10 @@ pub fn write<E>(wedding: Wedding, sheet: Sheet, add: fn([u8]) fails E) {
         or timetable.has_no_room(wedding, sheet.order(), id))
   }
 
+  if wedding.is_replan {
+    add("Now {times.show(wedding.settings.start)}. Photos already taken: 0\n")
+  }
+
   add(summary(wedding, sheet))
   write_unscheduled(wedding, sheet, add)
   write_call_sheet(wedding, sheet, add)

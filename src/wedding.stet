@@ -1,4 +1,5 @@
-// What the committee supplies, once every name in it has been looked up.
+// What the committee supplies, once every name in it has been looked up. In a replan, the start,
+// the outfits and the photos' people are only what's left of the day.
 import ./times { Seconds, Time }
 
 // These are positions in a Wedding's lists.
@@ -26,12 +27,19 @@ pub data Guest {
 // `change` is how long the couple are away to put the outfit on.
 pub data Outfit { name: Text, change: Seconds = 0, from: Time = 0, until: Time = times.last_time }
 
-// A photo with no outfit can be taken in any of them. Its people are in the guest list's order.
+// What the day so far has done to a photo.
+pub type Status =
+  | to_take
+  | outfit_is_past(Text)  // with the outfit's name
+
+// A photo with no outfit can be taken in any of them. Its people are those to call for it, in the
+// guest list's order, so it has none unless it's still to take.
 pub data Photo {
   title: Text,
   people: List<GuestId>,
   outfit: OutfitId? = none,
   is_emptied: Bool = false,  // it included some guests, but excluded them all
+  status: Status = :to_take,
 }
 
 // The outfits are in the order that they're worn, and the couple start in the first. If the
@@ -42,4 +50,5 @@ pub data Wedding {
   outfits: List<Outfit>,
   photos: List<Photo>,
   warnings: List<Text> = [],  // what looks wrong in the file but isn't a mistake, in line order
+  is_replan: Bool = false,    // the start is the time on a `now` line
 }

@@ -1,0 +1,49 @@
+// The lines that are added on the day, and what they leave to be planned:
+//
+//     now 15:00; wearing White lace
+//
+// What's left is an ordinary wedding, which starts at `now`, and whose first outfit is the one
+// being worn. Every photo keeps its place in the list, since that decides which are left out.
+part of reader
+
+fn Reader.describe_now(edit self, line: Line) {
+  for clause in line.clauses {
+    if clause.keyword != "wearing" { fail unexpected(clause, "wearing") }
+    @wearing = @outfit_id(clause.value)
+  }
+
+  now = read_time(line.head)
+  if now < @settings.start {
+    fail Mistake { message: "now {line.head.value} is before the start. {after_midnight}" }
+  }
+
+  if @wearing is none and @outfits.first() is some(first) {
+    fail Mistake { message: "say which outfit the couple have on, as in: ; wearing {first.name}" }
+  }
+
+  @now = now
+}
+
+// The outfit being worn has had its change and its turn, so only its `until` still counts.
+fn Reader.outfits_left(self) -> List<Outfit> {
+  if @outfits.is_empty() { return [Outfit { name: "" }] }
+  worn = @wearing else return @outfits
+  var left = copy @outfits[worn..]
+  left[0] = Outfit { name: @outfits[worn].name, until: @outfits[worn].until }
+  left
+}
+
+// Returns none for an outfit that's past.
+fn Reader.place_among_outfits_left(self, outfit: OutfitId?) -> OutfitId? {
+  OutfitId.of((try outfit) - (@wearing else 0))
+}
+
+// `people` are all those that the photo asks for. If there are none, that's the reason to give.
+fn Reader.status(self, request: Request, people: [GuestId]) -> Status {
+  if people.is_empty() { return :to_take }
+  if request.outfit is some(asked) and @wearing is some(worn) and asked < worn {
+    return :outfit_is_past(@outfits[asked].name)
+  }
+
+  :to_take
+}
