@@ -43,6 +43,8 @@ type Reader {
     Map.of_pairs([("everyone", Party.circle(everyone)), ("elders", Party.circle(elders))]),
   outfit_ids: Map<Text, OutfitId> = Map(),
   titles: Set<Text> = Set(),
+  outfits_by_title: Map<Text, OutfitId> = Map(),  // of the photos that ask for one
+  taken_titles: Set<Text> = Set(),
   settings_given: Set<Text> = Set(),
   settings: Settings = Settings { start: 0 },
   guests: List<Guest> = [],
@@ -64,6 +66,7 @@ type Reader {
   }
   claim rules.keeps_whole_minutes(@guests)
   claim every _, id in @outfit_ids { id < @outfits.size }
+  claim every _, id in @outfits_by_title { id < @outfits.size }
   claim if @wearing is some(id) { id < @outfits.size }
 
   // Each circle has just the guests whose lines put them in it.
@@ -101,17 +104,22 @@ pub fn read(file: [u8]) -> Wedding {
   claim if succeeds { Reader.declare never failed and Reader.describe never failed }
 
   var reader = Reader {}, lines = List<(Int, Str)>(), mistakes = List<(Int, Text)>(), line_count = 0
+  var taken_lines = List<(Int, Str)>()
   for bytes in lines_of(file) {
     line_count += 1
     {
       text = printable_text(without_byte_order_marks(bytes)) else continue
-      reader.declare(first_clause(text) else continue, line_count)
-      lines.push((line_count, text))
+      head = first_clause(text) else continue
+      reader.declare(head, line_count)
+      edit queue = if head.keyword == "taken" { taken_lines } else { lines }
+      queue.push((line_count, text))
     } catch mistake {
       mistakes.push((line_count, mistake.message))
     }
   }
 
+  // A `taken` line is checked against its photo's line and the `now` line, so it goes after them.
+  lines.append(taken_lines)
   for (number, text) in lines {
     invariant (Reader.declare never failed and Reader.describe never failed)
       or not mistakes.is_empty()
@@ -233,9 +241,10 @@ fn Reader.declare(edit self, head: Clause, line_number: Int) {
       if not @settings_given.add(head.keyword) { fail repeated(head.keyword) }
       if head.keyword == "start" { @settings.start = read_time(head) }
     }
+    "taken" => {}
     else => fail unexpected(
       head,
-      "guest, circle, outfit, photo, start, end, pose, step, elder-weight or now",
+      "guest, circle, outfit, photo, start, end, pose, step, elder-weight, now or taken",
     )
   }
 }
@@ -310,6 +319,7 @@ fn Reader.describe(edit self, line: Line) {
     "now" => @describe_now(line)
     _ if not line.clauses.is_empty() => fail unexpected(line.clauses[0], "the end of the line")
     "circle" | "start" => {}
+    "taken" => @describe_taken(line.head)
     else => @describe_setting(line.head)
   }
 
@@ -453,6 +463,7 @@ fn Reader.describe_photo(edit self, line: Line) {
     fail Mistake { message: "say who is in the photo, as in: ; with Ada, Okafor family" }
   }
 
+  if request.outfit is some(id) { @outfits_by_title[key_of(request.title)] = id }
   @requests.push(request)
   @photo_lines = proof_only(@photo_lines + [line])
 }

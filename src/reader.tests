@@ -213,6 +213,9 @@ test mistake {
   "now 14:00; wearing Lacy"                => `there's no outfit called "Lacy"`
   "now 14:00; outfit Lace"                 => `expected wearing, but found "outfit"`
   "now 14:00; wearing Lace; wearing Lace"  => `"wearing" is given twice`
+  "taken Bride"                            => "taken needs the time as well, in a line such as: now 15:00"
+  "taken"                                  => `there's no photo called ""`
+  "taken Bride; outfit Lace"               => `expected the end of the line, but found "outfit"`
   "start 14:00"                            => `"start" is given twice`
   "elder-weight 0"                         => `elder-weight needs a number from 1 to 1000, but found "0"`
 }
@@ -382,4 +385,31 @@ test "a replan starts at `now`, in the outfit being worn, which keeps only its `
     Photo { title: "Empty", people: [] },
     Photo { title: "Later", people: [0], outfit: 1 },
   ]
+}
+
+test "a mistake on the `now` line or the photo's isn't blamed on `taken`" {
+  file = "taken P\nstart 13:00\noutfit A\noutfit B; change 1m\nguest Ada\n"
+  rest = each(
+    "now 14:00\nphoto P; with Ada; outfit B",
+    "now 2pm; wearing B\nphoto P; with Ada; outfit B",
+    "photo P; with Adda\nnow 14:00; wearing A",
+  )
+
+  [message] = mistakes_in(file + rest) else panic("expected one mistake")
+  expect message.starts_with("line 6: ")
+}
+
+test "`taken` is refused just for an outfit below the one being worn, wherever the lines are" {
+  (asked, worn) = (each(0..3), each(0..3))
+  var lines: List<Text> = [
+    "photo Us, 8:30; with Ada; outfit O{asked}",
+    "now 14:00; wearing O{worn}",
+  ]
+  if each(false, true) { lines.reverse() }
+  at = each(0..3)
+  lines.insert(at, "taken us, 8:30")
+  outfits = "outfit O0\noutfit O1; change 1m\noutfit O2; change 1m"
+  mistakes = mistakes_in("{lines.join("\n")}\nstart 13:00\nguest Ada\n{outfits}")
+  expect mistakes.size == Int(asked > worn)
+  expect mistakes.all(text => text.starts_with("line {at + 1}: the photo needs O{asked}"))
 }

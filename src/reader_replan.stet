@@ -1,6 +1,7 @@
 // The lines that are added on the day, and what they leave to be planned:
 //
 //     now 15:00; wearing White lace
+//     taken The Okafors
 //
 // What's left is an ordinary wedding, which starts at `now`, and whose first outfit is the one
 // being worn. Every photo keeps its place in the list, since that decides which are left out.
@@ -24,6 +25,23 @@ fn Reader.describe_now(edit self, line: Line) {
   @now = now
 }
 
+fn Reader.describe_taken(edit self, head: Clause) {
+  key = key_of(head.value)
+  if not @titles.has(key) { fail unknown("photo", head.value) }
+  if not @settings_given.has("now") {
+    fail Mistake { message: "taken needs the time as well, in a line such as: now 15:00" }
+  }
+
+  if @outfits_by_title.get(key) is some(asked) and @wearing is some(worn) and asked > worn {
+    fail Mistake {
+      message: "the photo needs {@outfits[asked].name}, which comes after {@outfits[worn].name}. "
+        + "Is wearing out of date?",
+    }
+  }
+
+  @taken_titles.add(key)
+}
+
 // The outfit being worn has had its change and its turn, so only its `until` still counts.
 fn Reader.outfits_left(self) -> List<Outfit> {
   if @outfits.is_empty() { return [Outfit { name: "" }] }
@@ -38,8 +56,9 @@ fn Reader.place_among_outfits_left(self, outfit: OutfitId?) -> OutfitId? {
   OutfitId.of((try outfit) - (@wearing else 0))
 }
 
-// `people` are all those that the photo asks for. If there are none, that's the reason to give.
+// `people` are all those that the photo asks for. If there are none, no other reason is given.
 fn Reader.status(self, request: Request, people: [GuestId]) -> Status {
+  if @taken_titles.has(key_of(request.title)) { return :taken(people) }
   if people.is_empty() { return :to_take }
   if request.outfit is some(asked) and @wearing is some(worn) and asked < worn {
     return :outfit_is_past(@outfits[asked].name)

@@ -14,6 +14,7 @@ pub fn explain(wedding: Wedding, id: PhotoId) -> Text {
   photo = wedding.photos[id]
   match photo.status {
     :outfit_is_past(outfit) => return "The couple have moved on from {outfit}."
+    :taken(_) => panic("a taken photo isn't unscheduled")
     :to_take => {}
   }
 

@@ -24,17 +24,20 @@ pub fn write<E>(wedding: Wedding, sheet: Sheet, add: fn([u8]) fails E) {
   }
 
   if wedding.is_replan {
-    add("Now {times.show(wedding.settings.start)}. Photos already taken: 0\n")
+    now = times.show(wedding.settings.start)
+    add("Now {now}. Photos already taken: {sheet.already_taken.size}\n")
   }
 
   add(summary(wedding, sheet))
   write_unscheduled(wedding, sheet, add)
   write_call_sheet(wedding, sheet, add)
   write_release_times(wedding, sheet, add)
+  write_already_taken(wedding, sheet, add)
 }
 
 fn summary(wedding: Wedding, sheet: Sheet) -> Text {
-  var out = "Photos scheduled: {sheet.shots.size} of {wedding.photos.size}"
+  not_taken = wedding.photos.size - sheet.already_taken.size
+  var out = "Photos scheduled: {sheet.shots.size} of {not_taken}"
   last = sheet.shots.last() else return "{out}\n"
   out.add(", from {times.show(sheet.shots[0].slot.called)}")
   out.add(" to {times.show_rounded_up(last.slot.taken)}\n")
@@ -107,7 +110,7 @@ fn add_shot(edit out: Text, wedding: Wedding, sheet: Sheet, at: Size) {
   }
 
   shot = sheet.shots[at]
-  out.add("\n{at + 1}. {wedding.photos[shot.photo].title}\n")
+  out.add("\n{number_of(sheet, at)}. {wedding.photos[shot.photo].title}\n")
   add_call(edit out, step_in_label(shot), wedding, shot.step_in)
   out.add(take_line(wedding, shot))
 
@@ -115,6 +118,9 @@ fn add_shot(edit out: Text, wedding: Wedding, sheet: Sheet, at: Size) {
   add_call(edit out, "{margin}Step out, stay close:", wedding, needed_again)
   add_call(edit out, "{margin}Step out, free to go:", wedding, released)
 }
+
+// The shots' numbers go on from the photos that are already taken.
+fn number_of(sheet: Sheet, at: Size) -> Int { sheet.already_taken.size + at + 1 }
 
 // The time that a line begins with, after its two spaces.
 spec fn time_on(line: [u8]) -> Int? {
@@ -187,10 +193,20 @@ fn write_release_times<E>(wedding: Wedding, sheet: Sheet, add: fn([u8]) fails E)
 
   if wedding.guests.is_empty() { return }
   add("\nRELEASE TIMES\n\n")
-  for id in 0..wedding.guests.size { add(release_line(wedding, sheet, id)) }
+  photographed = in_taken_photos(wedding)
+  for id in 0..wedding.guests.size { add(release_line(wedding, sheet, id, photographed.has(id))) }
 }
 
-fn release_line(wedding: Wedding, sheet: Sheet, id: GuestId) -> Text {
+fn in_taken_photos(wedding: Wedding) -> Set<GuestId> {
+  var guests = Set<GuestId>()
+  for photo in wedding.photos {
+    if photo.status is :taken(people) { guests.extend(people) }
+  }
+
+  guests
+}
+
+fn release_line(wedding: Wedding, sheet: Sheet, id: GuestId, is_in_taken_photo: Bool) -> Text {
   proved require rules.is_fit_to_print(wedding, sheet)
 
   // The printed time isn't before any of the guest's photos, or after they leave.
@@ -211,7 +227,17 @@ fn release_line(wedding: Wedding, sheet: Sheet, id: GuestId) -> Text {
 
   guest = wedding.guests[id]
   note = if guest.is_elder { " (elder)" } else { "" }
-  at = sheet.last_shots[id] else return "  --:--  {guest.name}{note}, in no scheduled photo\n"
+  at = sheet.last_shots[id] else {
+    why = if is_in_taken_photo { "no more photos" } else { "in no scheduled photo" }
+    return "  --:--  {guest.name}{note}, {why}\n"
+  }
+
   time = times.show_rounded_up(sheet.shots[at].slot.taken)
-  "  {time}  {guest.name}{note}, after photo {at + 1}\n"
+  "  {time}  {guest.name}{note}, after photo {number_of(sheet, at)}\n"
+}
+
+fn write_already_taken<E>(wedding: Wedding, sheet: Sheet, add: fn([u8]) fails E) {
+  if sheet.already_taken.is_empty() { return }
+  add("\nALREADY TAKEN\n\n")
+  for id in sheet.already_taken { add("- {wedding.photos[id].title}\n") }
 }

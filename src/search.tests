@@ -215,3 +215,22 @@ test "the couple don't change early, unless a photo names the later outfit" {
   expect titles_in_order(file) == "Obi"
   expect titles_in_order("{file}; outfit Second") == "Ada Obi"
 }
+
+// The only pairs that fit are the 1st and 6th, and the 3rd and 5th. If the taken photo lost its
+// place, they'd tie, and the pair that keeps no elder waiting would win.
+test "a taken photo keeps its place in the list, for choosing what to leave out" {
+  expect titles_in_order("""
+    step 1m
+    end 13:03
+    now 13:00
+    guest B
+    guest C; elder
+    photo First; with C
+    photo Done; with B
+    photo Third; with B
+    photo Fourth; with B; without B
+    photo Fifth; with B
+    photo Sixth; with C
+    taken Done
+    """) is "First Sixth" | "Sixth First"
+}

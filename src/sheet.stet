@@ -11,7 +11,12 @@ pub data Shot { photo: PhotoId, slot: Slot, step_in: List<GuestId>, step_out: Li
 
 // For each guest, `last_shots` has the position of the shot after which they're released, or none
 // if they're in no shot.
-pub data Sheet { shots: List<Shot>, unscheduled: List<PhotoId>, last_shots: List<Size?> }
+pub data Sheet {
+  shots: List<Shot>,
+  unscheduled: List<PhotoId>,
+  already_taken: List<PhotoId>,
+  last_shots: List<Size?>,
+}
 
 pub spec fn Sheet.order(self) -> [PhotoId] { @shots.map(shot => shot.photo) }
 
@@ -97,7 +102,12 @@ pub fn build(wedding: Wedding, order: [PhotoId]) -> Sheet {
     holds_stage(wedding, shots[at - 1], shots[at])
   }
 
-  Sheet { shots, unscheduled: left_out(wedding, shots), last_shots: last_shots(wedding, shots) }
+  Sheet {
+    shots,
+    unscheduled: left_out(wedding, shots),
+    already_taken: already_taken(wedding),
+    last_shots: last_shots(wedding, shots),
+  }
 }
 
 fn book(wedding: Wedding, order: [PhotoId]) -> List<Booking> {
@@ -314,10 +324,20 @@ fn left_out(wedding: Wedding, shots: [Shot]) -> List<PhotoId> {
         == if each < photo and not shots.any(shot => shot.photo == each) { 1 } else { 0 }
     }
 
+    if wedding.photos[photo].status is :taken(_) { continue }
     if not shots.any(shot => shot.photo == photo) { unscheduled.push(photo) }
   }
 
   unscheduled
+}
+
+fn already_taken(wedding: Wedding) -> List<PhotoId> {
+  var taken = List<PhotoId>()
+  for id, photo in wedding.photos {
+    if photo.status is :taken(_) { taken.push(id) }
+  }
+
+  taken
 }
 
 fn last_shots(wedding: Wedding, shots: [Shot]) -> List<Size?> {

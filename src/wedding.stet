@@ -30,6 +30,7 @@ pub data Outfit { name: Text, change: Seconds = 0, from: Time = 0, until: Time =
 // What the day so far has done to a photo.
 pub type Status =
   | to_take
+  | taken(List<GuestId>)  // with the people that it asked for
   | outfit_is_past(Text)  // with the outfit's name
 
 // A photo with no outfit can be taken in any of them. Its people are those to call for it, in the
