@@ -668,3 +668,143 @@ test "a photo can't have been taken in an outfit that's still to come" with scen
     "line 6: the photo needs White lace, which comes after Aso-oke. Is wearing out of date?",
   )
 }
+
+test "photos go ahead without absent guests, unless they'd lose their point" with scenarios {
+  file = """
+    start 14:00
+    circle Kin
+    circle Old Boys
+    guest Ada; in Kin
+    guest Mama; elder; in Kin; leaves 14:30
+    guest Uncle; in Kin; arrives 15:00
+    guest Femi; in Old Boys
+    guest Senator; elder
+    guest Obi
+    photo Family; with Kin
+    photo Chairman; with Ada, senator, Old Boys
+    photo Old Boys; with Ada, old boys
+    photo Cousins; with Ada, Obi, Uncle; without Uncle
+    absent Senator, Uncle
+    absent Femi
+    """
+  printed = """
+    Photos scheduled: 2 of 4, from 14:00 to 14:03
+    Steps in or out: 6
+    Average wait for elders: 1 min
+    Average wait for other guests: 2 min
+
+    UNSCHEDULED
+
+    - Chairman
+      It needs Senator (absent).
+
+    - Old Boys
+      It needs Old Boys (absent).
+
+    CALL SHEET
+
+    1. Family
+             Absent: Uncle
+      14:00  Step in: Ada, Mama
+      14:01  Take the photo, with 2 people
+             Step out, free to go: Mama
+
+    2. Cousins
+      14:01  Step in: Obi
+      14:02  Take the photo, with 2 people
+             Step out, free to go: Ada, Obi
+
+    RELEASE TIMES
+
+      14:03  Ada, after photo 2
+      14:02  Mama (elder), after photo 1
+      --:--  Uncle, absent
+      --:--  Femi, absent
+      --:--  Senator (elder), absent
+      14:03  Obi, after photo 2
+
+    """
+  expect_sheet(file, printed)
+}
+
+test "absence comes before an outfit that's past, and doesn't undo a taken photo" with scenarios {
+  file = """
+    start 14:00
+    end 16:00
+    outfit Aso-oke
+    outfit White lace; change 20m; until 15:10
+    outfit Evening; change 15m; from 15:30
+    circle Kin
+    guest Ada; in Kin
+    guest Mama; elder; in Kin
+    guest Chief; elder; in Kin
+    guest Obi; arrives 15:10
+    photo With the Chief; with Ada, Chief; outfit Aso-oke
+    photo Chief alone; with Chief; outfit Aso-oke
+    photo Lace; with Ada, Obi; outfit White lace
+    photo Family; with Kin
+    photo With Obi; with Ada, Obi
+    absent Chief
+    taken With the Chief
+    now 15:05; wearing White lace
+    """
+  printed = """
+    Now 15:05. Photos already taken: 1
+    Photos scheduled: 2 of 4, from 15:05 to 15:32
+    Steps in or out: 8
+    Average wait for elders: 1 min
+    Average wait for other guests: 24 min
+
+    UNSCHEDULED
+
+    - Chief alone
+      It needs Chief (absent).
+
+    - Lace
+      It can't be called before 15:10 (Obi arrives), and has to be taken by 16:00 (the end).
+      The couple aren't in White lace for long enough in that time to take it from an empty stage.
+
+    CALL SHEET
+
+    == Outfit: White lace ==
+
+    2. Family
+             Absent: Chief
+      15:05  Step in: Ada, Mama
+      15:06  Take the photo, with 2 people
+             Step out, stay close: Ada
+             Step out, free to go: Mama
+
+    == Outfit: Evening ==
+
+    3. With Obi
+      15:30  Step in: Ada, Obi
+      15:31  Take the photo, with 2 people
+             Step out, free to go: Ada, Obi
+
+    RELEASE TIMES
+
+      15:32  Ada, after photo 3
+      15:07  Mama (elder), after photo 2
+      --:--  Chief (elder), absent
+      15:32  Obi, after photo 3
+
+    ALREADY TAKEN
+
+    - With the Chief
+
+    """
+  expect_sheet(file, printed)
+}
+
+test "a circle after `absent` is a mistake" with scenarios {
+  file = """
+    start 14:00
+    circle Old Boys
+    guest Tunde; in Old Boys
+    guest Femi; in Old Boys
+    photo Old Boys; with Old Boys
+    absent Femi, Old Boys
+    """
+  expect_mistake(file, `line 6: absent needs guests, but "Old Boys" is a circle`)
+}

@@ -241,10 +241,10 @@ fn Reader.declare(edit self, head: Clause, line_number: Int) {
       if not @settings_given.add(head.keyword) { fail repeated(head.keyword) }
       if head.keyword == "start" { @settings.start = read_time(head) }
     }
-    "taken" => {}
+    "taken" | "absent" => {}
     else => fail unexpected(
       head,
-      "guest, circle, outfit, photo, start, end, pose, step, elder-weight, now or taken",
+      "guest, circle, outfit, photo, start, end, pose, step, elder-weight, now, taken or absent",
     )
   }
 }
@@ -320,6 +320,7 @@ fn Reader.describe(edit self, line: Line) {
     _ if not line.clauses.is_empty() => fail unexpected(line.clauses[0], "the end of the line")
     "circle" | "start" => {}
     "taken" => @describe_taken(line.head)
+    "absent" => @describe_absent(line.head)
     else => @describe_setting(line.head)
   }
 
@@ -532,12 +533,13 @@ fn Reader.finish(take self) -> Wedding {
 fn Reader.photo(self, request: Request) -> Photo {
   proved require @requests.has(request)
 
-  people = @people(request)
-  is_emptied = people.is_empty() and not @members(request.included).is_empty()
-  status = @status(request, people)
+  asked = @people(request)
+  is_emptied = asked.is_empty() and not @members(request.included).is_empty()
+  status = @status(request, asked)
   Photo {
     title: request.title,
-    people: if status is :to_take { people } else { [] },
+    people: if status is :to_take { asked.filter(id => not @guests[id].is_absent) } else { [] },
+    absent: asked.filter(id => @guests[id].is_absent),
     outfit: @place_among_outfits_left(request.outfit),
     is_emptied,
     status,

@@ -216,6 +216,10 @@ test mistake {
   "taken Bride"                            => "taken needs the time as well, in a line such as: now 15:00"
   "taken"                                  => `there's no photo called ""`
   "taken Bride; outfit Lace"               => `expected the end of the line, but found "outfit"`
+  "absent Ada, Adda"                       => `there's no guest called "Adda"`
+  "absent Elders"                          => `absent needs guests, but "Elders" is a circle`
+  "absent"                                 => `absent needs names with commas between, but found ""`
+  "absent Ada; until 15:00"                => `expected the end of the line, but found "until"`
   "start 14:00"                            => `"start" is given twice`
   "elder-weight 0"                         => `elder-weight needs a number from 1 to 1000, but found "0"`
 }
@@ -412,4 +416,12 @@ test "`taken` is refused just for an outfit below the one being worn, wherever t
   mistakes = mistakes_in("{lines.join("\n")}\nstart 13:00\nguest Ada\n{outfits}")
   expect mistakes.size == Int(asked > worn)
   expect mistakes.all(text => text.starts_with("line {at + 1}: the photo needs O{asked}"))
+}
+
+test "absence hides no slip in a guest's times, and adds no warning" {
+  file =
+    "absent Femi\nstart 13:00\ncircle Old Boys\nphoto P; with Old Boys\nguest Femi; in Old Boys"
+  expect read(file).warnings == []
+  [slip] = mistakes_in("{file}; arrives 00:30") else panic("expected one mistake")
+  expect slip.starts_with("line 5: arrives 00:30 is before the start")
 }

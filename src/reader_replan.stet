@@ -2,6 +2,7 @@
 //
 //     now 15:00; wearing White lace
 //     taken The Okafors
+//     absent Senator Bello, Uncle Ike
 //
 // What's left is an ordinary wedding, which starts at `now`, and whose first outfit is the one
 // being worn. Every photo keeps its place in the list, since that decides which are left out.
@@ -42,6 +43,15 @@ fn Reader.describe_taken(edit self, head: Clause) {
   @taken_titles.add(key)
 }
 
+fn Reader.describe_absent(edit self, head: Clause) {
+  for name in read_names(head) {
+    party = @parties.get(key_of(name)) else fail unknown("guest", name)
+    :guest(id) = party
+      else fail Mistake { message: "absent needs guests, but \"{name}\" is a circle" }
+    @guests[id].is_absent = true
+  }
+}
+
 // The outfit being worn has had its change and its turn, so only its `until` still counts.
 fn Reader.outfits_left(self) -> List<Outfit> {
   if @outfits.is_empty() { return [Outfit { name: "" }] }
@@ -60,9 +70,38 @@ fn Reader.place_among_outfits_left(self, outfit: OutfitId?) -> OutfitId? {
 fn Reader.status(self, request: Request, people: [GuestId]) -> Status {
   if @taken_titles.has(key_of(request.title)) { return :taken(people) }
   if people.is_empty() { return :to_take }
+  if people.any(id => @guests[id].is_absent) and @first_lost(request) is some(party) {
+    return :needs_absent(@name_of(party))
+  }
+
   if request.outfit is some(asked) and @wearing is some(worn) and asked < worn {
     return :outfit_is_past(@outfits[asked].name)
   }
 
   :to_take
+}
+
+// The first guest or circle after `with` that has someone left after `without`, and nobody who
+// came.
+fn Reader.first_lost(self, request: Request) -> Party? {
+  excluded = @members(request.excluded)
+  for party in request.included {
+    left = @members([party]).difference(excluded)
+    if not left.is_empty() and left.all(id => @guests[id].is_absent) { return party }
+  }
+
+  none
+}
+
+fn Reader.name_of(self, party: Party) -> Text {
+  match party {
+    :guest(id) => @guests[id].name
+    :circle(id) if id == everyone => "everyone"
+    :circle(id) if id == elders => "elders"
+    :circle(id) => {
+      circle =
+        @declared_circles.first_where(it => it.id == id) else panic("declare added this circle")
+      circle.name
+    }
+  }
 }

@@ -13,6 +13,7 @@ pub fn explain(wedding: Wedding, id: PhotoId) -> Text {
 
   photo = wedding.photos[id]
   match photo.status {
+    :needs_absent(name) => return "It needs {name} (absent)."
     :outfit_is_past(outfit) => return "The couple have moved on from {outfit}."
     :taken(_) => panic("a taken photo isn't unscheduled")
     :to_take => {}

@@ -104,3 +104,36 @@ test "a reason's words have the times that close in on the photo, and whose they
     })
   }
 }
+
+// Returns none if the photo goes ahead.
+fn reason_on_the_day(clauses: Str) -> Text? {
+  wedding = reader.read("""
+    absent mama, FEMI, Femi
+    start 13:00
+    now 14:00; wearing Lace
+    outfit Aso-oke
+    outfit Lace; change 20m
+    circle Old Boys
+    circle Empty
+    guest Ada
+    guest Tunde; in Old Boys
+    guest Femi; in Old Boys
+    guest Mama; elder
+    photo P; {clauses}
+    """)
+  if wedding.photos[0].people.is_empty() { explain(wedding, 0) } else { none }
+}
+
+test reason_on_the_day {
+  "with Ada, Old Boys, Empty"               => none
+  "with Ada, elders; without Mama"          => none
+  "with Ada, old boys; without Tunde"       => "It needs Old Boys (absent)."
+  "with Ada, ELDERS"                        => "It needs elders (absent)."
+  "with Everyone; without Ada, Tunde"       => "It needs everyone (absent)."
+  "with Ada, MAMA; with Femi"               => "It needs Mama (absent)."
+  "with Ada, femi, Mama"                    => "It needs Femi (absent)."
+  "with Femi; outfit Aso-oke"               => "It needs Femi (absent)."
+  "with Old Boys; outfit aso-oke"           => "The couple have moved on from Aso-oke."
+  "with Femi; without Femi; outfit Aso-oke" => "Nobody is in it, once the exclusions are applied."
+  "with Empty; outfit Aso-oke"              => "Nobody is in it, since its circles have no guests."
+}

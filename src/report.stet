@@ -111,6 +111,7 @@ fn add_shot(edit out: Text, wedding: Wedding, sheet: Sheet, at: Size) {
 
   shot = sheet.shots[at]
   out.add("\n{number_of(sheet, at)}. {wedding.photos[shot.photo].title}\n")
+  add_call(edit out, "{margin}Absent:", wedding, wedding.photos[shot.photo].absent)
   add_call(edit out, step_in_label(shot), wedding, shot.step_in)
   out.add(take_line(wedding, shot))
 
@@ -228,7 +229,14 @@ fn release_line(wedding: Wedding, sheet: Sheet, id: GuestId, is_in_taken_photo: 
   guest = wedding.guests[id]
   note = if guest.is_elder { " (elder)" } else { "" }
   at = sheet.last_shots[id] else {
-    why = if is_in_taken_photo { "no more photos" } else { "in no scheduled photo" }
+    why = if guest.is_absent {
+      "absent"
+    } else if is_in_taken_photo {
+      "no more photos"
+    } else {
+      "in no scheduled photo"
+    }
+
     return "  --:--  {guest.name}{note}, {why}\n"
   }
 

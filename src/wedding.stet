@@ -20,6 +20,7 @@ pub data Settings {
 pub data Guest {
   name: Text,
   is_elder: Bool = false,
+  is_absent: Bool = false,
   arrives: Time = 0,
   leaves: Time = times.last_time,
 }
@@ -31,6 +32,7 @@ pub data Outfit { name: Text, change: Seconds = 0, from: Time = 0, until: Time =
 pub type Status =
   | to_take
   | taken(List<GuestId>)  // with the people that it asked for
+  | needs_absent(Text)    // with the name of the guest or circle that it lost
   | outfit_is_past(Text)  // with the outfit's name
 
 // A photo with no outfit can be taken in any of them. Its people are those to call for it, in the
@@ -38,6 +40,7 @@ pub type Status =
 pub data Photo {
   title: Text,
   people: List<GuestId>,
+  absent: List<GuestId> = [],  // those that it asked for who didn't come, in the same order
   outfit: OutfitId? = none,
   is_emptied: Bool = false,  // it included some guests, but excluded them all
   status: Status = :to_take,
