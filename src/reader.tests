@@ -425,3 +425,39 @@ test "absence hides no slip in a guest's times, and adds no warning" {
   [slip] = mistakes_in("{file}; arrives 00:30") else panic("expected one mistake")
   expect slip.starts_with("line 5: arrives 00:30 is before the start")
 }
+
+test "any file's photo goes ahead without its absent people, unless that loses one of its names" (
+  guests: [Membership; 3],
+  are_absent: [Bool; 3],
+  first: Name,
+  more: List<Name>,
+  excluded: Name?,
+) {
+  included = [first] + more
+  var clauses = included.map(name => "with {name.name}").join("; ")
+  if excluded is some(name) { clauses.add("; without {name.name}") }
+  var file = file_with_photo(guests, clauses), asked = List<GuestId>()
+  for id, membership in guests {
+    if are_absent[id] { file.add("\nabsent {Name.all[id].name}") }
+    if excluded is some(name) and stands_for(name, id, membership) { continue }
+    if included.any(name => stands_for(name, id, membership)) { asked.push(id) }
+  }
+
+  lost = included.first_where(name => {
+    group = asked.filter(id => stands_for(name, id, guests[id]))
+    not group.is_empty() and group.all(id => are_absent[id])
+  })
+
+  photo = read(file).photos[0]
+  expect photo.absent == asked.filter(id => are_absent[id])
+  if lost is some(name) {
+    expect photo.people == []
+    expect photo.status is :needs_absent(needed) and needed.lower_ascii() == name.name
+  } else {
+    expect photo.people == asked.filter(id => not are_absent[id]) and photo.status == :to_take
+  }
+}
+
+test "a byte-order mark inside a line doesn't end it" {
+  expect read("start 13:00\n# No line break\u{feff}guest Ada").guests == []
+}

@@ -1,5 +1,6 @@
 import ./reader
 import ./samples
+import ./times
 import ./wedding { Guest, Outfit, Photo, Settings }
 
 const small = """
@@ -102,4 +103,36 @@ test "those in the next photo only step out for a change or a long wait" (
   is_held = outfit == 0 and away <= limit
   expect first.step_out == everyone[..if is_held { gone } else { headcount }]
   expect second.step_in == everyone[if is_held { headcount } else { gone }..]
+}
+
+// The times are in tens of minutes.
+test "in a replan, only the outfits below the one being worn hold a photo back" (
+  hours: [(u8, u8); 4],
+  now_in_tens: u8,
+) {
+  (worn, asked, now) = (each(0..4), each(0..4), 600 * Int(now_in_tens))
+  outfits = hours.map(((from, change)) => (600 * Int(from), 600 * Int(change)))
+  var file = "start 00:00\nend 48:00\nguest Ada\nphoto P; with Ada; outfit O{asked}"
+  for id, (from, change) in outfits {
+    file.add("\noutfit O{id}; from {times.show(from)}")
+    if id > 0 { file.add("; change {change}s") }
+  }
+
+  wedding = reader.read("{file}\nnow {times.show(now)}; wearing O{worn}")
+  var turn = now
+  if asked > worn {
+    (from, change) = outfits[asked]
+    turn = max(from, now + change)
+    for (between, _) in outfits[worn + 1..asked] { turn = max(turn, between + change) }
+  }
+
+  calls = build(wedding, [0]).shots.map(shot => {
+    (copy wedding.outfits[shot.slot.outfit].name, Int(shot.slot.called))
+  })
+
+  expect if asked >= worn and turn < 48 * 3600 {
+    calls == [("O{asked}", turn)]
+  } else {
+    calls.is_empty()
+  }
 }

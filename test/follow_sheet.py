@@ -20,27 +20,49 @@ def minutes(clock):
 
 
 def requested_people(wedding):
+    """Returns, for each photo, the people that each name after `with` brings to it."""
     elders = {name for name, guest in wedding["guests"].items() if guest["elder"]}
     circles = {**wedding["circles"], "elders": elders}
 
     def members(names):
         return set().union(*(circles.get(name, {name}) for name in names))
 
-    return {title: members(p["with"]) - members(p["without"]) for title, p in wedding["photos"].items()}
+    return {
+        title: {name: members([name]) - members(photo["without"]) for name in photo["with"]}
+        for title, photo in wedding["photos"].items()
+    }
+
+
+def reason_on_the_day(photo, groups, absent, worn):
+    lost = [name for name, group in groups.items() if group and group <= absent]
+    if lost:
+        return f"It needs {lost[0]} (absent)."
+    if any(groups.values()) and photo["outfit"] in weddings.OUTFITS[:worn]:
+        return f"The couple have moved on from {photo['outfit']}."
+    return None
 
 
 def follow(wedding, sheet):
     """Returns how many photos were taken."""
-    people = requested_people(wedding)
+    groups = requested_people(wedding)
+    people = {title: set().union(*its.values()) for title, its in groups.items()}
     stage, gone, taken, last_photo = set(), set(), [], {}
-    outfit, now = 0, weddings.START
+    absent, taken_before = set(wedding.get("absent", [])), wedding.get("taken", [])
+    worn = weddings.OUTFITS.index(wedding.get("wearing", weddings.OUTFITS[0]))
+    outfit, now = worn, wedding.get("now", weddings.START)
+    places = {name: place for place, name in enumerate(wedding["guests"])}
+
+    heading = f"Now {weddings.clock(now)}. Photos already taken: {len(taken_before)}\n" if "now" in wedding else ""
+    assert sheet.startswith(heading + "Photos scheduled: ")
+    sheet, _, listed = sheet.partition("\nALREADY TAKEN\n\n")
+    assert listed == "".join(f"- {title}\n" for title in wedding["photos"] if title in taken_before)
 
     def called(names):
         names = names.split(", ")
         for name in names:
             guest = wedding["guests"][name]
             assert guest.get("arrives", 0) <= now <= guest.get("leaves", 48 * 60), (name, now)
-            assert name not in gone, name
+            assert name not in gone and name not in absent, name
         assert len(set(names)) == len(names)
         return set(names)
 
@@ -52,16 +74,20 @@ def follow(wedding, sheet):
         if found := re.fullmatch(r"== Outfit: (.*) ==", line):
             assert not stage and weddings.OUTFITS.index(found[1]) >= outfit, line
             outfit = weddings.OUTFITS.index(found[1])
-        elif found := re.fullmatch(r"\d+\. (.*)", line):
-            title = found[1]
+        elif found := re.fullmatch(r"(\d+)\. (.*)", line):
+            number, title, missing = int(found[1]), found[2], []
+            assert number == len(taken_before) + len(taken) + 1, line
+        elif found := re.fullmatch(r" {9}Absent: (.*)", line):
+            missing = found[1].split(", ")
         elif found := re.search(r"Step in: (.*)", line):
             assert not stage & called(found[1]), line
             stage |= called(found[1])
         elif "Take the photo" in line:
-            assert stage == people[title], title
+            assert stage == people[title] - absent, title
+            assert missing == sorted(people[title] & absent, key=places.get), title
             assert wedding["photos"][title]["outfit"] in (None, weddings.OUTFITS[outfit]), title
             taken.append(title)
-            last_photo.update({name: (now, len(taken)) for name in called(", ".join(stage))})
+            last_photo.update({name: (now, number) for name in called(", ".join(stage))})
         elif found := re.search(r"Step out, (stay close|free to go): (.*)", line):
             leaving = called(found[2])
             assert leaving <= stage, line
@@ -71,9 +97,16 @@ def follow(wedding, sheet):
             assert line == "", line
     assert not stage and gone == set(last_photo)
 
-    unscheduled = re.findall(r"^- (.*)\n  \w", sheet, re.M)
-    assert sorted(taken + unscheduled) == sorted(wedding["photos"])
+    unscheduled = re.findall(r"^- (.*)\n((?:  \w.*\n)+)", sheet, re.M)
+    assert sorted(taken + [title for title, _ in unscheduled] + taken_before) == sorted(wedding["photos"])
+    assert re.search(rf"scheduled: {len(taken)} of {len(taken) + len(unscheduled)}\b", sheet)
+    for title, reason in unscheduled + [(title, None) for title in taken]:
+        if expected := reason_on_the_day(wedding["photos"][title], groups[title], absent, worn):
+            assert reason == f"  {expected}\n", title
+        elif reason:
+            assert reason.startswith("  It can't be called before" if people[title] else "  Nobody is in it"), title
 
+    photographed = set().union(*(people[title] for title in taken_before))
     releases = re.findall(r"^  (\S+)  (.*?)(?: \(elder\))?, (.*)$", sheet.partition("RELEASE TIMES\n")[2], re.M)
     assert [name for _, name, _ in releases] == list(wedding["guests"])
     for clock, name, note in releases:
@@ -82,7 +115,8 @@ def follow(wedding, sheet):
             assert note == f"after photo {number}" and time <= minutes(clock) <= time + 1, name
             assert minutes(clock) <= wedding["guests"][name].get("leaves", 48 * 60), name
         else:
-            assert (clock, note) == ("--:--", "in no scheduled photo"), name
+            why = "absent" if name in absent else "no more photos" if name in photographed else "in no scheduled photo"
+            assert (clock, note) == ("--:--", why), name
     return len(taken)
 
 
@@ -93,6 +127,8 @@ def figure(label, sheet):
 for seed in range(60):
     small = weddings.make(10 + seed, 1 + seed % 20, seed)
     follow(small, run(small, "--effort", "1"))
+    replan = weddings.replanned(small, seed)
+    follow(replan, run(replan, "--effort", "1"))
 
 # The size that the spec speaks of. The search has to beat its own first drafts, and repeat itself.
 large = weddings.make(1000, 100)
@@ -106,3 +142,5 @@ assert run(large) == sheet
 
 huge = weddings.make(10_000, 1000)
 assert follow(huge, run(huge, "--effort", "1")) > 950
+replan = weddings.replanned(huge)
+assert follow(replan, run(replan, "--effort", "1")) > 200

@@ -41,6 +41,21 @@ def make(guest_count, photo_count, seed=1):
     return {"pose": pose, "step": step, "circles": circles, "guests": guests, "photos": photos}
 
 
+def replanned(wedding, seed=1):
+    """Returns the wedding partway through the day, with some photos taken and some guests absent."""
+    rng = random.Random(seed)
+    worn = rng.randrange(len(OUTFITS))
+    so_far = [title for title, photo in wedding["photos"].items() if photo["outfit"] not in OUTFITS[worn + 1:]]
+    share = rng.choice([0.05, 0.3, 0.7])
+    return {
+        **wedding,
+        "now": START + rng.randrange(min(2 * len(wedding["photos"]), 600)),
+        "wearing": OUTFITS[worn],
+        "taken": rng.sample(so_far, rng.randrange(len(so_far) // 2 + 1)),
+        "absent": [name for name in wedding["guests"] if rng.random() < (share if "Guest" in name else 0.05)],
+    }
+
+
 def text(wedding):
     lines = [f"start {clock(START)}", "end 48:00", f"pose {wedding['pose']}s", f"step {wedding['step']}s"]
     lines += [f"outfit {name}" + ("; change 15m" if n else "") for n, name in enumerate(OUTFITS)]
@@ -57,6 +72,9 @@ def text(wedding):
         lists = [f"{key} {', '.join(photo[key])}" for key in ["with", "without"] if photo[key]]
         outfit = [f"outfit {photo['outfit']}"] if photo["outfit"] else []
         lines.append("; ".join([f"photo {title}"] + lists + outfit))
+    if "now" in wedding:
+        news = [f"taken {title}" for title in wedding["taken"]] + [f"absent {name}" for name in wedding["absent"]]
+        lines = news + [f"now {clock(wedding['now'])}; wearing {wedding['wearing']}"] + lines
     return "\n".join(lines) + "\n"
 
 
