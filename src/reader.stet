@@ -533,13 +533,17 @@ fn Reader.finish(take self) -> Wedding {
 fn Reader.photo(self, request: Request) -> Photo {
   proved require @requests.has(request)
 
-  asked = @people(request)
-  is_emptied = asked.is_empty() and not @members(request.included).is_empty()
-  status = @status(request, asked)
+  var people = @people(request)
+  is_emptied = people.is_empty() and not @members(request.included).is_empty()
+  status = @status(request, people)
+  absent = people.filter(id => @guests[id].is_absent)
+
+  // These lists are most of the memory, and one that `filter` had grown would have room to spare.
+  if not absent.is_empty() { people.retain(id => not @guests[id].is_absent) }
   Photo {
     title: request.title,
-    people: if status is :to_take { asked.filter(id => not @guests[id].is_absent) } else { [] },
-    absent: asked.filter(id => @guests[id].is_absent),
+    people: if status is :to_take { people } else { [] },
+    absent,
     outfit: @place_among_outfits_left(request.outfit),
     is_emptied,
     status,
