@@ -97,7 +97,9 @@ type Reader {
 // memory than the file.
 pub fn read(file: [u8]) -> Wedding {
   claim if succeeds {
-    rules.is_valid(result) and rules.keeps_whole_minutes(result.guests)
+    rules.is_valid(result)
+      and rules.is_up_to_date(result)
+      and rules.keeps_whole_minutes(result.guests)
   }
 
   // No line is passed over for having a mistake.
@@ -303,6 +305,35 @@ fn Reader.describe(edit self, line: Line) {
 
   claim line.head.keyword == "outfit" or @outfits == old @outfits
 
+  // The lines that are added on the day are kept as written, and no other line changes what they
+  // say.
+  claim if succeeds and line.head.keyword == "now" { @has_written_now(line) }
+  claim line.head.keyword == "now" or (@now == old @now and @wearing == old @wearing)
+  claim if succeeds {
+    every key: Text {
+      @taken_titles.has(key)
+        == ((old @taken_titles).has(key)
+          or (line.head.keyword == "taken" and key == key_of(line.head.value)))
+    }
+  }
+
+  claim if succeeds {
+    every guest: GuestId {
+      is_absent(@guests, guest)
+        == (is_absent(old @guests, guest)
+          or (line.head.keyword == "absent" and has_name(@parties, line.head, :guest(guest))))
+    }
+  }
+
+  // A mistyped title or name on one of them is a mistake too.
+  claim if succeeds and line.head.keyword == "taken" {
+    @titles.has(key_of(line.head.value)) and line.clauses.is_empty()
+  }
+
+  claim if succeeds and line.head.keyword == "absent" {
+    are_all_guests(@parties, line.head) and line.clauses.is_empty()
+  }
+
   // This isn't left to `declare`, since other lines would be blamed if the name weren't known.
   if line.head.keyword is "guest" | "outfit" { refuse_time_in_name(line.head) }
 
@@ -372,6 +403,7 @@ fn Reader.describe_setting(edit self, setting: Clause) {
 fn Reader.describe_guest(edit self, line: Line) {
   claim if succeeds { @guest_lines == old @guest_lines + [line] }
   claim if succeeds { is_sound_guest_line(@parties, line) }
+  claim every guest: GuestId { is_absent(@guests, guest) == is_absent(old @guests, guest) }
 
   :guest(id) = @party(line.head.value) else panic("declare added this guest")
   var guest = @guests[id], circles: List<CircleId> = [everyone]
@@ -447,6 +479,7 @@ fn Reader.describe_photo(edit self, line: Line) {
 
   var request = Request { title: line.head.value, included: [], excluded: [], outfit: none }
   for at, clause in line.clauses {
+    invariant if request.outfit is some(id) { id < @outfits.size }
     invariant every party: Party {
       request.included.has(party) == mentions(@parties, line.clauses[..at], "with", party)
         and request.excluded.has(party) == mentions(@parties, line.clauses[..at], "without", party)
@@ -505,14 +538,35 @@ fn Reader.outfit_id(self, name: Str) -> OutfitId {
 }
 
 fn Reader.finish(take self) -> Wedding {
-  claim rules.is_valid(result)
-  claim result.settings == @settings and (@outfits.is_empty() or result.outfits == @outfits)
+  claim rules.is_valid(result) and rules.is_up_to_date(result)
+  claim result.settings == Settings { ..@settings, start: @now else @settings.start }
+  claim @outfits.is_empty() or @are_outfits_left(result.outfits)
 
-  // Each photo line gives one photo, which has those after `with`, less those after `without`.
+  // Each photo line gives one photo, which asks for those after `with`, less those after `without`.
+  // If it's still to take, its people are those of them who aren't absent.
   claim result.guests == @guests and result.photos.size == @photo_lines.size
   claim every at, line in @photo_lines {
-    result.photos[at].title == line.head.value and every guest: GuestId {
-      result.photos[at].people.has(guest)
+    photo = result.photos[at]
+    photo.title == line.head.value and every guest: GuestId {
+      is_asked = lists(@parties, @guest_lines, line, "with", guest)
+        and not lists(@parties, @guest_lines, line, "without", guest)
+      photo.absent.has(guest) == (is_asked and is_absent(@guests, guest))
+        and photo.people.has(guest)
+          == (is_asked and not is_absent(@guests, guest) and photo.status is :to_take)
+    }
+  }
+
+  claim every at, request in @requests { @is_status_of(request, result.photos[at].status) }
+  claim every at, request in @requests { @keeps_outfit(request, result.photos[at]) }
+
+  // Absence never leaves a photo to take with nobody in it, whose reason would be untrue.
+  claim every photo in result.photos {
+    if photo.status is :to_take and photo.people.is_empty() { photo.absent.is_empty() }
+  }
+
+  prove every at, line in @photo_lines {
+    every guest: GuestId {
+      @asks_for(@requests[at], guest)
         == (lists(@parties, @guest_lines, line, "with", guest)
           and not lists(@parties, @guest_lines, line, "without", guest))
     }
@@ -532,6 +586,19 @@ fn Reader.finish(take self) -> Wedding {
 
 fn Reader.photo(self, request: Request) -> Photo {
   proved require @requests.has(request)
+  claim result.title == request.title
+  claim @is_status_of(request, result.status) and @keeps_outfit(request, result)
+  claim if result.outfit is some(id) { id + (@wearing else 0) < @outfits.size }
+  claim rules.is_ascending(result.people)
+  claim every guest in result.people { rules.has_come(@guests, guest) }
+  claim result.status is :to_take or result.people.is_empty()
+  claim if result.status is :to_take and result.people.is_empty() { result.absent.is_empty() }
+  claim every guest: GuestId {
+    is_asked = @asks_for(request, guest)
+    result.absent.has(guest) == (is_asked and is_absent(@guests, guest))
+      and result.people.has(guest)
+        == (is_asked and not is_absent(@guests, guest) and result.status is :to_take)
+  }
 
   var people = @people(request)
   is_emptied = people.is_empty() and not @members(request.included).is_empty()
@@ -565,11 +632,7 @@ fn Reader.warnings(self) -> List<Text> {
 fn Reader.people(self, request: Request) -> List<GuestId> {
   proved require @requests.has(request)
   claim rules.is_ascending(result) and every guest in result { guest < @guests.size }
-  claim every guest: GuestId {
-    result.has(guest)
-      == ((any party in request.included { includes(@parties, @guest_lines, party, guest) })
-        and not any party in request.excluded { includes(@parties, @guest_lines, party, guest) })
-  }
+  claim every guest: GuestId { result.has(guest) == @asks_for(request, guest) }
 
   @members(request.included).difference(@members(request.excluded)).keys().sorted()
 }

@@ -9,6 +9,8 @@
 part of reader
 
 fn Reader.describe_now(edit self, line: Line) {
+  claim if succeeds { @has_written_now(line) }
+
   for clause in line.clauses {
     if clause.keyword != "wearing" { fail unexpected(clause, "wearing") }
     @wearing = @outfit_id(clause.value)
@@ -44,7 +46,22 @@ fn Reader.describe_taken(edit self, head: Clause) {
 }
 
 fn Reader.describe_absent(edit self, head: Clause) {
-  for name in read_names(head) {
+  claim if succeeds { are_all_guests(@parties, head) }
+  claim if succeeds {
+    every guest: GuestId {
+      is_absent(@guests, guest)
+        == (is_absent(old @guests, guest) or has_name(@parties, head, :guest(guest)))
+    }
+  }
+
+  names = read_names(head)
+  for at, name in names {
+    invariant every guest: GuestId {
+      is_absent(@guests, guest)
+        == (is_absent(old @guests, guest)
+          or any done in names[..at] { party_called(@parties, done) == :guest(guest) })
+    }
+
     party = @parties.get(key_of(name)) else fail unknown("guest", name)
     :guest(id) = party
       else fail Mistake { message: "absent needs guests, but \"{name}\" is a circle" }
@@ -54,6 +71,8 @@ fn Reader.describe_absent(edit self, head: Clause) {
 
 // The outfit being worn has had its change and its turn, so only its `until` still counts.
 fn Reader.outfits_left(self) -> List<Outfit> {
+  claim if @outfits.is_empty() { result.size == 1 } else { @are_outfits_left(result) }
+
   if @outfits.is_empty() { return [Outfit { name: "" }] }
   worn = @wearing else return @outfits
   var left = copy @outfits[worn..]
@@ -68,6 +87,10 @@ fn Reader.place_among_outfits_left(self, outfit: OutfitId?) -> OutfitId? {
 
 // `people` are all those that the photo asks for. If there are none, no other reason is given.
 fn Reader.status(self, request: Request, people: [GuestId]) -> Status {
+  proved require @requests.has(request)
+  proved require every guest: GuestId { people.has(guest) == @asks_for(request, guest) }
+  claim @is_status_of(request, result)
+
   if @taken_titles.has(key_of(request.title)) { return :taken(people) }
   if people.is_empty() { return :to_take }
   if people.any(id => @guests[id].is_absent) and @first_lost(request) is some(party) {
@@ -84,8 +107,12 @@ fn Reader.status(self, request: Request, people: [GuestId]) -> Status {
 // The first guest or circle after `with` that has someone left after `without`, and nobody who
 // came.
 fn Reader.first_lost(self, request: Request) -> Party? {
+  claim result == request.included.first_where(party => @has_lost(request, party))
+
   excluded = @members(request.excluded)
-  for party in request.included {
+  for at, party in request.included {
+    invariant every earlier in request.included[..at] { not @has_lost(request, earlier) }
+
     left = @members([party]).difference(excluded)
     if not left.is_empty() and left.all(id => @guests[id].is_absent) { return party }
   }

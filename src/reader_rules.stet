@@ -128,3 +128,81 @@ spec fn is_read_from(parties: Map<Text, Party>, line: Line, request: Request) ->
       and request.excluded.has(party) == mentions(parties, line.clauses, "without", party)
   }
 }
+
+// The party has the guest, and the photo doesn't exclude them.
+spec fn Reader.brings(self, request: Request, party: Party, guest: GuestId) -> Bool {
+  includes(@parties, @guest_lines, party, guest)
+    and not any other in request.excluded { includes(@parties, @guest_lines, other, guest) }
+}
+
+spec fn Reader.asks_for(self, request: Request, guest: GuestId) -> Bool {
+  any party in request.included { @brings(request, party, guest) }
+}
+
+spec fn is_absent(guests: [Guest], guest: GuestId) -> Bool {
+  guest < guests.size and guests[guest].is_absent
+}
+
+spec fn are_all_guests(parties: Map<Text, Party>, clause: Clause) -> Bool {
+  every name in split_names(clause) { party_called(parties, name) is some(:guest(_)) }
+}
+
+// The party brings someone to the photo, and they're all absent.
+spec fn Reader.has_lost(self, request: Request, party: Party) -> Bool {
+  (any guest: GuestId { @brings(request, party, guest) }) and every guest: GuestId {
+    if @brings(request, party, guest) { is_absent(@guests, guest) }
+  }
+}
+
+// The time and the outfit are those on the line, and the time isn't before the start.
+spec fn Reader.has_written_now(self, line: Line) -> Bool {
+  @now is some(now)
+    and times.on_clock(line.head.value) == now
+    and @settings.start <= now
+    and (@outfits.is_empty() or @wearing is not none)
+    and (every clause in line.clauses { clause.keyword == "wearing" })
+    and if line.clauses.last() is some(clause) {
+      @wearing is not none and @wearing == @outfit_ids.get(key_of(clause.value))
+    }
+}
+
+// They're the outfits from the one being worn on, as written, but nothing holds that one back.
+spec fn Reader.are_outfits_left(self, left: [Outfit]) -> Bool {
+  worn = @wearing else return left == @outfits
+  worn < @outfits.size
+    and left.size == @outfits.size - worn
+    and left[0].name == @outfits[worn].name
+    and left[0].until == @outfits[worn].until
+    and left[0].from == 0
+    and left[0].change == 0
+    and left[1..] == @outfits[worn + 1..]
+}
+
+// If there's anyone to call for the photo, it's in the outfit that it asked for, among those left.
+spec fn Reader.keeps_outfit(self, request: Request, photo: Photo) -> Bool {
+  photo.people.is_empty() or match request.outfit {
+    some(asked) => photo.outfit is some(place) and (@wearing else 0) + place == asked
+    none => photo.outfit is none
+  }
+}
+
+// Being taken comes first, then having nobody in it, then absence, and then an outfit that's past.
+spec fn Reader.is_status_of(self, request: Request, status: Status) -> Bool {
+  if @taken_titles.has(key_of(request.title)) {
+    return status is :taken(people)
+      and every guest: GuestId { people.has(guest) == @asks_for(request, guest) }
+  }
+
+  if not any guest: GuestId { @asks_for(request, guest) } { return status is :to_take }
+  if any party in request.included { @has_lost(request, party) } {
+    return status is :needs_absent(_)
+  }
+
+  if request.outfit is some(asked) and @wearing is some(worn) and asked < worn {
+    return asked < @outfits.size
+      and status is :outfit_is_past(name)
+      and name == @outfits[asked].name
+  }
+
+  status is :to_take
+}

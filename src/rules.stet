@@ -21,6 +21,22 @@ pub spec fn is_valid(wedding: Wedding) -> Bool {
   }
 }
 
+// A photo has nobody to call who is absent, and nobody at all unless it's still to take.
+pub spec fn is_up_to_date(wedding: Wedding) -> Bool {
+  every photo in wedding.photos {
+    (photo.status is :to_take or photo.people.is_empty())
+      and every guest in photo.people { has_come(wedding.guests, guest) }
+  }
+}
+
+pub spec fn has_come(guests: [Guest], guest: GuestId) -> Bool {
+  guest < guests.size and not guests[guest].is_absent
+}
+
+pub spec fn is_taken(wedding: Wedding, photo: Int) -> Bool {
+  0 <= photo < wedding.photos.size and wedding.photos[photo].status is :taken(_)
+}
+
 // The sheet shows whole minutes, so a time between two could be shown on the wrong side of them.
 pub spec fn keeps_whole_minutes(guests: [Guest]) -> Bool {
   every guest in guests { guest.arrives % 60 == 0 and guest.leaves % 60 == 0 }

@@ -24,16 +24,27 @@ data Booking { photo: PhotoId, slot: Slot }
 
 // Follows `order`, passing over any photo that's empty, is already booked or doesn't fit there.
 pub fn build(wedding: Wedding, order: [PhotoId]) -> Sheet {
-  proved require rules.is_valid(wedding)
+  proved require rules.is_valid(wedding) and rules.is_up_to_date(wedding)
 
-  // Every photo is taken once or listed once, and never both.
+  // Every photo appears once: called, unscheduled or already taken.
   claim every photo in 0..wedding.photos.size {
-    result.shots.count(shot => shot.photo == photo) + result.unscheduled.count(id => id == photo)
+    result.shots.count(shot => shot.photo == photo)
+        + result.unscheduled.count(id => id == photo)
+        + result.already_taken.count(id => id == photo)
       == 1
   }
 
+  claim every photo: PhotoId {
+    result.already_taken.has(photo) == rules.is_taken(wedding, photo)
+  }
+
+  // No photo is called that's taken or can't go ahead, and nor is any absent guest.
+  claim every shot in result.shots { calls_for_what_is_left(wedding, shot) }
+
   claim every photo in result.unscheduled {
-    photo < wedding.photos.size and not result.order().has(photo)
+    photo < wedding.photos.size
+      and not result.order().has(photo)
+      and not rules.is_taken(wedding, photo)
   }
 
   // An order that can be followed is followed in full.
@@ -110,6 +121,13 @@ pub fn build(wedding: Wedding, order: [PhotoId]) -> Sheet {
   }
 }
 
+spec fn calls_for_what_is_left(wedding: Wedding, shot: Shot) -> Bool {
+  shot.photo < wedding.photos.size
+    and wedding.photos[shot.photo].status is :to_take
+    and (every guest in shot.step_in { rules.has_come(wedding.guests, guest) })
+    and (every guest in shot.step_out { rules.has_come(wedding.guests, guest) })
+}
+
 fn book(wedding: Wedding, order: [PhotoId]) -> List<Booking> {
   proved require rules.is_valid(wedding)
   claim every photo in 0..wedding.photos.size {
@@ -123,6 +141,7 @@ fn book(wedding: Wedding, order: [PhotoId]) -> List<Booking> {
   }
 
   claim every booking in result { rules.suits(wedding, booking.photo, booking.slot) }
+  claim every booking in result { not people_of(wedding, booking.photo).is_empty() }
   claim every at, booking in result {
     leaves_time(wedding, result[..at].last(), booking.photo, booking.slot)
   }
@@ -190,6 +209,7 @@ fn slot_after(wedding: Wedding, bookings: [Booking], id: PhotoId) -> Slot? {
     result is some(slot) and slot.outfit == scene.outfit and slot.taken == scene.taken
   }
 
+  claim result is none or not people_of(wedding, id).is_empty()
   claim if result is some(slot) { rules.suits(wedding, id, slot) }
   claim if result is some(slot) { leaves_time(wedding, bookings.last(), id, slot) }
 
@@ -310,9 +330,13 @@ fn without(people: [GuestId], others: [GuestId]) -> List<GuestId> {
   people.filter(guest => not excluded.has(guest))
 }
 
+spec fn is_left_out(wedding: Wedding, shots: [Shot], photo: Int) -> Bool {
+  not rules.is_taken(wedding, photo) and not shots.any(shot => shot.photo == photo)
+}
+
 fn left_out(wedding: Wedding, shots: [Shot]) -> List<PhotoId> {
   claim every photo in 0..wedding.photos.size {
-    result.count(id => id == photo) == if shots.any(shot => shot.photo == photo) { 0 } else { 1 }
+    result.count(id => id == photo) == Int(is_left_out(wedding, shots, photo))
   }
 
   claim every photo in result { photo < wedding.photos.size }
@@ -320,8 +344,7 @@ fn left_out(wedding: Wedding, shots: [Shot]) -> List<PhotoId> {
   var unscheduled = List<PhotoId>()
   for photo in 0..wedding.photos.size {
     invariant every each in 0..wedding.photos.size {
-      unscheduled.count(id => id == each)
-        == if each < photo and not shots.any(shot => shot.photo == each) { 1 } else { 0 }
+      unscheduled.count(id => id == each) == Int(each < photo and is_left_out(wedding, shots, each))
     }
 
     if wedding.photos[photo].status is :taken(_) { continue }
@@ -332,8 +355,16 @@ fn left_out(wedding: Wedding, shots: [Shot]) -> List<PhotoId> {
 }
 
 fn already_taken(wedding: Wedding) -> List<PhotoId> {
+  claim every photo: Int {
+    result.count(id => id == photo) == Int(rules.is_taken(wedding, photo))
+  }
+
   var taken = List<PhotoId>()
   for id, photo in wedding.photos {
+    invariant every each: Int {
+      taken.count(other => other == each) == Int(each < id and rules.is_taken(wedding, each))
+    }
+
     if photo.status is :taken(_) { taken.push(id) }
   }
 
