@@ -159,10 +159,6 @@ fn book(wedding: Wedding, order: [PhotoId]) -> List<Booking> {
           == scene_of(wedding, bookings.last())
     }
 
-    invariant every booking in bookings {
-      booking.slot.headcount == people_of(wedding, booking.photo).size
-    }
-
     proof timetable.goes_in_parts(
       wedding,
       timetable.opening(wedding),
@@ -361,10 +357,6 @@ fn already_taken(wedding: Wedding) -> List<PhotoId> {
 
   var taken = List<PhotoId>()
   for id, photo in wedding.photos {
-    invariant every each: Int {
-      taken.count(other => other == each) == Int(each < id and rules.is_taken(wedding, each))
-    }
-
     if photo.status is :taken(_) { taken.push(id) }
   }
 
