@@ -47,6 +47,9 @@ A TIME is HH:MM on a 24-hour clock, and goes on past midnight as 25:30, up to 48
 `45s` or `15m`. NAMES are guests and circles with commas between, and the circles `everyone` and
 `elders` are built in. `without` always wins over `with`.
 
+Files can be joined, as by `cat`, but each must end with a line break. Otherwise its last line and the
+next file's first become one, and a photo could be lost in a comment.
+
 Nobody is called for a photo in an outfit until its turn has come. That's its own `from`, or the `from`
 of any outfit above it plus its own `change`, whichever is latest. If that leaves no time before its
 `until`, the photos that need it are unscheduled.
@@ -64,6 +67,56 @@ If the file has no mistakes, each declared circle that has no guests, and that a
 or `without`, gets one warning on standard error. That doesn't change the sheet or the exit code.
 
     photo-order: line 2: warning: the circle "Old Boys" has no guests
+
+## Replanning on the day
+
+If the day runs late or some guests don't come, add these lines anywhere in the file, and run it again.
+The remaining photos may be reordered, so use the new sheet in place of the old one.
+
+    now 15:00; wearing White lace
+    taken Both sets of parents
+    taken The Okafors
+    taken Umuada with the bride
+    absent Senator Bello, Halima
+
+With those in examples/wedding.txt, this is part of what it prints:
+
+    Now 15:00. Photos already taken: 3
+    Photos scheduled: 3 of 6, from 15:00 to 15:06
+    ...
+    - The Adeyemis
+      The couple have moved on from Aso-oke.
+
+    - Chairman of the day
+      It needs Senator Bello (absent).
+    ...
+    6. Bridal train
+             Absent: Halima
+      15:05  Take the photo, with 4 people
+             Step out, free to go: Adaeze, Tunde, Bisi, Tobi
+    ...
+      --:--  Aunty Ngozi, no more photos
+      15:04  Emeka, after photo 5
+    ...
+    ALREADY TAKEN
+
+    - Both sets of parents
+    - The Okafors
+    - Umuada with the bride
+
+| Line | Meaning | Clauses, each after a `;` |
+|-|-|-|
+| `now TIME` | The sheet begins then, from an empty stage, and waiting counts from then. Give it once, and not before the start | `wearing OUTFIT` (required if the file lists any outfit) |
+| `taken TITLE` | One photo that's done. It needs a `now`. The figures leave it out, and the numbers go on from it | |
+| `absent GUESTS` | Guests who didn't come, with commas between, and no circles. It needs no `now`, and there may be several | |
+
+The couple already have the `wearing` outfit on. Its `from`, and those above it, no longer hold back any
+outfit, but every `until` still holds. A photo that needs an outfit above it is unscheduled. `taken` for
+one that needs an outfit below it is a mistake, since `wearing` is probably out of date.
+
+An absent guest's times no longer count, and their photos go ahead without them, unless one would lose
+its point. That's when a guest or circle after `with` has someone left after `without`, and they're all
+absent. The photo is then unscheduled.
 
 ## How the order is chosen
 
@@ -100,11 +153,20 @@ library's comparing and splitting of names return.
 ### Proved
 
 **Reading the file** (src/reader.stet)
-- A photo has just those after `with`, less those after `without`. A circle has just the guests whose
-  lines put them in it, and that includes `everyone` and `elders`.
+- A photo asks for just those after `with`, less those after `without`. If it goes ahead, its people
+  are those of them who aren't absent. A circle has just the guests whose lines put them in it, and
+  that includes `everyone` and `elders`.
 - A file is refused if it has an unknown name after `with`, `without` or `in`, or an unknown clause
   on a guest's or a photo's line. It's also refused if it has either of the two slips above.
 - A `from` or an `until` on an outfit's line is kept as written, wherever the outfit is in the list.
+- A `now` line's time and outfit are kept as written, and it's refused if it's before the start. The
+  day then starts at that time, and has only the outfits from the `wearing` one on. That one loses its
+  `from` and its change, and nothing else about them is lost.
+- Just the photos after `taken` are taken, and just the guests after `absent` are absent. Those lines
+  are refused if they have an unknown title or guest, a circle or a clause. The other mistakes in a
+  replan are only tested, including `taken` for an outfit that's still to come.
+- Any other photo is set aside just if it has lost one of its names to absence, or else if it has people
+  and needs an outfit that's past. Printing the right name in the first case is only tested.
 - This starts from lines that are already split into clauses and names. Splitting them, getting to
   every line, telling whether two names are the same, and accepting a good file are only tested. So
   is reading the settings, including the start that a slip is judged by, the outfits' order and
@@ -112,7 +174,9 @@ library's comparing and splitting of names return.
   apart from what an HH:MM stands for and that a guest's times are whole minutes.
 
 **The sheet,** whatever order the search proposes (src/sheet.stet)
-- Every photo is on the call sheet exactly once, or else is listed once as unscheduled.
+- Every photo is called, listed as unscheduled or listed as already taken, exactly once. None is called
+  that's taken or set aside, and those listed as taken are just the taken ones.
+- Nothing is called before the start, or `now` in a replan, and no absent guest is called.
 - Nobody is called in, photographed or called out before arriving or after leaving.
 - The outfits never go backwards. Each photo is in the outfit that it asked for. It's called once that
   outfit's turn has come, and taken by its `until`.
@@ -126,10 +190,11 @@ library's comparing and splitting of names return.
 - Everyone who is photographed is released after their own last photo, and no earlier.
 
 **What's left out, and why** (src/search.stet, src/reasons.stet)
-- A photo that has people is only left out if there's no place in the final order where it and all
-  the others would fit. So if any photo fits by itself, the sheet isn't empty. Another order might fit
-  more, and so might other timing: src/timetable.stet never has the couple change before a photo needs
-  it, or keeps people on the stage through a longer wait than the one above.
+- A photo that has people, and isn't taken or set aside, is only left out if there's no place in the
+  final order where it and all the others would fit. So if any of those fits by itself, the sheet isn't
+  empty. Another order might fit more, and so might other timing: src/timetable.stet never has the
+  couple change before a photo needs it, or keeps people on the stage through a longer wait than the
+  one above.
 - The reason that's chosen is true: the guests are never there together, or not for long enough from
   an empty stage, or the outfits' turns, hours and changes don't allow it, or else it would fit by itself.
   The guests that it names are the last to arrive and the first to leave. Putting that into words is
@@ -141,7 +206,8 @@ library's comparing and splitting of names return.
   minute after their last.
 - Nobody is told that they're free to go while a later photo needs them.
 - These are about single lines. Printing every line, in order and with the right names, is only
-  tested, and so are the figures at the top of the sheet.
+  tested, and so are the figures at the top of the sheet, the photos' numbers, the `Absent:` lines and
+  the words for a guest who has no release time.
 
 **The search's shortcuts**
 - The SIMD counts are the number of people that each pair of photos share (src/rosters.stet).
@@ -161,8 +227,8 @@ library's comparing and splitting of names return.
   one that fits fewer photos, or stop the program, but couldn't break a rule above on a printed sheet.
   Plans are compared with their sheets after generated changes. The whole search is compared with the
   plain one in src/plain_search.tests, and a script checks the sheets of twelve large weddings.
-- The parts that are named above. A script acts out the printed sheets of weddings with up to 1,000
-  photos.
+- The parts that are named above. A script acts out the printed sheets of weddings and replans with
+  up to 1,000 photos.
 
 ### Checked as it runs
 The program as a whole isn't proved never to panic. Indexes and arithmetic that aren't proved safe,
