@@ -6,7 +6,7 @@ None.
 ## Rules that must always hold
 1. Every photo that we asked for appears exactly once: called, unscheduled with a true reason, or
    already taken. A taken photo is never called again.
-2. Nobody is called before they arrive or after they leave.
+2. Nobody is called before they arrive or after they leave, even to stand by.
 3. The couple never go back to an earlier outfit, and each photo is in the outfit that we asked for.
 4. No absent guest is called. If everyone follows the step-in and step-out calls, each photo has
    exactly the people that we asked for who aren't absent.
@@ -14,11 +14,15 @@ None.
 6. A mistyped name is reported, and never quietly changes who is in a photo.
 7. No photo is called before its outfit's turn has come, or taken after the `until` that we wrote.
    The `wearing` outfit's turn has come, and its `from` and those above it hold back no outfit.
+   A stand-by call doesn't have to wait for the turn.
 8. Unless the outfit changes, nobody who is needed in the next photo steps out when it would be ready
    by the time the stage had cleared.
 9. A file never gives a sheet if a guest's or an outfit's name has a colon between two digits, or if
    an `arrives`, `leaves`, `from` or `until` is earlier than both 06:00 and the start.
 10. Nothing is called before `now`, or in an outfit above the one being worn.
+11. A stand-by call names only guests who step in for that photo. It's never after their `Step in`, or
+    more than the notice before it, counting in seconds.
+12. Adding `notice` changes nothing else in the output.
 
 ## Other rules
 - When the photos can't all fit, the order with the most photos wins, and then the one with the
@@ -54,6 +58,7 @@ None.
 - `now` may be the start itself, or after the end. Reasons then say `(now)` for `(the start)`.
 - Small-hours slips are judged by the start and not by `now`, even on an absent guest's line.
 - Titles after `taken` match as names do. A repeated title or absent guest counts once.
+- Only a taken photo that names an outfit is checked against `wearing`.
 - A taken photo is listed as taken whoever is absent, and even if nobody was ever in it.
 - A photo that nobody was ever in keeps that as its reason. Otherwise absence comes first, then an
   outfit that's past, then the reasons about time.
@@ -62,3 +67,6 @@ None.
 - A guest who is in a taken photo and in no scheduled one has `no more photos`, even if an unscheduled
   one has them. An absent guest is shown as `absent`, even if they're in a taken photo.
 - A circle whose guests are all absent isn't empty, so it gets no warning.
+- A guest who arrives within the notice gets their stand-by call as they arrive, even if that's the
+  moment that they step in. So one photo can have several stand-by lines.
+- Only a photo on this sheet makes a guest too close by for a stand-by call. A `taken` one doesn't.
