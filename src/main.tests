@@ -808,3 +808,14 @@ test "a circle after `absent` is a mistake" with scenarios {
     """
   expect_mistake(file, `line 6: absent needs guests, but "Old Boys" is a circle`)
 }
+
+test "a second `notice` is a mistake" with scenarios {
+  file = """
+    start 14:00
+    notice 10m
+    guest Ada
+    photo The bride; with Ada
+    notice 5m
+    """
+  expect_mistake(file, `line 5: "notice" is given twice`)
+}

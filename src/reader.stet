@@ -239,14 +239,15 @@ fn Reader.declare(edit self, head: Clause, line_number: Int) {
       @outfits.push(Outfit { name: head.value })
     }
     "photo" => if not @titles.add(declared_key(head)) { fail repeated(head.value) }
-    "start" | "end" | "pose" | "step" | "elder-weight" | "now" => {
+    "start" | "end" | "pose" | "step" | "elder-weight" | "notice" | "now" => {
       if not @settings_given.add(head.keyword) { fail repeated(head.keyword) }
       if head.keyword == "start" { @settings.start = read_time(head) }
     }
     "taken" | "absent" => {}
     else => fail unexpected(
       head,
-      "guest, circle, outfit, photo, start, end, pose, step, elder-weight, now, taken or absent",
+      "guest, circle, outfit, photo, start, end, pose, step, elder-weight, notice, now, taken "
+        + "or absent",
     )
   }
 }
@@ -396,6 +397,7 @@ fn Reader.describe_setting(edit self, setting: Clause) {
     "pose" => @settings.pose = read_length(setting)
     "step" => @settings.step = read_length(setting)
     "elder-weight" => @settings.elder_weight = read_weight(setting)
+    "notice" => @settings.notice = read_length(setting)
     else => panic("declare accepts no other keyword")
   }
 }

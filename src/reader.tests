@@ -51,6 +51,12 @@ test "settings have defaults, apart from the start" {
     == ["the end isn't after the start. For 01:30 the next morning, write 25:30"]
 }
 
+test "there's only a notice if a line gives one, even of no time at all" {
+  expect read("start 13:00").settings.notice is none
+  expect read("start 13:00\nnotice 0s").settings.notice == 0
+  expect read("Notice 10m\nstart 13:00").settings == Settings { start: 46_800, notice: 600 }
+}
+
 test "case, spacing, line endings and the way that an accent was typed don't matter" {
   wedding = read(
     "\u{feff}Start 13:00\r\nGUEST  Chief\tỌlá ;\r\nphoto P; With chief\u{a0}o\u{323}la\u{301}\r\n"
@@ -222,6 +228,10 @@ test mistake {
   "absent Ada; until 15:00"                => `expected the end of the line, but found "until"`
   "start 14:00"                            => `"start" is given twice`
   "elder-weight 0"                         => `elder-weight needs a number from 1 to 1000, but found "0"`
+  "notice"                                 => `notice needs a length such as 45s or 15m, but found ""`
+  "notice 10"                              => `notice needs a length such as 45s or 15m, but found "10"`
+  "notice -5m"                             => `notice needs a length such as 45s or 15m, but found "-5m"`
+  "notice 10m; elder"                      => `expected the end of the line, but found "elder"`
 }
 
 test "other mistakes" {

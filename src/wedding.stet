@@ -15,6 +15,7 @@ pub data Settings {
   pose: Seconds = 60,              // to arrange a group and take its photo
   step: Seconds = 3,               // for each person who steps in or out
   elder_weight: ElderWeight = 10,  // how many other guests' waiting an elder's counts as
+  notice: Seconds? = none,         // how long before stepping in a guest is told to stand by
 }
 
 pub data Guest {
