@@ -3,6 +3,7 @@ import unicode
 import ./reasons
 import ./rules
 import ./sheet { Sheet, Shot }
+import ./stand_by
 import ./times { Time }
 import ./timetable
 import ./wedding { GuestId, Wedding }
@@ -31,6 +32,7 @@ pub fn write<E>(wedding: Wedding, sheet: Sheet, add: fn([u8]) fails E) {
   add(summary(wedding, sheet))
   write_unscheduled(wedding, sheet, add)
   write_call_sheet(wedding, sheet, add)
+  write_stand_by_calls(wedding, sheet, add)
   write_release_times(wedding, sheet, add)
   write_already_taken(wedding, sheet, add)
 }
@@ -187,6 +189,22 @@ fn add_call(edit out: Text, label: Str, wedding: Wedding, guests: [GuestId]) {
   }
 
   out.add("\n")
+}
+
+fn write_stand_by_calls<E>(wedding: Wedding, sheet: Sheet, add: fn([u8]) fails E) {
+  notice = wedding.settings.notice else return
+  if sheet.shots.is_empty() { return }
+  add("\nSTAND-BY CALLS\n\n")
+  var out = ""
+  for call in stand_by.calls(wedding, sheet.shots, notice) {
+    out.clear()
+    add_call(edit out, stand_by_label(sheet, call), wedding, call.guests)
+    add(out)
+  }
+}
+
+fn stand_by_label(sheet: Sheet, call: stand_by.Call) -> Text {
+  "  {times.show(call.time)}  For photo {number_of(sheet, call.shot)}:"
 }
 
 fn write_release_times<E>(wedding: Wedding, sheet: Sheet, add: fn([u8]) fails E) {

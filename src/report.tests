@@ -1,4 +1,6 @@
 import ./reader
+import ./samples
+import ./search
 
 test "a long call is broken between names, by their width on the page" {
   var file = "start 13:00\nphoto All; with everyone\n"
@@ -32,4 +34,21 @@ test "a long list of absent guests is in the guest list's order, and is broken a
                Olóyè Adébáyọ̀ Ọláòṣebìkan 2, Olóyè Adébáyọ̀ Ọláòṣebìkan 3
       13:00  Step in: Ada
     """)
+}
+
+fn planned_text(wedding: Wedding) -> List<u8> {
+  var text = List<u8>()
+  write(wedding, sheet.build(wedding, search.best_order(wedding, 0)), piece => text.extend(piece))
+  text
+}
+
+test "a notice adds its section, and changes nothing else" (seed: u32, notice: u16) {
+  var wedding = samples.random_wedding(seed, 8, 6)
+  plain = planned_text(wedding)
+  wedding.settings.notice = notice
+  text = planned_text(wedding)
+  (before, section) = text.cut_bytes("\nSTAND-BY CALLS\n\n")
+  after = if section is some(rest) { rest.cut_bytes("\n\n").1 } else { none }
+  expect (section is not none) == plain.contains("CALL SHEET")
+  expect plain == if after is some(rest) { concat([before, "\n", rest]) } else { text }
 }
