@@ -120,15 +120,58 @@ def follow(wedding, sheet):
     return len(taken)
 
 
+def check_notice(wedding, sheet, notice):
+    """Runs the wedding again with a notice in minutes, and checks what that adds to its sheet."""
+    before, _, rest = run({**wedding, "notice": notice}, "--effort", "1").partition("\nSTAND-BY CALLS\n\n")
+    section, gap, after = rest.partition("\n\n")
+    assert before + gap[:1] + after == sheet and bool(section) == ("CALL SHEET" in sheet)
+
+    places = {name: place for place, name in enumerate(wedding["guests"])}
+    heard, lines = {}, []
+    for line in re.sub(r",\n +", ", ", section).splitlines():
+        clock, number, names = re.fullmatch(r"  (\d\d:\d\d)  For photo (\d+): (.*)", line).groups()
+        lines.append((minutes(clock), int(number)))
+        assert names.split(", ") == sorted(names.split(", "), key=places.get), line
+        for name in names.split(", "):
+            assert (name, int(number)) not in heard, line
+            heard[name, int(number)] = minutes(clock)
+    assert lines == sorted(set(lines))
+
+    last_taken = {}
+    for line in re.sub(r",\n +", ", ", sheet).splitlines():
+        if found := re.match(r"(\d+)\. ", line):
+            number = int(found[1])
+        elif found := re.fullmatch(r"  (\S+)  Step in: (.*)", line):
+            for name in found[2].split(", "):
+                arrives = wedding["guests"][name].get("arrives", 0)
+                due = max(minutes(found[1]) - notice, wedding.get("now", weddings.START), arrives)
+                # Within one minute, the sheet doesn't show which came first. src/stand_by.tests has seconds.
+                if (name, number) in heard:
+                    assert heard.pop((name, number)) == due >= last_taken.get(name, -1), (name, number)
+                else:
+                    assert last_taken.get(name, -1) >= due, (name, number)
+        elif found := re.match(r"  (\S+)  Take the photo", line):
+            taken = minutes(found[1])
+        elif found := re.fullmatch(r" +Step out, stay close: (.*)", line):
+            last_taken.update(dict.fromkeys(found[1].split(", "), taken))
+    assert not heard
+
+
+def follow_with_notice(wedding, notice):
+    """Returns how many photos were taken."""
+    sheet = run(wedding, "--effort", "1")
+    check_notice(wedding, sheet, notice)
+    return follow(wedding, sheet)
+
+
 def figure(label, sheet):
     return int(re.search(label + r": (\d+)", sheet)[1])
 
 
 for seed in range(60):
     small = weddings.make(10 + seed, 1 + seed % 20, seed)
-    follow(small, run(small, "--effort", "1"))
-    replan = weddings.replanned(small, seed)
-    follow(replan, run(replan, "--effort", "1"))
+    follow_with_notice(small, seed % 13)
+    follow_with_notice(weddings.replanned(small, seed), seed % 13)
 
 # The size that the spec speaks of. The search has to beat its own first drafts, and repeat itself.
 large = weddings.make(1000, 100)
@@ -141,6 +184,5 @@ assert figure("elders", sheet) < figure("other guests", sheet)
 assert run(large) == sheet
 
 huge = weddings.make(10_000, 1000)
-assert follow(huge, run(huge, "--effort", "1")) > 950
-replan = weddings.replanned(huge)
-assert follow(replan, run(replan, "--effort", "1")) > 200
+assert follow_with_notice(huge, 10) > 950
+assert follow_with_notice(weddings.replanned(huge), 10) > 200

@@ -72,6 +72,8 @@ def text(wedding):
         lists = [f"{key} {', '.join(photo[key])}" for key in ["with", "without"] if photo[key]]
         outfit = [f"outfit {photo['outfit']}"] if photo["outfit"] else []
         lines.append("; ".join([f"photo {title}"] + lists + outfit))
+    if "notice" in wedding:
+        lines.append(f"notice {wedding['notice']}m")
     if "now" in wedding:
         news = [f"taken {title}" for title in wedding["taken"]] + [f"absent {name}" for name in wedding["absent"]]
         lines = news + [f"now {clock(wedding['now'])}; wearing {wedding['wearing']}"] + lines
