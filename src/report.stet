@@ -192,6 +192,11 @@ fn add_call(edit out: Text, label: Str, wedding: Wedding, guests: [GuestId]) {
 }
 
 fn write_stand_by_calls<E>(wedding: Wedding, sheet: Sheet, add: fn([u8]) fails E) {
+  proved require rules.is_fit_to_print(wedding, sheet)
+
+  // Those who are told to stand by are there at the time beside their names.
+  claim before add_call(_, label, _, guests) { all_are_there_at(wedding, guests, label) }
+
   notice = wedding.settings.notice else return
   if sheet.shots.is_empty() { return }
   add("\nSTAND-BY CALLS\n\n")
@@ -204,6 +209,8 @@ fn write_stand_by_calls<E>(wedding: Wedding, sheet: Sheet, add: fn([u8]) fails E
 }
 
 fn stand_by_label(sheet: Sheet, call: stand_by.Call) -> Text {
+  claim time_on(result) == call.time - call.time % 60
+
   "  {times.show(call.time)}  For photo {number_of(sheet, call.shot)}:"
 }
 
