@@ -38,6 +38,7 @@ file that can't be read, and 3 if the output couldn't be written.
 | `pose LENGTH` | How long it takes to arrange and take a photo. The default is 60s | |
 | `step LENGTH` | How long each person takes to step in or out. The default is 3s | |
 | `elder-weight N` | An elder's waiting counts as N other guests', from 1 to 1000. The default is 10 | |
+| `notice LENGTH` | How long before stepping in a guest is told to stand by. Without it, there are no stand-by calls | |
 | `circle NAME` | A family, an association or any other set of guests | |
 | `guest NAME` | Anyone who is photographed, including the couple | `elder`, `in CIRCLES`, `arrives TIME`, `leaves TIME` |
 | `outfit NAME` | The couple's outfits, in the order that they're worn | `change LENGTH` (required for all but the first), `from TIME`, `until TIME` |
@@ -67,6 +68,36 @@ If the file has no mistakes, each declared circle that has no guests, and that a
 or `without`, gets one warning on standard error. That doesn't change the sheet or the exit code.
 
     photo-order: line 2: warning: the circle "Old Boys" has no guests
+
+## Giving guests notice
+
+So that ushers can call people from their tables ahead of time, add this line anywhere in the file.
+
+    notice 10m
+
+It adds a section between the call sheet and the release times, if any photo is scheduled, and changes
+nothing else. With it in examples/wedding.txt, that's:
+
+    STAND-BY CALLS
+
+      14:00  For photo 1: Adaeze, Mama Nnukwu, Aunty Ngozi
+      14:00  For photo 2: Tunde, Chief Okafor, Lolo Okafor, Emeka, Chidi
+      14:00  For photo 4: Bisi, Tobi
+      14:05  For photo 3: Bàbá Adéyẹmí, Ìyá Adéyẹmí
+      14:20  For photo 6: Adaeze, Tunde, Bisi, Tobi, Halima
+      14:30  For photo 7: Emeka
+      14:40  For photo 7: Femi
+      14:50  For photo 8: Adaeze, Tunde
+      15:00  For photo 8: Senator Bello
+
+A guest gets a call for each time that they step in, with as much warning as it can give, up to the
+notice. It's never before the start, or `now` in a replan, or before they arrive, as Femi does at 14:40.
+It may fall during an outfit change, or before the outfit's turn. They get none if their previous photo
+on the sheet is taken at or after the moment of that call, since they're still close by. That's why
+photo 5 has no line.
+
+The lines go by their times, and then by their photos' numbers. Times are worked out in seconds and show
+the minute that they fall in, so with `notice 100s`, the times shown can be two minutes apart.
 
 ## Replanning on the day
 
@@ -117,6 +148,9 @@ one that needs an outfit below it is a mistake, since `wearing` is probably out 
 An absent guest's times no longer count, and their photos go ahead without them, unless one would lose
 its point. That's when a guest or circle after `with` has someone left after `without`, and they're all
 absent. The photo is then unscheduled.
+
+`no more photos` ignores unscheduled photos. A later replan may schedule one, and call back guests who
+were released, so look at the unscheduled list before you let them go home.
 
 ## How the order is chosen
 
@@ -200,8 +234,17 @@ library's comparing and splitting of names return.
   The guests that it names are the last to arrive and the first to leave. Putting that into words is
   only tested, and so is the reason for a photo that has nobody in it.
 
+**Stand-by calls** (src/stand_by.stet)
+- A call names only guests who step in for that photo. It's never after their `Step in`, or more than
+  the notice before it, counting in seconds. Nor is it before the start or `now`, or while they're away.
+- Each step in gets one call, as early as those rules allow, unless an earlier photo of that guest's is
+  taken at or after that moment. Then it gets none.
+- The calls go by their minutes and then by their photos, and no two have the same of both. The order
+  of the names in a call is only tested.
+
 **The printed times** (src/report.stet)
-- The time beside a call to step in, or to take a photo, is one at which those people are all there.
+- The time beside a call to stand by, to step in or to take a photo is one at which those people are
+  all there.
 - A release time is never before one of the guest's photos or after they leave, and is less than a
   minute after their last.
 - Nobody is told that they're free to go while a later photo needs them.
@@ -221,6 +264,7 @@ library's comparing and splitting of names return.
 - That the order is a good one, so that elders go early and few people have to move. The search is
   compared with trying every order on small weddings.
 - The warnings about empty circles.
+- That adding `notice` changes nothing else in the output.
 - That the sheet has no needless steps or pauses, given its order.
 - The rest of the tuning: the count of steps, the running total of the cost, the quick refusal of a
   move that mixes up the outfits, and the random choices. A slip there could give a worse order, even
