@@ -181,92 +181,96 @@ writes the large weddings that it's tuned on.
 
 ## What's proved, and what's tested
 
-`stet prove --list-claims` lists the claims. They're about runs that finish, and assume that the
-library's comparing and splitting of names return.
+`stet prove --list-claims` lists the claims. They're about runs that finish.
+
+The proofs stop at three places, which matter to all of the rules below.
+- **Much of reading the file is only tested.** That's splitting it into lines, clauses and names,
+  getting to every line, listing the names and titles that it declares, telling whether two names are
+  the same, and accepting a good file. It's also reading the settings, the guests' times, the outfits'
+  order and changes, which outfit a photo asks for, and whose waiting counts as an elder's. The rules
+  are proved for those as they were read.
+- **Most of the printing is only tested.** That's printing every line, in order and with the right
+  names and titles, and also the photos' numbers, the figures at the top, the `Absent:` lines, the
+  wording of the reasons and the words for a guest who has no release time.
+- **The rules count in seconds.** A call shows the minute that it falls in, so the printed time can be
+  up to 59 seconds early.
 
 ### Proved
 
 **Reading the file** (src/reader.stet)
 - A photo asks for just those after `with`, less those after `without`. If it goes ahead, its people
-  are those of them who aren't absent. A circle has just the guests whose lines put them in it, and
-  that includes `everyone` and `elders`.
-- A file is refused if it has an unknown name after `with`, `without` or `in`, or an unknown clause
-  on a guest's or a photo's line. It's also refused if it has either of the two slips above.
-- A `from` or an `until` on an outfit's line is kept as written, wherever the outfit is in the list.
-- A `now` line's time and outfit are kept as written, and it's refused if it's before the start. The
-  day then starts at that time, and has only the outfits from the `wearing` one on. That one loses its
-  `from` and its change, and nothing else about them is lost.
+  are those of them who aren't absent.
+- A circle has just the guests whose lines put them in it. That goes for `everyone` and `elders` too.
+- A file is refused if it has an unknown name after `with`, `without` or `in`, an unknown clause on a
+  guest's or a photo's line, or either of the two slips above.
+- An outfit's `from` and `until` are kept as written.
+
+**Reading a replan** (src/reader.stet, src/reader_replan.stet)
+- The day starts at the `now` time, with only the outfits from the `wearing` one on. That one loses its
+  `from` and its change, and they're otherwise as they were. A `now` before the start is refused.
 - Just the photos after `taken` are taken, and just the guests after `absent` are absent. Those lines
   are refused if they have an unknown title or guest, a circle or a clause. The other mistakes in a
   replan are only tested, including `taken` for an outfit that's still to come.
-- Any other photo is set aside just if it has lost one of its names to absence, or else if it has people
-  and needs an outfit that's past. Printing the right name in the first case is only tested.
-- This starts from lines that are already split into clauses and names. Splitting them, getting to
-  every line, telling whether two names are the same, and accepting a good file are only tested. So
-  is reading the settings, including the start that a slip is judged by, the outfits' order and
-  changes, which outfit a photo asks for, whose waiting counts as an elder's, and the guests' times,
-  apart from what an HH:MM stands for and that a guest's times are whole minutes.
+- A photo that has people and isn't taken is ruled out in just two cases: absence has cost it its
+  point, or it needs an outfit that's past. Which absent guest or circle its reason names is only tested.
 
 **The sheet,** whatever order the search proposes (src/sheet.stet)
 - Every photo is called, listed as unscheduled or listed as already taken, exactly once. None is called
-  that's taken or set aside, and those listed as taken are just the taken ones.
+  that's taken or ruled out, and those listed as taken are just the taken ones.
 - Nothing is called before the start, or `now` in a replan, and no absent guest is called.
 - Nobody is called in, photographed or called out before arriving or after leaving.
 - The outfits never go backwards. Each photo is in the outfit that it asked for. It's called once that
   outfit's turn has come, and taken by its `until`.
 - There's time for each step in or out, each pose and each change, including a change before the
-  first photo. The steps out after a photo may run past the end, or a guest's leaving. This and
-  an outfit's turn are counted in seconds, and a printed call can be up to 59 seconds early.
+  first photo. But stepping out after a photo may run past the end, or past a guest's leaving.
 - Following the calls gives each photo exactly its people. Those who step in were off the stage,
   those who step out were on it, and it's empty for a change and at the end.
 - Those who are in the next photo stay on the stage, unless the outfit changes, or one of its guests is
   over five minutes away and wouldn't be there by the time that everyone had stepped out.
-- Everyone who is photographed is released after their own last photo, and no earlier.
+- Everyone who is photographed is released after their own last photo on this sheet, and no earlier.
 
 **What's left out, and why** (src/search.stet, src/reasons.stet)
-- A photo that has people, and isn't taken or set aside, is only left out if there's no place in the
-  final order where it and all the others would fit. So if any of those fits by itself, the sheet isn't
-  empty. Another order might fit more, and so might other timing: src/timetable.stet never has the
-  couple change before a photo needs it, or keeps people on the stage through a longer wait than the
-  one above.
-- The reason that's chosen is true: the guests are never there together, or not for long enough from
-  an empty stage, or the outfits' turns, hours and changes don't allow it, or else it would fit by itself.
-  The guests that it names are the last to arrive and the first to leave. Putting that into words is
-  only tested, and so is the reason for a photo that has nobody in it.
+- Unless it's empty or ruled out, a photo is only unscheduled if it can't be added anywhere in the final
+  order without pushing another out. So if any photo fits by itself, the sheet isn't empty.
+- That doesn't mean that it can't be done. Another order might fit it, and so might changing outfit
+  early or keeping people on the stage through a longer wait, which the program never does.
+- The reason that's chosen for such a photo is true: the guests are never there together, or not for
+  long enough from an empty stage, or the outfits' turns, hours and changes don't allow it, or else it
+  would fit by itself. The guests that it names are the last to arrive and the first to leave. The
+  reason for a photo that has nobody in it is only tested.
 
 **Stand-by calls** (src/stand_by.stet)
 - A call names only guests who step in for that photo. It's never after their `Step in`, or more than
-  the notice before it, counting in seconds. Nor is it before the start or `now`, or while they're away.
-- Each step in gets one call, as early as those rules allow, unless an earlier photo of that guest's is
-  taken at or after that moment. Then it gets none.
-- The calls go by their minutes and then by their photos, and no two have the same of both. The order
-  of the names in a call is only tested.
+  the notice before it. Nor is it before the start or `now`, or while they're away.
+- Each step in gets one call, as early as those rules allow. But it gets none if the guest's previous
+  photo on this sheet is taken at or after that moment.
+- The calls go by their minutes and then by their photos, with at most one for each minute and photo.
 
 **The printed times** (src/report.stet)
 - The time beside a call to stand by, to step in or to take a photo is one at which those people are
   all there.
 - A release time is never before one of the guest's photos or after they leave, and is less than a
   minute after their last.
-- Nobody is told that they're free to go while a later photo needs them.
-- These are about single lines. Printing every line, in order and with the right names, is only
-  tested, and so are the figures at the top of the sheet, the photos' numbers, the `Absent:` lines and
-  the words for a guest who has no release time.
+- Nobody is told that they're free to go while a later photo on this sheet needs them. An unscheduled
+  photo doesn't count, for this or for the release times.
 
 **The search's shortcuts**
 - The SIMD counts are the number of people that each pair of photos share (src/rosters.stet).
-- For any photos, the grouped weights add up to the weight of their guests (src/rosters.stet).
-- The quick timing gives the timetable's outfit and time, and can't panic (src/problem.stet).
-- No more room is recorded than there is, so after any move or insertion every photo has the
-  timetable's time, and none is lost or repeated. A move that's judged to fit does (src/plan*.stet).
-- While polishing, the lower bound on the waiting that a move adds is never too high.
+- Adding up the guests' weights in groups gives the same total as one by one (src/rosters.stet).
+- The quick way to time a photo gives the same outfit and time as the sheet would, and can't stop the
+  program (src/problem.stet).
+- When the search moves or adds a photo, all the times stay right, and no photo is lost or repeated.
+  A move that it judges to fit does fit (src/plan*.stet).
+- While it's cutting the waiting, its quick estimate of the waiting that a move adds is never too high.
 
 ### Only tested
-- That the order is a good one, so that elders go early and few people have to move. The search is
-  compared with trying every order on small weddings.
+- That the order is a good one: as many photos fit as can, those listed first are kept, elders go early
+  and few people have to move. The search is compared with trying every order on small weddings. On
+  larger ones it can miss the best order, so if no room was found for a photo, try `--effort 100`.
 - The warnings about empty circles.
 - That adding `notice` changes nothing else in the output.
 - That the sheet has no needless steps or pauses, given its order.
-- The rest of the tuning: the count of steps, the running total of the cost, the quick refusal of a
+- The rest of the search: the count of steps, the running total of the cost, the quick refusal of a
   move that mixes up the outfits, and the random choices. A slip there could give a worse order, even
   one that fits fewer photos, or stop the program, but couldn't break a rule above on a printed sheet.
   Plans are compared with their sheets after generated changes. The whole search is compared with the
