@@ -1,3 +1,4 @@
+import random
 import ./model
 import ./plain_search
 import ./reader
@@ -118,6 +119,72 @@ test "one late guest's photo doesn't hold up the change and lose two others" {
     photo A; with Ada; outfit Second
     photo B; with Ada; outfit Second
     """) is "A B" | "B A"
+}
+
+// The guests and photos of a run in which each photo shares a guest with the next. The first guest
+// is an elder, so there's one best order for them.
+fn chain(title: Str, guest: Str, count: Size, outfit: Str) -> Text {
+  var lines = "guest {guest} 1; elder\n"
+  for n in 1..=count {
+    lines.add("guest {guest} {n + 1}\n")
+    lines.add("photo {title} {n}; with Ada, {guest} {n}, {guest} {n + 1}; outfit {outfit}\n")
+  }
+
+  lines
+}
+
+fn numbered(title: Str, count: Size, clauses: Str = "") -> List<Text> {
+  List.filled_by(count, at => "{title} {at + 1}{clauses}")
+}
+
+// The same photos are taken however they're listed, and as they're written, in just this order.
+fn expect_titles(file: Str, titles: [Text]) {
+  var wedding = reader.read(file)
+  listing = each(0..4)
+  var rng = random.new(listing)
+  if listing == 1 { wedding.photos.reverse() }
+  if listing > 1 { rng.shuffle(edit wedding.photos) }
+  taken = best_order(wedding).map(photo => copy wedding.photos[photo].title)
+  expect taken.size == titles.size
+  expect taken.sorted() == titles.sorted()
+  if listing == 0 { expect taken == titles }
+}
+
+test "the couple don't wait for a late guest if that would lose an outfit's photos" {
+  set_time_limit(120s)
+  day = each(
+    "start 14:00\nend 15:05\nguest Ada",
+    "start 13:00\nnow 14:00; wearing Aso-oke\nguest Ada; leaves 15:05",
+  )
+
+  file = """
+    {day}
+    step 0s
+    outfit Aso-oke
+    outfit Lace; change 30m
+    guest Senator; arrives 14:35
+    {numbered("photo Senator", 6, "; with Ada, Senator; outfit Aso-oke").join("\n")}
+    {chain("Family", "Cousin", 10, "Aso-oke")}
+    {chain("Friends", "Friend", 25, "Lace")}
+    """
+  expect_titles(file, numbered("Family", 10) + numbered("Friends", 25))
+}
+
+test "an outfit is skipped if more photos then fit" {
+  set_time_limit(120s)
+  file = """
+    start 14:00
+    end 15:20
+    step 0s
+    outfit Aso-oke
+    outfit Gown; change 20m
+    outfit Lace; change 20m
+    guest Ada
+    {chain("Family", "Cousin", 10, "Aso-oke")}
+    {numbered("photo Gown", 25, "; with Ada; outfit Gown").join("\n")}
+    {chain("Friends", "Friend", 50, "Lace")}
+    """
+  expect_titles(file, numbered("Family", 10) + numbered("Friends", 50))
 }
 
 // Tries every order that begins with `order`.
