@@ -27,6 +27,8 @@ None.
 ## Other rules
 - When the photos can't all fit, the order with the most photos wins, and then the one with the
   lowest sum of their places in the list. Taken and unscheduled photos keep their places.
+- A late guest isn't waited for, and an outfit is skipped, if more photos then fit. With up to about 120
+  photos and the default effort, the search may miss one or two, but not a run of them.
 - The couple never change early, even while nobody is ready for them. A photo that allows any outfit
   is taken in the one that they have on, if it can be.
 - Nothing is taken during an outfit change, even a photo without the couple.

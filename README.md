@@ -164,14 +164,20 @@ it can be, even when changing in an idle hour before it would have saved a later
 that, name the later outfit on that photo's line.
 
 Each photo's people are a row of bits, and SIMD compares every row with every other. Four annealing
-searches then run side by side on those counts. The order is good but may not be the best, and if the
-times are very tight, it can leave out a photo that some other order would fit. `--effort 100` searches
-ten times as long as the default. The same file and effort always give the same sheet.
+searches then run side by side on those counts. If photos are left out, four more start by rebuilding
+whole stretches of the day, to find whether it's better to skip an outfit or not to wait for a late
+guest. Their order is only used if it has more photos, or as many and those listed earlier.
+
+The order is good but may not be the best. With up to about 120 photos, expect it now and then to fit one
+or two fewer than some other order would. That's what trials show, and isn't a guarantee. Larger weddings
+get fewer rebuilds, and beyond several hundred photos they get none, so they can lose a whole run of
+photos, even an outfit's. So can any wedding at less than the default effort. `--effort 100` searches ten
+times as long as the default. The same file and effort always give the same sheet.
 
 | Guests | Photos | Time on four cores | Memory |
 |-:|-:|-:|-:|
 | 1,000 | 100 | 0.15 s | 3 MB |
-| 2,000 | 200 | 0.3 s, or 0.5 s if some can't fit | 4 MB |
+| 2,000 | 200 | 0.3 s, or 1.3 s if some can't fit | 4 MB |
 | 10,000 | 1,000 | 0.3 s | 13 MB |
 | 50,000 | 5,000 | 7 s | 140 MB |
 
@@ -266,12 +272,13 @@ The proofs stop at three places, which matter to all of the rules below.
 ### Only tested
 - That the order is a good one: as many photos fit as can, those listed first are kept, elders go early
   and few people have to move. The search is compared with trying every order on small weddings. On
-  larger ones it can miss the best order, so if no room was found for a photo, try `--effort 100`.
+  short days of up to 120 photos, a script compares it with every choice of outfits to wear and late
+  guests to wait for. It can miss the best order, so if no room was found for a photo, try `--effort 100`.
 - The warnings about empty circles.
 - That adding `notice` changes nothing else in the output.
 - That the sheet has no needless steps or pauses, given its order.
 - The rest of the search: the count of steps, the running total of the cost, the quick refusal of a
-  move that mixes up the outfits, and the random choices. A slip there could give a worse order, even
+  move that mixes up the outfits, the rebuilds and the random choices. A slip there could give a worse order, even
   one that fits fewer photos, or stop the program, but couldn't break a rule above on a printed sheet.
   Plans are compared with their sheets after generated changes. The whole search is compared with the
   plain one in src/plain_search.tests, and a script checks the sheets of twelve large weddings.

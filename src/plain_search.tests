@@ -1,4 +1,4 @@
-// The search as it was before it was tuned. The fast one has to give the very same orders, so keep
+// The search without its tuning. The fast one has to give the very same orders, so keep
 // their code apart.
 //
 // Looks for a good running order. It only proposes one, and the sheet module makes the calls.
@@ -6,6 +6,7 @@ import parallel
 import ./plain_anneal as anneal
 import ./plain_drafts { Draft }
 import ./plain_plan { Change, Plan, Problem, Score }
+import ./plain_rebuild as rebuild
 import ./wedding { PhotoId, Wedding }
 
 // The search's time is in proportion to this.
@@ -15,13 +16,25 @@ pub const usual_effort: Effort = 10
 pub fn best_order(wedding: Wedding, effort: Effort = usual_effort) -> List<PhotoId> {
   problem = Problem.of(wedding)
   tries = effort * tries_per_effort(problem)
+  first = best_plan(problem, tries, rebuilds: 0)
+  if first.left_out.is_empty() { return first.order() }
+  rebuilds = tries / (problem.wanted.size * problem.wanted.size)
+  if rebuilds == 0 { return first.order() }
+  second = best_plan(problem, tries, rebuilds)
+  (was, now) = (first.score, second.score)
+  is_better = (now.missing, now.missing_rank) < (was.missing, was.missing_rank)
+  if is_better { second.order() } else { first.order() }
+}
+
+fn best_plan(problem: Problem, tries: Int, rebuilds: Int) -> Plan {
   plans = parallel.map(Draft.all, draft => {
-    anneal.improve(problem, Plan.of(problem, draft.order(problem)), tries, seed: Int(draft))
+    order = rebuild.improve(problem, draft.order(problem), rebuilds, seed: Int(draft))
+    anneal.improve(problem, Plan.of(problem, order), tries, seed: Int(draft))
   })
 
   var best = copy plans.min_by(plan => plan.score) else panic("there's a plan for each draft")
   fill_gaps(edit best, problem)
-  best.order()
+  best
 }
 
 // There are about as many changes to try as pairs of photos. But a try takes longer with more

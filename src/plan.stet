@@ -35,6 +35,11 @@ pub data Score {
 
 pub Score is Ordered
 
+// It has more photos, or as many and those listed earlier, whatever they cost.
+pub fn Score.keeps_better_photos_than(self, other: Score) -> Bool {
+  (@missing, @missing_rank) < (other.missing, other.missing_rank)
+}
+
 // A photo in the running order.
 data Entry {
   job: Job = Job {},

@@ -68,6 +68,18 @@ inline fn Outcome.drop(edit self, entry: Entry) {
 // Whether the new photo is the one that's dropped, and no other is taken out for it.
 pub inline fn Outcome.changes_nothing(self) -> Bool { (@missing == 0) & (@missing_rank == 0) }
 
+// How many seconds later the photo at position `at` is taken if this one goes before it, or at the
+// end, how much later the order finishes. Returns none if either photo wouldn't fit.
+pub inline fn Plan.delay_from_adding(self, problem: Problem, photo: PhotoId, at: Size) -> Int? {
+  proved require @is_timed(problem) and 1 <= at <= @size() + 1
+
+  before = @entries[at - 1].stage()
+  added = try problem.stage_after(before, photo)
+  if at == @end { return Int(added.taken) - before.taken }
+  next = @entries[at]
+  Int((try problem.time(added, next.job)).taken) - next.timing.taken
+}
+
 // Does all that an insertion does when it changes nothing.
 pub inline fn Plan.send_to_back(edit self, choice: Size) {
   claim is_permutation(@left_out, old @left_out)

@@ -4,6 +4,7 @@ import ./anneal
 import ./drafts { Draft }
 import ./plan as plans { Insertion, Plan }
 import ./problem { Problem }
+import ./rebuild
 import ./rules
 import ./timetable { has_no_room }
 import ./wedding { PhotoId, Wedding }
@@ -21,13 +22,17 @@ pub fn best_order(wedding: Wedding, effort: Effort = usual_effort) -> List<Photo
 
   problem = Problem.of(wedding)
   tries = effort * tries_per_effort(problem)
-  results = parallel.map(Draft.all, draft => {
-    anneal.improve(problem, draft.order(problem), tries, seed: Int(draft))
-  })
+  var best = best_plan(problem, tries, rebuilds: 0)
 
-  found = results.min_by(result => result.score) else panic("there's a result for each draft")
-  var best = Plan.of(problem, found.order)
-  fill_gaps(edit best, problem)
+  // If photos are left out, other outfits or other waits may suit more of them. A rebuild costs
+  // less than a try for each pair of photos, so this second search takes about as long as the
+  // first.
+  rebuilds = tries / max(problem.wanted.size, 1).pow(2)
+  if not best.left_out.is_empty() and rebuilds > 0 {
+    second = best_plan(problem, tries, rebuilds)
+    if second.score.keeps_better_photos_than(best.score) { best = second }
+  }
+
   proof plans.is_workable(problem, best)
   prove every photo in 0..wedding.photos.size {
     if not best.photos().has(photo) and not wedding.photos[photo].people.is_empty() {
@@ -38,6 +43,22 @@ pub fn best_order(wedding: Wedding, effort: Effort = usual_effort) -> List<Photo
   }
 
   best.order()
+}
+
+// Searches from each of the drafts, side by side.
+fn best_plan(problem: Problem, tries: Int, rebuilds: Int) -> Plan {
+  claim result.is_sound(problem)
+  claim every photo in result.left_out { has_no_room(problem.wedding, result.photos(), photo) }
+
+  results = parallel.map(Draft.all, draft => {
+    order = rebuild.improve(problem, draft.order(problem), rebuilds, seed: Int(draft))
+    anneal.improve(problem, order, tries, seed: Int(draft))
+  })
+
+  found = results.min_by(result => result.score) else panic("there's a result for each draft")
+  var best = Plan.of(problem, found.order)
+  fill_gaps(edit best, problem)
+  best
 }
 
 // There are about as many changes to try as pairs of photos. A very large wedding gets fewer, to
