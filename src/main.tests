@@ -173,6 +173,8 @@ test "an outfit whose turn comes after its `until` only loses its photos" with s
     - Dance
       It can't be called before 13:00 (the start), and has to be taken by 24:00 (the end).
       The couple aren't in Evening for long enough in that time to take it from an empty stage.
+      Evening isn't ready before 16:20.
+      Evening is only worn until 15:00.
 
     CALL SHEET
 
@@ -418,6 +420,7 @@ test "the first outfit's `from` and a middle one's `until` are kept" with scenar
     - Lace
       It can't be called before 14:00 (Obi arrives), and has to be taken by 24:00 (the end).
       The couple aren't in White lace for long enough in that time to take it from an empty stage.
+      White lace is only worn until 14:00.
 
     CALL SHEET
 
@@ -432,6 +435,102 @@ test "the first outfit's `from` and a middle one's `until` are kept" with scenar
 
       13:32  Ada, after photo 1
       --:--  Obi, in no scheduled photo
+
+    """
+  expect_sheet(file, printed)
+}
+
+test "a reason names the `until` that the day has run past" with scenarios {
+  file = """
+    start 14:00
+    outfit Aso-oke; until 14:30
+    outfit Lace; change 10m
+    guest Ada
+    guest Mama; elder
+    photo With Mama; with Ada, Mama; outfit Aso-oke
+    photo Bride; with Ada; outfit Lace
+    now 14:35; wearing Aso-oke
+    """
+  printed = """
+    Now 14:35. Photos already taken: 0
+    Photos scheduled: 1 of 2, from 14:45 to 14:47
+    Steps in or out: 2
+    Average wait for other guests: 11 min
+
+    UNSCHEDULED
+
+    - With Mama
+      It can't be called before 14:35 (now), and has to be taken by 24:00 (the end).
+      The couple aren't in Aso-oke for long enough in that time to take it from an empty stage.
+      Aso-oke is only worn until 14:30.
+
+    CALL SHEET
+
+    == Outfit: Lace ==
+
+    1. Bride
+      14:45  Step in: Ada
+      14:46  Take the photo, with 1 person
+             Step out, free to go: Ada
+
+    RELEASE TIMES
+
+      14:47  Ada, after photo 1
+      --:--  Mama (elder), in no scheduled photo
+
+    """
+  expect_sheet(file, printed)
+}
+
+test "a reason gives the hours of each outfit that's in the way" with scenarios {
+  file = """
+    start 14:00
+    outfit Aso-oke; until 14:30
+    outfit Lace; change 50m; until 14:51
+    outfit Gown; change 10m; from 16:00; until 17:00
+    guest Ada
+    guest Obi; arrives 14:45; leaves 15:30
+    guest Bisi; arrives 17:15
+    photo With Obi; with Ada, Obi
+    photo With Bisi; with Bisi
+    photo Bride; with Ada; outfit Aso-oke
+    """
+  printed = """
+    Photos scheduled: 1 of 3, from 14:00 to 14:02
+    Steps in or out: 2
+    Average wait for other guests: 1 min
+
+    UNSCHEDULED
+
+    - With Obi
+      It can't be called before 14:45 (Obi arrives), and has to be taken by 15:30 (Obi leaves).
+      The couple aren't in any outfit for long enough in that time to take it from an empty stage.
+      Aso-oke is only worn until 14:30.
+      Lace isn't ready before 14:50.
+      Lace is only worn until 14:51.
+      Gown isn't ready before 16:00.
+
+    - With Bisi
+      It can't be called before 17:15 (Bisi arrives), and has to be taken by 24:00 (the end).
+      The couple aren't in any outfit for long enough in that time to take it from an empty stage.
+      Aso-oke is only worn until 14:30.
+      Lace is only worn until 14:51.
+      Gown is only worn until 17:00.
+
+    CALL SHEET
+
+    == Outfit: Aso-oke ==
+
+    1. Bride
+      14:00  Step in: Ada
+      14:01  Take the photo, with 1 person
+             Step out, free to go: Ada
+
+    RELEASE TIMES
+
+      14:02  Ada, after photo 1
+      --:--  Obi, in no scheduled photo
+      --:--  Bisi, in no scheduled photo
 
     """
   expect_sheet(file, printed)
@@ -763,6 +862,7 @@ test "absence comes before an outfit that's past, and doesn't undo a taken photo
     - Lace
       It can't be called before 15:10 (Obi arrives), and has to be taken by 16:00 (the end).
       The couple aren't in White lace for long enough in that time to take it from an empty stage.
+      White lace is only worn until 15:10.
 
     CALL SHEET
 

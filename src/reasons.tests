@@ -29,10 +29,13 @@ test "each reason" {
   expect reason("with Early; outfit Lace") == [
     "It can't be called before 13:00 (the start), and has to be taken by 14:00 (Early leaves).",
     "The couple aren't in Lace for long enough in that time to take it from an empty stage.",
+    "Lace isn't ready before 15:00.",
   ]
   expect reason("with Last") == [
     "It can't be called before 16:00 (Last arrives), and has to be taken by 17:00 (the end).",
     "The couple aren't in any outfit for long enough in that time to take it from an empty stage.",
+    "Aso-oke is only worn until 14:10.",
+    "Lace is only worn until 16:00.",
   ]
   expect reason("with Ada")[1] == "No room was found for it among the other photos."
   expect reason("with Ada; outfit Lace")[1]
