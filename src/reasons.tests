@@ -1,6 +1,7 @@
 import ./reader
 import ./samples
 import ./sheet
+import ./wedding { Guest, Photo }
 
 fn reason(clauses: Str) -> List<Text> {
   wedding = reader.read("""
@@ -106,6 +107,69 @@ test "a reason's words have the times that close in on the photo, and whose they
       time == closes and text.contains("taken by {times.show(time)} ({why})")
     })
   }
+}
+
+// When the sheet would call a photo in this outfit, if nothing else were in its way.
+fn first_call_in(take wedding: Wedding, outfit: Size) -> Int {
+  wedding.settings.end = times.last_time
+  wedding.outfits[outfit].until = times.last_time
+  wedding.guests = [Guest { name: "Ada" }]
+  wedding.photos = [Photo { title: "P", people: [0], outfit }]
+  sheet.build(wedding, [0]).shots[0].slot.called
+}
+
+test "a reason that blames the outfits has a true time for each, and no other reason has any" (
+  seed: u32,
+) {
+  wedding = samples.random_wedding(seed, 8, 6)
+  for id, photo in wedding.photos {
+    if photo.people.is_empty() { continue }
+    text = explain(wedding, id)
+    needs = timing.needs_of(wedding, photo)
+    var expected = List<Text>()
+    for at, outfit in wedding.outfits {
+      if not text.contains("The couple aren't in") or (photo.outfit else at) != at { continue }
+      ready = first_call_in(wedding, at)
+      if ready > needs.opens {
+        expected.push("{outfit.name} isn't ready before {times.show(ready)}.")
+      }
+
+      if outfit.until < needs.closes {
+        expected.push("{outfit.name} is only worn until {times.show(outfit.until)}.")
+      }
+
+      expect text.contains("\n{outfit.name} is")
+    }
+
+    expect text.lines()[2..].join("\n") == expected.join("\n")
+  }
+}
+
+// The lines after the first two, for a photo that allows any outfit.
+fn outfit_lines(lines: Str) -> Text {
+  wedding = reader.read("start 13:00\nphoto P; with Ada\n{lines}")
+  explain(wedding, 0).lines()[2..].join(" ")
+}
+
+test "an outfit's times are compared in seconds, and shown as 48:00 at most" {
+  file = "guest Ada; leaves 13:05\noutfit A; until 13:00"
+  expect outfit_lines("{file}\noutfit B; change 30s; until 13:01")
+    == "A is only worn until 13:00. B isn't ready before 13:00. B is only worn until 13:01."
+  expect outfit_lines("{file}\noutfit B; change 0s; from 13:00; until 13:01")
+    == "A is only worn until 13:00. B is only worn until 13:01."
+  expect outfit_lines("{file}\noutfit B; change 2880m; until 13:05")
+    == "A is only worn until 13:00. B isn't ready before 48:00."
+}
+
+test "in a replan, the outfit being worn is ready, and those above it aren't mentioned" {
+  expect outfit_lines("""
+    guest Ada; leaves 14:10
+    outfit A; from 16:00; until 16:30
+    outfit B; change 30m; from 13:30; until 13:45
+    outfit C; change 15m
+    now 14:00; wearing B
+    """)
+    == "B is only worn until 13:45. C isn't ready before 14:15."
 }
 
 // Returns none if the photo goes ahead.
