@@ -23,6 +23,7 @@ None.
 11. A stand-by call names only guests who step in for that photo. It's never after their `Step in`, or
     more than the notice before it, counting in seconds.
 12. Adding `notice` changes nothing else in the output.
+13. A reason that blames the outfits gives a true time for each one that the photo could still be in.
 
 ## Other rules
 - When the photos can't all fit, the order with the most photos wins, and then the one with the
@@ -50,6 +51,8 @@ None.
 - Warnings come in the order of the lines that declare the circles. `everyone` and `elders` get none.
 - A reason that says there's too little time counts from an empty stage. The photo might be quick
   enough straight after one with some of the same people, but there's no such place for it on the sheet.
+- An outfit's `isn't ready before` is compared in seconds, so it can show the same minute as the photo's
+  `can't be called before`. It shows 48:00 at most.
 - A photo is only left out if it fits nowhere in the final order without pushing another out.
 - A line ends at any kind of line break, including a lone CR and a word processor's soft break.
 - Byte-order marks at the start of any line are ignored, so files can be joined. One inside a line is

@@ -55,6 +55,16 @@ Nobody is called for a photo in an outfit until its turn has come. That's its ow
 of any outfit above it plus its own `change`, whichever is latest. If that leaves no time before its
 `until`, the photos that need it are unscheduled.
 
+If it's the outfits' times that stop a photo, its reason ends with them, for each outfit that it could
+still be in.
+
+    Lace isn't ready before 14:50.
+    Lace is only worn until 14:51.
+
+The first is the outfit's turn, or the start (or `now`) plus its own change, whichever is later. The
+second is its `until`. Each is only given if it's tighter than the photo's own time, in the reason's first
+line.
+
 Two likely slips count as mistakes:
 - A guest's or an outfit's name that has a colon between two digits, as in `guest Mama leaves 14:30`,
   where a `;` is missing. Circles and photo titles may have one.
@@ -244,6 +254,8 @@ The proofs stop at three places, which matter to all of the rules below.
   long enough from an empty stage, or the outfits' turns, hours and changes don't allow it, or else it
   would fit by itself. The guests that it names are the last to arrive and the first to leave. The
   reason for a photo that has nobody in it is only tested.
+- If the outfits are blamed, each one that the photo allows has at least one time to give: the soonest that
+  the couple could be called in it, or its `until`. Putting those times in the reason is only tested.
 
 **Stand-by calls** (src/stand_by.stet)
 - A call names only guests who step in for that photo. It's never after their `Step in`, or more than

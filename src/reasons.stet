@@ -1,9 +1,10 @@
-// Says why a photo was left out, naming the guests whose times the committee could ask to move.
+// Says why a photo was left out, naming the guests and outfits whose times the committee could ask
+// to move.
 import ./rules
-import ./times
+import ./times { Time }
 import ./timetable
-import ./timing { Slot }
-import ./wedding { GuestId, PhotoId, Wedding }
+import ./timing { Needs, Slot, Turn }
+import ./wedding { GuestId, OutfitId, PhotoId, Wedding }
 
 // What stops a photo that has people. `too_brief` has the seconds that it takes.
 type Obstacle = no_such_time | too_brief(Int) | outfit_hours | other_photos
@@ -41,10 +42,95 @@ pub fn explain(wedding: Wedding, id: PhotoId) -> Text {
     :too_brief(length) => "That's less than the {length} seconds it takes from an empty stage."
     :outfit_hours =>
       "The couple aren't in {outfit} for long enough in that time to take it from an empty stage."
+        + outfit_times(wedding, id, needs)
     :other_photos => "No room was found for it{with_outfit} among the other photos."
   }
 
   "{window}\n{obstacle}"
+}
+
+// The times of each outfit that the photo allows. Each line has a break before it.
+fn outfit_times(wedding: Wedding, id: PhotoId, needs: Needs) -> Text {
+  proved require rules.is_valid(wedding) and is_stopped_by_outfits(wedding, id, needs)
+
+  turns = timing.turns_of(wedding)
+  var lines = ""
+  for outfit in needs.first_outfit..=needs.last_outfit {
+    name = wedding.outfits[outfit].name
+    limits = limits_of(wedding, turns, id, needs, outfit)
+    if limits.ready is some(time) { lines.add("\n{name} isn't ready before {times.show(time)}.") }
+    if limits.until is some(time) { lines.add("\n{name} is only worn until {times.show(time)}.") }
+  }
+
+  lines
+}
+
+// Those of an outfit's times that are tighter than a photo's own.
+data Limits { ready: Time?, until: Time? }
+
+fn limits_of(
+  wedding: Wedding,
+  turns: [Turn],
+  _id: PhotoId,
+  needs: Needs,
+  outfit: OutfitId,
+) -> Limits {
+  proved require rules.is_valid(wedding) and timing.are_turns(wedding, turns)
+  proved require is_stopped_by_outfits(wedding, _id, needs)
+    and timetable.allows(wedding, _id, outfit)
+
+  // No outfit is blamed without a time.
+  claim result.ready is not none or result.until is not none
+
+  // The couple can't be called in it any sooner, and can be then, unless it's cut short at 48:00.
+  claim if result.ready is some(time) {
+    (every called: Time {
+      if is_ready_at(wedding, outfit, called) { time <= called }
+    }) and (is_ready_at(wedding, outfit, time) or time == times.last_time)
+  }
+
+  claim (result.ready is none) == is_ready_at(wedding, outfit, needs.opens)
+  claim match result.until {
+    some(time) => time == wedding.outfits[outfit].until and time < needs.closes
+    none => needs.closes <= wedding.outfits[outfit].until
+  }
+
+  change = if outfit == 0 { 0 } else { wedding.outfits[outfit].change }
+  ready = max(turns[outfit], wedding.settings.start + change)
+  until = wedding.outfits[outfit].until
+  spec taken = needs.opens + rules.length_alone(wedding, wedding.photos[_id].people)
+  prove not rules.suits_alone(wedding, _id, Slot {
+    outfit,
+    called: needs.opens,
+    taken,
+    headcount: 0,
+    staying: 0,
+  })
+
+  Limits {
+    ready: if ready > needs.opens { min(ready, times.last_time) } else { none },
+    until: if until < needs.closes { until } else { none },
+  }
+}
+
+// The guests' times, which are in `needs`, would allow the photo, but it can't be taken even alone.
+spec fn is_stopped_by_outfits(wedding: Wedding, id: PhotoId, needs: Needs) -> Bool {
+  if id >= wedding.photos.size { return false }
+  photo = wedding.photos[id]
+  needs.opens == timetable.opens(wedding, photo.people)
+    and needs.closes == timetable.closes(wedding, photo.people)
+    and needs.first_outfit == (photo.outfit else 0)
+    and needs.last_outfit == (photo.outfit else (wedding.outfits.size - 1))
+    and needs.opens + rules.length_alone(wedding, photo.people) <= needs.closes
+    and every slot: Slot { not rules.suits_alone(wedding, id, slot) }
+}
+
+// The sheet's rules would let the first photo be called in this outfit at this time.
+spec fn is_ready_at(wedding: Wedding, outfit: OutfitId, called: Time) -> Bool {
+  slot = Slot { outfit, called, taken: called, headcount: 0, staying: 0 }
+  rules.is_in_turn(wedding, slot)
+    and wedding.outfits[outfit].from <= called
+    and rules.can_follow(wedding, 0, wedding.settings.start, slot)
 }
 
 // Returns none if they're all there at the start.
