@@ -337,6 +337,32 @@ test "an empty circle gets a warning, and the sheet is the same" with scenarios 
   })
 }
 
+// The photo goes ahead as if it had only asked for Ada.
+fn expect_warning_for_photo(file: Str, others: Str, warning: Str) {
+  with_tool(() => {
+    expect run_command("", input: "{file}, {others}\n") == CommandResult {
+      stdout: run_command("", input: file).stdout,
+      stderr: "photo-order: {warning}\n",
+    }
+  })
+}
+
+test "a photo with the elders gets a warning if nobody is one" with scenarios {
+  expect_warning_for_photo(
+    "start 14:00\nguest Ada\nguest Mama\nphoto With the elders; with Ada",
+    "Elders",
+    "line 4: warning: \"elders\" puts nobody in this photo",
+  )
+}
+
+test "a photo gets a warning if it excludes the whole of one of its circles" with scenarios {
+  expect_warning_for_photo(
+    "start 14:00\ncircle Umuada\nguest Ada\nguest Mama; elder; in Umuada\nphoto Young Umuada; with Ada",
+    "umuada; without elders",
+    "line 5: warning: \"Umuada\" puts nobody in this photo",
+  )
+}
+
 data CircleUse { has_guest: Bool, is_included: Bool, is_excluded: Bool }
 
 // The photos come first, and name the circles backwards, twice each and in another case. There are
