@@ -471,3 +471,65 @@ test "any file's photo goes ahead without its absent people, unless that loses o
 test "a byte-order mark inside a line doesn't end it" {
   expect read("start 13:00\n# No line break\u{feff}guest Ada").guests == []
 }
+
+// These are the guests A, B and C, three declared circles, and the two that are built in.
+const party_names: List<Text> = ["A", "B", "C", "X", "Y", "Z", "everyone", "elders"]
+
+type PartyName = Int where 0 <= it < 8
+data Member { circles: [Bool; 3], is_elder: Bool, is_absent: Bool }
+data Wish { first: PartyName, others: List<PartyName>, excluded: PartyName?, is_taken: Bool }
+
+fn is_member(guests: [Member], id: Size, name: PartyName) -> Bool {
+  match name {
+    0..=2 => id == name
+    3..=5 => guests[id].circles[name - 3]
+    6 => true
+    else => guests[id].is_elder
+  }
+}
+
+// Each photo comes just above one of the circles, and its names are written in upper case.
+test "each name that puts nobody in a photo that has people is warned of, once and in order" (
+  guests: [Member; 3],
+  wishes: [Wish; 3],
+) {
+  ids: List<Size> = [0, 1, 2]
+  var file = "start 13:00\nnow 14:00\n", rest = "", expected = List<Text>()
+  for id, guest in guests {
+    rest.add("guest {party_names[id]}{if guest.is_elder { "; elder" } else { "" }}")
+    for at, is_in in guest.circles {
+      if is_in { rest.add("; in {party_names[3 + at]}") }
+    }
+
+    rest.add(if guest.is_absent { "\nabsent {party_names[id]}\n" } else { "\n" })
+  }
+
+  for at, wish in wishes {
+    (included, circle) = ([wish.first] + wish.others, PartyName(3 + at))
+    file.add("photo P{at}; with {included.map(name => party_names[name].upper_ascii()).join(", ")}")
+    if wish.excluded is some(name) { file.add("; without {party_names[name]}") }
+    file.add("\ncircle {party_names[circle]}\n")
+    if wish.is_taken { rest.add("taken P{at}\n") }
+
+    people = ids.filter(id => {
+      included.any(name => is_member(guests, id, name))
+        and not (wish.excluded is some(name) and is_member(guests, id, name))
+    })
+
+    for name in Set.of(included) {
+      if people.is_empty() or people.any(id => is_member(guests, id, name)) { continue }
+      if 3 <= name <= 5 and not ids.any(id => is_member(guests, id, name)) { continue }
+      expected.push("line {3 + 2 * at}: warning: \"{party_names[name]}\" puts nobody in this photo")
+    }
+
+    is_named =
+      wishes.any(it => it.first == circle or it.others.has(circle) or it.excluded == circle)
+    if is_named and not ids.any(id => is_member(guests, id, circle)) {
+      expected.push(
+        "line {4 + 2 * at}: warning: the circle \"{party_names[circle]}\" has no guests"
+      )
+    }
+  }
+
+  expect read(file + rest).warnings == expected
+}
