@@ -24,6 +24,7 @@ None.
     more than the notice before it, counting in seconds.
 12. Adding `notice` changes nothing else in the output.
 13. A reason that blames the outfits gives a true time for each one that the photo could still be in.
+14. A photo never goes ahead unwarned when a name after its `with` supplies nobody, absences aside.
 
 ## Other rules
 - When the photos can't all fit, the order with the most photos wins, and then the one with the
@@ -48,7 +49,9 @@ None.
 - An outfit's turn counts its own change, and not the changes of any that are skipped on the way.
 - Calls show the minute that they fall in, and release times are rounded up to the next minute.
 - A photo that has nobody left in it is unscheduled, and isn't a mistake in the file.
-- Warnings come in the order of the lines that declare the circles. `everyone` and `elders` get none.
+- An empty circle is warned of once, at the line that declares it. A name that puts nobody in a photo is
+  warned of once at each such photo's line, spelt as declared, or in lower case if it's built in.
+- A name whose guests are in the photo gets no warning, even if another name brings them all too.
 - A reason that says there's too little time counts from an empty stage. The photo might be quick
   enough straight after one with some of the same people, but there's no such place for it on the sheet.
 - An outfit's `isn't ready before` is compared in seconds, so it can show the same minute as the photo's

@@ -55,6 +55,9 @@ Nobody is called for a photo in an outfit until its turn has come. That's its ow
 of any outfit above it plus its own `change`, whichever is latest. If that leaves no time before its
 `until`, the photos that need it are unscheduled.
 
+The program doesn't know who the couple are. So a change doesn't wait for their `arrives`, and an outfit's
+hours also bind photos without them.
+
 If it's the outfits' times that stop a photo, its reason ends with them, for each outfit that it could
 still be in.
 
@@ -74,10 +77,16 @@ Two likely slips count as mistakes:
 The program guesses no further. Other slips, such as `guest Mama elder`, or 06:30 for 18:30, are taken
 as written.
 
-If the file has no mistakes, each declared circle that has no guests, and that a photo names after `with`
-or `without`, gets one warning on standard error. That doesn't change the sheet or the exit code.
+If the file has no mistakes, two things get a warning on standard error:
+- A declared circle that has no guests, and that a photo names after `with` or `without`.
+- Any other name after `with` that supplies none of a photo's people, if it has some after its exclusions.
+  That might be `elders` when nobody is marked `elder`, or a circle whose guests are all excluded. `now`,
+  `taken` and `absent` make no difference.
+
+Warnings go by line, and then as the names are written. They don't change the sheet or the exit code.
 
     photo-order: line 2: warning: the circle "Old Boys" has no guests
+    photo-order: line 5: warning: "Umuada" puts nobody in this photo
 
 ## Giving guests notice
 
@@ -155,6 +164,8 @@ The couple already have the `wearing` outfit on. Its `from`, and those above it,
 outfit, but every `until` still holds. A photo that needs an outfit above it is unscheduled. `taken` for
 one that needs an outfit below it is a mistake, since `wearing` is probably out of date.
 
+To replan during a change, set `now` to when the couple will be back, wearing the new outfit.
+
 An absent guest's times no longer count, and their photos go ahead without them, unless one would lose
 its point. That's when a guest or circle after `with` has someone left after `without`, and they're all
 absent. The photo is then unscheduled.
@@ -220,6 +231,8 @@ The proofs stop at three places, which matter to all of the rules below.
 - A file is refused if it has an unknown name after `with`, `without` or `in`, an unknown clause on a
   guest's or a photo's line, or either of the two slips above.
 - An outfit's `from` and `until` are kept as written.
+- In a photo that has people, just those names after `with` that supply none of them are picked out for a
+  warning. Giving the warnings is only tested.
 
 **Reading a replan** (src/reader.stet, src/reader_replan.stet)
 - The day starts at the `now` time, with only the outfits from the `wearing` one on. That one loses its
@@ -286,7 +299,7 @@ The proofs stop at three places, which matter to all of the rules below.
   and few people have to move. The search is compared with trying every order on small weddings. On
   short days of up to 120 photos, a script compares it with every choice of outfits to wear and late
   guests to wait for. It can miss the best order, so if no room was found for a photo, try `--effort 100`.
-- The warnings about empty circles.
+- The warnings, with their words and their order.
 - That adding `notice` changes nothing else in the output.
 - That the sheet has no needless steps or pauses, given its order.
 - The rest of the search: the count of steps, the running total of the cost, the quick refusal of a

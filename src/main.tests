@@ -366,20 +366,32 @@ test "a photo gets a warning if it excludes the whole of one of its circles" wit
 data CircleUse { has_guest: Bool, is_included: Bool, is_excluded: Bool }
 
 // The photos come first, and name the circles backwards, twice each and in another case. There are
-// no elders either, but that circle isn't declared.
+// no elders either, but that circle isn't declared, so it's only warned of in a photo with people.
 test "each empty circle that a photo names is warned of once, in line order" (
   circles: [CircleUse; 4],
   has_mistake: Bool,
 ) with scenarios {
-  var clauses = "with elders", declarations = "", warnings = ""
+  var clauses = "with elders", declarations = "", warnings = "", lost: List<Text> = ["elders"]
   for id, circle in circles {
     if circle.is_included { clauses = "with c{id}; {clauses}" }
     if circle.is_excluded { clauses = "without c{id}; {clauses}" }
+    if circle.has_guest and circle.is_included and circle.is_excluded { lost.insert(0, "C{id}") }
     declarations.add(
       "circle C{id}\n{if circle.has_guest { "guest G{id}; in C{id}" } else { "" }}\n"
     )
     if not circle.has_guest and (circle.is_included or circle.is_excluded) {
       warnings.add("photo-order: line {4 + 2 * id}: warning: the circle \"C{id}\" has no guests\n")
+    }
+  }
+
+  var photo_warnings = ""
+  if circles.any(circle => circle.has_guest and circle.is_included and not circle.is_excluded) {
+    for line in 2..=3 {
+      for name in lost {
+        photo_warnings.add(
+          "photo-order: line {line}: warning: \"{name}\" puts nobody in this photo\n"
+        )
+      }
     }
   }
 
@@ -390,7 +402,7 @@ test "each empty circle that a photo names is warned of once, in line order" (
 
   with_tool(() => {
     run = run_command("--effort 0", input: file)
-    expect run.exit_code == 0 and run.stderr == warnings
+    expect run.exit_code == 0 and run.stderr == photo_warnings + warnings
   })
 }
 
@@ -849,7 +861,10 @@ test "photos go ahead without absent guests, unless they'd lose their point" wit
       14:03  Obi, after photo 2
 
     """
-  expect_sheet(file, printed)
+  warning = "photo-order: line 13: warning: \"Uncle\" puts nobody in this photo\n"
+  with_tool(() => {
+    expect run_command("", input: file) == CommandResult { stdout: printed, stderr: warning }
+  })
 }
 
 test "absence comes before an outfit that's past, and doesn't undo a taken photo" with scenarios {

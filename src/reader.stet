@@ -22,7 +22,7 @@ data Mistake { message: Text }
 
 // A keyword in lower case, and the text after it.
 data Clause { keyword: Text, value: Text }
-data Line { head: Clause, clauses: List<Clause> }
+data Line { number: Int, head: Clause, clauses: List<Clause> }
 
 // A circle is a family, an association or any other set of guests that has a name.
 type CircleId = Size
@@ -35,7 +35,13 @@ const elders: CircleId = 1
 data DeclaredCircle { id: CircleId, name: Text, line_number: Int }
 
 // A photo as it was written, before the circles have all their members.
-data Request { title: Text, included: List<Party>, excluded: List<Party>, outfit: OutfitId? }
+data Request {
+  line_number: Int,
+  title: Text,
+  included: List<Party>,
+  excluded: List<Party>,
+  outfit: OutfitId?,
+}
 
 // The keys of the Maps and Sets are from `key_of`.
 type Reader {
@@ -126,7 +132,9 @@ pub fn read(file: [u8]) -> Wedding {
     invariant (Reader.declare never failed and Reader.describe never failed)
       or not mistakes.is_empty()
 
-    reader.describe(split_line(text)) catch mistake { mistakes.push((number, mistake.message)) }
+    reader.describe(split_line(number, text)) catch mistake {
+      mistakes.push((number, mistake.message))
+    }
   }
 
   var messages = mistakes.sorted().map(((number, message)) => "line {number}: {message}")
@@ -197,10 +205,10 @@ fn first_clause(text: Str) -> Clause? {
   none
 }
 
-fn split_line(text: Str) -> Line {
+fn split_line(number: Int, text: Str) -> Line {
   var clauses = text.split(';').filter_map(part => split_clause(part))
   head = clauses.remove(0)
-  Line { head, clauses }
+  Line { number, head, clauses }
 }
 
 fn split_clause(text: Str) -> Clause? {
@@ -479,7 +487,14 @@ fn Reader.describe_photo(edit self, line: Line) {
   claim if succeeds { @photo_lines == old @photo_lines + [line] }
   claim if succeeds { is_sound_photo_line(@parties, line) }
 
-  var request = Request { title: line.head.value, included: [], excluded: [], outfit: none }
+  var request = Request {
+    line_number: line.number,
+    title: line.head.value,
+    included: [],
+    excluded: [],
+    outfit: none,
+  }
+
   for at, clause in line.clauses {
     invariant if request.outfit is some(id) { id < @outfits.size }
     invariant every party: Party {
@@ -626,9 +641,45 @@ fn Reader.warnings(self) -> List<Text> {
     named.extend(request.excluded)
   }
 
-  @declared_circles
+  var warnings = @declared_circles
     .filter(circle => @circles[circle.id].is_empty() and named.has(:circle(circle.id)))
-    .map(circle => "line {circle.line_number}: warning: the circle \"{circle.name}\" has no guests")
+    .map(circle => (circle.line_number, "the circle \"{circle.name}\" has no guests"))
+  for request in @requests {
+    for party in @left_with_nobody(request) {
+      // A declared circle that has no guests already has its warning.
+      if party is :circle(id) and id != elders and @circles[id].is_empty() { continue }
+      warnings.push((request.line_number, "\"{@name_of(party)}\" puts nobody in this photo"))
+    }
+  }
+
+  warnings.sort_by_int(warning => warning.0)
+  warnings.map(((number, message)) => "line {number}: warning: {message}")
+}
+
+// If a photo has people, the guests and circles after its `with` that supply none of them, in the
+// order that they're written.
+fn Reader.left_with_nobody(self, request: Request) -> Set<Party> {
+  claim every party: Party {
+    result.has(party)
+      == (request.included.has(party)
+        and (any guest: GuestId { @asks_for(request, guest) })
+        and not any guest: GuestId { @brings(request, party, guest) })
+  }
+
+  excluded = @members(request.excluded)
+  if request.included.all(party => @are_all_among(party, excluded)) { return Set() }
+  Set.of(request.included.filter(party => @are_all_among(party, excluded)))
+}
+
+fn Reader.are_all_among(self, party: Party, guests: Set<GuestId>) -> Bool {
+  claim result == every guest: GuestId {
+    if includes(@parties, @guest_lines, party, guest) { guests.has(guest) }
+  }
+
+  match party {
+    :guest(id) => guests.has(id)
+    :circle(id) => @circles[id].all(guest => guests.has(guest))
+  }
 }
 
 fn Reader.people(self, request: Request) -> List<GuestId> {
