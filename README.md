@@ -268,7 +268,8 @@ The proofs stop at three places, which matter to all of the rules below.
   would fit by itself. The guests that it names are the last to arrive and the first to leave. The
   reason for a photo that has nobody in it is only tested.
 - If the outfits are blamed, each one that the photo allows has at least one time to give: the soonest that
-  the couple could be called in it, or its `until`. Putting those times in the reason is only tested.
+  the couple could be called in it, up to 48:00, or its `until`. Putting those times in the reason is only
+  tested.
 
 **Stand-by calls** (src/stand_by.stet)
 - A call names only guests who step in for that photo. It's never after their `Step in`, or more than
