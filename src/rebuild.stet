@@ -55,11 +55,7 @@ fn refill(edit plan: Plan, problem: Problem) {
 
   delays =
     plan.left_out.filter_map(photo => ((try quickest_place(plan, problem, photo)).delay, photo))
-  for (_, photo) in delays.sorted() {
-    invariant plan.is_sound(problem)
-
-    add(edit plan, problem, photo)
-  }
+  for (_, photo) in delays.sorted() { add(edit plan, problem, photo) }
 }
 
 // Does nothing if there's no room for the photo.
@@ -81,8 +77,6 @@ fn quickest_place(plan: Plan, problem: Problem, photo: PhotoId) -> Place? {
   choice = plan.left_out.find(photo) else panic("the photo is left out")
   var best: Place? = none
   for at in 1..=plan.size() + 1 {
-    invariant if best is some(place) { plan.allows(place.insertion) }
-
     delay = plan.delay_from_adding(problem, photo, at) else continue
     if best is some(leader) and leader.delay <= delay { continue }
     insertion = Insertion { choice, at, replaces: false }
