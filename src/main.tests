@@ -1,5 +1,5 @@
 // These tests run the real main on a simulated machine.
-import server/scenarios { CommandResult, run_command, start_command }
+import server/scenarios { CommandResult, run_command, start_command, write_file }
 
 const small = """
   start 13:00
@@ -101,8 +101,11 @@ test "mistakes are all reported, and no sheet is printed" with scenarios {
 
 test "a missing file, a wrong option and a closed pipe" with scenarios {
   with_tool(() => {
-    expect run_command("x")
-      == CommandResult { exit_code: 2, stderr: "photo-order: \"x\": no such file or folder\n" }
+    expect run_command("missing.txt") == CommandResult {
+      exit_code: 2,
+      stderr: "photo-order: \"missing.txt\": no such file or folder\n",
+    }
+
     expect run_command("--fast").exit_code == 2
     expect run_command("--effort 100001 small").exit_code == 2
 
@@ -1328,4 +1331,303 @@ test "a second `notice` is a mistake" with scenarios {
     notice 5m
     """
   expect_mistake(file, `line 5: "notice" is given twice`)
+}
+
+test "a named file is read with `--effort`, and its `elder-weight` decides who waits"
+    with scenarios {
+  file = """
+    start 14:00
+    elder-weight 2
+    guest Mama; elder
+    guest Bisi
+    guest Tobi
+    guest Femi
+    photo Mama; with Mama
+    photo Friends; with Bisi, Tobi, Femi
+    """
+  printed = """
+    Photos scheduled: 2 of 2, from 14:00 to 14:03
+    Steps in or out: 8
+    Average wait for elders: 2 min
+    Average wait for other guests: 1 min
+
+    CALL SHEET
+
+    1. Friends
+      14:00  Step in: Bisi, Tobi, Femi
+      14:01  Take the photo, with 3 people
+             Step out, free to go: Bisi, Tobi, Femi
+
+    2. Mama
+      14:01  Step in: Mama
+      14:02  Take the photo, with 1 person
+             Step out, free to go: Mama
+
+    RELEASE TIMES
+
+      14:03  Mama (elder), after photo 2
+      14:02  Bisi, after photo 1
+      14:02  Tobi, after photo 1
+      14:02  Femi, after photo 1
+
+    """
+  with_tool(() => {
+    write_file("wedding.txt", file)
+    expect run_command("--effort 100 wedding.txt") == CommandResult { stdout: printed }
+  })
+}
+
+test "two short photos beat a long one that's listed first" with scenarios {
+  file = """
+    start 14:00
+    end 14:05
+    step 1m
+    guest Bisi
+    guest Tobi
+    guest Femi
+    guest Ada
+    guest Mama; elder
+    photo Friends; with Bisi, Tobi, Femi
+    photo Bride; with Ada
+    photo Mama; with Mama
+    """
+  printed = """
+    Photos scheduled: 2 of 3, from 14:00 to 14:05
+    Steps in or out: 4
+    Average wait for elders: 2 min
+    Average wait for other guests: 5 min
+
+    UNSCHEDULED
+
+    - Friends
+      It can't be called before 14:00 (the start), and has to be taken by 14:05 (the end).
+      No room was found for it among the other photos.
+
+    CALL SHEET
+
+    1. Mama
+      14:00  Step in: Mama
+      14:02  Take the photo, with 1 person
+             Step out, free to go: Mama
+
+    2. Bride
+      14:03  Step in: Ada
+      14:05  Take the photo, with 1 person
+             Step out, free to go: Ada
+
+    RELEASE TIMES
+
+      --:--  Bisi, in no scheduled photo
+      --:--  Tobi, in no scheduled photo
+      --:--  Femi, in no scheduled photo
+      14:05  Ada, after photo 2
+      14:02  Mama (elder), after photo 1
+
+    """
+  expect_sheet(file, printed)
+}
+
+test "a photo with too little time, and two with nobody in them, each get their reason"
+    with scenarios {
+  file = """
+    start 14:00
+    circle Old Boys
+    guest Ada
+    guest Senator; arrives 14:30; leaves 14:31
+    photo Chairman; with Ada, Senator
+    photo Nobody; with Ada; without everyone
+    photo Old Boys; with Old Boys
+    photo Bride; with Ada
+    """
+  printed = """
+    Photos scheduled: 1 of 4, from 14:00 to 14:02
+    Steps in or out: 2
+    Average wait for other guests: 1 min
+
+    UNSCHEDULED
+
+    - Chairman
+      It can't be called before 14:30 (Senator arrives), and has to be taken by 14:31 (Senator leaves).
+      That's less than the 66 seconds it takes from an empty stage.
+
+    - Nobody
+      Nobody is in it, once the exclusions are applied.
+
+    - Old Boys
+      Nobody is in it, since its circles have no guests.
+
+    CALL SHEET
+
+    1. Bride
+      14:00  Step in: Ada
+      14:01  Take the photo, with 1 person
+             Step out, free to go: Ada
+
+    RELEASE TIMES
+
+      14:02  Ada, after photo 1
+      --:--  Senator, in no scheduled photo
+
+    """
+  warnings = """
+    photo-order: line 2: warning: the circle "Old Boys" has no guests
+
+    """
+  with_tool(() => {
+    expect run_command("", input: file) == CommandResult { stdout: printed, stderr: warnings }
+  })
+}
+
+test "times go on past midnight, and an outfit's is shown as 48:00 at most" with scenarios {
+  file = """
+    start 23:50
+    end 25:00
+    outfit Lace; until 24:10
+    outfit Gown; change 2880m
+    guest Ada
+    guest Chief; elder; arrives 24:05
+    guest Obi; arrives 24:30
+    photo With the Chief; with Ada, Chief
+    photo With Obi; with Ada, Obi
+    """
+  printed = """
+    Photos scheduled: 1 of 2, from 24:05 to 24:07
+    Steps in or out: 4
+    Average wait for elders: 1 min
+    Average wait for other guests: 16 min
+
+    UNSCHEDULED
+
+    - With Obi
+      It can't be called before 24:30 (Obi arrives), and has to be taken by 25:00 (the end).
+      The couple aren't in any outfit for long enough in that time to take it from an empty stage.
+      Lace is only worn until 24:10.
+      Gown isn't ready before 48:00.
+
+    CALL SHEET
+
+    == Outfit: Lace ==
+
+    1. With the Chief
+      24:05  Step in: Ada, Chief
+      24:06  Take the photo, with 2 people
+             Step out, free to go: Ada, Chief
+
+    RELEASE TIMES
+
+      24:07  Ada, after photo 1
+      24:07  Chief (elder), after photo 1
+      --:--  Obi, in no scheduled photo
+
+    """
+  expect_sheet(file, printed)
+}
+
+test "names may be spelt loosely, and both kinds of warning go in line order" with scenarios {
+  file = """
+    Start 14:00
+    photo Family; WITH kin,  ADA  okafor, Elders; without children
+    circle Children
+    photo Cousins; with Obi, Kin; without obi
+    circle Kin
+    guest Ada Okafor
+    guest Obi; in Kin
+    guest Chidi; in Kin
+    guest Ngozi; in kin
+
+    """.replace("\n", "\r\n")
+  printed = """
+    Photos scheduled: 2 of 2, from 14:00 to 14:03
+    Steps in or out: 8
+    Average wait for other guests: 2 min
+
+    CALL SHEET
+
+    1. Family
+      14:00  Step in: Ada Okafor, Obi, Chidi, Ngozi
+      14:01  Take the photo, with 4 people
+             Step out, free to go: Ada Okafor, Obi
+
+    2. Cousins
+      14:02  Take the photo, with 2 people
+             Step out, free to go: Chidi, Ngozi
+
+    RELEASE TIMES
+
+      14:02  Ada Okafor, after photo 1
+      14:02  Obi, after photo 1
+      14:03  Chidi, after photo 2
+      14:03  Ngozi, after photo 2
+
+    """
+  warnings = """
+    photo-order: line 2: warning: "elders" puts nobody in this photo
+    photo-order: line 3: warning: the circle "Children" has no guests
+    photo-order: line 4: warning: "Obi" puts nobody in this photo
+
+    """
+  with_tool(() => {
+    expect run_command("", input: file) == CommandResult { stdout: printed, stderr: warnings }
+  })
+}
+
+test "the couple don't change early, even if that loses a photo" with scenarios {
+  file = """
+    start 13:00
+    outfit Aso-oke
+    outfit Lace; change 20m
+    guest Ada
+    guest Bisi; arrives 14:00; leaves 14:05
+    guest Obi; arrives 14:05; leaves 14:15
+    photo With Obi; with Ada, Obi; outfit Lace
+    photo With Bisi; with Ada, Bisi
+    """
+  printed = """
+    Photos scheduled: 1 of 2, from 14:05 to 14:07
+    Steps in or out: 4
+    Average wait for other guests: 34 min
+
+    UNSCHEDULED
+
+    - With Bisi
+      It can't be called before 14:00 (Bisi arrives), and has to be taken by 14:05 (Bisi leaves).
+      No room was found for it among the other photos.
+
+    CALL SHEET
+
+    == Outfit: Lace ==
+
+    1. With Obi
+      14:05  Step in: Ada, Obi
+      14:06  Take the photo, with 2 people
+             Step out, free to go: Ada, Obi
+
+    RELEASE TIMES
+
+      14:07  Ada, after photo 1
+      --:--  Bisi, in no scheduled photo
+      14:07  Obi, after photo 1
+
+    """
+  expect_sheet(file, printed)
+}
+
+test "mistakes that are found in different passes are listed in line order" with scenarios {
+  file = """
+    taken Brid
+    start 14:00
+    now 14:10
+    guest Ada
+    photo Bride; with Adda
+    guest ada
+    """
+  mistakes = """
+    photo-order: line 1: there's no photo called "Brid"
+    photo-order: line 5: there's no guest or circle called "Adda"
+    photo-order: line 6: "ada" is given twice
+
+    """
+  with_tool(() => {
+    expect run_command("", input: file) == CommandResult { exit_code: 1, stderr: mistakes }
+  })
 }
