@@ -1,14 +1,13 @@
 // Reads the committee's file. Each line has a keyword, a name or a value, and perhaps some clauses:
 //
 //     guest Mama Nkechi; elder; in Okafor family, Women's Union; arrives 13:30
-part reader_replan, reader_rules
+part reader_text, reader_names, reader_replan, reader_rules
 
 import unicode
 import ./rules
 import ./times { Seconds, Time }
 import ./wedding { ElderWeight, Guest, GuestId, Outfit, OutfitId, Photo, Settings, Status, Wedding }
 
-const byte_order_mark = "\u{feff}"
 const after_midnight = "For 01:30 the next morning, write 25:30"
 
 // A time before this, and before the start, was most likely meant for the next morning.
@@ -19,10 +18,6 @@ pub data Mistakes { messages: List<Text> }
 
 // What's wrong with one line.
 data Mistake { message: Text }
-
-// A keyword in lower case, and the text after it.
-data Clause { keyword: Text, value: Text }
-data Line { number: Int, head: Clause, clauses: List<Clause> }
 
 // A circle is a family, an association or any other set of guests that has a name.
 type CircleId = Size
@@ -146,146 +141,6 @@ pub fn read(file: [u8]) -> Wedding {
 
   if not messages.is_empty() { fail Mistakes { messages } }
   reader.finish()
-}
-
-// A line ends wherever an editor may show a break. It takes bytes, so that a line that isn't UTF-8
-// can be reported by its number.
-fn lines_of(file: [u8]) -> List<[u8]> {
-  var lines = List<[u8]>(), start = 0, at = 0
-  while at < file.size {
-    size = line_end_size(file[at..])
-    if size == 0 {
-      at += 1
-      continue
-    }
-
-    lines.push(file[start..at])
-    at += size
-    start = at
-  }
-
-  lines.push(file[start..])
-  lines
-}
-
-// Returns 0 if `rest` doesn't begin with a line end.
-fn line_end_size(rest: [u8]) -> Size {
-  match rest {
-    ['\r', '\n', ..] => 2
-    ['\n'..='\r', ..] => 1              // LF, a vertical tab, a form feed or CR
-    [0xc2, 0x85, ..] => 2               // next line
-    [0xe2, 0x80, 0xa8 | 0xa9, ..] => 3  // the line and paragraph separators
-    else => 0
-  }
-}
-
-// Each of the files that were joined to make this one may have begun with a mark.
-fn without_byte_order_marks(line: [u8]) -> [u8] {
-  var rest = line
-  loop { rest = rest.strip_prefix(byte_order_mark) else return rest }
-}
-
-// Returns none for a comment.
-fn printable_text(bytes: [u8]) -> Str? {
-  text = bytes.utf8() else fail Mistake { message: "the line isn't UTF-8" }
-  if unicode.trim(text).starts_with("#") { return none }
-  if text.chars.any(c => c.is_unsafe_to_print() and not c.is_space()) {
-    fail Mistake { message: "the line has a control character or a direction mark" }
-  }
-
-  text
-}
-
-// Returns none for a blank line.
-fn first_clause(text: Str) -> Clause? {
-  for part in text.split(';') {
-    if split_clause(part) is some(clause) { return clause }
-  }
-
-  none
-}
-
-fn split_line(number: Int, text: Str) -> Line {
-  var clauses = text.split(';').filter_map(part => split_clause(part))
-  head = clauses.remove(0)
-  Line { number, head, clauses }
-}
-
-fn split_clause(text: Str) -> Clause? {
-  trimmed = unicode.trim(text)
-  if trimmed.is_empty() { return none }
-
-  // Nearly every clause has just one plain space between its words.
-  if trimmed.bytes.all(byte => ' ' <= byte <= '~') and not trimmed.contains("  ") {
-    (keyword, value) = trimmed.cut(' ')
-    return Clause { keyword: keyword.lower_ascii(), value: value else "" }
-  }
-
-  words = unicode.words(trimmed)
-  Clause { keyword: words[0].lower_ascii(), value: words[1..].join(" ") }
-}
-
-// Takes note of the name that a line introduces, and of the start, which other times are judged by.
-fn Reader.declare(edit self, head: Clause, line_number: Int) {
-  proved require @guest_lines.is_empty() and @photo_lines.is_empty()
-  claim @guest_lines.is_empty() and @photo_lines.is_empty()
-
-  match head.keyword {
-    "guest" => {
-      @parties[@new_party_key(head)] = :guest(@guests.size)
-      @guests.push(Guest { name: head.value })
-    }
-    "circle" => {
-      @parties[@new_party_key(head)] = :circle(@circles.size)
-      @declared_circles.push(DeclaredCircle { id: @circles.size, name: head.value, line_number })
-      @circles.push([])
-    }
-    "outfit" => {
-      key = declared_key(head)
-      if @outfit_ids.has(key) { fail repeated(head.value) }
-      @outfit_ids[key] = @outfits.size
-      @outfits.push(Outfit { name: head.value })
-    }
-    "photo" => if not @titles.add(declared_key(head)) { fail repeated(head.value) }
-    "start" | "end" | "pose" | "step" | "elder-weight" | "notice" | "now" => {
-      if not @settings_given.add(head.keyword) { fail repeated(head.keyword) }
-      if head.keyword == "start" { @settings.start = read_time(head) }
-    }
-    "taken" | "absent" => {}
-    else => fail unexpected(
-      head,
-      "guest, circle, outfit, photo, start, end, pose, step, elder-weight, notice, now, taken "
-        + "or absent",
-    )
-  }
-}
-
-fn Reader.new_party_key(self, head: Clause) -> Text {
-  key = declared_key(head)
-  if head.value.has(',') {
-    fail Mistake { message: "a {head.keyword}'s name can't have a comma" }
-  }
-
-  if key == "everyone" or key == "elders" {
-    fail Mistake { message: "\"{head.value}\" is a built-in circle" }
-  }
-
-  if @parties.has(key) { fail repeated(head.value) }
-  key
-}
-
-fn declared_key(head: Clause) -> Text {
-  key = key_of(head.value)
-  if key.is_empty() { fail Mistake { message: "the {head.keyword} needs a name" } }
-  key
-}
-
-// Pasted text can have invisible characters, which mustn't tell two names apart. They stay in the
-// name that's printed, since some of them shape its letters or emoji.
-fn key_of(name: Str) -> Text {
-  if name.is_ascii() { return unicode.name_key(name) }
-  visible = unicode.split_where(name, c => unicode.is_default_ignorable(c)).join("")
-  unicode.name_key(unicode.words(visible).join(" "))
 }
 
 // Reads the rest of a line that `declare` accepted.
@@ -519,41 +374,6 @@ fn Reader.describe_photo(edit self, line: Line) {
   @photo_lines = proof_only(@photo_lines + [line])
 }
 
-fn Reader.parties_in(self, clause: Clause) -> List<Party> {
-  claim if succeeds { are_all_known(@parties, clause) }
-  claim if succeeds {
-    every party: Party { result.has(party) == has_name(@parties, clause, party) }
-  }
-
-  read_names(clause).map(name => @party(name))
-}
-
-fn Reader.circles_in(self, clause: Clause) -> List<CircleId> {
-  claim if succeeds { are_all_circles(@parties, clause) }
-  claim if succeeds {
-    every id: CircleId { result.has(id) == has_name(@parties, clause, :circle(id)) }
-  }
-
-  read_names(clause).map(name => @declared_circle(name))
-}
-
-fn Reader.party(self, name: Str) -> Party {
-  @parties.get(key_of(name)) else fail unknown("guest or circle", name)
-}
-
-fn Reader.declared_circle(self, name: Str) -> CircleId {
-  some(:circle(id)) = @parties.get(key_of(name)) else fail unknown("circle", name)
-  if id == everyone or id == elders {
-    fail Mistake { message: "\"{name}\" is a built-in circle, which fills itself" }
-  }
-
-  id
-}
-
-fn Reader.outfit_id(self, name: Str) -> OutfitId {
-  @outfit_ids.get(key_of(name)) else fail unknown("outfit", name)
-}
-
 fn Reader.finish(take self) -> Wedding {
   claim rules.is_valid(result) and rules.is_up_to_date(result)
   claim result.settings == Settings { ..@settings, start: @now else @settings.start }
@@ -704,31 +524,6 @@ fn Reader.members(self, parties: [Party]) -> Set<GuestId> {
   }
 
   members
-}
-
-fn split_names(clause: Clause) -> List<Str> { clause.value.split(',').map(name => name.trim()) }
-
-fn read_names(clause: Clause) -> List<Str> {
-  names = split_names(clause)
-  if names.any(name => name.is_empty()) { fail bad_value(clause, "names with commas between") }
-  names
-}
-
-fn read_time(clause: Clause) -> Time {
-  times.parse_time(clause.value)
-    else fail bad_value(clause, "a 24-hour time such as 09:30 or 14:00")
-}
-
-fn read_length(clause: Clause) -> Seconds {
-  times.parse_length(clause.value) else fail bad_value(clause, "a length such as 45s or 15m")
-}
-
-fn read_weight(clause: Clause) -> ElderWeight {
-  if clause.value.parse_digits(10) is some(n) and ElderWeight.of(n) is some(weight) {
-    return weight
-  }
-
-  fail bad_value(clause, "a number from 1 to 1000")
 }
 
 fn repeated(name: Str) -> Mistake { Mistake { message: "\"{name}\" is given twice" } }

@@ -119,16 +119,3 @@ fn Reader.first_lost(self, request: Request) -> Party? {
 
   none
 }
-
-fn Reader.name_of(self, party: Party) -> Text {
-  match party {
-    :guest(id) => @guests[id].name
-    :circle(id) if id == everyone => "everyone"
-    :circle(id) if id == elders => "elders"
-    :circle(id) => {
-      circle =
-        @declared_circles.first_where(it => it.id == id) else panic("declare added this circle")
-      circle.name
-    }
-  }
-}
