@@ -84,38 +84,3 @@ fn Reader.outfits_left(self) -> List<Outfit> {
 fn Reader.place_among_outfits_left(self, outfit: OutfitId?) -> OutfitId? {
   OutfitId.of((try outfit) - (@wearing else 0))
 }
-
-// `people` are all those that the photo asks for. If there are none, no other reason is given.
-fn Reader.status(self, request: Request, people: [GuestId]) -> Status {
-  proved require @requests.has(request)
-  proved require every guest: GuestId { people.has(guest) == @asks_for(request, guest) }
-  claim @is_status_of(request, result)
-
-  if @taken_titles.has(key_of(request.title)) { return :taken(people) }
-  if people.is_empty() { return :to_take }
-  if people.any(id => @guests[id].is_absent) and @first_lost(request) is some(party) {
-    return :needs_absent(@name_of(party))
-  }
-
-  if request.outfit is some(asked) and @wearing is some(worn) and asked < worn {
-    return :outfit_is_past(@outfits[asked].name)
-  }
-
-  :to_take
-}
-
-// The first guest or circle after `with` that has someone left after `without`, and nobody who
-// came.
-fn Reader.first_lost(self, request: Request) -> Party? {
-  claim result == request.included.first_where(party => @has_lost(request, party))
-
-  excluded = @members(request.excluded)
-  for at, party in request.included {
-    invariant every earlier in request.included[..at] { not @has_lost(request, earlier) }
-
-    left = @members([party]).difference(excluded)
-    if not left.is_empty() and left.all(id => @guests[id].is_absent) { return party }
-  }
-
-  none
-}

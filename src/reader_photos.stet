@@ -1,0 +1,94 @@
+// Works out who is in each photo and whether it can go ahead, once every line has been read.
+part of reader
+
+fn Reader.photo(self, request: Request) -> Photo {
+  proved require @requests.has(request)
+  claim result.title == request.title
+  claim @is_status_of(request, result.status) and @keeps_outfit(request, result)
+  claim if result.outfit is some(id) { id + (@wearing else 0) < @outfits.size }
+  claim rules.is_ascending(result.people)
+  claim every guest in result.people { rules.has_come(@guests, guest) }
+  claim result.status is :to_take or result.people.is_empty()
+  claim if result.status is :to_take and result.people.is_empty() { result.absent.is_empty() }
+  claim every guest: GuestId {
+    is_asked = @asks_for(request, guest)
+    result.absent.has(guest) == (is_asked and is_absent(@guests, guest))
+      and result.people.has(guest)
+        == (is_asked and not is_absent(@guests, guest) and result.status is :to_take)
+  }
+
+  var people = @people(request)
+  is_emptied = people.is_empty() and not @members(request.included).is_empty()
+  status = @status(request, people)
+  absent = people.filter(id => @guests[id].is_absent)
+
+  // These lists are most of the memory, and one that `filter` had grown would have room to spare.
+  if not absent.is_empty() { people.retain(id => not @guests[id].is_absent) }
+  Photo {
+    title: request.title,
+    people: if status is :to_take { people } else { [] },
+    absent,
+    outfit: @place_among_outfits_left(request.outfit),
+    is_emptied,
+    status,
+  }
+}
+
+fn Reader.people(self, request: Request) -> List<GuestId> {
+  proved require @requests.has(request)
+  claim rules.is_ascending(result) and every guest in result { guest < @guests.size }
+  claim every guest: GuestId { result.has(guest) == @asks_for(request, guest) }
+
+  @members(request.included).difference(@members(request.excluded)).keys().sorted()
+}
+
+fn Reader.members(self, parties: [Party]) -> Set<GuestId> {
+  claim every guest: GuestId {
+    result.has(guest) == any party in parties { includes(@parties, @guest_lines, party, guest) }
+  }
+
+  var members = Set<GuestId>()
+  for party in parties {
+    match party {
+      :guest(id) => members.add(id)
+      :circle(id) => members.extend(@circles[id])
+    }
+  }
+
+  members
+}
+
+// `people` are all those that the photo asks for. If there are none, no other reason is given.
+fn Reader.status(self, request: Request, people: [GuestId]) -> Status {
+  proved require @requests.has(request)
+  proved require every guest: GuestId { people.has(guest) == @asks_for(request, guest) }
+  claim @is_status_of(request, result)
+
+  if @taken_titles.has(key_of(request.title)) { return :taken(people) }
+  if people.is_empty() { return :to_take }
+  if people.any(id => @guests[id].is_absent) and @first_lost(request) is some(party) {
+    return :needs_absent(@name_of(party))
+  }
+
+  if request.outfit is some(asked) and @wearing is some(worn) and asked < worn {
+    return :outfit_is_past(@outfits[asked].name)
+  }
+
+  :to_take
+}
+
+// The first guest or circle after `with` that has someone left after `without`, and nobody who
+// came.
+fn Reader.first_lost(self, request: Request) -> Party? {
+  claim result == request.included.first_where(party => @has_lost(request, party))
+
+  excluded = @members(request.excluded)
+  for at, party in request.included {
+    invariant every earlier in request.included[..at] { not @has_lost(request, earlier) }
+
+    left = @members([party]).difference(excluded)
+    if not left.is_empty() and left.all(id => @guests[id].is_absent) { return party }
+  }
+
+  none
+}
