@@ -7,58 +7,8 @@ const dawn: Time = 6 * 3600
 
 // Reads the rest of a line that `declare` accepted.
 fn Reader.describe(edit self, line: Line) {
-  claim if succeeds {
-    @guest_lines == old @guest_lines + (if line.head.keyword == "guest" { [line] } else { [] })
-      and @photo_lines
-        == old @photo_lines + (if line.head.keyword == "photo" { [line] } else { [] })
-  }
-
-  // A mistyped name is a mistake, and so is a mistyped word before some names.
-  claim if succeeds and line.head.keyword == "guest" { is_sound_guest_line(@parties, line) }
-  claim if succeeds and line.head.keyword == "photo" { is_sound_photo_line(@parties, line) }
-
-  // So is a likely slip in a time. Every line is judged against the same start.
-  claim if succeeds and line.head.keyword is "guest" | "outfit" {
-    not has_time_in(key_of(line.head.value)) and not has_small_hours(line, @settings.start)
-  }
-
-  claim @settings.start == old @settings.start
-
-  // An outfit's hours are kept as written, and no other line changes them.
-  claim if succeeds and line.head.keyword == "outfit" {
-    has_written_hours(@outfit_ids, line, old @outfits, @outfits)
-  }
-
-  claim line.head.keyword == "outfit" or @outfits == old @outfits
-
-  // The lines that are added on the day are kept as written, and no other line changes what they
-  // say.
-  claim if succeeds and line.head.keyword == "now" { @has_written_now(line) }
-  claim line.head.keyword == "now" or (@now == old @now and @wearing == old @wearing)
-  claim if succeeds {
-    every key: Text {
-      @taken_titles.has(key)
-        == ((old @taken_titles).has(key)
-          or (line.head.keyword == "taken" and key == key_of(line.head.value)))
-    }
-  }
-
-  claim if succeeds {
-    every guest: GuestId {
-      is_absent(@guests, guest)
-        == (is_absent(old @guests, guest)
-          or (line.head.keyword == "absent" and has_name(@parties, line.head, :guest(guest))))
-    }
-  }
-
-  // A mistyped title or name on one of them is a mistake too.
-  claim if succeeds and line.head.keyword == "taken" {
-    @titles.has(key_of(line.head.value)) and line.clauses.is_empty()
-  }
-
-  claim if succeeds and line.head.keyword == "absent" {
-    are_all_guests(@parties, line.head) and line.clauses.is_empty()
-  }
+  claim if succeeds { @has_no_slip_in(line) and @has_recorded(old self, line) }
+  claim @keeps_what_other_lines_said(old self, line)
 
   // This isn't left to `declare`, since other lines would be blamed if the name weren't known.
   if line.head.keyword is "guest" | "outfit" { refuse_time_in_name(line.head) }

@@ -1,6 +1,48 @@
 // What the lines of the file mean, for the reader's claims. None of this is built into the program.
 part of reader
 
+// A mistyped name or title is a mistake, and so is a mistyped word before some names, or a likely
+// slip in a time.
+spec fn Reader.has_no_slip_in(self, line: Line) -> Bool {
+  head = line.head
+  (if head.keyword == "guest" { is_sound_guest_line(@parties, line) })
+    and (if head.keyword == "photo" { is_sound_photo_line(@parties, line) })
+    and (if head.keyword is "guest" | "outfit" {
+      not has_time_in(key_of(head.value)) and not has_small_hours(line, @settings.start)
+    })
+    and (if head.keyword == "taken" { @titles.has(key_of(head.value)) and line.clauses.is_empty() })
+    and (if head.keyword == "absent" { are_all_guests(@parties, head) and line.clauses.is_empty() })
+}
+
+// What the line says is kept as written. No other kind of line adds a guest's line, a photo's line,
+// a taken title or an absent guest. `was` is the reader before this line.
+spec fn Reader.has_recorded(self, was: Reader, line: Line) -> Bool {
+  head = line.head
+  @guest_lines == was.guest_lines + (if head.keyword == "guest" { [line] } else { [] })
+    and @photo_lines == was.photo_lines + (if head.keyword == "photo" { [line] } else { [] })
+    and (if head.keyword == "outfit" {
+      has_written_hours(@outfit_ids, line, was.outfits, @outfits)
+    })
+    and (if head.keyword == "now" { @has_written_now(line) })
+    and (every key: Text {
+      @taken_titles.has(key)
+        == (was.taken_titles.has(key) or (head.keyword == "taken" and key == key_of(head.value)))
+    })
+    and (every guest: GuestId {
+      is_absent(@guests, guest)
+        == (is_absent(was.guests, guest)
+          or (head.keyword == "absent" and has_name(@parties, head, :guest(guest))))
+    })
+}
+
+// Every line is judged against the same start, and only their own lines change the outfits or
+// `now`.
+spec fn Reader.keeps_what_other_lines_said(self, was: Reader, line: Line) -> Bool {
+  @settings.start == was.settings.start
+    and (line.head.keyword == "outfit" or @outfits == was.outfits)
+    and (line.head.keyword == "now" or (@now == was.now and @wearing == was.wearing))
+}
+
 // A guest's key leads to the guest who has that name.
 spec fn is_declared(guests: [Guest], circle_count: Int, key: Text, party: Party) -> Bool {
   match party {
