@@ -24,6 +24,8 @@ type Party = guest(GuestId) | circle(CircleId)
 const everyone: CircleId = 0
 const elders: CircleId = 1
 
+fn is_built_in(circle: CircleId) -> Bool { circle == everyone or circle == elders }
+
 // A circle that isn't built in.
 data DeclaredCircle { id: CircleId, name: Text, line_number: Int }
 

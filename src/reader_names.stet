@@ -88,7 +88,7 @@ fn Reader.party(self, name: Str) -> Party {
 
 fn Reader.declared_circle(self, name: Str) -> CircleId {
   some(:circle(id)) = @parties.get(key_of(name)) else fail unknown("circle", name)
-  if id == everyone or id == elders {
+  if is_built_in(id) {
     fail Mistake { message: "\"{name}\" is a built-in circle, which fills itself" }
   }
 

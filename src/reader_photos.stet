@@ -86,9 +86,39 @@ fn Reader.first_lost(self, request: Request) -> Party? {
   for at, party in request.included {
     invariant every earlier in request.included[..at] { not @has_lost(request, earlier) }
 
-    left = @members([party]).difference(excluded)
-    if not left.is_empty() and left.all(id => @guests[id].is_absent) { return party }
+    if @supply_from(party, excluded) is :only_absent_guests { return party }
   }
 
   none
+}
+
+// Who a name after `with` brings to a photo, once those after `without` are taken away.
+type Supply = nobody | only_absent_guests | someone_who_came
+
+fn Reader.supply_from(self, party: Party, excluded: Set<GuestId>) -> Supply {
+  claim (result is :nobody) == every guest: GuestId {
+    if includes(@parties, @guest_lines, party, guest) { excluded.has(guest) }
+  }
+
+  claim (result is :someone_who_came) == any guest: GuestId {
+    includes(@parties, @guest_lines, party, guest)
+      and not excluded.has(guest)
+      and not is_absent(@guests, guest)
+  }
+
+  match party {
+    :guest(id) => @supply_among([id], excluded)
+    :circle(id) => @supply_among(@circles[id], excluded)
+  }
+}
+
+fn Reader.supply_among(self, guests: [GuestId], excluded: Set<GuestId>) -> Supply {
+  var has_absent = false
+  for id in guests {
+    if excluded.has(id) { continue }
+    if not @guests[id].is_absent { return :someone_who_came }
+    has_absent = true
+  }
+
+  if has_absent { :only_absent_guests } else { :nobody }
 }

@@ -9,18 +9,24 @@ fn Reader.warnings(self) -> List<Text> {
   }
 
   var warnings = @declared_circles
-    .filter(circle => @circles[circle.id].is_empty() and named.has(:circle(circle.id)))
+    .filter(it => @is_empty_declared_circle(:circle(it.id)) and named.has(:circle(it.id)))
     .map(circle => (circle.line_number, "the circle \"{circle.name}\" has no guests"))
   for request in @requests {
     for party in @left_with_nobody(request) {
-      // A declared circle that has no guests already has its warning.
-      if party is :circle(id) and id != elders and @circles[id].is_empty() { continue }
+      if @is_empty_declared_circle(party) { continue }
       warnings.push((request.line_number, "\"{@name_of(party)}\" puts nobody in this photo"))
     }
   }
 
   warnings.sort_by_int(warning => warning.0)
   warnings.map(((number, message)) => "line {number}: warning: {message}")
+}
+
+// Such a circle is warned of once, at its own line, and not at each photo. A built-in circle has no
+// line, so `elders` is warned of at the photo's. `everyone` is only empty if there are no guests,
+// and then no photo has people.
+fn Reader.is_empty_declared_circle(self, party: Party) -> Bool {
+  party is :circle(id) and not is_built_in(id) and @circles[id].is_empty()
 }
 
 // If a photo has people, the guests and circles after its `with` that supply none of them, in the
@@ -34,17 +40,6 @@ fn Reader.left_with_nobody(self, request: Request) -> Set<Party> {
   }
 
   excluded = @members(request.excluded)
-  if request.included.all(party => @are_all_among(party, excluded)) { return Set() }
-  Set.of(request.included.filter(party => @are_all_among(party, excluded)))
-}
-
-fn Reader.are_all_among(self, party: Party, guests: Set<GuestId>) -> Bool {
-  claim result == every guest: GuestId {
-    if includes(@parties, @guest_lines, party, guest) { guests.has(guest) }
-  }
-
-  match party {
-    :guest(id) => guests.has(id)
-    :circle(id) => @circles[id].all(guest => guests.has(guest))
-  }
+  if request.included.all(party => @supply_from(party, excluded) is :nobody) { return Set() }
+  Set.of(request.included.filter(party => @supply_from(party, excluded) is :nobody))
 }
