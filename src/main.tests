@@ -71,6 +71,22 @@ fn with_tool(scene: fn()) {
   scenarios.run(main, autostart: false, files: [("small", small)], scene)
 }
 
+fn on_stderr(messages: [Text]) -> Text {
+  messages.map(message => "photo-order: {message}\n").join("")
+}
+
+fn expect_sheet(file: Str, printed: Str, warnings: List<Text> = []) {
+  expected = CommandResult { stdout: printed, stderr: on_stderr(warnings) }
+  with_tool(() => { expect run_command("", input: file) == expected })
+}
+
+fn expect_mistakes(file: Str, messages: List<Text>) {
+  refusal = CommandResult { exit_code: 1, stderr: on_stderr(messages) }
+  with_tool(() => { expect run_command("", input: file) == refusal })
+}
+
+fn expect_mistake(file: Str, message: Str) { expect_mistakes(file, [message]) }
+
 test "prints the sheet, from a file or from standard input" with scenarios {
   with_tool(() => {
     expect run_command("small") == CommandResult { stdout: small_sheet }
@@ -79,24 +95,14 @@ test "prints the sheet, from a file or from standard input" with scenarios {
 }
 
 test "a wedding with no guests or photos" with scenarios {
-  with_tool(() => {
-    expect run_command("", input: "start 13:00")
-      == CommandResult { stdout: "Photos scheduled: 0 of 0\n" }
-  })
+  expect_sheet("start 13:00", "Photos scheduled: 0 of 0\n")
 }
 
 test "mistakes are all reported, and no sheet is printed" with scenarios {
-  with_tool(() => {
-    expect run_command("", input: "start 13:00\nguest Ada; in Kin\nphoto P; with Adda")
-      == CommandResult {
-        exit_code: 1,
-        stderr: """
-          photo-order: line 2: there's no circle called "Kin"
-          photo-order: line 3: there's no guest or circle called "Adda"
-
-          """,
-      }
-  })
+  expect_mistakes("start 13:00\nguest Ada; in Kin\nphoto P; with Adda", [
+    `line 2: there's no circle called "Kin"`,
+    `line 3: there's no guest or circle called "Adda"`,
+  ])
 }
 
 test "a missing file, a wrong option and a closed pipe" with scenarios {
@@ -112,12 +118,6 @@ test "a missing file, a wrong option and a closed pipe" with scenarios {
     process = start_command("small")
     process.close_output()
     expect process.wait_for_exit(1m) == 141
-  })
-}
-
-fn expect_sheet(file: Str, printed: Str) {
-  with_tool(() => {
-    expect run_command("", input: file) == CommandResult { stdout: printed }
   })
 }
 
@@ -296,11 +296,6 @@ test "a group steps out for a guest who arrives any later than that" with scenar
   expect_sheet(file, printed)
 }
 
-fn expect_mistake(file: Str, message: Str) {
-  refusal = CommandResult { exit_code: 1, stderr: "photo-order: {message}\n" }
-  with_tool(() => { expect run_command("", input: file) == refusal })
-}
-
 test "a time that's part of a guest's name is a mistake" with scenarios {
   file = """
     start 15:00
@@ -330,83 +325,85 @@ test "a time in the small hours before the start is a mistake" with scenarios {
   )
 }
 
-test "an empty circle gets a warning, and the sheet is the same" with scenarios {
-  file = "start 15:00\ncircle Old Boys\nguest Ada\nphoto P; with Ada"
-  with_tool(() => {
-    expect run_command("", input: "{file}, Old Boys") == CommandResult {
-      stdout: run_command("", input: file).stdout,
-      stderr: "photo-order: line 2: warning: the circle \"Old Boys\" has no guests\n",
-    }
-  })
+fn sheet_for(file: Str) -> Text {
+  var printed = ""
+  with_tool(() => { printed = run_command("", input: file).stdout })
+  printed
 }
 
-// The photo goes ahead as if it had only asked for Ada.
-fn expect_warning_for_photo(file: Str, others: Str, warning: Str) {
-  with_tool(() => {
-    expect run_command("", input: "{file}, {others}\n") == CommandResult {
-      stdout: run_command("", input: file).stdout,
-      stderr: "photo-order: {warning}\n",
-    }
-  })
+test "an empty circle gets a warning, and the sheet is the same" with scenarios {
+  file = "start 15:00\ncircle Old Boys\nguest Ada\nphoto P; with Ada"
+  expect_sheet("{file}, Old Boys", sheet_for(file), warnings: [
+    `line 2: warning: the circle "Old Boys" has no guests`,
+  ])
 }
 
 test "a photo with the elders gets a warning if nobody is one" with scenarios {
-  expect_warning_for_photo(
-    "start 14:00\nguest Ada\nguest Mama\nphoto With the elders; with Ada",
-    "Elders",
-    "line 4: warning: \"elders\" puts nobody in this photo",
-  )
+  file = "start 14:00\nguest Ada\nguest Mama\nphoto With the elders; with Ada"
+  expect_sheet("{file}, Elders\n", sheet_for(file), warnings: [
+    `line 4: warning: "elders" puts nobody in this photo`,
+  ])
 }
 
 test "a photo gets a warning if it excludes the whole of one of its circles" with scenarios {
-  expect_warning_for_photo(
-    "start 14:00\ncircle Umuada\nguest Ada\nguest Mama; elder; in Umuada\nphoto Young Umuada; with Ada",
-    "umuada; without elders",
-    "line 5: warning: \"Umuada\" puts nobody in this photo",
-  )
+  file = """
+    start 14:00
+    circle Umuada
+    guest Ada
+    guest Mama; elder; in Umuada
+    photo Young Umuada; with Ada
+    """
+  expect_sheet("{file}, umuada; without elders\n", sheet_for(file), warnings: [
+    `line 5: warning: "Umuada" puts nobody in this photo`,
+  ])
 }
 
 data CircleUse { has_guest: Bool, is_included: Bool, is_excluded: Bool }
 
-// The photos come first, and name the circles backwards, twice each and in another case. There are
-// no elders either, but that circle isn't declared, so it's only warned of in a photo with people.
-test "each empty circle that a photo names is warned of once, in line order" (
-  circles: [CircleUse; 4],
-  has_mistake: Bool,
-) with scenarios {
-  var clauses = "with elders", declarations = "", warnings = "", lost: List<Text> = ["elders"]
+// The two photos come first. They name the circles backwards and in another case, and then
+// `elders`, of whom there are none. Each circle takes two lines, from line 4.
+fn file_using(circles: [CircleUse]) -> Text {
+  var clauses = "with elders", declarations = ""
   for id, circle in circles {
     if circle.is_included { clauses = "with c{id}; {clauses}" }
     if circle.is_excluded { clauses = "without c{id}; {clauses}" }
-    if circle.has_guest and circle.is_included and circle.is_excluded { lost.insert(0, "C{id}") }
-    declarations.add(
-      "circle C{id}\n{if circle.has_guest { "guest G{id}; in C{id}" } else { "" }}\n"
-    )
+    guest = if circle.has_guest { "guest G{id}; in C{id}" } else { "" }
+    declarations.add("circle C{id}\n{guest}\n")
+  }
+
+  "start 13:00\nphoto P; {clauses}\nphoto Q; {clauses}\n{declarations}"
+}
+
+fn warnings_for_photo(line: Int, circles: [CircleUse]) -> List<Text> {
+  has_people = circles.any(it => it.has_guest and it.is_included and not it.is_excluded)
+  if not has_people { return [] }
+  var names = List<Text>()
+  for id, circle in reverse circles {
+    if circle.has_guest and circle.is_included and circle.is_excluded { names.push("C{id}") }
+  }
+
+  names.push("elders")
+  names.map(name => "line {line}: warning: \"{name}\" puts nobody in this photo")
+}
+
+test "an empty circle is warned of once, and a name that supplies nobody at each photo" (
+  circles: [CircleUse; 4],
+) with scenarios {
+  var warnings = warnings_for_photo(2, circles) + warnings_for_photo(3, circles)
+  for id, circle in circles {
     if not circle.has_guest and (circle.is_included or circle.is_excluded) {
-      warnings.add("photo-order: line {4 + 2 * id}: warning: the circle \"C{id}\" has no guests\n")
+      warnings.push("line {4 + 2 * id}: warning: the circle \"C{id}\" has no guests")
     }
-  }
-
-  var photo_warnings = ""
-  if circles.any(circle => circle.has_guest and circle.is_included and not circle.is_excluded) {
-    for line in 2..=3 {
-      for name in lost {
-        photo_warnings.add(
-          "photo-order: line {line}: warning: \"{name}\" puts nobody in this photo\n"
-        )
-      }
-    }
-  }
-
-  file = "start 13:00\nphoto P; {clauses}\nphoto Q; {clauses}\n{declarations}"
-  if has_mistake {
-    return expect_mistake("{file}guest", "line 12: the guest needs a name")
   }
 
   with_tool(() => {
-    run = run_command("--effort 0", input: file)
-    expect run.exit_code == 0 and run.stderr == photo_warnings + warnings
+    run = run_command("--effort 0", input: file_using(circles))
+    expect run.exit_code == 0 and run.stderr == on_stderr(warnings)
   })
+}
+
+test "a file that has a mistake gets no warnings" (circles: [CircleUse; 4]) with scenarios {
+  expect_mistake("{file_using(circles)}guest", "line 12: the guest needs a name")
 }
 
 test "joined files are read, with their byte-order marks" with scenarios {
@@ -434,10 +431,7 @@ test "joined files are read, with their byte-order marks" with scenarios {
       15:02  Ada, after photo 1
 
     """
-  warning = "photo-order: line 2: warning: the circle \"Old Boys\" has no guests\n"
-  with_tool(() => {
-    expect run_command("", input: file) == CommandResult { stdout: printed, stderr: warning }
-  })
+  expect_sheet(file, printed, warnings: [`line 2: warning: the circle "Old Boys" has no guests`])
 }
 
 test "the first outfit's `from` and a middle one's `until` are kept" with scenarios {
@@ -864,10 +858,7 @@ test "photos go ahead without absent guests, unless they'd lose their point" wit
       14:03  Obi, after photo 2
 
     """
-  warning = "photo-order: line 13: warning: \"Uncle\" puts nobody in this photo\n"
-  with_tool(() => {
-    expect run_command("", input: file) == CommandResult { stdout: printed, stderr: warning }
-  })
+  expect_sheet(file, printed, warnings: [`line 13: warning: "Uncle" puts nobody in this photo`])
 }
 
 test "absence comes before an outfit that's past, and doesn't undo a taken photo" with scenarios {
@@ -1469,13 +1460,7 @@ test "a photo with too little time, and two with nobody in them, each get their 
       --:--  Senator, in no scheduled photo
 
     """
-  warnings = """
-    photo-order: line 2: warning: the circle "Old Boys" has no guests
-
-    """
-  with_tool(() => {
-    expect run_command("", input: file) == CommandResult { stdout: printed, stderr: warnings }
-  })
+  expect_sheet(file, printed, warnings: [`line 2: warning: the circle "Old Boys" has no guests`])
 }
 
 test "times go on past midnight, and an outfit's is shown as 48:00 at most" with scenarios {
@@ -1560,15 +1545,11 @@ test "names may be spelt loosely, and both kinds of warning go in line order" wi
       14:03  Ngozi, after photo 2
 
     """
-  warnings = """
-    photo-order: line 2: warning: "elders" puts nobody in this photo
-    photo-order: line 3: warning: the circle "Children" has no guests
-    photo-order: line 4: warning: "Obi" puts nobody in this photo
-
-    """
-  with_tool(() => {
-    expect run_command("", input: file) == CommandResult { stdout: printed, stderr: warnings }
-  })
+  expect_sheet(file, printed, warnings: [
+    `line 2: warning: "elders" puts nobody in this photo`,
+    `line 3: warning: the circle "Children" has no guests`,
+    `line 4: warning: "Obi" puts nobody in this photo`,
+  ])
 }
 
 test "the couple don't change early, even if that loses a photo" with scenarios {
@@ -1621,13 +1602,9 @@ test "mistakes that are found in different passes are listed in line order" with
     photo Bride; with Adda
     guest ada
     """
-  mistakes = """
-    photo-order: line 1: there's no photo called "Brid"
-    photo-order: line 5: there's no guest or circle called "Adda"
-    photo-order: line 6: "ada" is given twice
-
-    """
-  with_tool(() => {
-    expect run_command("", input: file) == CommandResult { exit_code: 1, stderr: mistakes }
-  })
+  expect_mistakes(file, [
+    `line 1: there's no photo called "Brid"`,
+    `line 5: there's no guest or circle called "Adda"`,
+    `line 6: "ada" is given twice`,
+  ])
 }
