@@ -67,25 +67,25 @@ const small_sheet = """
   """
 
 // Runs a test's commands on a machine that has the small wedding in a file.
-fn with_tool(scene: fn()) {
+pub fn with_tool(scene: fn()) {
   scenarios.run(main, autostart: false, files: [("small", small)], scene)
 }
 
-fn on_stderr(messages: [Text]) -> Text {
+pub fn on_stderr(messages: [Text]) -> Text {
   messages.map(message => "photo-order: {message}\n").join("")
 }
 
-fn expect_sheet(file: Str, printed: Str, warnings: List<Text> = []) {
+pub fn expect_sheet(file: Str, printed: Str, warnings: List<Text> = []) {
   expected = CommandResult { stdout: printed, stderr: on_stderr(warnings) }
   with_tool(() => { expect run_command("", input: file) == expected })
 }
 
-fn expect_mistakes(file: Str, messages: List<Text>) {
+pub fn expect_mistakes(file: Str, messages: List<Text>) {
   refusal = CommandResult { exit_code: 1, stderr: on_stderr(messages) }
   with_tool(() => { expect run_command("", input: file) == refusal })
 }
 
-fn expect_mistake(file: Str, message: Str) { expect_mistakes(file, [message]) }
+pub fn expect_mistake(file: Str, message: Str) { expect_mistakes(file, [message]) }
 
 test "prints the sheet, from a file or from standard input" with scenarios {
   with_tool(() => {
@@ -96,13 +96,6 @@ test "prints the sheet, from a file or from standard input" with scenarios {
 
 test "a wedding with no guests or photos" with scenarios {
   expect_sheet("start 13:00", "Photos scheduled: 0 of 0\n")
-}
-
-test "mistakes are all reported, and no sheet is printed" with scenarios {
-  expect_mistakes("start 13:00\nguest Ada; in Kin\nphoto P; with Adda", [
-    `line 2: there's no circle called "Kin"`,
-    `line 3: there's no guest or circle called "Adda"`,
-  ])
 }
 
 test "a missing file, a wrong option and a closed pipe" with scenarios {
@@ -294,116 +287,6 @@ test "a group steps out for a guest who arrives any later than that" with scenar
 
     """
   expect_sheet(file, printed)
-}
-
-test "a time that's part of a guest's name is a mistake" with scenarios {
-  file = """
-    start 15:00
-    circle Kin
-    guest Ada; in Kin
-    guest Mama leaves 14:30; in Kin
-    photo Family; with Kin
-    """
-  expect_mistake(
-    file,
-    "line 4: the guest's name has a time in it. "
-      + "Take it out, or put a ; before its clause, as in: ; leaves 14:30",
-  )
-}
-
-test "a time in the small hours before the start is a mistake" with scenarios {
-  file = """
-    guest Ada
-    guest Chief; elder; arrives 00:30
-    photo With the Chief; with Ada, Chief
-    start 22:00
-    """
-  expect_mistake(
-    file,
-    "line 2: arrives 00:30 is before the start. "
-      + "For the next morning, write 24:30, or for the same day, 06:00 or later",
-  )
-}
-
-fn sheet_for(file: Str) -> Text {
-  var printed = ""
-  with_tool(() => { printed = run_command("", input: file).stdout })
-  printed
-}
-
-test "an empty circle gets a warning, and the sheet is the same" with scenarios {
-  file = "start 15:00\ncircle Old Boys\nguest Ada\nphoto P; with Ada"
-  expect_sheet("{file}, Old Boys", sheet_for(file), warnings: [
-    `line 2: warning: the circle "Old Boys" has no guests`,
-  ])
-}
-
-test "a photo with the elders gets a warning if nobody is one" with scenarios {
-  file = "start 14:00\nguest Ada\nguest Mama\nphoto With the elders; with Ada"
-  expect_sheet("{file}, Elders\n", sheet_for(file), warnings: [
-    `line 4: warning: "elders" puts nobody in this photo`,
-  ])
-}
-
-test "a photo gets a warning if it excludes the whole of one of its circles" with scenarios {
-  file = """
-    start 14:00
-    circle Umuada
-    guest Ada
-    guest Mama; elder; in Umuada
-    photo Young Umuada; with Ada
-    """
-  expect_sheet("{file}, umuada; without elders\n", sheet_for(file), warnings: [
-    `line 5: warning: "Umuada" puts nobody in this photo`,
-  ])
-}
-
-data CircleUse { has_guest: Bool, is_included: Bool, is_excluded: Bool }
-
-// The two photos come first. They name the circles backwards and in another case, and then
-// `elders`, of whom there are none. Each circle takes two lines, from line 4.
-fn file_using(circles: [CircleUse]) -> Text {
-  var clauses = "with elders", declarations = ""
-  for id, circle in circles {
-    if circle.is_included { clauses = "with c{id}; {clauses}" }
-    if circle.is_excluded { clauses = "without c{id}; {clauses}" }
-    guest = if circle.has_guest { "guest G{id}; in C{id}" } else { "" }
-    declarations.add("circle C{id}\n{guest}\n")
-  }
-
-  "start 13:00\nphoto P; {clauses}\nphoto Q; {clauses}\n{declarations}"
-}
-
-fn warnings_for_photo(line: Int, circles: [CircleUse]) -> List<Text> {
-  has_people = circles.any(it => it.has_guest and it.is_included and not it.is_excluded)
-  if not has_people { return [] }
-  var names = List<Text>()
-  for id, circle in reverse circles {
-    if circle.has_guest and circle.is_included and circle.is_excluded { names.push("C{id}") }
-  }
-
-  names.push("elders")
-  names.map(name => "line {line}: warning: \"{name}\" puts nobody in this photo")
-}
-
-test "an empty circle is warned of once, and a name that supplies nobody at each photo" (
-  circles: [CircleUse; 4],
-) with scenarios {
-  var warnings = warnings_for_photo(2, circles) + warnings_for_photo(3, circles)
-  for id, circle in circles {
-    if not circle.has_guest and (circle.is_included or circle.is_excluded) {
-      warnings.push("line {4 + 2 * id}: warning: the circle \"C{id}\" has no guests")
-    }
-  }
-
-  with_tool(() => {
-    run = run_command("--effort 0", input: file_using(circles))
-    expect run.exit_code == 0 and run.stderr == on_stderr(warnings)
-  })
-}
-
-test "a file that has a mistake gets no warnings" (circles: [CircleUse; 4]) with scenarios {
-  expect_mistake("{file_using(circles)}guest", "line 12: the guest needs a name")
 }
 
 test "joined files are read, with their byte-order marks" with scenarios {
@@ -780,29 +663,6 @@ test "`now` may be after the end" with scenarios {
   expect_sheet(file, printed)
 }
 
-test "a mistyped title after `taken` is a mistake" with scenarios {
-  expect_mistake(
-    "start 14:00\nguest Ada\nphoto Bride; with Ada\nnow 14:20\ntaken Brid\n",
-    `line 5: there's no photo called "Brid"`,
-  )
-}
-
-test "a photo can't have been taken in an outfit that's still to come" with scenarios {
-  file = """
-    start 14:00
-    outfit Aso-oke
-    outfit White lace; change 20m
-    guest Ada
-    photo Lace; with Ada; outfit White lace
-    taken Lace
-    now 15:00; wearing Aso-oke
-    """
-  expect_mistake(
-    file,
-    "line 6: the photo needs White lace, which comes after Aso-oke. Is wearing out of date?",
-  )
-}
-
 test "photos go ahead without absent guests, unless they'd lose their point" with scenarios {
   file = """
     start 14:00
@@ -930,18 +790,6 @@ test "absence comes before an outfit that's past, and doesn't undo a taken photo
 
     """
   expect_sheet(file, printed)
-}
-
-test "a circle after `absent` is a mistake" with scenarios {
-  file = """
-    start 14:00
-    circle Old Boys
-    guest Tunde; in Old Boys
-    guest Femi; in Old Boys
-    photo Old Boys; with Old Boys
-    absent Femi, Old Boys
-    """
-  expect_mistake(file, `line 6: absent needs guests, but "Old Boys" is a circle`)
 }
 
 test "a guest gets a stand-by call for each time that they step in" with scenarios {
@@ -1313,17 +1161,6 @@ test "with no scheduled photo, there are no stand-by calls" with scenarios {
   expect_sheet(file, printed)
 }
 
-test "a second `notice` is a mistake" with scenarios {
-  file = """
-    start 14:00
-    notice 10m
-    guest Ada
-    photo The bride; with Ada
-    notice 5m
-    """
-  expect_mistake(file, `line 5: "notice" is given twice`)
-}
-
 test "a named file is read with `--effort`, and its `elder-weight` decides who waits"
     with scenarios {
   file = """
@@ -1508,50 +1345,6 @@ test "times go on past midnight, and an outfit's is shown as 48:00 at most" with
   expect_sheet(file, printed)
 }
 
-test "names may be spelt loosely, and both kinds of warning go in line order" with scenarios {
-  file = """
-    Start 14:00
-    photo Family; WITH kin,  ADA  okafor, Elders; without children
-    circle Children
-    photo Cousins; with Obi, Kin; without obi
-    circle Kin
-    guest Ada Okafor
-    guest Obi; in Kin
-    guest Chidi; in Kin
-    guest Ngozi; in kin
-
-    """.replace("\n", "\r\n")
-  printed = """
-    Photos scheduled: 2 of 2, from 14:00 to 14:03
-    Steps in or out: 8
-    Average wait for other guests: 2 min
-
-    CALL SHEET
-
-    1. Family
-      14:00  Step in: Ada Okafor, Obi, Chidi, Ngozi
-      14:01  Take the photo, with 4 people
-             Step out, free to go: Ada Okafor, Obi
-
-    2. Cousins
-      14:02  Take the photo, with 2 people
-             Step out, free to go: Chidi, Ngozi
-
-    RELEASE TIMES
-
-      14:02  Ada Okafor, after photo 1
-      14:02  Obi, after photo 1
-      14:03  Chidi, after photo 2
-      14:03  Ngozi, after photo 2
-
-    """
-  expect_sheet(file, printed, warnings: [
-    `line 2: warning: "elders" puts nobody in this photo`,
-    `line 3: warning: the circle "Children" has no guests`,
-    `line 4: warning: "Obi" puts nobody in this photo`,
-  ])
-}
-
 test "the couple don't change early, even if that loses a photo" with scenarios {
   file = """
     start 13:00
@@ -1591,20 +1384,4 @@ test "the couple don't change early, even if that loses a photo" with scenarios 
 
     """
   expect_sheet(file, printed)
-}
-
-test "mistakes that are found in different passes are listed in line order" with scenarios {
-  file = """
-    taken Brid
-    start 14:00
-    now 14:10
-    guest Ada
-    photo Bride; with Adda
-    guest ada
-    """
-  expect_mistakes(file, [
-    `line 1: there's no photo called "Brid"`,
-    `line 5: there's no guest or circle called "Adda"`,
-    `line 6: "ada" is given twice`,
-  ])
 }
