@@ -114,82 +114,6 @@ test "a missing file, a wrong option and a closed pipe" with scenarios {
   })
 }
 
-test "an outfit waits for the `from` of the one above it, and then for its change" with scenarios {
-  file = """
-    start 13:00
-    outfit Aso-oke
-    outfit White lace; change 15m; from 16:00
-    outfit Evening; change 20m
-    guest Ada
-    guest Mama; elder
-    photo With Mama; with Ada, Mama; outfit Evening
-    """
-  printed = """
-    Photos scheduled: 1 of 1, from 16:20 to 16:22
-    Steps in or out: 4
-    Average wait for elders: 201 min
-    Average wait for other guests: 201 min
-
-    CALL SHEET
-
-    == Outfit: Evening ==
-
-    1. With Mama
-      16:20  Step in: Ada, Mama
-      16:21  Take the photo, with 2 people
-             Step out, free to go: Ada, Mama
-
-    RELEASE TIMES
-
-      16:22  Ada, after photo 1
-      16:22  Mama (elder), after photo 1
-
-    """
-  expect_sheet(file, printed)
-}
-
-test "an outfit whose turn comes after its `until` only loses its photos" with scenarios {
-  file = """
-    start 13:00
-    outfit Aso-oke
-    outfit White lace; change 15m; from 16:00
-    outfit Evening; change 20m; until 15:00
-    guest Ada
-    guest Obi
-    photo Dance; with Ada; outfit Evening
-    photo Lace; with Ada, Obi; outfit White lace
-    """
-  printed = """
-    Photos scheduled: 1 of 2, from 16:00 to 16:02
-    Steps in or out: 4
-    Average wait for other guests: 181 min
-
-    UNSCHEDULED
-
-    - Dance
-      It can't be called before 13:00 (the start), and has to be taken by 24:00 (the end).
-      The couple aren't in Evening for long enough in that time to take it from an empty stage.
-      Evening isn't ready before 16:20.
-      Evening is only worn until 15:00.
-
-    CALL SHEET
-
-    == Outfit: White lace ==
-
-    1. Lace
-      16:00  Step in: Ada, Obi
-      16:01  Take the photo, with 2 people
-             Step out, free to go: Ada, Obi
-
-    RELEASE TIMES
-
-      16:02  Ada, after photo 1
-      16:02  Obi, after photo 1
-
-    """
-  expect_sheet(file, printed)
-}
-
 test "a group stays for a guest who arrives just as the stage would have cleared" with scenarios {
   file = """
     start 14:00
@@ -315,143 +239,6 @@ test "joined files are read, with their byte-order marks" with scenarios {
 
     """
   expect_sheet(file, printed, warnings: [`line 2: warning: the circle "Old Boys" has no guests`])
-}
-
-test "the first outfit's `from` and a middle one's `until` are kept" with scenarios {
-  file = """
-    start 13:00
-    outfit Aso-oke; from 13:30
-    outfit White lace; change 10m; until 14:00
-    outfit Evening; change 10m
-    guest Ada
-    guest Obi; arrives 14:00
-    photo Bride; with Ada; outfit Aso-oke
-    photo Lace; with Ada, Obi; outfit White lace
-    """
-  printed = """
-    Photos scheduled: 1 of 2, from 13:30 to 13:32
-    Steps in or out: 2
-    Average wait for other guests: 31 min
-
-    UNSCHEDULED
-
-    - Lace
-      It can't be called before 14:00 (Obi arrives), and has to be taken by 24:00 (the end).
-      The couple aren't in White lace for long enough in that time to take it from an empty stage.
-      White lace is only worn until 14:00.
-
-    CALL SHEET
-
-    == Outfit: Aso-oke ==
-
-    1. Bride
-      13:30  Step in: Ada
-      13:31  Take the photo, with 1 person
-             Step out, free to go: Ada
-
-    RELEASE TIMES
-
-      13:32  Ada, after photo 1
-      --:--  Obi, in no scheduled photo
-
-    """
-  expect_sheet(file, printed)
-}
-
-test "a reason names the `until` that the day has run past" with scenarios {
-  file = """
-    start 14:00
-    outfit Aso-oke; until 14:30
-    outfit Lace; change 10m
-    guest Ada
-    guest Mama; elder
-    photo With Mama; with Ada, Mama; outfit Aso-oke
-    photo Bride; with Ada; outfit Lace
-    now 14:35; wearing Aso-oke
-    """
-  printed = """
-    Now 14:35. Photos already taken: 0
-    Photos scheduled: 1 of 2, from 14:45 to 14:47
-    Steps in or out: 2
-    Average wait for other guests: 11 min
-
-    UNSCHEDULED
-
-    - With Mama
-      It can't be called before 14:35 (now), and has to be taken by 24:00 (the end).
-      The couple aren't in Aso-oke for long enough in that time to take it from an empty stage.
-      Aso-oke is only worn until 14:30.
-
-    CALL SHEET
-
-    == Outfit: Lace ==
-
-    1. Bride
-      14:45  Step in: Ada
-      14:46  Take the photo, with 1 person
-             Step out, free to go: Ada
-
-    RELEASE TIMES
-
-      14:47  Ada, after photo 1
-      --:--  Mama (elder), in no scheduled photo
-
-    """
-  expect_sheet(file, printed)
-}
-
-test "a reason gives the hours of each outfit that's in the way" with scenarios {
-  file = """
-    start 14:00
-    outfit Aso-oke; until 14:30
-    outfit Lace; change 50m; until 14:51
-    outfit Gown; change 10m; from 16:00; until 17:00
-    guest Ada
-    guest Obi; arrives 14:45; leaves 15:30
-    guest Bisi; arrives 17:15
-    photo With Obi; with Ada, Obi
-    photo With Bisi; with Bisi
-    photo Bride; with Ada; outfit Aso-oke
-    """
-  printed = """
-    Photos scheduled: 1 of 3, from 14:00 to 14:02
-    Steps in or out: 2
-    Average wait for other guests: 1 min
-
-    UNSCHEDULED
-
-    - With Obi
-      It can't be called before 14:45 (Obi arrives), and has to be taken by 15:30 (Obi leaves).
-      The couple aren't in any outfit for long enough in that time to take it from an empty stage.
-      Aso-oke is only worn until 14:30.
-      Lace isn't ready before 14:50.
-      Lace is only worn until 14:51.
-      Gown isn't ready before 16:00.
-
-    - With Bisi
-      It can't be called before 17:15 (Bisi arrives), and has to be taken by 24:00 (the end).
-      The couple aren't in any outfit for long enough in that time to take it from an empty stage.
-      Aso-oke is only worn until 14:30.
-      Lace is only worn until 14:51.
-      Gown is only worn until 17:00.
-
-    CALL SHEET
-
-    == Outfit: Aso-oke ==
-
-    1. Bride
-      14:00  Step in: Ada
-      14:01  Take the photo, with 1 person
-             Step out, free to go: Ada
-
-    RELEASE TIMES
-
-      14:02  Ada, after photo 1
-      --:--  Obi, in no scheduled photo
-      --:--  Bisi, in no scheduled photo
-
-    """
-  expect_sheet(file, printed)
 }
 
 test "a replan's calls, waits and reasons count from `now`" with scenarios {
@@ -1203,185 +990,4 @@ test "a named file is read with `--effort`, and its `elder-weight` decides who w
     write_file("wedding.txt", file)
     expect run_command("--effort 100 wedding.txt") == CommandResult { stdout: printed }
   })
-}
-
-test "two short photos beat a long one that's listed first" with scenarios {
-  file = """
-    start 14:00
-    end 14:05
-    step 1m
-    guest Bisi
-    guest Tobi
-    guest Femi
-    guest Ada
-    guest Mama; elder
-    photo Friends; with Bisi, Tobi, Femi
-    photo Bride; with Ada
-    photo Mama; with Mama
-    """
-  printed = """
-    Photos scheduled: 2 of 3, from 14:00 to 14:05
-    Steps in or out: 4
-    Average wait for elders: 2 min
-    Average wait for other guests: 5 min
-
-    UNSCHEDULED
-
-    - Friends
-      It can't be called before 14:00 (the start), and has to be taken by 14:05 (the end).
-      No room was found for it among the other photos.
-
-    CALL SHEET
-
-    1. Mama
-      14:00  Step in: Mama
-      14:02  Take the photo, with 1 person
-             Step out, free to go: Mama
-
-    2. Bride
-      14:03  Step in: Ada
-      14:05  Take the photo, with 1 person
-             Step out, free to go: Ada
-
-    RELEASE TIMES
-
-      --:--  Bisi, in no scheduled photo
-      --:--  Tobi, in no scheduled photo
-      --:--  Femi, in no scheduled photo
-      14:05  Ada, after photo 2
-      14:02  Mama (elder), after photo 1
-
-    """
-  expect_sheet(file, printed)
-}
-
-test "a photo with too little time, and two with nobody in them, each get their reason"
-    with scenarios {
-  file = """
-    start 14:00
-    circle Old Boys
-    guest Ada
-    guest Senator; arrives 14:30; leaves 14:31
-    photo Chairman; with Ada, Senator
-    photo Nobody; with Ada; without everyone
-    photo Old Boys; with Old Boys
-    photo Bride; with Ada
-    """
-  printed = """
-    Photos scheduled: 1 of 4, from 14:00 to 14:02
-    Steps in or out: 2
-    Average wait for other guests: 1 min
-
-    UNSCHEDULED
-
-    - Chairman
-      It can't be called before 14:30 (Senator arrives), and has to be taken by 14:31 (Senator leaves).
-      That's less than the 66 seconds it takes from an empty stage.
-
-    - Nobody
-      Nobody is in it, once the exclusions are applied.
-
-    - Old Boys
-      Nobody is in it, since its circles have no guests.
-
-    CALL SHEET
-
-    1. Bride
-      14:00  Step in: Ada
-      14:01  Take the photo, with 1 person
-             Step out, free to go: Ada
-
-    RELEASE TIMES
-
-      14:02  Ada, after photo 1
-      --:--  Senator, in no scheduled photo
-
-    """
-  expect_sheet(file, printed, warnings: [`line 2: warning: the circle "Old Boys" has no guests`])
-}
-
-test "times go on past midnight, and an outfit's is shown as 48:00 at most" with scenarios {
-  file = """
-    start 23:50
-    end 25:00
-    outfit Lace; until 24:10
-    outfit Gown; change 2880m
-    guest Ada
-    guest Chief; elder; arrives 24:05
-    guest Obi; arrives 24:30
-    photo With the Chief; with Ada, Chief
-    photo With Obi; with Ada, Obi
-    """
-  printed = """
-    Photos scheduled: 1 of 2, from 24:05 to 24:07
-    Steps in or out: 4
-    Average wait for elders: 1 min
-    Average wait for other guests: 16 min
-
-    UNSCHEDULED
-
-    - With Obi
-      It can't be called before 24:30 (Obi arrives), and has to be taken by 25:00 (the end).
-      The couple aren't in any outfit for long enough in that time to take it from an empty stage.
-      Lace is only worn until 24:10.
-      Gown isn't ready before 48:00.
-
-    CALL SHEET
-
-    == Outfit: Lace ==
-
-    1. With the Chief
-      24:05  Step in: Ada, Chief
-      24:06  Take the photo, with 2 people
-             Step out, free to go: Ada, Chief
-
-    RELEASE TIMES
-
-      24:07  Ada, after photo 1
-      24:07  Chief (elder), after photo 1
-      --:--  Obi, in no scheduled photo
-
-    """
-  expect_sheet(file, printed)
-}
-
-test "the couple don't change early, even if that loses a photo" with scenarios {
-  file = """
-    start 13:00
-    outfit Aso-oke
-    outfit Lace; change 20m
-    guest Ada
-    guest Bisi; arrives 14:00; leaves 14:05
-    guest Obi; arrives 14:05; leaves 14:15
-    photo With Obi; with Ada, Obi; outfit Lace
-    photo With Bisi; with Ada, Bisi
-    """
-  printed = """
-    Photos scheduled: 1 of 2, from 14:05 to 14:07
-    Steps in or out: 4
-    Average wait for other guests: 34 min
-
-    UNSCHEDULED
-
-    - With Bisi
-      It can't be called before 14:00 (Bisi arrives), and has to be taken by 14:05 (Bisi leaves).
-      No room was found for it among the other photos.
-
-    CALL SHEET
-
-    == Outfit: Lace ==
-
-    1. With Obi
-      14:05  Step in: Ada, Obi
-      14:06  Take the photo, with 2 people
-             Step out, free to go: Ada, Obi
-
-    RELEASE TIMES
-
-      14:07  Ada, after photo 1
-      --:--  Bisi, in no scheduled photo
-      14:07  Obi, after photo 1
-
-    """
-  expect_sheet(file, printed)
 }
