@@ -243,64 +243,6 @@ test "other mistakes" {
   }
 }
 
-type Name = ada | obi | mama | kin | friends | everyone | elders
-data Membership { is_elder: Bool, is_kin: Bool, is_friend: Bool }
-
-fn guest_line(name: Name, membership: Membership) -> Text {
-  var line = "guest {name.name}"
-  if membership.is_kin { line.add("; in kin") }
-  if membership.is_elder { line.add("; elder") }
-  if membership.is_friend { line.add("; in Friends , friends") }
-  line
-}
-
-fn stands_for(name: Name, guest: Int, membership: Membership) -> Bool {
-  match name {
-    :ada | :obi | :mama => Int(name) == guest
-    :kin => membership.is_kin
-    :friends => membership.is_friend
-    :everyone => true
-    :elders => membership.is_elder
-  }
-}
-
-// The photo is on line 2, above the names that it uses.
-fn file_with_photo(guests: [Membership; 3], clauses: Str) -> Text {
-  lines = List.filled_by(3, id => guest_line(Name.all[id], guests[id]))
-  "start 13:00\nphoto P; {clauses}\n{lines.join("\n")}\ncircle Kin\ncircle Friends"
-}
-
-test "any file's photo has those who are included, less those who are excluded" (
-  guests: [Membership; 3],
-  first: Name,
-  more: List<Name>,
-  excluded: List<Name>,
-) {
-  included = [first] + more
-  var clauses = excluded.map(name => "without {name.name}")
-  clauses.insert(clauses.size / 2, "with {included.map(name => name.name).join(", ")}")
-  people = read(file_with_photo(guests, clauses.join(";"))).photos[0].people
-  for id, membership in guests {
-    is_included = included.any(name => stands_for(name, id, membership))
-    is_excluded = excluded.any(name => stands_for(name, id, membership))
-    expect people.count(guest => guest == id) == Int(is_included and not is_excluded)
-  }
-}
-
-test "a name that's a letter short is reported, wherever it is in a list" (
-  guests: [Membership; 3],
-  others: List<Name>,
-  name: Name,
-  place: u8,
-) {
-  typo = name.name[1..]
-  var names = others.map(other => other.name)
-  names.insert(place % (names.size + 1), typo)
-  clauses = "with Ada; {each("with", "without")} {names.join(",")}"
-  expect mistakes_in(file_with_photo(guests, clauses))
-    == ["line 2: there's no guest or circle called \"{typo}\""]
-}
-
 test "a name is refused just when it's a guest's or an outfit's, with a colon between digits" (
   picks: List<u8>,
 ) {
@@ -436,6 +378,86 @@ test "absence hides no slip in a guest's times, and adds no warning" {
   expect slip.starts_with("line 5: arrives 00:30 is before the start")
 }
 
+test "a byte-order mark inside a line doesn't end it" {
+  expect read("start 13:00\n# No line break\u{feff}guest Ada").guests == []
+}
+
+// The rest of these tests draw files from three guests, three declared circles and the two that are
+// built in. The spelling is the one that's declared.
+table Name | spelling: Str {
+  ada      | "Ada"
+  obi      | "Obi"
+  mama     | "Mama"
+  kin      | "Kin"
+  friends  | "Friends"
+  choir    | "Choir"
+  everyone | "everyone"
+  elders   | "elders"
+}
+
+const guest_names: [Name; 3] = [:ada, :obi, :mama]
+const circle_names: [Name; 3] = [:kin, :friends, :choir]
+
+data Membership { is_elder: Bool, is_kin: Bool, is_friend: Bool, is_in_choir: Bool }
+
+fn guest_line(id: GuestId, membership: Membership) -> Text {
+  var line = "guest {guest_names[id].spelling}"
+  if membership.is_kin { line.add("; in kin") }
+  if membership.is_elder { line.add("; elder") }
+  if membership.is_friend { line.add("; in Friends , friends") }
+  if membership.is_in_choir { line.add("; in Choir") }
+  line
+}
+
+fn stands_for(name: Name, id: GuestId, membership: Membership) -> Bool {
+  match name {
+    :ada | :obi | :mama => name == guest_names[id]
+    :kin => membership.is_kin
+    :friends => membership.is_friend
+    :choir => membership.is_in_choir
+    :everyone => true
+    :elders => membership.is_elder
+  }
+}
+
+// The photo is on line 2, above the names that it uses.
+fn file_with_photo(guests: [Membership; 3], clauses: Str) -> Text {
+  lines = List.filled_by(3, id => guest_line(id, guests[id]))
+    + circle_names.map(name => "circle {name.spelling}")
+  "start 13:00\nphoto P; {clauses}\n{lines.join("\n")}"
+}
+
+test "any file's photo has those who are included, less those who are excluded" (
+  guests: [Membership; 3],
+  first: Name,
+  more: List<Name>,
+  excluded: List<Name>,
+) {
+  included = [first] + more
+  var clauses = excluded.map(name => "without {name.name}")
+  clauses.insert(clauses.size / 2, "with {included.map(name => name.name).join(", ")}")
+  people = read(file_with_photo(guests, clauses.join(";"))).photos[0].people
+  for id, membership in guests {
+    is_included = included.any(name => stands_for(name, id, membership))
+    is_excluded = excluded.any(name => stands_for(name, id, membership))
+    expect people.count(guest => guest == id) == Int(is_included and not is_excluded)
+  }
+}
+
+test "a name that's a letter short is reported, wherever it is in a list" (
+  guests: [Membership; 3],
+  others: List<Name>,
+  name: Name,
+  place: u8,
+) {
+  typo = name.name[1..]
+  var names = others.map(other => other.name)
+  names.insert(place % (names.size + 1), typo)
+  clauses = "with Ada; {each("with", "without")} {names.join(",")}"
+  expect mistakes_in(file_with_photo(guests, clauses))
+    == ["line 2: there's no guest or circle called \"{typo}\""]
+}
+
 test "any file's photo goes ahead without its absent people, unless that loses one of its names" (
   guests: [Membership; 3],
   are_absent: [Bool; 3],
@@ -448,7 +470,7 @@ test "any file's photo goes ahead without its absent people, unless that loses o
   if excluded is some(name) { clauses.add("; without {name.name}") }
   var file = file_with_photo(guests, clauses), asked = List<GuestId>()
   for id, membership in guests {
-    if are_absent[id] { file.add("\nabsent {Name.all[id].name}") }
+    if are_absent[id] { file.add("\nabsent {guest_names[id].name}") }
     if excluded is some(name) and stands_for(name, id, membership) { continue }
     if included.any(name => stands_for(name, id, membership)) { asked.push(id) }
   }
@@ -462,72 +484,50 @@ test "any file's photo goes ahead without its absent people, unless that loses o
   expect photo.absent == asked.filter(id => are_absent[id])
   if lost is some(name) {
     expect photo.people == []
-    expect photo.status is :needs_absent(needed) and needed.lower_ascii() == name.name
+    expect photo.status is :needs_absent(needed) and needed == name.spelling
   } else {
     expect photo.people == asked.filter(id => not are_absent[id]) and photo.status == :to_take
   }
 }
 
-test "a byte-order mark inside a line doesn't end it" {
-  expect read("start 13:00\n# No line break\u{feff}guest Ada").guests == []
-}
-
-// These are the guests A, B and C, three declared circles, and the two that are built in.
-const party_names: List<Text> = ["A", "B", "C", "X", "Y", "Z", "everyone", "elders"]
-
-type PartyName = Int where 0 <= it < 8
-data Member { circles: [Bool; 3], is_elder: Bool, is_absent: Bool }
-data Wish { first: PartyName, others: List<PartyName>, excluded: PartyName?, is_taken: Bool }
-
-fn is_member(guests: [Member], id: Size, name: PartyName) -> Bool {
-  match name {
-    0..=2 => id == name
-    3..=5 => guests[id].circles[name - 3]
-    6 => true
-    else => guests[id].is_elder
-  }
-}
+data Wish { first: Name, others: List<Name>, excluded: Name?, is_taken: Bool }
 
 // Each photo comes just above one of the circles, and its names are written in upper case.
 test "each name that puts nobody in a photo that has people is warned of, once and in order" (
-  guests: [Member; 3],
+  guests: [Membership; 3],
+  are_absent: [Bool; 3],
   wishes: [Wish; 3],
 ) {
-  ids: List<Size> = [0, 1, 2]
+  ids: List<GuestId> = [0, 1, 2]
+  empty_circles = circle_names.filter(name => not ids.any(id => stands_for(name, id, guests[id])))
   var file = "start 13:00\nnow 14:00\n", rest = "", expected = List<Text>()
-  for id, guest in guests {
-    rest.add("guest {party_names[id]}{if guest.is_elder { "; elder" } else { "" }}")
-    for at, is_in in guest.circles {
-      if is_in { rest.add("; in {party_names[3 + at]}") }
-    }
-
-    rest.add(if guest.is_absent { "\nabsent {party_names[id]}\n" } else { "\n" })
+  for id, membership in guests {
+    rest.add("{guest_line(id, membership)}\n")
+    if are_absent[id] { rest.add("absent {guest_names[id].name}\n") }
   }
 
   for at, wish in wishes {
-    (included, circle) = ([wish.first] + wish.others, PartyName(3 + at))
-    file.add("photo P{at}; with {included.map(name => party_names[name].upper_ascii()).join(", ")}")
-    if wish.excluded is some(name) { file.add("; without {party_names[name]}") }
-    file.add("\ncircle {party_names[circle]}\n")
+    (included, circle) = ([wish.first] + wish.others, circle_names[at])
+    file.add("photo P{at}; with {included.map(name => name.name.upper_ascii()).join(", ")}")
+    if wish.excluded is some(name) { file.add("; without {name.name}") }
+    file.add("\ncircle {circle.spelling}\n")
     if wish.is_taken { rest.add("taken P{at}\n") }
 
     people = ids.filter(id => {
-      included.any(name => is_member(guests, id, name))
-        and not (wish.excluded is some(name) and is_member(guests, id, name))
+      included.any(name => stands_for(name, id, guests[id]))
+        and not (wish.excluded is some(name) and stands_for(name, id, guests[id]))
     })
 
     for name in Set.of(included) {
-      if people.is_empty() or people.any(id => is_member(guests, id, name)) { continue }
-      if 3 <= name <= 5 and not ids.any(id => is_member(guests, id, name)) { continue }
-      expected.push("line {3 + 2 * at}: warning: \"{party_names[name]}\" puts nobody in this photo")
+      if people.is_empty() or people.any(id => stands_for(name, id, guests[id])) { continue }
+      if empty_circles.has(name) { continue }
+      expected.push("line {3 + 2 * at}: warning: \"{name.spelling}\" puts nobody in this photo")
     }
 
     is_named =
       wishes.any(it => it.first == circle or it.others.has(circle) or it.excluded == circle)
-    if is_named and not ids.any(id => is_member(guests, id, circle)) {
-      expected.push(
-        "line {4 + 2 * at}: warning: the circle \"{party_names[circle]}\" has no guests"
-      )
+    if is_named and empty_circles.has(circle) {
+      expected.push("line {4 + 2 * at}: warning: the circle \"{circle.spelling}\" has no guests")
     }
   }
 
