@@ -1,6 +1,6 @@
 // Looks for a good running order. It only proposes one, and the sheet module makes the calls.
 import parallel
-import ./anneal
+import ./anneal { Found }
 import ./drafts { Draft }
 import ./plan as plans { Insertion, Plan }
 import ./problem { Problem }
@@ -21,18 +21,7 @@ pub fn best_order(wedding: Wedding, effort: Effort = usual_effort) -> List<Photo
   claim timetable.is_full(wedding, result)
 
   problem = Problem.of(wedding)
-  tries = effort * tries_per_effort(problem)
-  var best = best_plan(problem, tries, rebuilds: 0)
-
-  // If photos are left out, other outfits or other waits may suit more of them. A rebuild costs
-  // less than a try for each pair of photos, so this second search takes about as long as the
-  // first.
-  rebuilds = tries / max(problem.wanted.size, 1).pow(2)
-  if not best.left_out.is_empty() and rebuilds > 0 {
-    second = best_plan(problem, tries, rebuilds)
-    if second.score.keeps_better_photos_than(best.score) { best = second }
-  }
-
+  best = best_plan(problem, effort)
   proof plans.is_workable(problem, best)
   prove every photo in 0..wedding.photos.size {
     if not best.photos().has(photo) and not wedding.photos[photo].people.is_empty() {
@@ -45,15 +34,51 @@ pub fn best_order(wedding: Wedding, effort: Effort = usual_effort) -> List<Photo
   best.order()
 }
 
-// Searches from each of the drafts, side by side.
-fn best_plan(problem: Problem, tries: Int, rebuilds: Int) -> Plan {
-  claim result.is_sound(problem)
-  claim every photo in result.left_out { has_no_room(problem.wedding, result.photos(), photo) }
+fn best_plan(problem: Problem, effort: Effort) -> Plan {
+  claim is_finished(problem, result)
+
+  tries = effort * tries_per_effort(problem)
+  first = search_from_drafts(problem, tries)
+  rebuilds = rebuilds_for(problem, tries)
+  if first.left_out.is_empty() or rebuilds == 0 { return first }
+
+  // Other outfits or other waits may suit more of the photos.
+  second = search_from_rebuilds(problem, tries, rebuilds)
+  if second.score.keeps_better_photos_than(first.score) { second } else { first }
+}
+
+// There's no room in the plan for any photo that it leaves out.
+spec fn is_finished(problem: Problem, plan: Plan) -> Bool {
+  plan.is_sound(problem)
+    and every photo in plan.left_out { has_no_room(problem.wedding, plan.photos(), photo) }
+}
+
+// Anneals each of the drafts, side by side.
+fn search_from_drafts(problem: Problem, tries: Int) -> Plan {
+  claim is_finished(problem, result)
+
+  results = parallel.map(Draft.all, draft => {
+    anneal.improve(problem, draft.order(problem), tries, seed: Int(draft))
+  })
+
+  finish_best(problem, results)
+}
+
+// Does the same, but first rebuilds whole stretches of each.
+fn search_from_rebuilds(problem: Problem, tries: Int, rebuilds: Int) -> Plan {
+  claim is_finished(problem, result)
 
   results = parallel.map(Draft.all, draft => {
     order = rebuild.improve(problem, draft.order(problem), rebuilds, seed: Int(draft))
     anneal.improve(problem, order, tries, seed: Int(draft))
   })
+
+  finish_best(problem, results)
+}
+
+fn finish_best(problem: Problem, results: [Found]) -> Plan {
+  proved require every found in results { problem.is_selection(found.order) }
+  claim is_finished(problem, result)
 
   found = results.min_by(result => result.score) else panic("there's a result for each draft")
   var best = Plan.of(problem, found.order)
@@ -61,21 +86,33 @@ fn best_plan(problem: Problem, tries: Int, rebuilds: Int) -> Plan {
   best
 }
 
+// These two give a rough cost for a try. They date from the plain search (plain_search.tests),
+// where a try reads a row of bits for each photo. A row has whole vectors of 32 bytes for the
+// elders, and then for the other guests, and each 512 bytes count as much again as the rest of the
+// photo's work. The rows have changed since, but other numbers would change the sheets of large
+// weddings.
+const guests_per_vector = 256
+const vectors_per_unit_of_work = 16
+
 // There are about as many changes to try as pairs of photos. A very large wedding gets fewer, to
 // keep the whole search to seconds. Any change to this number changes the sheets.
 fn tries_per_effort(problem: Problem) -> Int {
   photos = problem.wanted.size
   elders = problem.wedding.guests.count(guest => guest.is_elder)
-  guest_blocks = elders.ceil_div(256) + (problem.wedding.guests.size - elders).ceil_div(256)
-  work_per_try = max(photos, 1) * (1 + guest_blocks / 16)
+  others = problem.wedding.guests.size - elders
+  vectors = elders.ceil_div(guests_per_vector) + others.ceil_div(guests_per_vector)
+  work_per_try = max(photos, 1) * (1 + vectors / vectors_per_unit_of_work)
   min(10 * photos * (photos + 30), 50_000_000 / work_per_try)
 }
+
+// A rebuild costs less than a try for each pair of photos, so with this many, the second search
+// takes about as long as the first. A very large wedding gets none.
+fn rebuilds_for(problem: Problem, tries: Int) -> Int { tries / max(problem.wanted.size, 1).pow(2) }
 
 // Adds photos until none of those that are left out fits anywhere without pushing another out.
 fn fill_gaps(edit plan: Plan, problem: Problem) {
   proved require plan.is_sound(problem)
-  claim plan.is_sound(problem)
-  claim every photo in plan.left_out { has_no_room(problem.wedding, plan.photos(), photo) }
+  claim is_finished(problem, plan)
   claim terminates
 
   loop {
