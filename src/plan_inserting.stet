@@ -13,10 +13,11 @@ pub data Outcome { missing: Int, missing_rank: Int, steps_in: Int }
 pub inline fn Plan.judge_insertion(self, problem: Problem, insertion: Insertion) -> Outcome? {
   proved require @is_timed(problem) and @allows(insertion)
 
-  // It gains a photo just when the longer order fits.
+  // It gains a photo just when the longer order fits, and never leaves it with fewer.
   claim if not insertion.replaces {
     longer = timetable.inserted(@photos(), insertion.at - 1, @left_out[insertion.choice])
-    (result is some(outcome) and outcome.missing != 0) == timetable.fits(problem.wedding, longer)
+    (result is some(outcome) and outcome.gains_a_photo()) == timetable.fits(problem.wedding, longer)
+      and if result is some(outcome) { outcome.missing <= 0 }
   }
 
   photo = @left_out[insertion.choice]
@@ -58,6 +59,21 @@ pub inline fn Plan.judge_insertion(self, problem: Problem, insertion: Insertion)
     at += 1
   }
 }
+
+// Returns the insertion of `left_out[choice]` at position `at`, if it fits there without pushing
+// another photo out.
+pub inline fn Plan.addition_at(self, problem: Problem, choice: Size, at: Size) -> Insertion? {
+  proved require @is_timed(problem) and choice < @left_out.size and 1 <= at <= @size() + 1
+  spec longer = timetable.inserted(@photos(), at - 1, @left_out[choice])
+  claim (result is not none) == timetable.fits(problem.wedding, longer)
+  claim result is none or result == Insertion { choice, at, replaces: false }
+
+  insertion = Insertion { choice, at, replaces: false }
+  outcome = try @judge_insertion(problem, insertion)
+  if outcome.gains_a_photo() { insertion } else { none }
+}
+
+inline fn Outcome.gains_a_photo(self) -> Bool { @missing < 0 }
 
 inline fn Outcome.drop(edit self, entry: Entry) {
   @missing += 1

@@ -70,6 +70,7 @@ fn add(edit plan: Plan, problem: Problem, photo: PhotoId) {
 data Place { insertion: Insertion, delay: Int }
 
 // Of the places where a photo fits without pushing another out, the first that causes least delay.
+// The delay is asked first, since it times only two photos and rules out most places.
 fn quickest_place(plan: Plan, problem: Problem, photo: PhotoId) -> Place? {
   proved require plan.is_sound(problem)
   claim if result is some(place) { plan.allows(place.insertion) }
@@ -79,9 +80,8 @@ fn quickest_place(plan: Plan, problem: Problem, photo: PhotoId) -> Place? {
   for at in 1..=plan.size() + 1 {
     delay = plan.delay_from_adding(problem, photo, at) else continue
     if best is some(leader) and leader.delay <= delay { continue }
-    insertion = Insertion { choice, at, replaces: false }
-    outcome = plan.judge_insertion(problem, insertion) else continue
-    if outcome.missing != 0 { best = Place { insertion, delay } }
+    insertion = plan.addition_at(problem, choice, at) else continue
+    best = Place { insertion, delay }
   }
 
   best

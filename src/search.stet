@@ -2,7 +2,7 @@
 import parallel
 import ./anneal { Found }
 import ./drafts { Draft }
-import ./plan as plans { Insertion, Plan }
+import ./plan as plans { Plan }
 import ./problem { Problem }
 import ./rebuild
 import ./rules
@@ -133,6 +133,8 @@ fn fill_gaps(edit plan: Plan, problem: Problem) {
   }
 }
 
+// Of the places where the photo fits, it takes the one with the best score. That's too slow for a
+// rebuild, which goes by the delay.
 fn add_if_it_fits(edit plan: Plan, problem: Problem, photo: PhotoId) {
   proved require plan.is_sound(problem)
   claim plan.is_sound(problem)
@@ -150,9 +152,7 @@ fn add_if_it_fits(edit plan: Plan, problem: Problem, photo: PhotoId) {
       }
     }
 
-    insertion = Insertion { choice, at, replaces: false }
-    outcome = plan.judge_insertion(problem, insertion) else continue
-    if outcome.missing == 0 { continue }
+    insertion = plan.addition_at(problem, choice, at) else continue
     var longer = copy plan
     longer.insert(problem, insertion)
     longer.settle(problem)
