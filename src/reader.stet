@@ -166,9 +166,7 @@ fn Reader.finish(take self) -> Wedding {
   claim every at, request in @requests { @keeps_outfit(request, result.photos[at]) }
 
   // Absence never leaves a photo to take with nobody in it, whose reason would be untrue.
-  claim every photo in result.photos {
-    if photo.status is :to_take and photo.people.is_empty() { photo.absent.is_empty() }
-  }
+  claim every photo in result.photos { (photo.status is :to_take) == not photo.people.is_empty() }
 
   prove every at, line in @photo_lines {
     every guest: GuestId {

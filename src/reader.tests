@@ -338,7 +338,7 @@ test "a replan starts at `now`, in the outfit being worn, which keeps only its `
   ]
   expect wedding.photos == [
     Photo { title: "Past", people: [], status: :outfit_is_past("Aso-oke") },
-    Photo { title: "Empty", people: [] },
+    Photo { title: "Empty", people: [], status: :nobody_included },
     Photo { title: "Later", people: [0], outfit: 1 },
   ]
 }
@@ -468,11 +468,12 @@ test "any file's photo goes ahead without its absent people, unless that loses o
   included = [first] + more
   var clauses = included.map(name => "with {name.name}").join("; ")
   if excluded is some(name) { clauses.add("; without {name.name}") }
-  var file = file_with_photo(guests, clauses), asked = List<GuestId>()
+  var file = file_with_photo(guests, clauses), asked = List<GuestId>(), has_included = false
   for id, membership in guests {
     if are_absent[id] { file.add("\nabsent {guest_names[id].name}") }
-    if excluded is some(name) and stands_for(name, id, membership) { continue }
-    if included.any(name => stands_for(name, id, membership)) { asked.push(id) }
+    if not included.any(name => stands_for(name, id, membership)) { continue }
+    has_included = true
+    if not (excluded is some(name) and stands_for(name, id, membership)) { asked.push(id) }
   }
 
   lost = included.first_where(name => {
@@ -485,6 +486,9 @@ test "any file's photo goes ahead without its absent people, unless that loses o
   if lost is some(name) {
     expect photo.people == []
     expect photo.status is :needs_absent(needed) and needed == name.spelling
+  } else if asked.is_empty() {
+    expect photo.people == []
+    expect photo.status == if has_included { :all_excluded } else { :nobody_included }
   } else {
     expect photo.people == asked.filter(id => not are_absent[id]) and photo.status == :to_take
   }

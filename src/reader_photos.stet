@@ -8,8 +8,7 @@ fn Reader.photo(self, request: Request) -> Photo {
   claim if result.outfit is some(id) { id + (@wearing else 0) < @outfits.size }
   claim rules.is_ascending(result.people)
   claim every guest in result.people { rules.has_come(@guests, guest) }
-  claim result.status is :to_take or result.people.is_empty()
-  claim if result.status is :to_take and result.people.is_empty() { result.absent.is_empty() }
+  claim (result.status is :to_take) == not result.people.is_empty()
   claim every guest: GuestId {
     is_asked = @asks_for(request, guest)
     result.absent.has(guest) == (is_asked and is_absent(@guests, guest))
@@ -18,7 +17,6 @@ fn Reader.photo(self, request: Request) -> Photo {
   }
 
   var people = @people(request)
-  is_emptied = people.is_empty() and not @members(request.included).is_empty()
   status = @status(request, people)
   absent = people.filter(id => @guests[id].is_absent)
 
@@ -29,7 +27,6 @@ fn Reader.photo(self, request: Request) -> Photo {
     people: if status is :to_take { people } else { [] },
     absent,
     outfit: @place_among_outfits_left(request.outfit),
-    is_emptied,
     status,
   }
 }
@@ -65,7 +62,10 @@ fn Reader.status(self, request: Request, people: [GuestId]) -> Status {
   claim @is_status_of(request, result)
 
   if @taken_titles.has(key_of(request.title)) { return :taken(people) }
-  if people.is_empty() { return :to_take }
+  if people.is_empty() {
+    return if @members(request.included).is_empty() { :nobody_included } else { :all_excluded }
+  }
+
   if people.any(id => @guests[id].is_absent) and @first_lost(request) is some(party) {
     return :needs_absent(@name_of(party))
   }

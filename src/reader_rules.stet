@@ -235,7 +235,14 @@ spec fn Reader.is_status_of(self, request: Request, status: Status) -> Bool {
       and every guest: GuestId { people.has(guest) == @asks_for(request, guest) }
   }
 
-  if not any guest: GuestId { @asks_for(request, guest) } { return status is :to_take }
+  if not any guest: GuestId { @asks_for(request, guest) } {
+    includes_someone = any guest: GuestId {
+      any party in request.included { includes(@parties, @guest_lines, party, guest) }
+    }
+
+    return if includes_someone { status is :all_excluded } else { status is :nobody_included }
+  }
+
   if any party in request.included { @has_lost(request, party) } {
     return status is :needs_absent(_)
   }

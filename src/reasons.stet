@@ -14,14 +14,14 @@ pub fn explain(wedding: Wedding, id: PhotoId) -> Text {
 
   photo = wedding.photos[id]
   match photo.status {
+    :nobody_included => return "Nobody is in it, since its circles have no guests."
+    :all_excluded => return "Nobody is in it, once the exclusions are applied."
     :needs_absent(name) => return "It needs {name} (absent)."
     :outfit_is_past(outfit) => return "The couple have moved on from {outfit}."
     :taken(_) => panic("a taken photo isn't unscheduled")
     :to_take => {}
   }
 
-  if photo.is_emptied { return "Nobody is in it, once the exclusions are applied." }
-  if photo.people.is_empty() { return "Nobody is in it, since its circles have no guests." }
   needs = timing.needs_of(wedding, photo)
   opener = match last_to_arrive(wedding, photo.people) {
     some(guest) => "{wedding.guests[guest].name} arrives"

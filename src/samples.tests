@@ -113,6 +113,7 @@ fn random_photo(edit rng: random.Rng, id: Int, guest_count: Size, outfit_count: 
     if rng.chance(share) { photo.people.push(guest) }
   }
 
+  if photo.people.is_empty() { photo.status = :nobody_included }
   if rng.chance(0.6) { photo.outfit = rng.below(outfit_count) }
   photo
 }

@@ -29,10 +29,12 @@ pub data Guest {
 // `change` is how long the couple are away to put the outfit on.
 pub data Outfit { name: Text, change: Seconds = 0, from: Time = 0, until: Time = times.last_time }
 
-// What the day so far has done to a photo.
+// Whether a photo is still to take, or else why it has nobody to call.
 pub type Status =
   | to_take
   | taken(List<GuestId>)  // with the people that it asked for
+  | nobody_included       // it only names circles that have no guests
+  | all_excluded          // it included some guests, but excluded them all
   | needs_absent(Text)    // with the name of the guest or circle that it lost
   | outfit_is_past(Text)  // with the outfit's name
 
@@ -43,7 +45,6 @@ pub data Photo {
   people: List<GuestId>,
   absent: List<GuestId> = [],  // those that it asked for who didn't come, in the same order
   outfit: OutfitId? = none,
-  is_emptied: Bool = false,  // it included some guests, but excluded them all
   status: Status = :to_take,
 }
 
