@@ -6,7 +6,7 @@ import ./rosters { Overlaps, Rosters, many }
 import ./rules
 import ./times { Seconds, last_time }
 import ./timetable { Scene }
-import ./timing { Needs, Slot, Turn, longest_hold }
+import ./timing { Needs, Slot, Turn, is_needs_of, longest_hold }
 import ./wedding { PhotoId, Wedding }
 
 // A Time or some Seconds, in half the space.

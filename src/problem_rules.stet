@@ -11,17 +11,6 @@ spec fn has_hours(wedding: Wedding, hours: [Hours]) -> Bool {
   }
 }
 
-spec fn is_needs_of(wedding: Wedding, photo: Int, needs: Needs) -> Bool {
-  opaque
-
-  0 <= photo < wedding.photos.size
-    and needs.headcount == people_of(wedding, photo).size
-    and needs.opens == timetable.opens(wedding, people_of(wedding, photo))
-    and needs.closes == timetable.closes(wedding, people_of(wedding, photo))
-    and needs.first_outfit == (wedding.photos[photo].outfit else 0)
-    and needs.last_outfit == (wedding.photos[photo].outfit else (wedding.outfits.size - 1))
-}
-
 pub spec fn is_job(wedding: Wedding, job: Job) -> Bool {
   opaque
 

@@ -16,7 +16,7 @@ fn reason(clauses: Str) -> List<Text> {
     guest Last; arrives 16:00
     photo P; {clauses}
     """)
-  explain(wedding, 0).lines().map(line => Text(line))
+  explain(wedding, 0)
 }
 
 test "each reason" {
@@ -45,7 +45,7 @@ test "each reason" {
 
 test "a circle that nobody was put in isn't blamed on exclusions" {
   wedding = reader.read("start 13:00\ncircle Old Boys\nguest Femi\nphoto P; with Old Boys")
-  expect explain(wedding, 0) == "Nobody is in it, since its circles have no guests."
+  expect explain(wedding, 0) == ["Nobody is in it, since its circles have no guests."]
 }
 
 // Where a photo's line names a circle.
@@ -65,7 +65,7 @@ test "exclusions are blamed for an empty photo just when they emptied it" (
 
   wedding = reader.read(file + photo)
   is_empty = wedding.photos[0].people.is_empty()
-  text = explain(wedding, 0)
+  text = explain(wedding, 0).join("\n")
   expect text.contains("exclusions") == (is_empty and had_guests)
   expect text.contains("circles have no guests") == (not had_guests)
 }
@@ -84,8 +84,8 @@ test "a photo that's too long from an empty stage may fit after another" {
     photo Second; with everyone
     """)
   expect sheet.build(wedding, [0, 1, 2]).unscheduled == [2]
-  expect explain(wedding, 2)
-    .ends_with("That's less than the 150 seconds it takes from an empty stage.")
+  expect explain(wedding, 2)[1..]
+    == ["That's less than the 150 seconds it takes from an empty stage."]
 }
 
 test "a reason's words have the times that close in on the photo, and whose they are" (seed: u32) {
@@ -98,7 +98,7 @@ test "a reason's words have the times that close in on the photo, and whose they
     closers = [(wedding.settings.end, "the end")]
       + guests.map(guest => (guest.leaves, "{guest.name} leaves"))
     (opens, closes) = (openers.map(limit => limit.0).max(), closers.map(limit => limit.0).min())
-    text = explain(wedding, id)
+    text = explain(wedding, id).join("\n")
     expect openers.any(((time, why)) => {
       time == opens and text.contains("called before {times.show(time)} ({why})")
     })
@@ -124,7 +124,7 @@ test "a reason that blames the outfits has a true time for each, and no other re
   wedding = samples.random_wedding(seed, 8, 6)
   for id, photo in wedding.photos {
     if photo.people.is_empty() { continue }
-    text = explain(wedding, id)
+    text = explain(wedding, id).join("\n")
     needs = timing.needs_of(wedding, photo)
     var expected = List<Text>()
     for at, outfit in wedding.outfits {
@@ -146,23 +146,23 @@ test "a reason that blames the outfits has a true time for each, and no other re
 }
 
 // The lines after the first two, for a photo that allows any outfit.
-fn outfit_lines(lines: Str) -> Text {
+fn outfit_times(lines: Str) -> Text {
   wedding = reader.read("start 13:00\nphoto P; with Ada\n{lines}")
-  explain(wedding, 0).lines()[2..].join(" ")
+  explain(wedding, 0)[2..].join(" ")
 }
 
 test "an outfit's times are compared in seconds, and shown as 48:00 at most" {
   file = "guest Ada; leaves 13:05\noutfit A; until 13:00"
-  expect outfit_lines("{file}\noutfit B; change 30s; until 13:01")
+  expect outfit_times("{file}\noutfit B; change 30s; until 13:01")
     == "A is only worn until 13:00. B isn't ready before 13:00. B is only worn until 13:01."
-  expect outfit_lines("{file}\noutfit B; change 0s; from 13:00; until 13:01")
+  expect outfit_times("{file}\noutfit B; change 0s; from 13:00; until 13:01")
     == "A is only worn until 13:00. B is only worn until 13:01."
-  expect outfit_lines("{file}\noutfit B; change 2880m; until 13:05")
+  expect outfit_times("{file}\noutfit B; change 2880m; until 13:05")
     == "A is only worn until 13:00. B isn't ready before 48:00."
 }
 
 test "in a replan, the outfit being worn is ready, and those above it aren't mentioned" {
-  expect outfit_lines("""
+  expect outfit_times("""
     guest Ada; leaves 14:10
     outfit A; from 16:00; until 16:30
     outfit B; change 30m; from 13:30; until 13:45
@@ -188,7 +188,7 @@ fn reason_on_the_day(clauses: Str) -> Text? {
     guest Mama; elder
     photo P; {clauses}
     """)
-  if wedding.photos[0].people.is_empty() { explain(wedding, 0) } else { none }
+  if wedding.photos[0].people.is_empty() { explain(wedding, 0).join("\n") } else { none }
 }
 
 test reason_on_the_day {

@@ -76,7 +76,7 @@ fn write_unscheduled<E>(wedding: Wedding, sheet: Sheet, add: fn([u8]) fails E) {
   add("\nUNSCHEDULED\n")
   for id in sheet.unscheduled {
     add("\n- {wedding.photos[id].title}\n")
-    for line in reasons.explain(wedding, id).lines() { add("  {line}\n") }
+    for line in reasons.explain(wedding, id) { add("  {line}\n") }
   }
 }
 

@@ -1,4 +1,5 @@
 // When a photo can be taken, given the one before it. The search and the call sheet both ask here.
+import ./overlap { people_of }
 import ./times { Seconds, Time, last_time }
 import ./timetable
 import ./wedding { OutfitId, Photo, Wedding }
@@ -19,6 +20,17 @@ pub data Needs {
   headcount: Size,
   first_outfit: OutfitId,
   last_outfit: OutfitId,
+}
+
+pub spec fn is_needs_of(wedding: Wedding, photo: Int, needs: Needs) -> Bool {
+  opaque
+
+  0 <= photo < wedding.photos.size
+    and needs.headcount == people_of(wedding, photo).size
+    and needs.opens == timetable.opens(wedding, people_of(wedding, photo))
+    and needs.closes == timetable.closes(wedding, people_of(wedding, photo))
+    and needs.first_outfit == (wedding.photos[photo].outfit else 0)
+    and needs.last_outfit == (wedding.photos[photo].outfit else (wedding.outfits.size - 1))
 }
 
 pub fn needs_of(wedding: Wedding, photo: Photo) -> Needs {
