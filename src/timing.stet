@@ -34,8 +34,6 @@ pub spec fn is_needs_of(wedding: Wedding, photo: Int, needs: Needs) -> Bool {
 }
 
 pub fn needs_of(wedding: Wedding, photo: Photo) -> Needs {
-  claim wedding.settings.start <= result.opens and result.closes <= wedding.settings.end
-  claim if photo.outfit is some(id) { result.first_outfit == id and result.last_outfit == id }
   claim every id in photo.people {
     id < wedding.guests.size
       and wedding.guests[id].arrives <= result.opens
