@@ -4,9 +4,9 @@
 // Looks for a good running order. It only proposes one, and the sheet module makes the calls.
 import parallel
 import ./plain_anneal as anneal
-import ./plain_drafts { Draft }
 import ./plain_plan { Change, Plan, Problem, Score }
 import ./plain_rebuild as rebuild
+import ./plain_starting_orders { StartingOrder }
 import ./wedding { PhotoId, Wedding }
 
 // The search's time is in proportion to this.
@@ -27,12 +27,13 @@ pub fn best_order(wedding: Wedding, effort: Effort = usual_effort) -> List<Photo
 }
 
 fn best_plan(problem: Problem, tries: Int, rebuilds: Int) -> Plan {
-  plans = parallel.map(Draft.all, draft => {
-    order = rebuild.improve(problem, draft.order(problem), rebuilds, seed: Int(draft))
-    anneal.improve(problem, Plan.of(problem, order), tries, seed: Int(draft))
+  plans = parallel.map(StartingOrder.all, starting => {
+    order = rebuild.improve(problem, starting.photos(problem), rebuilds, seed: Int(starting))
+    anneal.improve(problem, Plan.of(problem, order), tries, seed: Int(starting))
   })
 
-  var best = copy plans.min_by(plan => plan.score) else panic("there's a plan for each draft")
+  var best =
+    copy plans.min_by(plan => plan.score) else panic("there's a plan for each starting order")
   fill_gaps(edit best, problem)
   best
 }

@@ -76,8 +76,8 @@ pub type Plan {
   // The outfits of the photos that allow only one, in order, between a lowest and a highest.
   fixed_outfits: List<u32> = [],
 
-  needed: Needed,  // only kept up while the cost is settled
-  drafts: List<Entry>,
+  needed: Needed,       // only kept up while the cost is settled
+  drafts: List<Entry>,  // where a change's entries are worked out, before they're put in place
 }
 
 // Follows `order`, passing over any photo that doesn't fit there. It lists wanted photos, once

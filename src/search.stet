@@ -1,11 +1,11 @@
 // Looks for a good running order. It only proposes one, and the sheet module makes the calls.
 import parallel
 import ./anneal { Found }
-import ./drafts { Draft }
 import ./plan as plans { Plan }
 import ./problem { Problem }
 import ./rebuild
 import ./rules
+import ./starting_orders { StartingOrder }
 import ./timetable { has_no_room }
 import ./wedding { PhotoId, Wedding }
 
@@ -38,12 +38,12 @@ fn best_plan(problem: Problem, effort: Effort) -> Plan {
   claim is_finished(problem, result)
 
   tries = effort * tries_per_effort(problem)
-  first = search_from_drafts(problem, tries)
+  first = first_search(problem, tries)
   rebuilds = rebuilds_for(problem, tries)
   if first.left_out.is_empty() or rebuilds == 0 { return first }
 
   // Other outfits or other waits may suit more of the photos.
-  second = search_from_rebuilds(problem, tries, rebuilds)
+  second = second_search(problem, tries, rebuilds)
   if second.score.keeps_better_photos_than(first.score) { second } else { first }
 }
 
@@ -53,24 +53,24 @@ spec fn is_finished(problem: Problem, plan: Plan) -> Bool {
     and every photo in plan.left_out { has_no_room(problem.wedding, plan.photos(), photo) }
 }
 
-// Anneals each of the drafts, side by side.
-fn search_from_drafts(problem: Problem, tries: Int) -> Plan {
+// Anneals each of the starting orders, side by side.
+fn first_search(problem: Problem, tries: Int) -> Plan {
   claim is_finished(problem, result)
 
-  results = parallel.map(Draft.all, draft => {
-    anneal.improve(problem, draft.order(problem), tries, seed: Int(draft))
+  results = parallel.map(StartingOrder.all, starting => {
+    anneal.improve(problem, starting.photos(problem), tries, seed: Int(starting))
   })
 
   finish_best(problem, results)
 }
 
 // Does the same, but first rebuilds whole stretches of each.
-fn search_from_rebuilds(problem: Problem, tries: Int, rebuilds: Int) -> Plan {
+fn second_search(problem: Problem, tries: Int, rebuilds: Int) -> Plan {
   claim is_finished(problem, result)
 
-  results = parallel.map(Draft.all, draft => {
-    order = rebuild.improve(problem, draft.order(problem), rebuilds, seed: Int(draft))
-    anneal.improve(problem, order, tries, seed: Int(draft))
+  results = parallel.map(StartingOrder.all, starting => {
+    order = rebuild.improve(problem, starting.photos(problem), rebuilds, seed: Int(starting))
+    anneal.improve(problem, order, tries, seed: Int(starting))
   })
 
   finish_best(problem, results)
@@ -80,7 +80,8 @@ fn finish_best(problem: Problem, results: [Found]) -> Plan {
   proved require every found in results { problem.is_selection(found.order) }
   claim is_finished(problem, result)
 
-  found = results.min_by(result => result.score) else panic("there's a result for each draft")
+  found =
+    results.min_by(result => result.score) else panic("there's a result for each starting order")
   var best = Plan.of(problem, found.order)
   fill_gaps(edit best, problem)
   best

@@ -173,13 +173,13 @@ for seed in range(60):
     follow_with_notice(small, seed % 13)
     follow_with_notice(weddings.replanned(small, seed), seed % 13)
 
-# The size that the spec speaks of. The search has to beat its own first drafts, and repeat itself.
+# The size that the spec speaks of. The search has to beat its own starting orders, and repeat itself.
 large = weddings.make(1000, 100)
-draft, sheet = run(large, "--effort", "0"), run(large)
-follow(large, draft)
+unsearched, sheet = run(large, "--effort", "0"), run(large)
+follow(large, unsearched)
 assert follow(large, sheet) == 100
-assert figure("Steps in or out", sheet) < 0.9 * figure("Steps in or out", draft)
-assert figure("elders", sheet) < 0.9 * figure("elders", draft)
+assert figure("Steps in or out", sheet) < 0.9 * figure("Steps in or out", unsearched)
+assert figure("elders", sheet) < 0.9 * figure("elders", unsearched)
 assert figure("elders", sheet) < figure("other guests", sheet)
 assert run(large) == sheet
 

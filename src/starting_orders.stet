@@ -2,13 +2,13 @@
 import ./problem { Problem, Stage, is_stage }
 import ./wedding { PhotoId }
 
-pub type Draft =
+pub type StartingOrder =
   | as_requested  // so that the result is never worse than the committee's own order
   | by_deadline  // for when many guests leave early
   | quickest_first  // for when shuffling is the main cost
   | quickest_first_without_waiting  // for when waiting in one outfit would lose the later ones
 
-pub fn Draft.order(self, problem: Problem) -> List<PhotoId> {
+pub fn StartingOrder.photos(self, problem: Problem) -> List<PhotoId> {
   claim problem.is_selection(result)
 
   match self {
