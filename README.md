@@ -287,7 +287,7 @@ The proofs stop at three places, which matter to all of the rules below.
   photo doesn't count, for this or for the release times.
 
 **The search's shortcuts**
-- The SIMD counts are the number of people that each pair of photos share (src/rosters.stet).
+- The SIMD counts are the number of people that each pair of photos share (src/overlaps.stet).
 - Adding up the guests' weights in groups gives the same total as one by one (src/rosters.stet).
 - The quick way to time a photo gives the same outfit and time as the sheet would, and can't stop the
   program (src/problem.stet).

@@ -1,8 +1,9 @@
 // All that the search works out once, before it starts, and its quick ways to time a photo.
 part problem_rules, proofs/problem
 
-import ./overlap { people_of }
-import ./rosters { Overlaps, Rosters, many }
+import ./headcounts { people_of }
+import ./overlaps { Overlaps, many }
+import ./rosters { Rosters }
 import ./rules
 import ./times { Seconds, last_time }
 import ./timetable { Scene }
@@ -127,7 +128,7 @@ pub inline fn Problem.time(self, stage: Stage, job: Job) -> Timing? {
   claim is_answer(@wedding, stage, job, result)
   claim never panics
 
-  proof overlap.is_mutual(@wedding, stage.photo, job.photo)
+  proof headcounts.is_mutual(@wedding, stage.photo, job.photo)
   outfit = max(stage.outfit, job.first_outfit)
   if outfit > job.last_outfit { return none }
   hours = @outfits[outfit]
@@ -165,7 +166,7 @@ pub inline fn Problem.time_again(self, stage: Stage, job: Job, was: Timing) -> T
   claim is_answer(@wedding, stage, job, result)
   claim never panics
 
-  proof overlap.is_mutual(@wedding, stage.photo, job.photo)
+  proof headcounts.is_mutual(@wedding, stage.photo, job.photo)
   shared = Int(@overlaps.shared_up_to_many(stage.photo, job.photo))
   steps = Int(stage.headcount) + Int(job.headcount) - 2 * shared
   taken = Int(stage.taken) + @pose + @step * steps
@@ -205,7 +206,7 @@ fn Problem.time_in_full(
   claim is_answer(@wedding, stage, @jobs[photo], result)
   claim never panics
 
-  proof overlap.is_mutual(@wedding, previous, photo)
+  proof headcounts.is_mutual(@wedding, previous, photo)
   prove is_job(@wedding, @jobs[photo]) and is_needs_of(@wedding, photo, @needs[photo])
   prove @needs[photo].headcount == @jobs[photo].headcount
   prove @needs[photo].last_outfit + 1 == @jobs[photo].last_outfit

@@ -1,5 +1,5 @@
 // The terms in which the sheet's claims are stated. None of this is built into the program.
-import ./overlap { people_of }
+import ./headcounts { people_of }
 import ./sheet { Sheet, Shot }
 import ./timetable
 import ./timing { Slot }

@@ -1,6 +1,6 @@
 // Turns a running order into the announcer's calls and the guests' release times. The rules hold
 // here for any order at all, so a poor order can waste time but can't call the wrong people.
-import ./overlap { people_of }
+import ./headcounts { people_of }
 import ./rules
 import ./timetable { Scene }
 import ./timing { Slot }
@@ -289,7 +289,7 @@ fn shot_at(wedding: Wedding, bookings: [Booking], at: Size) -> Shot {
   }
 
   proof if at + 1 < bookings.size {
-    overlap.is_mutual(wedding, bookings[at].photo, bookings[at + 1].photo)
+    headcounts.is_mutual(wedding, bookings[at].photo, bookings[at + 1].photo)
   }
 
   people = wedding.photos[bookings[at].photo].people

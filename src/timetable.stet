@@ -1,6 +1,6 @@
 // What it means for a photo to fit, and for an order to have no room left. The sheet, the reasons
 // and the tuned search are each proved against this. None of it is built into the program.
-import ./overlap { people_of, shared }
+import ./headcounts { people_of, shared }
 import ./rules
 import ./timing { usual_hold }
 import ./wedding { GuestId, Guest, Outfit, PhotoId, Wedding }
@@ -196,5 +196,5 @@ pub proof fn never_goes_back(wedding: Wedding, before: Scene, photo: Int) {
   require rules.is_valid(wedding)
   claim if next(wedding, before, photo) is some(scene) { before.taken <= scene.taken }
 
-  overlap.is_mutual(wedding, before.photo, photo)
+  headcounts.is_mutual(wedding, before.photo, photo)
 }

@@ -1,5 +1,5 @@
 // When a photo can be taken, given the one before it. The search and the call sheet both ask here.
-import ./overlap { people_of }
+import ./headcounts { people_of }
 import ./times { Seconds, Time, last_time }
 import ./timetable
 import ./wedding { OutfitId, Photo, Wedding }

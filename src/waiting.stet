@@ -1,5 +1,5 @@
 // What the guests' waiting weighs, for claims to use. None of this is built into the program.
-import ./overlap { is_in, people_of }
+import ./headcounts { is_in, people_of }
 import ./timetable { Scene }
 import ./wedding { PhotoId, Wedding }
 

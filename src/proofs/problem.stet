@@ -33,7 +33,7 @@ proof fn is_timed_in_first_outfit(wedding: Wedding, stage: Stage, job: Job, timi
 
   claim is_timing(wedding, stage, job, timing)
 
-  overlap.is_mutual(wedding, stage.photo, job.photo)
+  headcounts.is_mutual(wedding, stage.photo, job.photo)
   takes_first_choice(wedding, before, job.photo, outfit)
   if timing.earliest <= timing.taken {
     prove every taken in Int(timing.earliest)..=Int(timing.latest) {

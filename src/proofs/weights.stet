@@ -8,9 +8,9 @@ const longest_list = 1 << 48
 spec fn tells_apart(wedding: Wedding, labels: [Int], count: Int) -> Bool {
   labels.size == wedding.guests.size and every photo in 0..count {
     every guest, label in labels {
-      if overlap.is_in(people_of(wedding, photo), guest) {
+      if headcounts.is_in(people_of(wedding, photo), guest) {
         label != 0 and every other, same in labels {
-          same != label or overlap.is_in(people_of(wedding, photo), other)
+          same != label or headcounts.is_in(people_of(wedding, photo), other)
         }
       }
     }
@@ -61,7 +61,7 @@ spec fn owner(words: [Word], word: Int, bit: Int) -> GuestId? {
 spec fn lists_bits(words: [Word], bits_of: [List<Size>], count: Int) -> Bool {
   every guest, bits in bits_of {
     every bit: Int {
-      overlap.is_in(bits, bit)
+      headcounts.is_in(bits, bit)
         == (0 <= bit < count and owner(words, bit / 64, bit % 64) is some(its) and its == guest)
     }
   }

@@ -1,4 +1,5 @@
-// How many people two photos share, for claims to use. None of this is built into the program.
+// Who is in a photo, and how many people two photos share, for claims to use. None of this is built
+// into the program. The code that counts them is in overlaps.stet.
 import ./rules
 import ./wedding { GuestId, Wedding }
 

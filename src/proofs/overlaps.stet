@@ -1,9 +1,11 @@
 // Why counting the bits that two rows have in common counts the people that two photos share.
-part of rosters
+part of overlaps
 
 spec fn is_row(row: [u8], people: [GuestId]) -> Bool {
   every at in 0..row.size {
-    every bit in 0..8 { has_bit(row[at], bit) == overlap.is_in(people, 8 * at + bit) }
+    every bit in 0..8 {
+      has_bit(row[at], bit) == headcounts.is_in(people, 8 * at + bit)
+    }
   }
 }
 
@@ -19,7 +21,7 @@ spec fn has_rows(wedding: Wedding, bits: [u8], row_bytes: Size) -> Bool {
 
 spec fn has_count(wedding: Wedding, counts: [u16], a: Int, b: Int) -> Bool {
   at = a * wedding.photos.size + b
-  0 <= at < counts.size and counts[at] == min(overlap.shared(wedding, a, b), many)
+  0 <= at < counts.size and counts[at] == min(headcounts.shared(wedding, a, b), many)
 }
 
 spec fn has_counts(wedding: Wedding, counts: [u16]) -> Bool {
@@ -41,14 +43,14 @@ spec fn in_both_bytes(x: u8, y: u8, bit: Int) -> Int { Int(has_bit(x, bit) and h
 
 proof fn bits_are_guests(a: [u8], b: [u8], first: [GuestId], second: [GuestId], bytes: Int) {
   require is_row(a, first), is_row(b, second), 0 <= bytes <= a.size, bytes <= b.size
-  claim common_bits(a, b, bytes) == overlap.in_both(first, second, 8 * bytes)
+  claim common_bits(a, b, bytes) == headcounts.in_both(first, second, 8 * bytes)
 
   if bytes > 0 {
     at = bytes - 1
     bits_are_guests(a, b, first, second, at)
     prove every bit in 0..8 {
-      overlap.in_both(first, second, 8 * at + bit + 1)
-        == overlap.in_both(first, second, 8 * at + bit) + in_both_bytes(a[at], b[at], bit)
+      headcounts.in_both(first, second, 8 * at + bit + 1)
+        == headcounts.in_both(first, second, 8 * at + bit) + in_both_bytes(a[at], b[at], bit)
     }
   }
 }
@@ -57,7 +59,7 @@ proof fn rows_give_shared(wedding: Wedding, bits: [u8], row_bytes: Size, a: Int,
   require rules.is_valid(wedding), has_rows(wedding, bits, row_bytes)
   require 0 <= a < wedding.photos.size, 0 <= b < wedding.photos.size
   claim common_bits(bits.chunk(a, row_bytes), bits.chunk(b, row_bytes), row_bytes)
-    == overlap.shared(wedding, a, b)
+    == headcounts.shared(wedding, a, b)
 
   bits_are_guests(
     bits.chunk(a, row_bytes),
@@ -66,5 +68,5 @@ proof fn rows_give_shared(wedding: Wedding, bits: [u8], row_bytes: Size, a: Int,
     people_of(wedding, b),
     row_bytes,
   )
-  overlap.by_guest_list(wedding, a, b, 8 * row_bytes)
+  headcounts.by_guest_list(wedding, a, b, 8 * row_bytes)
 }
