@@ -3,6 +3,7 @@
 // Reads the committee's file, and prints the announcer's call sheet and each guest's release time.
 import cli
 import io
+import system
 import ./reader
 import ./report
 import ./search
@@ -21,7 +22,7 @@ Options is cli.Cli { file as "FILE", effort as "--effort N" }
 fn main() -> u8 {
   options = cli.read<Options>(program) catch e { return cli.report(e) }
   input = io.reader_or_stdin(options.file?.path()).read_all() catch e {
-    return io.report(2, "photo-order: {e}")
+    return report_failure(2, "{e}")
   }
 
   wedding = reader.read(input) catch mistakes {
@@ -30,12 +31,20 @@ fn main() -> u8 {
   }
 
   for warning in wedding.warnings { io.print_error("{program}: {warning}") }
+
+  // The wedding has all that's needed, so the file's bytes are freed before the search takes
+  // memory.
   _ = take input
   order = search.best_order(wedding, options.effort)
   calls = sheet.build(wedding, order)
   io.with_stdout(add => report.write(wedding, calls, add)) catch e {
-    return io.report(3, "photo-order: the output is incomplete: {e}")
+    return report_failure(3, "the output is incomplete: {e}")
   }
 
   0
+}
+
+// Left to itself, `io.report` would put quotes around the program's name, for its hyphen.
+fn report_failure(exit_code: u8, message: LogLine) -> u8 {
+  io.report(exit_code, "{system.unquoted_line(program)}: {message}")
 }

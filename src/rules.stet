@@ -1,4 +1,6 @@
-// The terms in which the sheet's claims are stated. None of this is built into the program.
+// The terms that the modules' claims share: what makes a wedding valid, when a photo may be taken,
+// what following the calls does, and what a sheet needs before it's printed. None of this is built
+// into the program.
 import ./headcounts { people_of }
 import ./sheet { Sheet, Shot }
 import ./timetable
