@@ -1,18 +1,15 @@
 #!/usr/bin/env python3
 """Runs the built program on made-up weddings, and acts out each printed sheet to check the rules."""
-import os
 import re
-import subprocess
 import sys
 
 sys.dont_write_bytecode = True
+import program
 import weddings
 
 
 def run(wedding, *options):
-    command = [os.environ["PROGRAM"], *options]
-    text = weddings.text(wedding)
-    return subprocess.run(command, input=text, stdout=subprocess.PIPE, text=True, check=True).stdout
+    return program.sheet_for(weddings.text(wedding), *options)
 
 
 def minutes(clock):

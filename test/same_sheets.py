@@ -4,12 +4,11 @@
 The plain search takes minutes over these, so only the start of each sheet's SHA-256 is kept.
 """
 import hashlib
-import os
-import subprocess
 import sys
 
 sys.dont_write_bytecode = True
 import load
+import program
 
 DIGESTS = [
     "160767a43d358d0c", "b07a2276d66ddcd6", "2c194cb5081e1838", "52380c830f8b1147",
@@ -18,5 +17,5 @@ DIGESTS = [
 ]
 
 for n, digest in enumerate(DIGESTS):
-    sheet = subprocess.run([os.environ["PROGRAM"]], input=load.nth(n).encode(), stdout=subprocess.PIPE, check=True)
-    assert hashlib.sha256(sheet.stdout).hexdigest().startswith(digest), n
+    sheet = program.sheet_for(load.nth(n))
+    assert hashlib.sha256(sheet.encode()).hexdigest().startswith(digest), n

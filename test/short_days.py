@@ -5,13 +5,12 @@ To try more days than usual: PROGRAM=tmp/main test/short_days.py COUNT
 """
 import collections
 import itertools
-import os
 import random
 import re
-import subprocess
 import sys
 
 sys.dont_write_bytecode = True
+import program
 from weddings import START, clock
 
 POSE, STEP = 60, 3
@@ -90,8 +89,8 @@ def most_by_hand(day):
 losses = {}
 for seed in range(int(sys.argv[1]) if len(sys.argv) > 1 else 70):
     day = make(seed)
-    run = subprocess.run([os.environ["PROGRAM"]], input=text(day), stdout=subprocess.PIPE, text=True, check=True)
-    losses[seed] = most_by_hand(day) - int(re.match(r"Photos scheduled: (\d+)", run.stdout)[1])
+    sheet = program.sheet_for(text(day))
+    losses[seed] = most_by_hand(day) - int(re.match(r"Photos scheduled: (\d+)", sheet)[1])
 
 print("(photos lost, days):", sorted(collections.Counter(losses.values()).items()))
 too_many = {seed: loss for seed, loss in losses.items() if loss > ALLOWED_LOSS}
