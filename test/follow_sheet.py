@@ -1,11 +1,24 @@
 #!/usr/bin/env python3
 """Runs the built program on made-up weddings, and acts out each printed sheet to check the rules."""
+import collections
 import re
 import sys
 
 sys.dont_write_bytecode = True
 import program
 import weddings
+
+# One photo on the call sheet. Its times are in minutes, and `new_outfit` is the heading above it, if any.
+Shot = collections.namedtuple("Shot", "new_outfit number title absent called step_in taken stay_close free_to_go")
+SHOT = re.compile(
+    r"(?:\n== Outfit: (?P<new_outfit>.+) ==\n)?"
+    r"\n(?P<number>\d+)\. (?P<title>.+)\n"
+    r"(?: {9}Absent: (?P<absent>.+)\n)?"
+    r"(?:  (?P<called>\d\d:\d\d)  Step in: (?P<step_in>.+)\n)?"
+    r"  (?P<taken>\d\d:\d\d)  Take the photo, .+\n"
+    r"(?: {9}Step out, stay close: (?P<stay_close>.+)\n)?"
+    r"(?: {9}Step out, free to go: (?P<free_to_go>.+)\n)?"
+)
 
 
 def run(wedding, *options):
@@ -39,23 +52,68 @@ def reason_on_the_day(photo, groups, absent, worn):
     return None
 
 
-def follow(wedding, sheet):
-    """Returns how many photos were taken."""
-    groups = requested_people(wedding)
-    people = {title: set().union(*its.values()) for title, its in groups.items()}
-    stage, gone, taken, last_photo = set(), set(), [], {}
-    absent, taken_before = set(wedding.get("absent", [])), wedding.get("taken", [])
-    worn = weddings.OUTFITS.index(wedding.get("wearing", weddings.OUTFITS[0]))
-    outfit, now = worn, wedding.get("now", weddings.START)
+def start_of(wedding):
+    return wedding.get("now", weddings.START)
+
+
+def outfit_worn(wedding):
+    return weddings.OUTFITS.index(wedding.get("wearing", weddings.OUTFITS[0]))
+
+
+def unwrapped(text):
+    return re.sub(r",\n +", ", ", text)
+
+
+def read_shots(sheet):
+    """Returns the call sheet's photos, and checks that it has nothing else."""
+    section = unwrapped(sheet.partition("CALL SHEET\n")[2].partition("\nRELEASE TIMES\n")[0])
+    assert not SHOT.sub("", section), SHOT.sub("", section)
+
+    def names(listed):
+        return listed.split(", ") if listed else []
+
+    return [
+        Shot(
+            new_outfit=found["new_outfit"],
+            number=int(found["number"]),
+            title=found["title"],
+            absent=names(found["absent"]),
+            called=minutes(found["called"] or found["taken"]),
+            step_in=names(found["step_in"]),
+            taken=minutes(found["taken"]),
+            stay_close=names(found["stay_close"]),
+            free_to_go=names(found["free_to_go"]),
+        )
+        for found in SHOT.finditer(section)
+    ]
+
+
+def check_heading(wedding, sheet, shots):
+    taken_before, heading = len(wedding.get("taken", [])), ""
+    if "now" in wedding:
+        heading = f"Now {weddings.clock(wedding['now'])}. Photos already taken: {taken_before}\n"
+    figures = rf"Photos scheduled: {len(shots)} of {len(wedding['photos']) - taken_before}\b"
+    assert re.match(re.escape(heading) + figures, sheet)
+
+
+def check_order(wedding, shots):
+    """The numbers, times and outfits only go forwards, and each photo is in the outfit that it asked for."""
+    outfit, now = outfit_worn(wedding), start_of(wedding)
+    for number, shot in enumerate(shots, len(wedding.get("taken", [])) + 1):
+        assert shot.number == number and now <= shot.called <= shot.taken, shot.title
+        now = shot.taken
+        if shot.new_outfit:
+            assert weddings.OUTFITS.index(shot.new_outfit) >= outfit, shot.title
+            outfit = weddings.OUTFITS.index(shot.new_outfit)
+        assert wedding["photos"][shot.title]["outfit"] in (None, weddings.OUTFITS[outfit]), shot.title
+
+
+def check_calls(wedding, shots, people):
+    """Following the calls gives each photo its people, and in the end lets them all go."""
+    stage, gone, photographed, absent = set(), set(), set(), set(wedding.get("absent", []))
     places = {name: place for place, name in enumerate(wedding["guests"])}
 
-    heading = f"Now {weddings.clock(now)}. Photos already taken: {len(taken_before)}\n" if "now" in wedding else ""
-    assert sheet.startswith(heading + "Photos scheduled: ")
-    sheet, _, listed = sheet.partition("\nALREADY TAKEN\n\n")
-    assert listed == "".join(f"- {title}\n" for title in wedding["photos"] if title in taken_before)
-
-    def called(names):
-        names = names.split(", ")
+    def called(names, now):
         for name in names:
             guest = wedding["guests"][name]
             assert guest.get("arrives", 0) <= now <= guest.get("leaves", 48 * 60), (name, now)
@@ -63,58 +121,65 @@ def follow(wedding, sheet):
         assert len(set(names)) == len(names)
         return set(names)
 
-    calls = sheet.partition("CALL SHEET\n")[2].partition("RELEASE TIMES\n")[0]
-    for line in re.sub(r",\n +", ", ", calls).splitlines():
-        if time := re.match(r"  (\d\d:\d\d)  ", line):
-            assert minutes(time[1]) >= now, line
-            now = minutes(time[1])
-        if found := re.fullmatch(r"== Outfit: (.*) ==", line):
-            assert not stage and weddings.OUTFITS.index(found[1]) >= outfit, line
-            outfit = weddings.OUTFITS.index(found[1])
-        elif found := re.fullmatch(r"(\d+)\. (.*)", line):
-            number, title, missing = int(found[1]), found[2], []
-            assert number == len(taken_before) + len(taken) + 1, line
-        elif found := re.fullmatch(r" {9}Absent: (.*)", line):
-            missing = found[1].split(", ")
-        elif found := re.search(r"Step in: (.*)", line):
-            assert not stage & called(found[1]), line
-            stage |= called(found[1])
-        elif "Take the photo" in line:
-            assert stage == people[title] - absent, title
-            assert missing == sorted(people[title] & absent, key=places.get), title
-            assert wedding["photos"][title]["outfit"] in (None, weddings.OUTFITS[outfit]), title
-            taken.append(title)
-            last_photo.update({name: (now, number) for name in called(", ".join(stage))})
-        elif found := re.search(r"Step out, (stay close|free to go): (.*)", line):
-            leaving = called(found[2])
-            assert leaving <= stage, line
-            stage -= leaving
-            gone |= leaving if found[1] == "free to go" else set()
-        else:
-            assert line == "", line
-    assert not stage and gone == set(last_photo)
+    for shot in shots:
+        assert not (shot.new_outfit and stage), shot.title
+        entering = called(shot.step_in, shot.called)
+        assert not entering & stage, shot.title
+        stage |= entering
 
-    unscheduled = re.findall(r"^- (.*)\n((?:  \w.*\n)+)", sheet, re.M)
-    assert sorted(taken + [title for title, _ in unscheduled] + taken_before) == sorted(wedding["photos"])
-    assert re.search(rf"scheduled: {len(taken)} of {len(taken) + len(unscheduled)}\b", sheet)
-    for title, reason in unscheduled + [(title, None) for title in taken]:
+        assert stage and stage == people[shot.title] - absent, shot.title
+        assert shot.absent == sorted(people[shot.title] & absent, key=places.get), shot.title
+        photographed |= called(stage, shot.taken)
+
+        leaving = called(shot.stay_close + shot.free_to_go, shot.taken)
+        assert leaving <= stage, shot.title
+        stage -= leaving
+        gone.update(shot.free_to_go)
+    assert not stage and gone == photographed
+
+
+def check_reasons(wedding, sheet, shots, groups):
+    """Each photo appears once, and has a reason of the right kind if it's left out."""
+    absent, worn = set(wedding.get("absent", [])), outfit_worn(wedding)
+    reasons = re.findall(r"^- (.*)\n((?:  \w.*\n)+)", sheet, re.M) + [(shot.title, None) for shot in shots]
+    assert sorted([title for title, _ in reasons] + wedding.get("taken", [])) == sorted(wedding["photos"])
+    for title, reason in reasons:
         if expected := reason_on_the_day(wedding["photos"][title], groups[title], absent, worn):
             assert reason == f"  {expected}\n", title
         elif reason:
-            assert reason.startswith("  It can't be called before" if people[title] else "  Nobody is in it"), title
+            has_people = any(groups[title].values())
+            assert reason.startswith("  It can't be called before" if has_people else "  Nobody is in it"), title
 
-    photographed = set().union(*(people[title] for title in taken_before))
+
+def check_release_times(wedding, sheet, shots, people):
+    absent = set(wedding.get("absent", []))
+    last_shots = {name: shot for shot in shots for name in people[shot.title] - absent}
+    photographed = set().union(*(people[title] for title in wedding.get("taken", [])))
     releases = re.findall(r"^  (\S+)  (.*?)(?: \(elder\))?, (.*)$", sheet.partition("RELEASE TIMES\n")[2], re.M)
     assert [name for _, name, _ in releases] == list(wedding["guests"])
     for clock, name, note in releases:
-        if name in last_photo:
-            time, number = last_photo[name]
-            assert note == f"after photo {number}" and time <= minutes(clock) <= time + 1, name
+        if last := last_shots.get(name):
+            assert note == f"after photo {last.number}" and last.taken <= minutes(clock) <= last.taken + 1, name
             assert minutes(clock) <= wedding["guests"][name].get("leaves", 48 * 60), name
         else:
             why = "absent" if name in absent else "no more photos" if name in photographed else "in no scheduled photo"
             assert (clock, note) == ("--:--", why), name
-    return len(taken)
+
+
+def follow(wedding, sheet):
+    """Returns how many photos were taken."""
+    groups = requested_people(wedding)
+    people = {title: set().union(*its.values()) for title, its in groups.items()}
+    sheet, _, listed = sheet.partition("\nALREADY TAKEN\n\n")
+    assert listed == "".join(f"- {title}\n" for title in wedding["photos"] if title in wedding.get("taken", []))
+
+    shots = read_shots(sheet)
+    check_heading(wedding, sheet, shots)
+    check_order(wedding, shots)
+    check_calls(wedding, shots, people)
+    check_reasons(wedding, sheet, shots, groups)
+    check_release_times(wedding, sheet, shots, people)
+    return len(shots)
 
 
 def check_notice(wedding, sheet, notice):
@@ -125,7 +190,7 @@ def check_notice(wedding, sheet, notice):
 
     places = {name: place for place, name in enumerate(wedding["guests"])}
     heard, lines = {}, []
-    for line in re.sub(r",\n +", ", ", section).splitlines():
+    for line in unwrapped(section).splitlines():
         clock, number, names = re.fullmatch(r"  (\d\d:\d\d)  For photo (\d+): (.*)", line).groups()
         lines.append((minutes(clock), int(number)))
         assert names.split(", ") == sorted(names.split(", "), key=places.get), line
@@ -135,22 +200,15 @@ def check_notice(wedding, sheet, notice):
     assert lines == sorted(set(lines))
 
     last_taken = {}
-    for line in re.sub(r",\n +", ", ", sheet).splitlines():
-        if found := re.match(r"(\d+)\. ", line):
-            number = int(found[1])
-        elif found := re.fullmatch(r"  (\S+)  Step in: (.*)", line):
-            for name in found[2].split(", "):
-                arrives = wedding["guests"][name].get("arrives", 0)
-                due = max(minutes(found[1]) - notice, wedding.get("now", weddings.START), arrives)
-                # Within one minute, the sheet doesn't show which came first. src/stand_by.tests has seconds.
-                if (name, number) in heard:
-                    assert heard.pop((name, number)) == due >= last_taken.get(name, -1), (name, number)
-                else:
-                    assert last_taken.get(name, -1) >= due, (name, number)
-        elif found := re.match(r"  (\S+)  Take the photo", line):
-            taken = minutes(found[1])
-        elif found := re.fullmatch(r" +Step out, stay close: (.*)", line):
-            last_taken.update(dict.fromkeys(found[1].split(", "), taken))
+    for shot in read_shots(sheet):
+        for name in shot.step_in:
+            due = max(shot.called - notice, start_of(wedding), wedding["guests"][name].get("arrives", 0))
+            # Within one minute, the sheet doesn't show which came first. src/stand_by.tests has seconds.
+            if (name, shot.number) in heard:
+                assert heard.pop((name, shot.number)) == due >= last_taken.get(name, -1), (name, shot.number)
+            else:
+                assert last_taken.get(name, -1) >= due, (name, shot.number)
+        last_taken.update(dict.fromkeys(shot.stay_close, shot.taken))
     assert not heard
 
 
