@@ -1,35 +1,78 @@
 # photo-order
 
-Puts a wedding's group photos in an order that cuts shuffling and lets the elders go early. It prints
-the announcer's call sheet, each guest's release time, and the reason for any photo that was left out.
+A large wedding can have a hundred group photos. This program puts them in an order that cuts the
+shuffling on and off the stage, and lets the elders go early. The committee lists the guests, the
+couple's outfits and the photos in a text file. The program prints the announcer's call sheet, the time
+when each guest may go, and the reason for any photo that had to be left out.
 
-    stet build
-    tmp/main examples/wedding.txt
+## Running it
 
-Part of what that prints:
+This is the file examples/small.txt.
 
-    2. The Okafors
-      14:01  Step in: Tunde, Chief Okafor, Lolo Okafor, Emeka, Chidi
-      14:03  Take the photo, with 8 people
-             Step out, stay close: Emeka, Chidi
-             Step out, free to go: Mama Nnukwu, Aunty Ngozi
-
-With no file, it reads standard input. The exit code is 0 if a sheet was printed, even with
-unscheduled photos, 1 for mistakes in the file, which are listed by line, 2 for a wrong option or a
-file that can't be read, and 3 if the output couldn't be written.
-
-## The committee's file
-
-    # A line that starts with # is a comment.
+    # List the photos that matter most first.
     start 14:00
     outfit Aso-oke
-    outfit White lace; change 20m; from 14:30
-    circle Okafor family
-    guest Adaeze; in Okafor family
+    outfit White lace; change 20m
+    circle Okafors
+    guest Adaeze; in Okafors
     guest Tunde
-    guest Mama Nnukwu; elder; in Okafor family; leaves 14:30
-    photo With Mama; with Adaeze, Tunde, Mama Nnukwu; outfit Aso-oke
-    photo Young Okafors; with Okafor family, Tunde; without elders; outfit White lace
+    guest Mama; elder; in Okafors; leaves 14:30
+    guest Emeka; in Okafors
+    guest Senator Bello; arrives 15:00
+    photo Young Okafors; with Tunde, Okafors; without elders; outfit White lace
+    photo With Mama; with Adaeze, Tunde, Mama
+    photo Mama and the Senator; with Mama, Senator Bello
+
+Build the program, and give it that file.
+
+    stet build
+    tmp/main examples/small.txt
+
+It prints this sheet.
+
+    Photos scheduled: 2 of 3, from 14:00 to 14:23
+    Steps in or out: 12
+    Average wait for elders: 1 min
+    Average wait for other guests: 22 min
+
+    UNSCHEDULED
+
+    - Mama and the Senator
+      It can't be called before 15:00 (Senator Bello arrives), and has to be taken by 14:30 (Mama leaves).
+      There's no such time.
+
+    CALL SHEET
+
+    == Outfit: Aso-oke ==
+
+    1. With Mama
+      14:00  Step in: Adaeze, Tunde, Mama
+      14:01  Take the photo, with 3 people
+             Step out, stay close: Adaeze, Tunde
+             Step out, free to go: Mama
+
+    == Outfit: White lace ==
+
+    2. Young Okafors
+      14:21  Step in: Adaeze, Tunde, Emeka
+      14:22  Take the photo, with 3 people
+             Step out, free to go: Adaeze, Tunde, Emeka
+
+    RELEASE TIMES
+
+      14:23  Adaeze, after photo 2
+      14:23  Tunde, after photo 2
+      14:02  Mama (elder), after photo 1
+      14:23  Emeka, after photo 2
+      --:--  Senator Bello, in no scheduled photo
+
+There's a fuller wedding in examples/wedding.txt. If you name no file, the program reads standard input.
+If the file has mistakes, it lists them by line and prints no sheet. If it finds no room for a photo, try
+`--effort 100`, which searches ten times as long.
+
+## Writing the file
+
+Each line begins with a keyword, and a line that starts with `#` is a comment.
 
 | Line | Meaning | Clauses, each after a `;` |
 |-|-|-|
@@ -46,27 +89,66 @@ file that can't be read, and 3 if the output couldn't be written.
 
 A TIME is HH:MM on a 24-hour clock, and goes on past midnight as 25:30, up to 48:00. A LENGTH is like
 `45s` or `15m`. NAMES are guests and circles with commas between, and the circles `everyone` and
-`elders` are built in. `without` always wins over `with`.
+`elders` are built in. `without` always wins over `with`, even for a guest who is included by name.
 
-Files can be joined, as by `cat`, but each must end with a line break. Otherwise its last line and the
-next file's first become one, and a photo could be lost in a comment.
+## Giving guests notice
 
-Nobody is called for a photo in an outfit until its turn has come. That's its own `from`, or the `from`
-of any outfit above it plus its own `change`, whichever is latest. If that leaves no time before its
-`until`, the photos that need it are unscheduled.
+Add a line such as `notice 10m` anywhere in the file, so that ushers can call people from their tables
+ahead of time. If any photo is scheduled, that adds a section between the call sheet and the release
+times, and it changes nothing else. For the file above, the section is this.
 
-The program doesn't know who the couple are. So a change doesn't wait for their `arrives`, and an outfit's
-hours also bind photos without them.
+    STAND-BY CALLS
 
-If it's the outfits' times that stop a photo, its reason ends with them, for each outfit that it could
-still be in.
+      14:00  For photo 1: Adaeze, Tunde, Mama
+      14:11  For photo 2: Adaeze, Tunde, Emeka
 
-    Lace isn't ready before 14:50.
-    Lace is only worn until 14:51.
+## Replanning on the day
 
-The first is the outfit's turn, or the start (or `now`) plus its own change, whichever is later. The
-second is its `until`. Each is only given if it's tighter than the photo's own time, in the reason's first
-line.
+If the day runs late or some guests don't come, add lines like these anywhere in the file, and run it
+again. The remaining photos may be reordered, so use the new sheet in place of the old one.
+
+    now 14:40; wearing White lace
+    taken With Mama
+    absent Emeka
+
+| Line | Meaning | Clauses, each after a `;` |
+|-|-|-|
+| `now TIME` | The sheet begins then, from an empty stage, and waiting counts from then. Give it once, and not before the start | `wearing OUTFIT` (required if the file lists any outfit) |
+| `taken TITLE` | One photo that's done. It needs a `now`. The figures leave it out, and the numbers go on from it | |
+| `absent GUESTS` | Guests who didn't come, with commas between, and no circles. It needs no `now`, and there may be several | |
+
+The new sheet begins with the time and the count of photos that are already taken, and lists those photos
+last, under `ALREADY TAKEN`. A photo that goes ahead without someone names them on an `Absent:` line.
+To replan during a change, set `now` to when the couple will be back, wearing the new outfit.
+
+Look at the unscheduled photos before you let anyone go home. `free to go`, `no more photos` and the
+release times all ignore them, but a later replan may schedule one, and call back guests who were
+released.
+
+## What's proved, and what's only tested
+
+The compiler proves these rules for every run that finishes, whatever order the search finds.
+- Every photo is called, listed as unscheduled or listed as already taken, exactly once.
+- A photo asks for just those after `with`, less those after `without`. Following the calls puts exactly
+  those people on the stage, apart from any who are absent.
+- A file is refused if it has an unknown name after `with`, `without` or `in`.
+- Nobody is called in, photographed or called out before arriving or after leaving.
+- The outfits never go backwards, and each photo is in the outfit that it asked for.
+- Nobody is told that they're free to go while a later photo on the sheet needs them.
+
+The rules are proved for the file as it was read, and for the sheet before it's laid out. Much of the
+reading and most of the printing are only tested. The rules count in seconds, so the minute that's
+printed beside a call can be up to 59 seconds early.
+
+That the order is a good one is only tested too. It may not be the best, and another order might fit a
+photo that was left out. [The proofs and tests in full](#the-proofs-and-tests-in-full) are at the end.
+
+## Finer rules and limits
+
+### Mistakes and warnings
+
+The exit code is 0 if a sheet was printed, even with unscheduled photos. It's 1 for mistakes in the file,
+2 for a wrong option or a file that can't be read, and 3 if the output couldn't be written.
 
 Two likely slips count as mistakes:
 - A guest's or an outfit's name that has a colon between two digits, as in `guest Mama leaves 14:30`,
@@ -88,101 +170,58 @@ Warnings go by line, and then as the names are written. They don't change the sh
     photo-order: line 2: warning: the circle "Old Boys" has no guests
     photo-order: line 5: warning: "Umuada" puts nobody in this photo
 
-## Giving guests notice
+Files can be joined, as by `cat`, but each must end with a line break. Otherwise its last line and the
+next file's first become one, and a photo could be lost in a comment.
 
-So that ushers can call people from their tables ahead of time, add this line anywhere in the file.
+### Outfits
 
-    notice 10m
+Nobody is called for a photo in an outfit until its turn has come. That's its own `from`, or the `from`
+of any outfit above it plus its own `change`, whichever is latest. If that leaves no time before its
+`until`, the photos that need it are unscheduled.
 
-It adds a section between the call sheet and the release times, if any photo is scheduled, and changes
-nothing else. With it in examples/wedding.txt, that's:
+The program doesn't know who the couple are. So a change doesn't wait for their `arrives`, and an outfit's
+hours also bind photos without them.
 
-    STAND-BY CALLS
+The couple never change early. A photo that allows any outfit is taken in the one that they have on, if
+it can be, even when changing in an idle hour before it would have saved a later photo. To get round
+that, name the later outfit on that photo's line.
 
-      14:00  For photo 1: Adaeze, Mama Nnukwu, Aunty Ngozi
-      14:00  For photo 2: Tunde, Chief Okafor, Lolo Okafor, Emeka, Chidi
-      14:00  For photo 4: Bisi, Tobi
-      14:05  For photo 3: Bàbá Adéyẹmí, Ìyá Adéyẹmí
-      14:20  For photo 6: Adaeze, Tunde, Bisi, Tobi, Halima
-      14:30  For photo 7: Emeka
-      14:40  For photo 7: Femi
-      14:50  For photo 8: Adaeze, Tunde
-      15:00  For photo 8: Senator Bello
+If it's the outfits' times that stop a photo, its reason ends with them, for each outfit that it could
+still be in.
+
+    Lace isn't ready before 14:50.
+    Lace is only worn until 14:51.
+
+The first is the outfit's turn, or the start (or `now`) plus its own change, whichever is later. The
+second is its `until`. Each is only given if it's tighter than the photo's own time, in the reason's first
+line.
+
+### Stand-by calls
 
 A guest gets a call for each time that they step in, with as much warning as it can give, up to the
-notice. It's never before the start, or `now` in a replan, or before they arrive, as Femi does at 14:40.
-It may fall during an outfit change, or before the outfit's turn. They get none if their previous photo
-on the sheet is taken at or after the moment of that call, since they're still close by. That's why
-photo 5 has no line.
+notice. It's never before the start, or `now` in a replan, or before they arrive. It may fall during an
+outfit change, or before the outfit's turn. They get none if their previous photo on the sheet is taken
+at or after the moment of that call, since they're still close by.
 
 The lines go by their times, and then by their photos' numbers. Times are worked out in seconds and show
 the minute that they fall in, so with `notice 100s`, the times shown can be two minutes apart.
 
-## Replanning on the day
-
-If the day runs late or some guests don't come, add these lines anywhere in the file, and run it again.
-The remaining photos may be reordered, so use the new sheet in place of the old one.
-
-    now 15:00; wearing White lace
-    taken Both sets of parents
-    taken The Okafors
-    taken Umuada with the bride
-    absent Senator Bello, Halima
-
-With those in examples/wedding.txt, this is part of what it prints:
-
-    Now 15:00. Photos already taken: 3
-    Photos scheduled: 3 of 6, from 15:00 to 15:06
-    ...
-    - The Adeyemis
-      The couple have moved on from Aso-oke.
-
-    - Chairman of the day
-      It needs Senator Bello (absent).
-    ...
-    6. Bridal train
-             Absent: Halima
-      15:05  Take the photo, with 4 people
-             Step out, free to go: Adaeze, Tunde, Bisi, Tobi
-    ...
-      --:--  Aunty Ngozi, no more photos
-      15:04  Emeka, after photo 5
-    ...
-    ALREADY TAKEN
-
-    - Both sets of parents
-    - The Okafors
-    - Umuada with the bride
-
-| Line | Meaning | Clauses, each after a `;` |
-|-|-|-|
-| `now TIME` | The sheet begins then, from an empty stage, and waiting counts from then. Give it once, and not before the start | `wearing OUTFIT` (required if the file lists any outfit) |
-| `taken TITLE` | One photo that's done. It needs a `now`. The figures leave it out, and the numbers go on from it | |
-| `absent GUESTS` | Guests who didn't come, with commas between, and no circles. It needs no `now`, and there may be several | |
+### Replans
 
 The couple already have the `wearing` outfit on. Its `from`, and those above it, no longer hold back any
 outfit, but every `until` still holds. A photo that needs an outfit above it is unscheduled. `taken` for
 one that needs an outfit below it is a mistake, since `wearing` is probably out of date.
 
-To replan during a change, set `now` to when the couple will be back, wearing the new outfit.
-
 An absent guest's times no longer count, and their photos go ahead without them, unless one would lose
 its point. That's when a guest or circle after `with` has someone left after `without`, and they're all
 absent. The photo is then unscheduled.
 
-`no more photos` ignores unscheduled photos. A later replan may schedule one, and call back guests who
-were released, so look at the unscheduled list before you let them go home.
-
-## How the order is chosen
+### How the order is chosen
 
 When the photos can't all fit, the order with the most photos wins, so one long photo may be left out
 for two short ones, even if it's listed first. Between equal numbers, the lowest sum of places in the
 list wins, so the 2nd and 3rd are kept in preference to the 1st and 5th. After that it cuts the guests'
 waiting, with the elders' weighted, and the steps in and out.
-
-The couple never change early. A photo that allows any outfit is taken in the one that they have on, if
-it can be, even when changing in an idle hour before it would have saved a later photo. To get round
-that, name the later outfit on that photo's line.
 
 Each photo's people are a row of bits, and SIMD compares every row with every other. Four annealing
 searches then run side by side on those counts. If photos are left out, four more start by rebuilding
@@ -192,8 +231,8 @@ guest. Their order is only used if it has more photos, or as many and those list
 The order is good but may not be the best. With up to about 120 photos, expect it now and then to fit one
 or two fewer than some other order would. That's what trials show, and isn't a guarantee. Larger weddings
 get fewer rebuilds, and beyond several hundred photos they get none, so they can lose a whole run of
-photos, even an outfit's. So can any wedding at less than the default effort. `--effort 100` searches ten
-times as long as the default. The same file and effort always give the same sheet.
+photos, even an outfit's. So can any wedding at less than the default effort. The same file and effort
+always give the same sheet.
 
 | Guests | Photos | Time on four cores | Memory |
 |-:|-:|-:|-:|
@@ -206,7 +245,7 @@ The last two get a shorter search for their size, so their orders are rougher. T
 AVX-512, and with only AVX2 the search takes about a quarter longer. `python3 test/load.py FOLDER`
 writes the large weddings that it's tuned on.
 
-## What's proved, and what's tested
+## The proofs and tests in full
 
 `stet prove --list-claims` lists the claims. They're about runs that finish.
 
@@ -224,7 +263,7 @@ The proofs stop at three places, which matter to all of the rules below.
 
 ### Proved
 
-**Reading the file** (src/reader.stet)
+**Reading the file** (src/reader*.stet)
 - A photo asks for just those after `with`, less those after `without`. If it goes ahead, its people
   are those of them who aren't absent.
 - A circle has just the guests whose lines put them in it. That goes for `everyone` and `elders` too.
@@ -234,7 +273,7 @@ The proofs stop at three places, which matter to all of the rules below.
 - In a photo that has people, just those names after `with` that supply none of them are picked out for a
   warning. Giving the warnings is only tested.
 
-**Reading a replan** (src/reader.stet, src/reader_replan.stet)
+**Reading a replan** (src/reader*.stet)
 - The day starts at the `now` time, with only the outfits from the `wearing` one on. That one loses its
   `from` and its change, and they're otherwise as they were. A `now` before the start is refused.
 - Just the photos after `taken` are taken, and just the guests after `absent` are absent. Those lines
@@ -258,15 +297,15 @@ The proofs stop at three places, which matter to all of the rules below.
   over five minutes away and wouldn't be there by the time that everyone had stepped out.
 - Everyone who is photographed is released after their own last photo on this sheet, and no earlier.
 
-**What's left out, and why** (src/search.stet, src/reasons.stet)
+**What's left out, and why** (src/search.stet, src/reasons.stet, src/reader_photos.stet)
 - Unless it's empty or ruled out, a photo is only unscheduled if it can't be added anywhere in the final
   order without pushing another out. So if any photo fits by itself, the sheet isn't empty.
 - That doesn't mean that it can't be done. Another order might fit it, and so might changing outfit
   early or keeping people on the stage through a longer wait, which the program never does.
 - The reason that's chosen for such a photo is true: the guests are never there together, or not for
   long enough from an empty stage, or the outfits' turns, hours and changes don't allow it, or else it
-  would fit by itself. The guests that it names are the last to arrive and the first to leave. The
-  reason for a photo that has nobody in it is only tested.
+  would fit by itself. The guests that it names are the last to arrive and the first to leave.
+- If a photo asks for nobody, the reason that's chosen is the exclusions just when its `with` has guests.
 - If the outfits are blamed, each one that the photo allows has at least one time to give: the soonest that
   the couple could be called in it, up to 48:00, or its `until`. Putting those times in the reason is only
   tested.
@@ -299,17 +338,17 @@ The proofs stop at three places, which matter to all of the rules below.
 - That the order is a good one: as many photos fit as can, those listed first are kept, elders go early
   and few people have to move. The search is compared with trying every order on small weddings. On
   short days of up to 120 photos, a script compares it with every choice of outfits to wear and late
-  guests to wait for. It can miss the best order, so if no room was found for a photo, try `--effort 100`.
+  guests to wait for. It can miss the best order.
 - The warnings, with their words and their order.
 - That adding `notice` changes nothing else in the output.
 - That the sheet has no needless steps or pauses, given its order.
 - The rest of the search: the count of steps, the running total of the cost, the quick refusal of a
-  move that mixes up the outfits, the rebuilds and the random choices. A slip there could give a worse order, even
-  one that fits fewer photos, or stop the program, but couldn't break a rule above on a printed sheet.
-  Plans are compared with their sheets after generated changes. The whole search is compared with the
-  plain one in src/plain_search.tests, and a script checks the sheets of twelve large weddings.
+  move that mixes up the outfits, the rebuilds and the random choices. A slip there could give a worse
+  order, even one that fits fewer photos, or stop the program, but couldn't break a rule above on a printed
+  sheet. Plans are compared with their sheets after generated changes. The whole search is compared with
+  the plain one in src/plain_search.tests, and a script checks the sheets of twelve large weddings.
 - The parts that are named above. A script acts out the printed sheets of weddings and replans with
-  up to 1,000 photos.
+  up to 1,000 photos, and another runs the examples at the top of this page.
 
 ### Checked as it runs
 The program as a whole isn't proved never to panic. Indexes and arithmetic that aren't proved safe,
