@@ -70,4 +70,5 @@ These are the ones that neither SPEC.md nor README.md gives.
 - A guest who is in a taken photo and in no scheduled one has `no more photos`. An absent guest is shown
   as `absent`, even if they're in a taken photo.
 - A guest who arrives within the notice gets their stand-by call as they arrive, even if that's the
-  moment that they step in. So one photo can have several stand-by lines.
+  moment that they step in. So one photo can have several stand-by lines. A `taken` photo never makes
+  a guest too close by for a call.

@@ -75,6 +75,7 @@ pub fn turns_of(wedding: Wedding) -> List<Turn> {
 
   var turns = List<Turn>(), latest_from: Time = 0
   for id, outfit in wedding.outfits {
+    // It has the latest `from` of the outfits above this one.
     invariant latest_from == timetable.latest_from(wedding.outfits[..id])
 
     turns.push(if id == 0 { outfit.from } else { max(outfit.from, latest_from + outfit.change) })

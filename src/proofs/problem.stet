@@ -42,8 +42,9 @@ proof fn is_timed_in_first_outfit(wedding: Wedding, stage: Stage, job: Job, timi
           == Scene { photo: job.photo, outfit, taken }
       }
     } by {
-      // Moving the photo before it changes neither who stays nor the gap.
       spec moved = Scene { ..before, taken: taken - gap }
+
+      // Moving the photo before it changes neither who stays nor the gap.
       prove timetable.taken(wedding, moved, job.photo, outfit) == taken
 
       // So it still fits in the same outfit, which is the first that it could have.
